@@ -1,0 +1,3 @@
+# Memory Snapshot Storyboard
+
+Draws successive debugger snapshots as boxes and pointers.

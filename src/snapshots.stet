@@ -1,0 +1,101 @@
+// What the debugger saw, and how it's read from JSON.
+import json
+
+// A pointer holds an object's id. It dangles if its snapshot has no such object.
+pub type Value = literal(Text) | null | pointer(Text)
+
+// An object's fields or a snapshot's variables, in the order that they were listed.
+pub type Fields = Map<Text, Value>
+
+pub data Object { type_name: Text, fields: Fields }
+
+// The objects are keyed by their ids.
+pub data Snapshot { label: Text = "", variables: Fields, objects: Map<Text, Object> }
+pub data Story { title: Text, snapshots: List<Snapshot> }
+
+// Fails with a json.Error that says where the input is wrong.
+pub fn parse(source: [u8]) -> Story {
+  document = json.parse(source)
+  document.deny_unknown_names(["title", "snapshots"])
+  Story {
+    title: document.at("title").opt_text() else "",
+    snapshots: document.at("snapshots").list(min_items: 1, f: node => read_snapshot(node)),
+  }
+}
+
+fn read_snapshot(node: json.Node) -> Snapshot {
+  node.deny_unknown_names(["label", "variables", "objects"])
+  Snapshot {
+    label: node.at("label").opt_text() else "",
+    variables: read_fields(node.at("variables")),
+    objects: read_objects(node.at("objects")),
+  }
+}
+
+// A debugger that walks from each variable lists a shared object several times. That's accepted, as
+// long as the listings agree.
+fn read_objects(node: json.Node) -> Map<Text, Object> {
+  var objects = Map<Text, Object>()
+  if not node.has_value() { return objects }
+
+  for item in node.items() {
+    item.deny_unknown_names(["id", "type", "fields"])
+    id = read_id(item.at("id"))
+    object = Object {
+      type_name: item.at("type").opt_text() else "object",
+      fields: read_fields(item.at("fields")),
+    }
+
+    if objects.get_or_insert(id, object) != object {
+      fail item.error("has the same id as an earlier object, but different contents")
+    }
+  }
+
+  objects
+}
+
+fn read_id(node: json.Node) -> Text {
+  match node.value() {
+    :number(digits) => digits
+    :text(text) if not text.is_empty() => text
+    else => fail node.error("must be an id: a number, or a string that isn't empty")
+  }
+}
+
+fn read_fields(node: json.Node) -> Fields {
+  var fields = Map<Text, Value>()
+  if not node.has_value() { return fields }
+
+  for member in node.entries() { add_value(edit fields, member.name, member.value) }
+
+  fields
+}
+
+// Arrays and inline records become a field for each part, as in `children[0]` and `origin.x`.
+fn add_value(edit fields: Fields, name: Str, node: json.Node) {
+  var part_count = 0
+  if node.get("ref") is some(target) {
+    node.deny_unknown_names(["ref"])
+    value: Value = if target.has_value() { :pointer(read_id(target)) } else { :null }
+    return add_field(edit fields, name, value, node)
+  } else if node.as_list() is not none {
+    for item in node.items() {
+      add_value(edit fields, "{name}[{part_count}]", item)
+      part_count += 1
+    }
+  } else if node.as_object() is not none {
+    for member in node.entries() {
+      add_value(edit fields, "{name}.{member.name}", member.value)
+      part_count += 1
+    }
+  }
+
+  if part_count == 0 {
+    add_field(edit fields, name, if node.has_value() { :literal(node.json()) } else { :null }, node)
+  }
+}
+
+fn add_field(edit fields: Fields, name: Str, take value: Value, node: json.Node) {
+  if fields.has(name) { fail node.error("has the same name as an earlier field") }
+  fields[name] = value
+}

@@ -1,0 +1,43 @@
+fn variables_of(text: Str) -> Fields {
+  parse(`{"snapshots":[{"variables":` + text + "}]}").snapshots[0].variables
+}
+
+fn objects_of(text: Str) -> Map<Text, Object> {
+  parse(`{"snapshots":[{"objects":` + text + "}]}").snapshots[0].objects
+}
+
+test "values are pointers, nulls or literals as they were written" {
+  fields =
+    variables_of(`{"a":{"ref":"x"},"b":{"ref":7},"c":null,"d":{"ref":null},"e":1.50,"f":"x"}`)
+  expect fields.keys() == ["a", "b", "c", "d", "e", "f"]
+  expect fields.values()
+    == [:pointer("x"), :pointer("7"), :null, :null, :literal("1.50"), :literal(`"x"`)]
+}
+
+test "arrays and inline records are flattened" {
+  fields = variables_of(`{"kids":[{"ref":"x"},null],"at":{"x":1,"y":[true]},"none":[]}`)
+  expect fields.keys() == ["kids[0]", "kids[1]", "at.x", "at.y[0]", "none"]
+  expect fields.values() == [:pointer("x"), :null, :literal("1"), :literal("true"), :literal("[]")]
+  expect variables_of(`{"a":[1],"a[0]":2}`) fails json.Error { .. }
+}
+
+test "an object may be listed twice, if the listings agree" {
+  expect objects_of(`[{"id":1,"fields":{"n":1}},{"id":"1","fields":{"n":1}}]`).keys() == ["1"]
+  expect objects_of(`[{"id":1,"fields":{"n":1}},{"id":1,"fields":{"n":2}}]`) fails json.Error {
+    path: "snapshots[0].objects[1]",
+    ..,
+  }
+}
+
+test "mistakes are refused, with their place" {
+  expect parse(`{"snapshots":[]}`) fails json.Error { path: "snapshots", .. }
+  expect parse(`{"snapshots":[{"object":[]}]}`) fails json.Error { .. }
+  expect objects_of(`[{"type":"T"}]`) fails json.Error { path: "snapshots[0].objects[0].id", .. }
+  expect variables_of(
+    each(`{"p":{"ref":""}}`, `{"p":{"ref":true}}`, `{"p":{"ref":1,"x":2}}`)
+  ) fails json.Error { .. }
+}
+
+test "two spellings of one string are the same value" {
+  expect variables_of(`{"s":"\u0041\/"}`) == variables_of(`{"s":"A/"}`)
+}
