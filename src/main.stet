@@ -4,7 +4,9 @@
 import cli
 import io
 import json
+import ./frames
 import ./snapshots
+import ./summary
 
 // Draws debugger snapshots as boxes and pointers, in one SVG file for each step.
 data Options {
@@ -26,8 +28,8 @@ fn main() -> u8 {
     }
   }
 
-  for step, snapshot in story.snapshots {
-    Console.print("step {step + 1}: {snapshot.objects.size.with_noun("object", "objects")}")
+  for step, frame in frames.of_story(story) {
+    Console.print("step {step + 1}: {summary.events(frame)}")
   }
 
   0

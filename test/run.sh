@@ -20,7 +20,7 @@ expect_text() {
 
 echo '{"snapshots":[{"objects":[{"id":"a"}]}]}' > in.json
 expect_exit 0 "$PROGRAM" in.json
-expect_text out '1 object'
+expect_text out '1 unreachable'
 
 expect_exit 2 "$PROGRAM" missing
 expect_text err 'no such file or folder'

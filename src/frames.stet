@@ -1,0 +1,152 @@
+// What each step shows: its snapshot, what has changed since the one before, and what's been lost.
+import graph
+import ./snapshots { Fields, Snapshot, Story, Value }
+
+// A field or a variable. One that has just been removed has no value, and is shown a last time.
+pub data Line { value: Value?, is_changed: Bool }
+pub type Lines = Map<Text, Line>
+
+pub data Card { type_name: Text, lines: Lines, is_new: Bool, is_reachable: Bool }
+
+// The cards are keyed by their objects' ids. `freed` has the ids that only the previous step had.
+pub data Frame { label: Text, variables: Lines, cards: Map<Text, Card>, freed: List<Text> }
+
+// The id that the line points to, even if it dangles.
+pub fn Line.pointee(self) -> Str? {
+  if @value is some(:pointer(id)) { id } else { none }
+}
+
+// The id that the line points to, if that object is in this frame.
+pub fn Frame.target(self, line: Line) -> Str? {
+  id = try line.pointee()
+  if @cards.has(id) { id } else { none }
+}
+
+pub fn Frame.dangles(self, line: Line) -> Bool { line.pointee() is some(id) and not @cards.has(id) }
+
+// The first step is compared with itself, so nothing in it is new or changed.
+pub fn of_story(story: Story) -> List<Frame> {
+  List.filled_by(
+    story.snapshots.size,
+    step => compare(story.snapshots[max(step - 1, 0)], story.snapshots[step]),
+  )
+}
+
+fn compare(before: Snapshot, after: Snapshot) -> Frame {
+  // There's a card for each object, and for nothing else.
+  claim every id: Text { result.cards.has(id) == after.objects.has(id) }
+  claim shows_changes(result.variables, before.variables, after.variables)
+  claim every id, card in result.cards { is_card_of(card, id, before, after) }
+
+  // Nothing that's still in use is marked as unreachable.
+  claim keeps_pointees(result.cards, after.variables)
+  claim every id, object in after.objects {
+    if result.cards.get(id) is some(card) and card.is_reachable {
+      keeps_pointees(result.cards, object.fields)
+    }
+  }
+
+  reachable = reachable_ids(after)
+  var cards = Map<Text, Card>()
+  for id, object in after.objects {
+    invariant every other, card in cards { card.is_reachable == reachable.has(other) }
+
+    earlier = before.objects.get(id)
+    cards[id] = Card {
+      type_name: object.type_name,
+      lines: compare_fields((earlier else object).fields, object.fields),
+      is_new: earlier is none,
+      is_reachable: reachable.has(id),
+    }
+  }
+
+  Frame {
+    label: after.label,
+    variables: compare_fields(before.variables, after.variables),
+    cards,
+    freed: before.objects.keys().filter(id => not after.objects.has(id)),
+  }
+}
+
+spec fn keeps_pointees(cards: Map<Text, Card>, fields: Fields) -> Bool {
+  every _, value in fields {
+    if value is :pointer(id) and cards.get(id) is some(card) { card.is_reachable }
+  }
+}
+
+// A new object has no earlier values, so none of its fields has changed.
+spec fn is_card_of(card: Card, id: Text, before: Snapshot, after: Snapshot) -> Bool {
+  object = after.objects.get(id) else return false
+  earlier = before.objects.get(id) else object
+  card.is_new == (not before.objects.has(id))
+    and shows_changes(card.lines, earlier.fields, object.fields)
+}
+
+// Every field has a line with its value, which is marked exactly if it was added, removed or
+// altered.
+spec fn shows_changes(lines: Lines, before: Fields, after: Fields) -> Bool {
+  every name: Text { lines.get(name) == line_for(name, before, after) }
+}
+
+spec fn line_for(name: Text, before: Fields, after: Fields) -> Line? {
+  if not before.has(name) and not after.has(name) { return none }
+  Line { value: after.get(name), is_changed: before.get(name) != after.get(name) }
+}
+
+fn compare_fields(before: Fields, after: Fields) -> Lines {
+  claim shows_changes(result, before, after)
+
+  var lines = Map<Text, Line>()
+  for name, value in after {
+    invariant every other: Text {
+      lines.get(other)
+        == if after.has(other) and not _rest.has(other) {
+          line_for(other, before, after)
+        } else {
+          none
+        }
+    }
+
+    lines[name] = Line { value, is_changed: before.get(name) != value }
+  }
+
+  for name, _ in before {
+    invariant every other: Text {
+      lines.get(other)
+        == if after.has(other) or not _rest.has(other) {
+          line_for(other, before, after)
+        } else {
+          none
+        }
+    }
+
+    if not after.has(name) { lines[name] = Line { value: none, is_changed: true } }
+  }
+
+  lines
+}
+
+fn reachable_ids(snapshot: Snapshot) -> Set<Text> {
+  claim holds_pointees(result, snapshot.variables)
+  claim every id, object in snapshot.objects {
+    if result.has(id) { holds_pointees(result, object.fields) }
+  }
+
+  graph.reachable(pointees(snapshot.variables), id => {
+    if snapshot.objects.get(id) is some(object) { pointees(object.fields) } else { [] }
+  })
+}
+
+spec fn holds_pointees(ids: Set<Text>, fields: Fields) -> Bool {
+  every _, value in fields {
+    if value is :pointer(id) { ids.has(id) }
+  }
+}
+
+fn pointees(fields: Fields) -> List<Text> {
+  claim every _, value in fields {
+    if value is :pointer(id) { result.has(id) }
+  }
+
+  fields.filter_map((_, value) => if value is :pointer(id) { copy id } else { none })
+}
