@@ -4,7 +4,9 @@
 import cli
 import io
 import json
+import ./families
 import ./frames
+import ./shapes
 import ./snapshots
 import ./summary
 
@@ -28,8 +30,10 @@ fn main() -> u8 {
     }
   }
 
-  for step, frame in frames.of_story(story) {
-    Console.print("step {step + 1}: {summary.events(frame)}")
+  steps = frames.of_story(story)
+  related = families.of_frames(steps)
+  for step, frame in steps {
+    Console.print("step {step + 1}: {summary.describe(frame, shapes.recognize(frame, related))}")
   }
 
   0

@@ -15,7 +15,10 @@ fn with_tool(scene: fn()) {
 
 test "each step is reported, from a file or from standard input" with scenarios {
   with_tool(() => {
-    expected = CommandResult { stdout: "step 1: 0 changes\nstep 2: 1 change, 1 unreachable\n" }
+    expected = CommandResult {
+      stdout: "step 1: chain of 2; 0 changes\nstep 2: 1 change, 1 unreachable\n",
+    }
+
     expect run_command("in.json") == expected
     expect run_command("", input: two_steps) == expected
   })

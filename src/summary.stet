@@ -1,5 +1,29 @@
 // Says in a few words what happened in a step.
 import ./frames { Frame, Lines }
+import ./shapes { Shape, Structure }
+
+// A phrase for each shape that's there, such as "chain of 4" or "2 trees".
+pub fn census(structures: [Structure]) -> List<(Shape, Text)> {
+  Shape.all.filter_map(shape => {
+    sizes = structures.filter_map(structure => if structure.shape == shape {
+      structure.size()
+    } else {
+      none
+    })
+
+    match sizes {
+      [] => none
+      [size] => (shape, "{shape.name} of {size}")
+      else => (shape, "{sizes.size} {shape.name}s")
+    }
+  })
+}
+
+// For example, "chain of 4, 2 trees; 1 change".
+pub fn describe(frame: Frame, structures: [Structure]) -> Text {
+  phrases = census(structures).map(((_, phrase)) => phrase)
+  if phrases.is_empty() { events(frame) } else { "{phrases.join(", ")}; {events(frame)}" }
+}
 
 // For example, "2 changes, 1 new, 1 unreachable".
 pub fn events(frame: Frame) -> Text {

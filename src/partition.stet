@@ -1,0 +1,27 @@
+// Union-find over keys of any type.
+import graph
+
+pub type Partition<K: Key> { numbers: Map<K, Int>, sets: graph.UnionFind }
+
+pub fn Partition.new<K: Key>() -> Partition<K> {
+  Partition { numbers: Map(), sets: graph.UnionFind.new() }
+}
+
+pub fn Partition.join<K: Key + Copy + Owned>(edit self, a: K, b: K) {
+  _ = @sets.union(@part_of(a), @part_of(b))
+}
+
+// A number that's the same for keys that have been joined. It holds until the next join.
+pub fn Partition.part_of<K: Key + Copy>(edit self, key: K) -> Int {
+  from key
+
+  @sets.find(@numbers.position_or_insert(key, 0))
+}
+
+// The keys of each part, in the order that they were first mentioned.
+pub fn Partition.parts<K: Key + Copy>(edit self) -> List<List<K>> {
+  var parts = Map<Int, List<K>>()
+  for key in @numbers.keys() { parts.get_or_insert(@part_of(key), []).push(key) }
+
+  parts.values()
+}

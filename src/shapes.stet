@@ -1,0 +1,135 @@
+// Recognizes the chains, rings and trees in one frame.
+import ./families { Families }
+import ./frames { Frame }
+import ./partition { Partition }
+import ./trees
+
+pub type Shape = chain | ring | tree | graph
+
+// A pointer from one member of a structure to another, or to itself.
+pub data Link { field: Text, target: Text }
+
+// Objects that are connected by links. `links` has each member's. A chain's and a ring's members
+// are in order, and a tree's root or a graph's entry comes first.
+pub data Structure { shape: Shape, links: Map<Text, List<Link>> }
+
+pub fn Structure.size(self) -> Int { @links.size }
+pub fn Structure.first(self) -> Str { @links.key_at(0) }
+
+// An object that has no links is in no structure.
+pub fn recognize(frame: Frame, families: Families) -> List<Structure> {
+  var connected = Partition<Text>()
+  for id, _ in frame.cards {
+    for link in links_from(id, frame, families) { connected.join(id, link.target) }
+  }
+
+  pointers = Pointers.of(frame)
+  connected.parts().map(members => {
+    classify(Map.of(members, id => (id, links_from(id, frame, families))), pointers)
+  })
+}
+
+// A node that has been dropped from a list often still points into it. That isn't a link, since the
+// program can no longer follow it.
+fn links_from(id: Str, frame: Frame, families: Families) -> List<Link> {
+  card = frame.cards[id]
+  card.lines.filter_map((field, line) => {
+    target = try frame.target(line)
+    is_link =
+      families[target] == families[id] and frame.cards[target].is_reachable == card.is_reachable
+    if is_link { Link { field, target } } else { none }
+  })
+}
+
+// A frame's objects by number, with all of their pointers. `held` has what the variables point to.
+type Pointers { frame: read Frame, targets: List<List<Int>>, held: Set<Text> }
+
+fn Pointers.of(frame: Frame) -> Pointers {
+  Pointers {
+    frame,
+    targets: frame.cards.map((_, card) => {
+      card.lines.filter_map((_, line) => frame.cards.position(try line.pointee()))
+    }),
+    held: Set.of(frame.variables.filter_map((_, line) => copy try frame.target(line))),
+  }
+}
+
+fn Pointers.number(self, id: Str) -> Int {
+  @frame.cards.position(id) else panic("members have cards")
+}
+
+fn classify(links: Map<Text, List<Link>>, pointers: Pointers) -> Structure {
+  for next in successions(links, pointers.frame) {
+    start = entry(links.keys(), Set.of(next.values()), pointers)
+    (shape, order) = follow(next, start, links.size) else continue
+    return Structure { shape, links: Map.of(order, id => (id, links[id])) }
+  }
+
+  linked_to = Set.of(links.values().flat_map(outgoing => outgoing.map(link => link.target)))
+  root = entry(links.keys(), linked_to, pointers)
+  is_tree = trees.is_tree(
+    pointers.targets,
+    links.map((id, _) => pointers.number(id)),
+    pointers.number(root),
+  )
+  Structure {
+    shape: if is_tree { :tree } else { :graph },
+    links: Map.of([root] + links.keys().filter(id => id != root), id => (id, links[id])),
+  }
+}
+
+// The member to start reading from: one that no other links to, or else one that a variable holds.
+fn entry(members: [Text], linked_to: Set<Text>, pointers: Pointers) -> Text {
+  members.min_by(id => (linked_to.has(id), not pointers.held.has(id)))
+    else panic("there are members")
+}
+
+// The ways to give each member at most one successor, as a singly or a doubly linked list does.
+fn successions(links: Map<Text, List<Link>>, frame: Frame) -> List<Map<Text, Text>> {
+  if is_singly_linked(links, frame) {
+    return [Map.of_pairs(links.filter_map((id, outgoing) => (id, (try outgoing.first()).target)))]
+  }
+
+  fields = Set.of(links.values().flat_map(outgoing => outgoing.map(link => link.field))).keys()
+  [first, second] = fields.sorted_by(field => sounds_backward(field)) else return []
+  [(first, second), (second, first)].filter_map(((forward, backward)) => {
+    next = along(links, forward)
+    if along(links, backward).all((id, previous) => next.get(previous) == id) { next } else { none }
+  })
+}
+
+// A path that turns left and then right is a tree's, so each type has to keep to one field.
+fn is_singly_linked(links: Map<Text, List<Link>>, frame: Frame) -> Bool {
+  var field_by_type = Map<Text, Text>()
+  for id, outgoing in links {
+    link = outgoing.first() else continue
+    usual_field = field_by_type.get_or_insert(frame.cards[id].type_name, link.field)
+    if outgoing.size > 1 or link.field != usual_field { return false }
+  }
+
+  true
+}
+
+// The pointers of a doubly linked list look the same from both ends, so only a name can tell.
+fn sounds_backward(field: Str) -> Bool {
+  ["prev", "pred", "back", "before", "parent"].any(word => field.lower_ascii().contains(word))
+}
+
+fn along(links: Map<Text, List<Link>>, field: Str) -> Map<Text, Text> {
+  Map.of_pairs(links.filter_map((id, outgoing) => {
+    (id, (try outgoing.first_where(link => link.field == field)).target)
+  }))
+}
+
+// Returns none unless the walk meets every member, and then ends or comes back to its start.
+fn follow(next: Map<Text, Text>, start: Str, size: Int) -> (Shape, List<Text>)? {
+  var order = Set<Text>(), at: Text? = start
+  while at is some(id) and not order.has(id) {
+    order.add(id)
+    at = next.get(id)
+  }
+
+  if order.size < size { return none }
+  if at is none { return (:chain, order.keys()) }
+  if at == start { (:ring, order.keys()) } else { none }
+}

@@ -1,0 +1,67 @@
+import ./stories
+
+fn found(step: Str) -> Text {
+  story = frames.of_story(stories.written([step]))
+  recognize(story[0], families.of_frames(story))
+    .map(structure => "{structure.shape} {structure.links.keys().join("")}")
+    .join(", ")
+}
+
+test "chains are found in order, whichever way they're listed" {
+  expect found("c.next> b.next>c a.next>b") == "chain abc"
+  expect found("c.prev>b c.next> b.prev>a b.next>c a.prev> a.next>b") == "chain abc"
+  expect found("a.next>b b.next> c.next>d d.next>") == "chain ab, chain cd"
+  expect found("a.next>b b.next>freed") == "chain ab"
+  expect found("a.next>") == ""
+}
+
+test "a ring starts where a variable points" {
+  expect found("p>b a.next>b b.next>c c.next>a") == "ring bca"
+  expect found("p>a a.prev>c a.next>b b.prev>a b.next>c c.prev>b c.next>a") == "ring abc"
+  expect found("a.next>a") == "ring a"
+  expect found("a:A b:B c:C a.x>b b.y>c c.z>a") == "ring abc"
+}
+
+test "trees may zigzag, and mix their types" {
+  expect found("b.left> c.left> a.left>b a.right>c") == "tree abc"
+  expect found("a.left>b b.right>c c.left>") == "tree abc"
+  expect found("a:Add b:Mul c:Num d:Num e:Num a.l>b a.r>c b.l>d b.r>e") == "tree abcde"
+}
+
+test "sharing or a cycle makes a graph" {
+  expect found("a.left>b a.right>c b.left>d c.left>d d.left>") == "graph abcd"
+  expect found("a.left>b a.right>b b.left>") == "graph ab"
+  expect found("a.left>b a.right>c b.parent>a c.parent>a") == "graph abc"
+  expect found("a.next>b b.next>c c.next>b") == "graph abc"
+  expect found("a.next>c b.next>c c.next>") == "graph acb"
+  expect found("s:Text a.left>b a.right>c b.data>s c.data>s") == "graph abc"
+}
+
+test "headers, payloads and dropped nodes aren't members" {
+  expect found("h:List x:Text y:Text h.head>a h.tail>b a.next>b a.data>x b.next> b.data>y")
+    == "chain ab"
+  expect found("p>a a.next>c b.next>c c.next>") == "chain ac"
+}
+
+test "whatever is called a tree has no sharing and no cycle" (changes: List<stories.Change>) {
+  story = frames.of_story(stories.generated(changes))
+  for frame in story {
+    for structure in recognize(frame, families.of_frames(story)) {
+      if structure.shape != :tree { continue }
+
+      // Following every pointer from the root meets each member, and nothing twice.
+      var met: List<Text> = [structure.first()], done = 0
+      while done < met.size {
+        for _, line in frame.cards[met[done]].lines {
+          target = frame.target(line) else continue
+          expect not met.has(target)
+          met.push(target)
+        }
+
+        done += 1
+      }
+
+      expect structure.links.all((id, _) => met.has(id))
+    }
+  }
+}
