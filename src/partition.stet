@@ -12,14 +12,12 @@ pub fn Partition.join<K: Key + Copy + Owned>(edit self, a: K, b: K) {
 }
 
 // A number that's the same for keys that have been joined. It holds until the next join.
-pub fn Partition.part_of<K: Key + Copy>(edit self, key: K) -> Int {
-  from key
-
+pub fn Partition.part_of<K: Key + Copy + Owned>(edit self, key: K) -> Int {
   @sets.find(@numbers.position_or_insert(key, 0))
 }
 
 // The keys of each part, in the order that they were first mentioned.
-pub fn Partition.parts<K: Key + Copy>(edit self) -> List<List<K>> {
+pub fn Partition.parts<K: Key + Copy + Owned>(edit self) -> List<List<K>> {
   var parts = Map<Int, List<K>>()
   for key in @numbers.keys() { parts.get_or_insert(@part_of(key), []).push(key) }
 
