@@ -13,6 +13,9 @@ pub data Link { field: Text, target: Text }
 // are in order, and a tree's root or a graph's entry comes first.
 pub data Structure { shape: Shape, links: Map<Text, List<Link>> }
 
+// A structure as it is in one step.
+pub data Sighting { step: Size, structure: Structure }
+
 pub fn Structure.size(self) -> Int { @links.size }
 pub fn Structure.first(self) -> Str { @links.key_at(0) }
 

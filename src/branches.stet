@@ -1,0 +1,132 @@
+// Arranges a tree from the top down. Nodes go from left to right in the order of an in-order walk,
+// which insertions, deletions and rotations in a search tree all keep.
+import ./frames { Frame }
+import ./lives { Skyline }
+import ./orders
+import ./rows { Cell, Cells, Lives }
+import ./shapes { Sighting, Structure }
+
+// `is_over_child` says that the node has an odd number of child fields, and so a middle one.
+data Visit { parent: Text?, depth: Int, children: List<Text> = [], is_over_child: Bool = false }
+
+// One sighting, read as a tree. `visits` has parents before their children.
+data Walk { visits: Map<Text, Visit>, in_order: List<Text> }
+
+// Where sightings disagree, the earlier in the list wins.
+pub fn tree(sightings: [Sighting], story: [Frame], lives: Lives) -> Cells {
+  var child_fields = Set<Text>()
+  for sighting in sightings {
+    for _, links in sighting.structure.links { child_fields.extend(links.map(link => link.field)) }
+  }
+
+  walks = sightings.map(sighting => walk(sighting.structure, story[sighting.step], child_fields))
+  order = orders.merge(walks.map(walk => walk.in_order))
+  var cells = spread(order, assign_rows(walks), lives)
+  center_parents(edit cells, walks, lives)
+  cells
+}
+
+type Task = enter(Text) | list(Text)
+
+// A pointer to a node that's already been met is left out, so a step with sharing can be walked
+// too.
+fn walk(structure: Structure, frame: Frame, child_fields: Set<Text>) -> Walk {
+  var visits = Map<Text, Visit>(), in_order = List<Text>()
+  for root, _ in structure.links {
+    if visits.has(root) { continue }
+
+    visits[root] = Visit { parent: none, depth: 0 }
+    var tasks: List<Task> = [:enter(root)]
+    while tasks.pop() is some(task) {
+      match task {
+        :list(id) => in_order.push(id)
+        :enter(id) => {
+          fields = frame.cards[id].lines.keys().filter(field => child_fields.has(field))
+          tasks.append(visit(edit visits, id, fields, structure).reversed())
+        }
+      }
+    }
+  }
+
+  Walk { visits, in_order }
+}
+
+// Adopts the node's children, and returns what's left to do, from left to right. Null fields count,
+// so that an only child is still on its own side.
+fn visit(
+  edit visits: Map<Text, Visit>,
+  id: Str,
+  fields: [Text],
+  structure: Structure,
+) -> List<Task> {
+  targets = Map.of(structure.links[id], link => (link.field, link.target))
+  var tasks = List<Task>()
+  for index, field in fields {
+    if index == fields.size / 2 { tasks.push(:list(id)) }
+    if targets.get(field) is some(child) and not visits.has(child) {
+      visits[child] = Visit { parent: id, depth: visits[id].depth + 1 }
+      visits[id].children.push(child)
+      tasks.push(:enter(child))
+    }
+  }
+
+  visits[id].is_over_child = fields.size % 2 == 1
+  if fields.is_empty() { [:list(id)] } else { tasks }
+}
+
+// A node goes below the first parent that it's seen with. A new root goes above a node that has a
+// row.
+fn assign_rows(walks: [Walk]) -> Map<Text, Int> {
+  var rows = Map<Text, Int>()
+  for walk in walks {
+    root_rows = walk.visits.filter_map((id, visit) => (try rows.get(id)) - visit.depth)
+    for id, visit in walk.visits {
+      if rows.has(id) { continue }
+      rows[id] = if visit.parent is some(parent) {
+        rows[parent] + 1
+      } else {
+        root_rows.first() else 0
+      }
+    }
+  }
+
+  top = rows.values().min() else panic("a tree has nodes")
+  Map.of_pairs(rows.map((id, row) => (id, row - top)))
+}
+
+// Each node is half a box to the right of the one before it, or a whole box if they're in one row.
+fn spread(order: [Text], rows: Map<Text, Int>, lives: Lives) -> Cells {
+  var cells = Map<Text, Cell>(), overall = Skyline(), by_row = Map<Int, Skyline>()
+  for id in order {
+    life = lives[id]
+    edit row = by_row.get_or_insert(rows[id], Skyline())
+    column = max(overall.end(life), row.end(life))
+    overall.fill(life, column + 1)
+    row.fill(life, column + 2)
+    cells[id] = Cell { row: rows[id], column }
+  }
+
+  cells
+}
+
+// The walk lists a node before its middle child. This moves it over that child, if there's room.
+fn center_parents(edit cells: Cells, walks: [Walk], lives: Lives) {
+  var visits = Map<Text, Visit>()
+  for walk in walks {
+    for id, visit in walk.visits { _ = visits.get_or_insert(id, visit) }
+  }
+
+  // These skylines are measured from the right.
+  width = (cells.map((_, cell) => cell.column).max() else panic("a tree has nodes")) + 2
+  var by_row = Map<Int, Skyline>()
+  for id in cells.keys().sorted_by(id => (-cells[id].row, -cells[id].column)) {
+    edit row = by_row.get_or_insert(cells[id].row, Skyline())
+    children = visits[id].children
+    if visits[id].is_over_child and children.size > 0 {
+      middle = (cells[children[0]].column + cells[children[children.size - 1]].column) / 2
+      cells[id].column = max(cells[id].column, min(middle, width - row.end(lives[id]) - 2))
+    }
+
+    row.fill(lives[id], width - cells[id].column)
+  }
+}

@@ -1,0 +1,40 @@
+import ./families
+import ./lives { Life }
+import ./sketches { sketch }
+import ./stories
+
+fn arranged(steps: [Str]) -> List<Text> {
+  story = frames.of_story(stories.written(steps))
+  var sightings = List<Sighting>(), spans = Map<Text, Life>()
+  for step, frame in story {
+    for structure in shapes.recognize(frame, families.of_frames(story)) {
+      sightings.push(Sighting { step, structure })
+    }
+
+    for id, _ in frame.cards {
+      spans[id] = (spans.get(id) else Life.at(step)).union(Life.at(step))
+    }
+  }
+
+  sketch(tree(sightings, story, spans))
+}
+
+test "a parent is between its children, and an only child keeps its side" {
+  expect arranged(["d.l>b d.r>f b.l>a b.r>c f.l>e f.r>g a.l> c.l> e.l> g.l>"])
+    == ["   d", " b   f", "a c e g"]
+  expect arranged(["b.l>a b.r>c a.l> c.l> c.r>d d.l>"]) == [" b", "a c", "   d"]
+}
+
+test "a parent of three is over the middle one" {
+  expect arranged(["p.x>a p.y>b p.z>c a.x> b.x> c.x>"]) == ["  p", "a b c"]
+}
+
+test "nodes from other steps are fitted in, even above the root" {
+  expect arranged(["b.l>a b.r>c a.l> c.l>", "d.l>b d.r>e b.l>a b.r> a.l> e.l>"])
+    == ["  d", " b e", "a c"]
+}
+
+test "a rotation leaves the nodes in order" {
+  expect arranged(["b.l>a b.r>c a.l> a.r> c.l> c.r>", "a.l> a.r>b b.l> b.r>c c.l> c.r>"])
+    == [" b", "a c"]
+}
