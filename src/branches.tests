@@ -1,23 +1,6 @@
-import ./families
-import ./lives { Life }
-import ./sketches { sketch }
-import ./stories
+import ./sketches
 
-fn arranged(steps: [Str]) -> List<Text> {
-  story = frames.of_story(stories.written(steps))
-  var sightings = List<Sighting>(), spans = Map<Text, Life>()
-  for step, frame in story {
-    for structure in shapes.recognize(frame, families.of_frames(story)) {
-      sightings.push(Sighting { step, structure })
-    }
-
-    for id, _ in frame.cards {
-      spans[id] = (spans.get(id) else Life.at(step)).union(Life.at(step))
-    }
-  }
-
-  sketch(tree(sightings, story, spans))
-}
+fn arranged(steps: [Str]) -> List<Text> { sketches.of_steps(steps, tree) }
 
 test "a parent is between its children, and an only child keeps its side" {
   expect arranged(["d.l>b d.r>f b.l>a b.r>c f.l>e f.r>g a.l> c.l> e.l> g.l>"])

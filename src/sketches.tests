@@ -1,5 +1,27 @@
 // Shows an arrangement as text.
-import ./rows { Cells }
+import ./families
+import ./frames { Frame }
+import ./lives { Life }
+import ./rows { Cells, Lives }
+import ./shapes { Sighting }
+import ./stories
+
+// Arranges all that's linked in the steps as one structure.
+pub fn of_steps(steps: [Str], arrange: fn([Sighting], [Frame], Lives) -> Cells) -> List<Text> {
+  story = frames.of_story(stories.written(steps))
+  var sightings = List<Sighting>(), spans = Map<Text, Life>()
+  for step, frame in story {
+    for structure in shapes.recognize(frame, families.of_frames(story)) {
+      sightings.push(Sighting { step, structure })
+    }
+
+    for id, _ in frame.cards {
+      spans[id] = (spans.get(id) else Life.at(step)).union(Life.at(step))
+    }
+  }
+
+  sketch(arrange(sightings, story, spans))
+}
 
 // A line for each row, and a character for each column. `*` is a cell that several objects share.
 pub fn sketch(cells: Cells) -> List<Text> {

@@ -1,0 +1,52 @@
+// Chooses one arrangement for a structure, from all the steps that it's in.
+import ./branches
+import ./frames { Frame }
+import ./layers
+import ./orders
+import ./rows { Cells, Lives }
+import ./shapes { Sighting }
+
+// The sightings are in order of their steps, and there's at least one.
+pub fn arrange(sightings: [Sighting], story: [Frame], lives: Lives) -> Cells {
+  model = choose_model(sightings) else return layers.layered(sightings, lives)
+
+  // The model settles disagreements, and then the steps that are most like it.
+  ranked = [model] + sightings.sorted_by(sighting => {
+    (sighting.structure.shape == :graph, (sighting.step - model.step).abs())
+  })
+
+  match model.structure.shape {
+    :chain => rows.chain(merged_order(ranked), lives)
+    :ring => rows.ring(merged_order(ranked), lives)
+    :tree => branches.tree(ranked, story, lives)
+    :graph => panic("a graph isn't chosen as a model")
+  }
+}
+
+// The sighting that the arrangement should suit best, which is the largest with a known shape. It
+// has to be most of the structure, since any graph may start out as a chain of two.
+fn choose_model(sightings: [Sighting]) -> Sighting? {
+  model = try sightings
+    .filter(sighting => sighting.structure.shape != :graph)
+    .max_by(sighting => merit(sighting))
+  if sightings.all(other => model.structure.size() * 4 >= other.structure.size() * 3) {
+    model
+  } else {
+    none
+  }
+}
+
+// A tree or a ring passes through being a chain, so those win a tie. A tree is best as it ends up,
+// after its rotations, and a list as it starts, so that a reversal turns its arrows around.
+fn merit(sighting: Sighting) -> (Int, Int, Int) {
+  size = sighting.structure.size()
+  match sighting.structure.shape {
+    :tree => (size, 2, sighting.step)
+    :ring => (size, 1, -sighting.step)
+    :chain | :graph => (size, 0, -sighting.step)
+  }
+}
+
+fn merged_order(sightings: [Sighting]) -> List<Text> {
+  orders.merge(sightings.map(sighting => sighting.structure.links.keys()))
+}

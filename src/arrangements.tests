@@ -1,0 +1,33 @@
+import ./sketches
+
+fn arranged(steps: [Str]) -> List<Text> { sketches.of_steps(steps, arrange) }
+
+test "a list keeps its first order while it's reversed" {
+  expect arranged(["a.n>b b.n>c c.n>", "a.n> b.n>a c.n>", "a.n> b.n>a c.n>b"]) == ["a b c"]
+}
+
+test "room is kept for a node that's inserted later" {
+  expect arranged(["a.n>c c.n>", "a.n>c c.n> b.n>c", "a.n>b b.n>c c.n>"]) == ["a b c"]
+}
+
+test "a chain that closes is arranged as a ring" {
+  expect arranged(["a.n>b b.n>c c.n>d d.n>", "a.n>b b.n>c c.n>d d.n>a"]) == ["a b", "d c"]
+}
+
+test "a chain that's rotated into a tree is arranged as a tree" {
+  expect arranged(["a.l> a.r>b b.l> b.r>c c.l> c.r>", "b.l>a b.r>c a.l> a.r> c.l> c.r>"])
+    == [" b", "a c"]
+}
+
+test "a shared object goes below all that point to it" {
+  expect arranged(["a.l>b a.r>c b.l>d c.l>d d.l>"]) == [" a", "b c", " d"]
+  expect arranged(["a.l>b a.r>c a.x>d b.l>c c.l> d.l>"]) == [" a", "b d", " c"]
+}
+
+test "a graph isn't arranged as the chain that it grew from" {
+  expect arranged(["a.l>b b.up>a", "a.l>b a.r>c b.up>a c.up>a"]) == [" a", "b c"]
+}
+
+test "a list that loops into its middle stays in a row" {
+  expect arranged(["a.n>b b.n>c c.n>d d.n>b"]) == ["a b c d"]
+}

@@ -1,0 +1,72 @@
+// Arranges a structure of any shape in layers, so that most of its pointers lead downward.
+import graph
+import ./rows { Cell, Cells, Lives }
+import ./shapes { Sighting }
+
+// Each member's targets, in any step.
+type Links = Map<Text, Set<Text>>
+
+pub fn layered(sightings: [Sighting], lives: Lives) -> Cells {
+  var links = Map<Text, Set<Text>>()
+  for sighting in sightings {
+    for id, outgoing in sighting.structure.links {
+      links.get_or_insert(id, Set()).extend(outgoing.map(link => link.target))
+    }
+  }
+
+  var depths = distances(links)
+  deepen(edit depths, links)
+  layers = depths.keys().sorted_by(id => depths[id]).group_by(id => depths[id]).values()
+
+  // A list that loops back into its middle, or skips ahead, still reads best as a list.
+  if layers.all(layer => layer.size == 1) {
+    return rows.chain(layers.map(layer => layer[0]), lives)
+  }
+
+  stack(layers, rows.max_row_size(links.size) + 2, lives)
+}
+
+// How many links each member is from an entry. They're listed breadth first, which keeps siblings
+// together.
+fn distances(links: Links) -> Map<Text, Int> {
+  linked_to = Set.of(links.values().flat_map(targets => targets.keys()))
+  var depths = Map<Text, Int>(), done = 0
+  for entry in links.keys().sorted_by(id => linked_to.has(id)) {
+    _ = depths.get_or_insert(entry, 0)
+    while done < depths.size {
+      depth = depths.value_at(done) + 1
+      for target in links[depths.key_at(done)] { _ = depths.get_or_insert(target, depth) }
+
+      done += 1
+    }
+  }
+
+  depths
+}
+
+// If there's no cycle, every member can go below all that point to it.
+fn deepen(edit depths: Map<Text, Int>, links: Links) {
+  edges = links.map((id, targets) => targets.map(target => (target, id))).flat_map(pairs => pairs)
+  :sorted(order) = graph.dependency_order(links.keys(), edges) else return
+  for id in order {
+    for target in links[id] { depths[target] = max(depths[target], depths[id] + 1) }
+  }
+}
+
+// Centers the layers under each other. One that's too long takes several rows.
+fn stack(layers: [List<Text>], max_row_size: Int, lives: Lives) -> Cells {
+  slotted = layers.map(layer => rows.assign_slots(layer, lives))
+  longest = slotted.map(((_, count)) => count).max() else panic("there's a layer")
+  per_row = min(longest, max_row_size)
+  var cells = Map<Text, Cell>(), top = 0
+  for (slots, count) in slotted {
+    indent = per_row - min(count, per_row)
+    for id, slot in slots {
+      cells[id] = Cell { row: top + slot / per_row, column: indent + slot % per_row * 2 }
+    }
+
+    top += count.ceil_div(per_row)
+  }
+
+  cells
+}
