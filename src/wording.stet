@@ -1,0 +1,55 @@
+// The words on a box. The font is monospaced, so they're measured in columns.
+import unicode
+import ./frames { Card, Frame, Line }
+
+const max_columns = 40
+
+// Text that fits on one line of a box. A long one loses its middle, since ids differ at their ends.
+pub fn brief(text: Str, columns: Int = max_columns) -> Text {
+  pieces = unicode.graphemes(text).map(piece => visible(piece))
+  if pieces.sum(piece => width(piece)) <= columns { return pieces.join("") }
+
+  half = (columns - 1) / 2
+  "{leading(pieces, half).join("")}…{leading(pieces.reversed(), half).reversed().join("")}"
+}
+
+fn visible(piece: Str) -> Text {
+  if piece.char_list().any(c => c.is_unsafe_to_print()) { "\u{FFFD}" } else { piece }
+}
+
+fn leading(pieces: [Text], columns: Int) -> [Text] {
+  var used = 0
+  for count, piece in pieces {
+    used += width(piece)
+    if used > columns { return pieces[..count] }
+  }
+
+  pieces
+}
+
+pub fn width(text: Str) -> Int { unicode.display_width(text) }
+
+pub fn value(line: Line, frame: Frame) -> Text {
+  match line.value {
+    none => "removed"
+    some(:null) => "null"
+    some(:literal(text)) => text
+    some(:pointer(id)) => if frame.dangles(line) { "dangling → {id}" } else { "→ {id}" }
+  }
+}
+
+pub fn status(card: Card) -> Str {
+  match (card.is_new, card.is_reachable) {
+    (true, true) => "new"
+    (true, false) => "new, unreachable"
+    (false, true) => ""
+    (false, false) => "unreachable"
+  }
+}
+
+test "long text keeps both of its ends" {
+  expect brief("0123456789", 10) == "0123456789"
+  expect brief("0123456789", 9) == "0123…6789"
+  expect brief("日本語のテキスト", 9) == "日本…スト"
+  expect brief("a\nb") == "a\u{FFFD}b"
+}
