@@ -1,0 +1,100 @@
+// Gathers the objects that are ever in a structure together, and finds what each group hangs from.
+import ./frames { Frame }
+import ./partition { Partition }
+import ./shapes { Sighting, Structure }
+
+// An object that's never in a structure is a group by itself, with no sightings.
+pub data Group {
+  members: List<Text>,
+  sightings: List<Sighting> = [],
+  variables: List<Holder> = [],
+  holder: Holder? = none,  // The object in an earlier group that this one is drawn below.
+}
+
+// A variable's name or an object's id, and each member that it points to in any step.
+pub data Holder { name: Text, targets: Set<Text> }
+
+// `structures` has each step's. A group comes after its holder's.
+pub fn gather(story: [Frame], structures: [List<Structure>]) -> List<Group> {
+  var together = Partition<Text>()
+  for step, frame in story {
+    for id, _ in frame.cards { together.join(id, id) }
+    for structure in structures[step] {
+      for id, _ in structure.links { together.join(id, structure.first()) }
+    }
+  }
+
+  var groups = together.parts().map(members => Group { members })
+  var group_of = Map<Text, Int>()
+  for index, group in groups {
+    for id in group.members { group_of[id] = index }
+  }
+
+  for step, found in structures {
+    for structure in found {
+      groups[group_of[structure.first()]].sightings.push(Sighting { step, structure })
+    }
+  }
+
+  // A variable is drawn above the first group that it points to.
+  for name, targets in variable_targets(story) {
+    home = group_of[targets.keys()[0]]
+    groups[home].variables.push(Holder {
+      name,
+      targets: Set.of(targets.filter(id => group_of[id] == home).keys()),
+    })
+  }
+
+  hang(groups, group_of, object_targets(story))
+}
+
+fn variable_targets(story: [Frame]) -> Map<Text, Set<Text>> {
+  var targets = Map<Text, Set<Text>>()
+  for frame in story {
+    for name, line in frame.variables {
+      if frame.target(line) is some(id) { targets.get_or_insert(name, Set()).add(id) }
+    }
+  }
+
+  targets
+}
+
+fn object_targets(story: [Frame]) -> Map<Text, Set<Text>> {
+  var targets = Map<Text, Set<Text>>()
+  for frame in story {
+    for id, card in frame.cards {
+      targets.get_or_insert(id, Set())
+        .extend(card.lines.filter_map((_, line) => copy try frame.target(line)))
+    }
+  }
+
+  targets
+}
+
+// Searches breadth first, from the groups that no other points to, and then from those with
+// variables.
+fn hang(groups: [Group], group_of: Map<Text, Int>, targets: Map<Text, Set<Text>>) -> List<Group> {
+  var pointed_to = Set<Int>()
+  for id, ids in targets {
+    pointed_to.extend(ids.map(target => group_of[target]).filter(index => index != group_of[id]))
+  }
+
+  var holders = Map<Int, Holder?>(), done = 0
+  indexes = List.filled_by(groups.size, index => index)
+  for start in indexes.sorted_by(
+    index => (pointed_to.has(index), groups[index].variables.is_empty())
+  ) {
+    _ = holders.get_or_insert(start, none)
+    while done < holders.size {
+      for id in groups[holders.key_at(done)].members {
+        for index, held in targets[id].keys().group_by(target => group_of[target]) {
+          _ = holders.get_or_insert(index, Holder { name: id, targets: Set.of(held) })
+        }
+      }
+
+      done += 1
+    }
+  }
+
+  holders.map((index, holder) => Group { ..groups[index], holder })
+}
