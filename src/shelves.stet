@@ -3,14 +3,11 @@ import ./lives { Life, Skyline }
 
 // The width is in lanes.
 pub data Block { width: Int, rows: Int, life: Life }
-pub data Offset { row: Int, left: Int }
+pub data Offset { row: Int = 0, left: Int = 0 }
 
 pub fn Offset.plus(self, other: Offset) -> Offset {
   Offset { row: @row + other.row, left: @left + other.left }
 }
-
-// There's an offset for each block, and the size is that of them all.
-pub data Packing { offsets: List<Offset>, width: Int, rows: Int }
 
 type Shelf { filled: Skyline, rows: Int }
 
@@ -19,12 +16,12 @@ const usual_page_width = 130
 // About what a row's height comes to, on a page that's wider than it's tall.
 const lanes_per_row = 24
 
-pub fn pack(blocks: [Block]) -> Packing {
+pub fn pack(blocks: [Block]) -> List<Offset> {
   var page_width =
     max(usual_page_width, (blocks.sum(block => block.width * block.rows) * lanes_per_row).isqrt())
   for block in blocks { page_width = max(page_width, block.width) }
 
-  var shelves = List<Shelf>(), places = List<(Int, Int)>(), width = 0
+  var shelves = List<Shelf>(), places = List<(Int, Int)>()
   for block in blocks {
     index = shelves.find_where(shelf => shelf.filled.end(block.life) + block.width <= page_width)
       else shelves.size
@@ -34,15 +31,10 @@ pub fn pack(blocks: [Block]) -> Packing {
     shelf.filled.fill(block.life, left + block.width)
     shelf.rows = max(shelf.rows, block.rows)
     places.push((index, left))
-    width = max(width, left + block.width)
   }
 
   tops = running_totals(shelves.map(shelf => shelf.rows))
-  Packing {
-    offsets: places.map(((index, left)) => Offset { row: tops[index], left }),
-    width,
-    rows: tops[shelves.size],
-  }
+  places.map(((index, left)) => Offset { row: tops[index], left })
 }
 
 // Where each size starts if they're laid end to end, and then where the last one ends.
@@ -56,8 +48,6 @@ pub fn running_totals(sizes: [Int]) -> List<Int> {
 test "blocks fill a shelf, and share its space if they never meet" {
   early = Block { width: 60, rows: 2, life: Life.at(0) }
   late = Block { width: 60, rows: 1, life: Life.at(1) }
-  packing = pack([early, early, early, late])
-  expect packing.offsets.map(offset => (offset.row, offset.left))
-    == [(0, 0), (0, 60), (2, 0), (0, 0)]
-  expect (packing.width, packing.rows) == (120, 4)
+  offsets = pack([early, early, early, late])
+  expect offsets.map(offset => (offset.row, offset.left)) == [(0, 0), (0, 60), (2, 0), (0, 0)]
 }
