@@ -11,7 +11,7 @@ pub type Footprints = Map<Item, Footprint>
 
 const padding = 3
 const min_object_width = 12
-const min_margin = 3
+const min_margin = 4
 const variable_margin = 2
 const shape_tag_width = 5
 
@@ -57,7 +57,7 @@ fn of_card(id: Str, card: Card, frame: Frame, life: Life) -> Footprint {
   arrows = card.lines.count((_, line) => frame.target(line) is not none)
   Footprint {
     width: max(padded(widest), min_object_width),
-    margin: max(arrows + 1, min_margin),
+    margin: max(arrows + 2, min_margin),
     life,
   }
 }

@@ -1,5 +1,6 @@
 // What each step shows: its snapshot, what has changed since the one before, and what's been lost.
 import graph
+import ./floor { Item }
 import ./snapshots { Fields, Snapshot, Story, Value }
 
 // A field or a variable. One that has just been removed has no value, and is shown a last time.
@@ -10,6 +11,11 @@ pub data Card { type_name: Text, lines: Lines, is_new: Bool, is_reachable: Bool 
 
 // The cards are keyed by their objects' ids. `freed` has the ids that only the previous step had.
 pub data Frame { label: Text, variables: Lines, cards: Map<Text, Card>, freed: List<Text> }
+
+// All that has a box in this frame.
+pub fn Frame.items(self) -> List<Item> {
+  @variables.map((name, _) => Item.variable(name)) + @cards.map((id, _) => Item.object(id))
+}
 
 // The id that the line points to, even if it dangles.
 pub fn Line.pointee(self) -> Str? {

@@ -1,24 +1,38 @@
-// storyboard [FILE]
+// storyboard [FILE] --out FOLDER
 //
-// Reads debugger snapshots, and prints a line about each step.
+// Reads debugger snapshots, saves a picture of each step, and prints a line about each.
 import cli
 import io
 import json
-import ./families
-import ./frames
-import ./shapes
+import ./pictures
 import ./snapshots
+import ./storyboards { Storyboard }
 import ./summary
 
 // Draws debugger snapshots as boxes and pointers, in one SVG file for each step.
 data Options {
   file: cli.File?,  // the snapshots, as JSON (default: standard input)
+  out: cli.File,    // where to save step-001.svg and the rest
 }
 
-Options is cli.Cli { file as "FILE" }
+Options is cli.Cli { file as "FILE", out as "-o --out FOLDER" }
 
 fn read_story(file: cli.File?) -> snapshots.Story {
   snapshots.parse(io.reader_or_stdin(file?.path()).read_all())
+}
+
+// The names all have as many digits, so that they sort in order.
+fn file_name(step: Int, step_count: Int) -> Text {
+  "step-{(step + 1).zero_pad(max("{step_count}".size, 3))}.svg"
+}
+
+fn save_pictures(board: Storyboard, folder: Path) {
+  io.make_folders(folder)
+  for step, frame in board.frames {
+    name = file_name(step, board.frames.size)
+    io.save("{folder}/{name}", pictures.draw(board, step), durable: false)
+    Console.print("{name}: {summary.describe(frame, board.structures[step])}")
+  }
 }
 
 fn main() -> u8 {
@@ -30,10 +44,8 @@ fn main() -> u8 {
     }
   }
 
-  steps = frames.of_story(story)
-  related = families.of_frames(steps)
-  for step, frame in steps {
-    Console.print("step {step + 1}: {summary.describe(frame, shapes.recognize(frame, related))}")
+  save_pictures(Storyboard(story), options.out.path()) catch e {
+    return io.report(3, "storyboard: {e}")
   }
 
   0

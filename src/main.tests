@@ -1,5 +1,5 @@
 // These tests run the real main on a simulated machine.
-import server/scenarios { CommandResult, run_command }
+import server/scenarios { CommandResult, read_file, run_command }
 
 const two_steps = `
   {"snapshots":[
@@ -13,25 +13,29 @@ fn with_tool(scene: fn()) {
   scenarios.run(main, autostart: false, files: [("in.json", two_steps)], scene)
 }
 
-test "each step is reported, from a file or from standard input" with scenarios {
+test "each step is saved and reported, from a file or from standard input" with scenarios {
   with_tool(() => {
     expected = CommandResult {
-      stdout: "step 1: chain of 2; 0 changes\nstep 2: 1 change, 1 unreachable\n",
+      stdout: "step-001.svg: chain of 2; 0 changes\nstep-002.svg: 1 change, 1 unreachable\n",
     }
 
-    expect run_command("in.json") == expected
-    expect run_command("", input: two_steps) == expected
+    expect run_command("in.json --out first") == expected
+    expect run_command("-o second/deeper", input: two_steps) == expected
+    expect read_file("first/step-002.svg") is some(svg) and svg.starts_with("<svg ")
+    expect read_file("first/step-002.svg") == read_file("second/deeper/step-002.svg")
   })
 }
 
-test "bad input exits with 1, and a missing file with 2" with scenarios {
+test "bad input exits with 1, a missing file with 2, and a failed save with 3" with scenarios {
   with_tool(() => {
-    expect run_command("", input: `{"snapshots":[{"objects":[{}]}]}`) == CommandResult {
+    expect run_command("-o out", input: `{"snapshots":[{"objects":[{}]}]}`) == CommandResult {
       exit_code: 1,
       stderr: "storyboard: \"snapshots[0].objects[0].id\": must be an id: a number, or a string that isn't empty\n",
     }
 
-    expect run_command("x")
+    expect read_file("out/step-001.svg") is none
+    expect run_command("x -o out")
       == CommandResult { exit_code: 2, stderr: "storyboard: \"x\": no such file or folder\n" }
+    expect run_command("in.json -o in.json").exit_code == 3
   })
 }

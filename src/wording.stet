@@ -2,7 +2,7 @@
 import unicode
 import ./frames { Card, Frame, Line }
 
-const max_columns = 40
+pub const max_columns = 40
 
 // Text that fits on one line of a box. A long one loses its middle, since ids differ at their ends.
 pub fn brief(text: Str, columns: Int = max_columns) -> Text {

@@ -19,10 +19,11 @@ expect_text() {
 }
 
 echo '{"snapshots":[{"objects":[{"id":"a"}]}]}' > in.json
-expect_exit 0 "$PROGRAM" in.json
+expect_exit 0 "$PROGRAM" in.json --out pictures
+expect_text pictures/step-001.svg "</svg>"
 expect_text out '1 unreachable'
 
-expect_exit 2 "$PROGRAM" missing
+expect_exit 2 "$PROGRAM" missing --out pictures
 expect_text err 'no such file or folder'
 
 expect_exit 0 "$PROGRAM" --help

@@ -1,0 +1,93 @@
+// Draws objects and variables.
+import markup
+import ./frames { Card, Frame, Line }
+import ./shapes { Structure }
+import ./stages { Rect, Stage, header_height, line_height }
+import ./wording { brief }
+
+const inset = 10
+
+pub fn draw(frame: Frame, structures: [Structure], stage: Stage) -> List<Html> {
+  var structure_of = Map<Text, Int>()
+  for index, structure in structures {
+    for id, _ in structure.links { structure_of[id] = index }
+  }
+
+  variables = frame.variables.map((name, line) => {
+    variable(name, line, frame, stage.rect(:variable(name), frame))
+  })
+
+  variables + frame.cards.map((id, card) => {
+    var shape = "lone", tag = ""
+    if structure_of.get(id) is some(index) {
+      shape = structures[index].shape.name
+      if structures[index].first() == id { tag = shape }
+    }
+
+    object(id, card, Role { shape, tag }, frame, stage.rect(:object(id), frame))
+  })
+}
+
+// Every member of a structure has its shape's color, and the first has its name as a tag.
+data Role { shape: Text, tag: Text }
+
+fn variable(name: Str, line: Line, frame: Frame, box: Rect) -> Html {
+  """
+    <g class="variable"><title>{name}</title>
+    {rect("body", box, box.height / 2)}
+    {field(name, line, frame, box, box.height / 2)}
+    {rect("outline", box, box.height / 2)}
+    </g>
+
+    """
+}
+
+fn object(id: Str, card: Card, role: Role, frame: Frame, box: Rect) -> Html {
+  var fields = List<Html>()
+  for name, line in card.lines {
+    y = box.y + header_height + fields.size * line_height
+    fields.push(field(name, line, frame, Rect { ..box, y, height: line_height }, 0))
+  }
+
+  reach = if card.is_reachable { "reachable" } else { "unreachable" }
+  left = box.x + inset
+  right = box.right() - inset
+  """
+    <g class="object {role.shape} {reach}"><title>{id}</title>
+    {rect("body", box, 3)}
+    {rect("header", Rect { ..box, height: header_height }, 3)}
+    {text("type", left, box.y + 17, card.type_name)}{text("tag", right, box.y + 17, role.tag)}
+    {text("id", left, box.y + 31, id)}{text("status", right, box.y + 31, wording.status(card))}
+    {fields}{rect("outline", box, 3)}
+    </g>
+
+    """
+}
+
+fn field(name: Str, line: Line, frame: Frame, box: Rect, radius: Int) -> Html {
+  var classes = "field"
+  if line.is_changed { classes += " changed" }
+  if line.value is none { classes += " removed" }
+  if frame.dangles(line) { classes += " dangling" }
+
+  highlight: Html = if line.is_changed { rect("highlight", box, radius) } else { "" }
+  baseline = box.y + box.height / 2 + 4
+  label = text("name", box.x + inset, baseline, name)
+  value = text("value", box.right() - inset, baseline, wording.value(line, frame))
+  "<g class=\"{classes}\">{highlight}{label}{value}</g>\n"
+}
+
+pub fn rect(class: Str, box: Rect, radius: Int) -> Html {
+  """
+    <rect class="{class}" x="{box.x}" y="{box.y}" width="{box.width}" height="{box.height}" rx="{radius}"/>
+    """
+}
+
+// Text that had to be shortened is kept whole in a tooltip.
+pub fn text(class: Str, x: Int, y: Int, words: Str, columns: Int = wording.max_columns) -> Html {
+  if words.is_empty() { return "" }
+
+  shown = brief(words, columns)
+  tooltip: Html = if shown == words { "" } else { "<title>{words}</title>" }
+  "<text class=\"{class}\" x=\"{x}\" y=\"{y}\">{tooltip}{shown}</text>"
+}
