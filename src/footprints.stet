@@ -12,7 +12,7 @@ pub type Footprints = Map<Item, Footprint>
 const padding = 3
 const min_object_width = 12
 const min_margin = 4
-const variable_margin = 2
+const variable_margin = 3
 const shape_tag_width = 5
 
 pub fn Footprint.span(self) -> Int { @width + 2 * @margin }

@@ -1,5 +1,8 @@
-// Which vertical lanes are in use in one frame. Rows and the channels between them alternate, and a
-// lane can be taken in each of them separately.
+// Where arrows run up and down in one frame. Rows and the channels between them alternate, and a
+// position can be taken in each of them separately. Positions count half lanes. Arrows keep to the
+// even ones, and only squeeze in between where a box's side is crowded.
+
+pub const per_lane = 2
 
 pub type Lanes { levels: List<List<Bool>> }
 
@@ -15,31 +18,41 @@ pub fn Levels.through(self, other: Levels) -> Levels {
 
 pub fn Lanes.new(rows: Int) -> Lanes { Lanes { levels: List.filled(2 * rows + 1, []) } }
 
-pub fn Lanes.is_free(self, lane: Int, levels: Levels) -> Bool {
-  lane >= 0
-    and @levels[levels.top..levels.bottom + 1].all(taken => lane >= taken.size or not taken[lane])
+pub fn Lanes.is_free(self, position: Int, levels: Levels) -> Bool {
+  @levels[levels.top..levels.bottom + 1].all(taken => position >= taken.size or not taken[position])
 }
 
-pub fn Lanes.occupy(edit self, lane: Int, levels: Levels) {
+pub fn Lanes.occupy(edit self, position: Int, levels: Levels) {
   for edit taken in @levels[levels.top..levels.bottom + 1] {
-    taken.grow_to(lane + 1, false)
-    taken[lane] = true
+    taken.grow_to(position + 1, false)
+    taken[position] = true
   }
 }
 
-// The free lane from `low` to `high` that's nearest to `wanted`, which is in that range.
-pub fn Lanes.nearest_free(self, wanted: Int, low: Int, high: Int, levels: Levels) -> Int? {
-  for distance in 0..=max(wanted - low, high - wanted) {
-    for lane in [wanted + distance, wanted - distance] {
-      if low <= lane <= high and @is_free(lane, levels) { return lane }
+// The positions to search, and the one to be near.
+pub data Search { wanted: Int, low: Int, high: Int }
+
+// Looks at `wanted`, and at the positions that are whole lanes away from it.
+pub fn Lanes.nearest_free(self, search: Search, levels: Levels) -> Int? {
+  Search { wanted, low, high } = search
+  for distance in 0..=max(wanted - low, high - wanted) by per_lane {
+    for position in [wanted + distance, wanted - distance] {
+      if low <= position <= high and @is_free(position, levels) { return position }
     }
   }
 
   none
 }
 
-// This lane and all to its right are free.
-pub fn Lanes.end(self, levels: Levels) -> Int {
-  @levels[levels.top..levels.bottom + 1].map(taken => taken.size).max()
-    else panic("there's a level")
+// The same between the lanes. If those are taken too, the arrow has to share the wanted one.
+pub fn Lanes.squeeze_in(self, search: Search, levels: Levels) -> Int {
+  @nearest_free(Search { ..search, wanted: search.wanted + 1 }, levels) else search.wanted
+}
+
+// The nearest free lane of all, which may be past the end of the rows.
+pub fn Lanes.detour(self, wanted: Int, levels: Levels) -> Int {
+  var high = wanted
+  for taken in @levels[levels.top..levels.bottom + 1] { high = max(high, taken.size + 1) }
+
+  @nearest_free(Search { wanted, low: 0, high }, levels) else panic("the last lane is free")
 }

@@ -2,7 +2,7 @@
 // Any other runs up or down in lanes between the boxes, and sideways in the channels between rows.
 import ./floor { Item }
 import ./frames { Frame }
-import ./lanes { Lanes, Levels, in_channel, in_row }
+import ./lanes { Lanes, Search, in_channel, in_row, per_lane }
 import ./plans { Plan }
 
 // `line` counts the source's fields from 0.
@@ -10,23 +10,28 @@ pub data Pointer { source: Item, field: Text, line: Int, target: Text }
 
 pub type Side = left | right | bottom
 
-// The part of an arrow that's in one channel, between two lanes. Tracks count from the top.
+// The part of an arrow that's in one channel, between two positions. Tracks count from the top.
 pub data Hop { channel: Int, from: Int, to: Int, track: Int = 0 }
 
 // An arrow with no hops is straight. `heading` is the way that it goes between its hops.
 pub data Route { pointer: Pointer, exit: Side, heading: Heading, hops: List<Hop> = [] }
 pub type Heading = up | down | level
 
-// A box without its margins, in lanes. `order` counts the boxes in reading order.
+// A box without its margins, in positions. `order` counts the boxes in reading order.
 data Place { row: Int, left: Int, right: Int, margin: Int, order: Int }
 
 fn Place.middle(self) -> Int { (@left + @right) / 2 }
+
+// How far arrows keep from a box's corners, and from its sides once they've turned.
+const clearance = 2 * per_lane
 
 pub fn find(frame: Frame, plan: Plan) -> List<Route> {
   places = locate(frame, plan)
   var lanes = Lanes(plan.rows)
   for _, place in places {
-    for lane in place.left - 1..=place.right + 1 { lanes.occupy(lane, in_row(place.row)) }
+    for position in place.left - clearance + 1..place.right + clearance {
+      lanes.occupy(position, in_row(place.row))
+    }
   }
 
   // Fields that are nearer to their channel get the inner lanes, so a box's arrows don't cross.
@@ -42,10 +47,13 @@ pub fn find(frame: Frame, plan: Plan) -> List<Route> {
     if not is_straight(route, frame, places) { leave(edit route, places, edit lanes) }
   }
 
+  var arrivals = Map<(Text, Int), Int>()
   for edit route in routes {
-    if not route.hops.is_empty() {
-      travel(edit route, places[:object(route.pointer.target)], edit lanes)
-    }
+    if route.hops.is_empty() { continue }
+
+    target = places[:object(route.pointer.target)]
+    travel(edit route, target, edit lanes)
+    arrive(edit route, target, edit lanes, edit arrivals)
   }
 
   routes
@@ -57,14 +65,9 @@ fn locate(frame: Frame, plan: Plan) -> Map<Item, Place> {
       .sorted_by(item => (plan.floor.spots[item].row, plan.floor.spots[item].left)) {
     spot = plan.floor.spots[item]
     size = plan.footprints[item]
-    left = spot.left + size.margin
-    places[item] = Place {
-      row: spot.row,
-      left,
-      right: left + size.width,
-      margin: size.margin,
-      order,
-    }
+    left = (spot.left + size.margin) * per_lane
+    right = left + size.width * per_lane
+    places[item] = Place { row: spot.row, left, right, margin: size.margin * per_lane, order }
   }
 
   places
@@ -121,70 +124,82 @@ fn is_straight(route: Route, frame: Frame, places: Map<Item, Place>) -> Bool {
 fn leave(edit route: Route, places: Map<Item, Place>, edit lanes: Lanes) {
   source = places[route.pointer.source]
   channel = if route.heading == :up { source.row } else { source.row + 1 }
-  beside = in_row(source.row).through(in_channel(channel))
-  aim = places[:object(route.pointer.target)].middle()
-  lane = match route.exit {
-    :bottom => attach(source, aim, channel, edit lanes)
-    :left => claim_or_share(
-      source.left - 2,
-      source.left - source.margin,
-      source.left - 2,
-      beside,
-      edit lanes,
-    )
-    :right => claim_or_share(
-      source.right + 2,
-      source.right + 2,
-      source.right + source.margin,
-      beside,
-      edit lanes,
-    )
+  levels = if route.exit == :bottom {
+    in_channel(channel)
+  } else {
+    in_row(source.row).through(in_channel(channel))
   }
 
-  route.hops.push(Hop { channel, from: lane, to: lane })
+  search = match route.exit {
+    :bottom => source.ports(places[:object(route.pointer.target)].middle())
+    :left => Search {
+      wanted: source.left - clearance,
+      low: source.left - source.margin,
+      high: source.left,
+    }
+    :right => Search {
+      wanted: source.right + clearance,
+      low: source.right,
+      high: source.right + source.margin,
+    }
+  }
+
+  position = lanes.nearest_free(search, levels) else lanes.squeeze_in(search, levels)
+  lanes.occupy(position, levels)
+  route.hops.push(Hop { channel, from: position, to: position })
 }
 
-// Passes the rows that are in the way, and ends at the target's top or bottom.
+// Passes the rows that are in the way, and only turns where it has to.
 fn travel(edit route: Route, target: Place, edit lanes: Lanes) {
   last_channel = if route.heading == :down { target.row } else { target.row + 1 }
   var hop = route.hops.pop() else panic("the route has left its box")
   while hop.channel != last_channel {
     next = if route.heading == :down { hop.channel + 1 } else { hop.channel - 1 }
     ahead = in_row(min(hop.channel, next)).through(in_channel(next))
-    if not lanes.is_free(hop.from, ahead) {
-      levels = ahead.through(in_channel(hop.channel))
-      hop.to = lanes.nearest_free(
-        target.middle(),
-        0,
-        max(lanes.end(levels), target.middle()),
-        levels,
-      ) else panic("the lane at the end is free")
-      lanes.occupy(hop.to, in_channel(hop.channel))
+    levels = ahead.through(in_channel(hop.channel))
+    if hop.from % per_lane != 0 or not lanes.is_free(hop.from, ahead) {
+      hop.to = lanes.detour(target.middle(), levels)
     }
 
-    lanes.occupy(hop.to, ahead)
+    lanes.occupy(hop.to, levels)
     route.hops.push(hop)
     hop = Hop { channel: next, from: hop.to, to: hop.to }
-  }
-
-  if not target.has_port(hop.from) {
-    hop.to = attach(target, target.middle(), hop.channel, edit lanes)
   }
 
   route.hops.push(hop)
 }
 
-// Arrows meet a box's top and bottom away from its corners.
-fn Place.has_port(self, lane: Int) -> Bool { @left + 2 <= lane <= @right - 2 }
+// Ends at the target's top or bottom. If that's full, the arrow joins another to the same object.
+// `arrivals` has where one met each target, in each channel.
+fn arrive(
+  edit route: Route,
+  target: Place,
+  edit lanes: Lanes,
+  edit arrivals: Map<(Text, Int), Int>,
+) {
+  edit hop = route.hops[route.hops.size - 1]
+  side = (route.pointer.target, hop.channel)
+  if not target.has_port(hop.from) {
+    search = target.ports(target.middle())
+    levels = in_channel(hop.channel)
+    hop.to = lanes.nearest_free(search, levels)
+      else arrivals.get(side)
+      else lanes.squeeze_in(search, levels)
+    lanes.occupy(hop.to, levels)
+  }
 
-fn attach(place: Place, aim: Int, channel: Int, edit lanes: Lanes) -> Int {
-  wanted = if place.has_port(aim) { aim } else { place.middle() }
-  claim_or_share(wanted, place.left + 2, place.right - 2, in_channel(channel), edit lanes)
+  arrivals[side] = hop.to
 }
 
-// If more arrows meet a box than it has lanes for, the rest join the one in the wanted lane.
-fn claim_or_share(wanted: Int, low: Int, high: Int, levels: Levels, edit lanes: Lanes) -> Int {
-  lane = lanes.nearest_free(wanted, low, high, levels) else wanted
-  lanes.occupy(lane, levels)
-  lane
+// Ports are the places on a box's top and bottom where arrows can meet it.
+fn Place.has_port(self, position: Int) -> Bool {
+  @left + clearance <= position <= @right - clearance
+}
+
+fn Place.ports(self, aim: Int) -> Search {
+  Search {
+    wanted: if @has_port(aim) { aim } else { @middle() },
+    low: @left + clearance,
+    high: @right - clearance,
+  }
 }

@@ -1,13 +1,19 @@
 // Turns a plan's rows and lanes into pixels. One stage serves every step.
 import ./floor { Item }
 import ./frames { Frame }
+import ./lanes
 import ./plans { Plan }
+import ./routes { Route }
+import ./tracks
 
-pub const lane_width = 8
+const lane_width = 8
+pub const position_width = lane_width / lanes.per_lane
 pub const header_height = 38
 pub const line_height = 22
 const variable_height = 26
-const channel_height = 36
+const track_pitch = 8
+const above_tracks = 18  // This leaves room for a corner and an arrowhead.
+const below_tracks = 12
 
 pub data Rect { x: Int, y: Int, width: Int, height: Int }
 
@@ -17,13 +23,15 @@ pub fn Rect.bottom(self) -> Int { @y + @height }
 // Channel n is the space above row n, and there's one more below the last row.
 pub type Stage {
   plan: Plan,
+  channel_tops: List<Int>,
   row_tops: List<Int>,
   pub readonly width: Int,
   pub readonly height: Int,
 }
 
-pub fn Stage.new(take plan: Plan, story: [Frame]) -> Stage {
-  var heights = List.filled(plan.rows, 0)
+// Each row and channel is as tall as it has to be in any step. `found` has each step's routes.
+pub fn Stage.new(take plan: Plan, story: [Frame], found: [List<Route>]) -> Stage {
+  var heights = List.filled(plan.rows + 1, 0)
   for frame in story {
     for item in frame.items() {
       edit height = heights[plan.floor.spots[item].row]
@@ -31,13 +39,27 @@ pub fn Stage.new(take plan: Plan, story: [Frame]) -> Stage {
     }
   }
 
-  var row_tops = List<Int>(), y = 0
-  for height in heights {
-    row_tops.push(y + channel_height)
-    y += channel_height + height
+  var channel_tops = List<Int>(), row_tops = List<Int>(), y = 0
+  for channel, track_count in tracks.count(found, plan.rows + 1) {
+    channel_tops.push(y)
+    y += above_tracks + max(track_count, 1) * track_pitch + below_tracks
+    row_tops.push(y)
+    y += heights[channel]
   }
 
-  Stage { row_tops, width: plan.width * lane_width, height: y + channel_height, plan }
+  // In a crowded step, arrows go around the ends of the rows.
+  var width = plan.width * lane_width
+  for step in found {
+    for route in step {
+      for hop in route.hops { width = max(width, hop.to * position_width) }
+    }
+  }
+
+  Stage { channel_tops, row_tops, width, height: y, plan }
+}
+
+pub fn Stage.track_y(self, channel: Int, track: Int) -> Int {
+  @channel_tops[channel] + above_tracks + track * track_pitch
 }
 
 pub fn Stage.rect(self, item: Item, frame: Frame) -> Rect {

@@ -2,15 +2,18 @@
 import ./families
 import ./frames { Frame }
 import ./plans
+import ./routes { Route }
+import ./tracks
 import ./shapes { Structure }
 import ./snapshots { Story }
 import ./stages { Stage }
 
-// `frames` and `structures` have an item for each step.
+// Each list has an item for each step.
 pub data Storyboard {
   title: Text,
   frames: List<Frame>,
   structures: List<List<Structure>>,
+  routes: List<List<Route>>,
   stage: Stage,
 }
 
@@ -18,6 +21,10 @@ pub fn Storyboard.new(story: Story) -> Storyboard {
   steps = frames.of_story(story)
   related = families.of_frames(steps)
   structures = steps.map(frame => shapes.recognize(frame, related))
-  stage = Stage(plans.plan(steps, structures), steps)
-  Storyboard { title: story.title, frames: steps, structures, stage }
+  plan = plans.plan(steps, structures)
+  var found = steps.map(frame => routes.find(frame, plan))
+  for edit step in found { tracks.assign(edit step) }
+
+  stage = Stage(plan, steps, found)
+  Storyboard { title: story.title, frames: steps, structures, routes: found, stage }
 }

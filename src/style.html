@@ -25,4 +25,9 @@ text { font: 13px "DejaVu Sans Mono", Menlo, Consolas, monospace; fill: #1f2933;
 .unreachable .body { fill: #fff6f6 } .unreachable .header { fill: #ffd6d6 }
 .unreachable .outline { stroke: #c81e1e; stroke-width: 1.75; stroke-dasharray: 6 4 }
 .unreachable .status { fill: #b01515 }
+.arrow { color: #3e4c59; fill: currentColor }
+.arrow path { fill: none; stroke: currentColor; stroke-width: 1.5 }
+.arrow.from_variable { color: #7482b3 }
+.arrow.lost { color: #d98080 } .arrow.lost path { stroke-dasharray: 5 3 }
+.arrow.changed { color: #e86a00 } .arrow.changed path { stroke-width: 2.75 }
 </style>
