@@ -28,11 +28,11 @@ fn file_name(step: Int, step_count: Int) -> Text {
 
 fn save_pictures(board: Storyboard, folder: Path) {
   io.make_folders(folder)
-  for step, frame in board.frames {
+  pictures.draw_each(board, (step, svg) => {
     name = file_name(step, board.frames.size)
-    io.save("{folder}/{name}", pictures.draw(board, step), durable: false)
-    Console.print("{name}: {summary.describe(frame, board.structures[step])}")
-  }
+    io.save("{folder}/{name}", svg, durable: false)
+    Console.print("{name}: {summary.describe(board.frames[step], board.structures[step])}")
+  })
 }
 
 fn main() -> u8 {

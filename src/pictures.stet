@@ -1,22 +1,31 @@
-// Draws one step as an SVG file.
+// Draws the steps as SVG files, all of one size.
 import markup
 import ./arrows
 import ./boxes
+import ./captions
 import ./storyboards { Storyboard }
 
 const style: Html = embed "style.html"
-const margin = 16
+const margin = 12
 
-pub fn draw(board: Storyboard, step: Int) -> Text {
-  width = board.stage.width + 2 * margin
-  height = board.stage.height
+// Passes each step's number and picture to `use`, one at a time.
+pub fn draw_each<E>(board: Storyboard, use: fn(Int, Text) fails E) {
+  width = max(board.stage.width + 2 * margin, captions.width(board))
+  for step in 0..board.frames.size { use(step, draw(board, step, width)) }
+}
+
+fn draw(board: Storyboard, step: Int, width: Int) -> Text {
+  frame = board.frames[step]
+  legend_top = captions.heading_height + board.stage.height
+  height = legend_top + captions.legend_height
   picture: Html = """
     <svg xmlns="http://www.w3.org/2000/svg" width="{width}" height="{height}" viewBox="0 0 {width} {height}">
     {style}<rect class="page" width="{width}" height="{height}"/>
-    <g transform="translate({margin} 0)">
-    {boxes.draw(board.frames[step], board.structures[step], board.stage)}
-    {arrows.draw(board.routes[step], board.frames[step], board.stage)}</g>
-    </svg>
+    {captions.heading(board, step, width)}
+    <g transform="translate({(width - board.stage.width) / 2} {captions.heading_height})">
+    {boxes.draw(frame, board.structures[step], board.stage)}
+    {arrows.draw(board.routes[step], frame, board.stage)}</g>
+    {captions.legend(legend_top, width)}</svg>
 
     """
   picture.xml()

@@ -4,8 +4,9 @@ import ./stages { Rect }
 import ./stories { Change }
 
 fn svgs(story: Story) -> List<Text> {
-  board = Storyboard(story)
-  List.filled_by(story.snapshots.size, step => draw(board, step))
+  var drawn = List<Text>()
+  draw_each(Storyboard(story), (_, svg) => drawn.push(svg))
+  drawn
 }
 
 fn between(text: Str, start: Str, end: Str) -> Str {
@@ -57,7 +58,11 @@ fn overlap(a: Rect, b: Rect) -> Bool {
 test "objects are drawn once, stay in place and cover nothing" (changes: List<Change>) {
   story = stories.generated(changes)
   var corners = Map<(Bool, Text), (Int, Int)>()
-  for step, svg in svgs(story) {
+  pictures = svgs(story)
+  for step, svg in pictures {
+    expect svg.lines()[0] == pictures[0].lines()[0]
+    expect between(svg, "translate(", ")") == between(pictures[0], "translate(", ")")
+
     drawn = drawn_boxes(svg)
     expect drawn.filter(box => box.is_object).map(box => box.name).sorted()
       == story.snapshots[step].objects.keys().sorted()
@@ -109,6 +114,20 @@ test "lost objects are marked until they're found again" {
   expect pictures.map(
     svg => drawn_boxes(svg).filter(box => box.is_lost).map(box => box.name).join("")
   ) == ["", "b", "b", "a"]
+}
+
+test "a frame says which step it is, and what's in it" {
+  var story = stories.written(["p>a a.l>b a.r>c b.l> c.l>", "p>a a.l>b a.r>b b.l> c.l>"])
+  story.title = "Bug 7"
+  story.snapshots[1].label = "after rotate()"
+  [first, second] = svgs(story) else panic("there are two steps")
+  expect [">Bug 7<", ">Step 1 of 2<", ">tree of 3<", "object tree"].all(
+    words => first.contains(words)
+  )
+  expect [">Step 2 of 2: after rotate()<", ">graph of 2<", ">1 change, 1 unreachable<"].all(
+    words => second.contains(words)
+  )
+  expect not second.contains(">tree") and not second.contains("object tree")
 }
 
 test "a debuggee's text can't become markup" {
