@@ -11,8 +11,9 @@ pub data Group {
   holder: Holder? = none,  // The object in an earlier group that this one is drawn below.
 }
 
-// A variable's name or an object's id, and each member that it points to in any step.
-pub data Holder { name: Text, targets: Set<Text> }
+// A variable's name or an object's id, and the members that it points to. A member is listed again
+// for each step, so that the holder can go nearest to where it points the longest.
+pub data Holder { name: Text, targets: List<Text> }
 
 // `structures` has each step's. A group comes after its holder's.
 pub fn gather(story: [Frame], structures: [List<Structure>]) -> List<Group> {
@@ -38,32 +39,32 @@ pub fn gather(story: [Frame], structures: [List<Structure>]) -> List<Group> {
 
   // A variable is drawn above the first group that it points to.
   for name, targets in variable_targets(story) {
-    home = group_of[targets.keys()[0]]
+    home = group_of[targets[0]]
     groups[home].variables.push(Holder {
       name,
-      targets: Set.of(targets.filter(id => group_of[id] == home).keys()),
+      targets: targets.filter(id => group_of[id] == home),
     })
   }
 
   hang(groups, group_of, object_targets(story))
 }
 
-fn variable_targets(story: [Frame]) -> Map<Text, Set<Text>> {
-  var targets = Map<Text, Set<Text>>()
+fn variable_targets(story: [Frame]) -> Map<Text, List<Text>> {
+  var targets = Map<Text, List<Text>>()
   for frame in story {
     for name, line in frame.variables {
-      if frame.target(line) is some(id) { targets.get_or_insert(name, Set()).add(id) }
+      if frame.target(line) is some(id) { targets.get_or_insert(name, []).push(id) }
     }
   }
 
   targets
 }
 
-fn object_targets(story: [Frame]) -> Map<Text, Set<Text>> {
-  var targets = Map<Text, Set<Text>>()
+fn object_targets(story: [Frame]) -> Map<Text, List<Text>> {
+  var targets = Map<Text, List<Text>>()
   for frame in story {
     for id, card in frame.cards {
-      targets.get_or_insert(id, Set())
+      targets.get_or_insert(id, [])
         .extend(card.lines.filter_map((_, line) => copy try frame.target(line)))
     }
   }
@@ -73,7 +74,7 @@ fn object_targets(story: [Frame]) -> Map<Text, Set<Text>> {
 
 // Searches breadth first, from the groups that no other points to, and then from those with
 // variables.
-fn hang(groups: [Group], group_of: Map<Text, Int>, targets: Map<Text, Set<Text>>) -> List<Group> {
+fn hang(groups: [Group], group_of: Map<Text, Int>, targets: Map<Text, List<Text>>) -> List<Group> {
   var pointed_to = Set<Int>()
   for id, ids in targets {
     pointed_to.extend(ids.map(target => group_of[target]).filter(index => index != group_of[id]))
@@ -87,8 +88,8 @@ fn hang(groups: [Group], group_of: Map<Text, Int>, targets: Map<Text, Set<Text>>
     _ = holders.get_or_insert(start, none)
     while done < holders.size {
       for id in groups[holders.key_at(done)].members {
-        for index, held in targets[id].keys().group_by(target => group_of[target]) {
-          _ = holders.get_or_insert(index, Holder { name: id, targets: Set.of(held) })
+        for index, held in targets[id].group_by(target => group_of[target]) {
+          _ = holders.get_or_insert(index, Holder { name: id, targets: held })
         }
       }
 

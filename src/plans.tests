@@ -19,6 +19,17 @@ test "variables, a header, its list and the payloads are in rows from the top do
   expect center(spots["y"]) == center(spots["b"]) and spots["a"].left < spots["b"].left
 }
 
+test "variables are in the order of where they mostly point" {
+  list = "a.n>b b.n>c c.n>"
+  spots = planned([
+    "cur>a head>a {list}",
+    "cur>b head>a {list}",
+    "cur>b head>a {list}",
+    "cur>b head>b {list}",
+  ])
+  expect spots["head"].left < spots["cur"].left
+}
+
 test "structures that never meet use the same space" {
   spots = planned(["a.n>b b.n>", "c.n>d d.n>"])
   expect spots["a"].left == spots["c"].left and spots["a"].row == spots["c"].row
