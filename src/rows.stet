@@ -8,6 +8,7 @@ pub type Cells = Map<Text, Cell>
 pub type Lives = Map<Text, Life>
 
 const usual_row_size = 6
+const largest_open_ring = 24
 
 // Rows that read from left to right, like text.
 pub fn chain(order: [Text], lives: Lives) -> Cells {
@@ -22,7 +23,7 @@ pub fn max_row_size(count: Int) -> Int { max(usual_row_size, count.isqrt()) }
 // A loop that runs clockwise from the top.
 pub fn ring(order: [Text], lives: Lives) -> Cells {
   (slots, count) = assign_slots(order, lives)
-  cells = loop_of(count)
+  cells = if count <= largest_open_ring { loop_of(count) } else { folded_loop_of(count) }
   Map.of(order, id => (id, cells[slots[id]]))
 }
 
@@ -47,6 +48,17 @@ fn loop_of(count: Int) -> List<Cell> {
   for i in reverse 0..side { cells.push(Cell { row: i + 1, column: 0 }) }
 
   cells
+}
+
+// A large loop would be mostly empty, so it winds back and forth. It aims for an even number of
+// rows, so as to end on the side where it began.
+fn folded_loop_of(count: Int) -> List<Cell> {
+  per_row = count.ceil_div(count.ceil_div(max_row_size(count)).round_up(2))
+  List.filled_by(count, slot => {
+    row = slot / per_row
+    place = if row % 2 == 0 { slot % per_row } else { per_row - 1 - slot % per_row }
+    Cell { row, column: place * 2 }
+  })
 }
 
 // Numbers the ids in order, and returns how many numbers that took. Ids that never meet may share

@@ -15,6 +15,11 @@ test "a ring runs clockwise" {
   expect sketch(ring(letters(6), together(letters(6)))) == [" a b", "f   c", " e d"]
 }
 
+test "a large ring is folded" {
+  expect sketch(ring(letters(26), together(letters(26))))
+    == ["a b c d e", "j i h g f", "k l m n o", "t s r q p", "u v w x y", "        z"]
+}
+
 test "a replacement takes the place of the node that it replaces" {
   var lives = Map<Text, Life>()
   lives["a"] = Life { first: 0, last: 1 }
