@@ -4,7 +4,9 @@
 
 pub const per_lane = 2
 
-pub type Lanes { levels: List<List<Bool>> }
+// Each level is a sparse set of bits, since a deep tree's picture is huge and mostly empty. `end`
+// is past every position that's taken.
+pub type Lanes { levels: List<Map<Int, u64>>, end: Int = 0 }
 
 // A run of rows and channels, from `top` to `bottom`.
 pub data Levels { top: Int, bottom: Int }
@@ -16,17 +18,22 @@ pub fn Levels.through(self, other: Levels) -> Levels {
   Levels { top: min(@top, other.top), bottom: max(@bottom, other.bottom) }
 }
 
-pub fn Lanes.new(rows: Int) -> Lanes { Lanes { levels: List.filled(2 * rows + 1, []) } }
+pub fn Lanes.new(rows: Int) -> Lanes { Lanes { levels: List.filled(2 * rows + 1, Map()) } }
+
+fn bit(position: Int) -> u64 { u64(1) << (position % 64) }
 
 pub fn Lanes.is_free(self, position: Int, levels: Levels) -> Bool {
-  @levels[levels.top..levels.bottom + 1].all(taken => position >= taken.size or not taken[position])
+  @levels[levels.top..levels.bottom + 1].all(
+    words => ((words.get(position / 64) else 0) & bit(position)) == 0
+  )
 }
 
 pub fn Lanes.occupy(edit self, position: Int, levels: Levels) {
-  for edit taken in @levels[levels.top..levels.bottom + 1] {
-    taken.grow_to(position + 1, false)
-    taken[position] = true
+  for edit words in @levels[levels.top..levels.bottom + 1] {
+    words.get_or_insert(position / 64, 0) |= bit(position)
   }
+
+  @end = max(@end, position + 1)
 }
 
 // The positions to search, and the one to be near.
@@ -51,8 +58,6 @@ pub fn Lanes.squeeze_in(self, search: Search, levels: Levels) -> Int {
 
 // The nearest free lane of all, which may be past the end of the rows.
 pub fn Lanes.detour(self, wanted: Int, levels: Levels) -> Int {
-  var high = wanted
-  for taken in @levels[levels.top..levels.bottom + 1] { high = max(high, taken.size + 1) }
-
+  high = max(wanted, @end + 1)
   @nearest_free(Search { wanted, low: 0, high }, levels) else panic("the last lane is free")
 }

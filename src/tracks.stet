@@ -1,26 +1,39 @@
 // Gives each sideways run of an arrow a track of its own in its channel.
 import ./routes { Heading, Hop, Route }
 
-// A hop takes the first track below all those that it overlaps.
 pub fn assign(edit found: List<Route>) {
-  var turns = List<(Int, Int)>()
+  var channels = Map<Int, List<(Int, Int)>>()
   for index, route in found {
     for at, hop in route.hops {
-      if hop.from != hop.to { turns.push((index, at)) }
+      if hop.from != hop.to { channels.get_or_insert(hop.channel, []).push((index, at)) }
     }
   }
 
-  turns.sort_by(((index, at)) => rank(found[index].hops[at], found[index].heading))
-  var depths = Map<Int, List<Int>>()
-  for (index, at) in turns {
-    edit hop = found[index].hops[at]
-    low = min(hop.from, hop.to)
-    high = max(hop.from, hop.to) + 1  // This keeps two runs on one track a lane apart.
-    edit used = depths.get_or_insert(hop.channel, [])
-    used.grow_to(high + 1, 0)
-    hop.track = used[low..high + 1].max() else panic("a turn has a length")
-    for position in low..=high { used[position] = hop.track + 1 }
+  for _, turns in channels {
+    ranked = turns.sorted_by(((index, at)) => rank(found[index].hops[at], found[index].heading))
+    for place, track in stack(ranked.map(((index, at)) => found[index].hops[at])) {
+      (index, at) = ranked[place]
+      found[index].hops[at].track = track
+    }
   }
+}
+
+// Each hop takes the first track below all the earlier ones that it overlaps.
+fn stack(hops: [Hop]) -> List<Int> {
+  // The extra position keeps two runs on one track a lane apart.
+  spans = hops.map(hop => (min(hop.from, hop.to), max(hop.from, hop.to) + 1))
+  ends = spans.flat_map(((low, high)) => [low, high]).sorted()
+  var depths = List.filled(ends.size, 0), chosen = List<Int>()
+  for (low, high) in spans {
+    edit covered =
+      depths[ends.partition_point(end => end < low)..ends.partition_point(end => end <= high)]
+    track = covered.max() else panic("a span covers its own ends")
+    for edit depth in covered { depth = track + 1 }
+
+    chosen.push(track)
+  }
+
+  chosen
 }
 
 // The order from the top in which arrows cross least. Those that turn back go first, inside each

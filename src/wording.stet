@@ -3,10 +3,20 @@ import unicode
 import ./frames { Card, Frame, Line }
 
 pub const max_columns = 40
+const end_bytes = 1000
 
 // Text that fits on one line of a box. A long one loses its middle, since ids differ at their ends.
 pub fn brief(text: Str, columns: Int = max_columns) -> Text {
-  pieces = unicode.graphemes(text).map(piece => visible(piece))
+  if text.size <= columns and text.bytes.all(byte => byte is ' '..='~') { return text }
+
+  // Only the ends of a huge string are worth reading.
+  ends = if text.size > 2 * end_bytes {
+    "{text.first_bytes(end_bytes)}…{text.last_bytes(end_bytes)}"
+  } else {
+    text
+  }
+
+  pieces = unicode.graphemes(ends).map(piece => visible(piece))
   if pieces.sum(piece => width(piece)) <= columns { return pieces.join("") }
 
   half = (columns - 1) / 2
@@ -51,5 +61,6 @@ test "long text keeps both of its ends" {
   expect brief("0123456789", 10) == "0123456789"
   expect brief("0123456789", 9) == "0123…6789"
   expect brief("日本語のテキスト", 9) == "日本…スト"
+  expect brief("<" + "x".repeat(5000) + ">", 5) == "<x…x>"
   expect brief("a\nb") == "a\u{FFFD}b"
 }
