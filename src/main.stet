@@ -33,6 +33,20 @@ fn save_pictures(board: Storyboard, folder: Path) {
     io.save("{folder}/{name}", svg, durable: false)
     Console.print("{name}: {summary.describe(board.frames[step], board.structures[step])}")
   })
+
+  // They could end up in a bug report with the new ones. But they're the user's, so they're only
+  // named.
+  saved = Set.of(List.filled_by(board.frames.size, step => file_name(step, board.frames.size)))
+  leftovers = io.list_names(folder).filter(name => is_picture_name(name) and not saved.has(name))
+  if leftovers.first() is some(first) {
+    io.print_error(
+      "storyboard: the folder still has {leftovers.size.with_noun("picture", "pictures")} from an earlier run, starting with {first}"
+    )
+  }
+}
+
+fn is_picture_name(name: Str) -> Bool {
+  name.strip_prefix("step-")?.strip_suffix(".svg")?.to_u64() is not none
 }
 
 fn main() -> u8 {

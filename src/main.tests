@@ -39,3 +39,15 @@ test "bad input exits with 1, a missing file with 2, and a failed save with 3" w
     expect run_command("in.json -o in.json").exit_code == 3
   })
 }
+
+test "pictures from a longer run are pointed out, and kept" with scenarios {
+  with_tool(() => {
+    expect run_command("in.json -o .").stderr == ""
+    expect run_command("-o .", input: `{"snapshots":[{}]}`) == CommandResult {
+      stdout: "step-001.svg: 0 changes\n",
+      stderr: "storyboard: the folder still has 1 picture from an earlier run, starting with step-002.svg\n",
+    }
+
+    expect read_file("step-002.svg") is not none
+  })
+}
