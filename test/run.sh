@@ -18,10 +18,35 @@ expect_text() {
   grep -qF -- "$2" "$1" || { echo "expected '$2' in $1, but got: $(cat "$1")"; exit 1; }
 }
 
-echo '{"snapshots":[{"objects":[{"id":"a"}]}]}' > in.json
-expect_exit 0 "$PROGRAM" in.json --out pictures
-expect_text pictures/step-001.svg "</svg>"
-expect_text out '1 unreachable'
+examples=$(dirname "$0")/../examples
+
+expect_exit 0 "$PROGRAM" "$examples/reverse.json" --out reverse
+diff - out <<END
+step-001.svg: chain of 4; 0 changes
+step-002.svg: chain of 3; 4 changes
+step-003.svg: 2 chains; 4 changes
+step-004.svg: 2 chains; 4 changes, 2 unreachable
+END
+expect_text reverse/step-004.svg '</svg>'
+
+expect_exit 0 "$PROGRAM" --out tree < "$examples/tree.json"
+diff - out <<END
+step-001.svg: tree of 7; 0 changes
+step-002.svg: tree of 8; 2 changes, 1 new
+step-003.svg: graph of 7; 2 changes, 1 unreachable
+step-004.svg: tree of 6; 2 changes, 1 freed, 1 unreachable, 1 dangling
+END
+
+expect_exit 0 "$PROGRAM" "$examples/ring.json" -o ring
+diff - out <<END
+step-001.svg: ring of 5; 0 changes
+step-002.svg: ring of 6; 3 changes, 1 new
+step-003.svg: graph of 6; 2 changes
+END
+
+echo '{"snapshots":[' > broken.json
+expect_exit 1 "$PROGRAM" broken.json --out broken
+test ! -e broken
 
 expect_exit 2 "$PROGRAM" missing --out pictures
 expect_text err 'no such file or folder'
