@@ -49,11 +49,20 @@ fn is_picture_name(name: Str) -> Bool {
   name.strip_prefix("step-")?.strip_suffix(".svg")?.to_u64() is not none
 }
 
+// The error's own message is meant for logs, and hides the names that came from the input.
+fn report_mistake(mistake: json.Error) -> u8 {
+  if mistake.path.is_empty() {
+    return io.report(1, "storyboard: the input {mistake.reason}")
+  }
+
+  io.report(1, "storyboard: {mistake.path}: {mistake.reason}")
+}
+
 fn main() -> u8 {
   options = cli.read<Options>("storyboard") catch e { return cli.report(e) }
   story = read_story(options.file) catch e {
     return match e {
-      json.Error(mistake) => io.report(1, "storyboard: {mistake}")
+      json.Error(mistake) => report_mistake(mistake)
       io.Error(reason) => io.report(2, "storyboard: {reason}")
     }
   }

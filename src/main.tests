@@ -33,6 +33,10 @@ test "bad input exits with 1, a missing file with 2, and a failed save with 3" w
       stderr: "storyboard: \"snapshots[0].objects[0].id\": must be an id: a number, or a string that isn't empty\n",
     }
 
+    expect run_command("-o out", input: `{"snapshots":[{"heap":[]}]}`).stderr
+      .contains("snapshots[0].heap")
+    expect run_command("-o out", input: "[,").stderr
+      .starts_with("storyboard: the input must be JSON")
     expect read_file("out/step-001.svg") is none
     expect run_command("x -o out")
       == CommandResult { exit_code: 2, stderr: "storyboard: \"x\": no such file or folder\n" }
