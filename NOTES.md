@@ -17,3 +17,20 @@
 4. Every field that changed since the previous step is highlighted, and no other field is.
 5. An object is marked unreachable exactly when no variable leads to it.
 6. Every arrow goes from its field to the object that the field points to, and through no box.
+
+## Other rules that a user would notice
+- Nothing is highlighted as changed or new in the first step.
+- A field or a variable that disappears is shown once more, struck out and highlighted. A freed
+  object is just gone, and is counted in the heading.
+- Values are compared as they're written, so 1 and 1.0 differ. The order of fields doesn't matter.
+- A pointer hasn't changed just because its target was freed. It's shown as dangling, with no arrow.
+- If an id changes its type, it's still the same object, and its fields are compared by name.
+- An object may be listed twice in a snapshot, but listings that disagree are refused. So are
+  unknown members, an empty id and an empty list of snapshots. Nothing is saved then.
+- Pointers from variables, from a header and from unreachable objects don't count as sharing.
+- A path that always follows the same field is a chain, even if its nodes are a tree's. An object
+  that points to itself is a ring of 1.
+- A doubly linked list runs along its first link field, unless that's named like `prev` or `back`.
+- All the pictures of a run have the same size. Objects that never exist together may share a place.
+- Text of more than 40 columns in a box, or 100 in the heading, loses its middle. A tooltip has it all.
+- Pictures of the same name are replaced. Others from an earlier run are kept, with a warning.
