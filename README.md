@@ -67,8 +67,8 @@ Proved, for every input:
 - That comparison never marks an object as unreachable if a variable leads to it.
 - A structure only passes the test for a tree if no two of its pointers have the same target, and no
   path leads from a member back to itself.
-- The plan has one spot for each box, and two boxes of a row never overlap in the steps planned for
-  both. A box's corner and width are worked out from its spot, and don't depend on the step.
+- No two spots in a row of the plan overlap in a step that's planned for both. A box's corner and
+  width are worked out from its one spot, and don't depend on the step.
 
 Only tested, mostly on generated stories and by reading the finished SVG:
 - The picture shows what was worked out: each object once, in its place, clear of the other boxes,

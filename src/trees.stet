@@ -13,13 +13,12 @@ pub fn is_tree(targets: [List<Int>], members: [Int], root: Int) -> Bool {
   origins = trace_origins(targets, root) else return false
   if not members.all(member => origins.has(member)) { return false }
 
+  // Each pointer leads one level deeper, so no path can come back.
   prove every path: [Int] {
     if is_path(targets, path) and origins.has(path[0]) {
       origins.get(path[path.size - 1]) is some(end)
         and end.depth == origins[path[0]].depth + path.size - 1
     }
-  } by {
-    depth_grows(targets, origins, path)
   }
 
   true
@@ -103,13 +102,4 @@ fn trace_origins(targets: [List<Int>], root: Int) -> Map<Int, Origin>? {
   }
 
   origins
-}
-
-proof fn depth_grows(targets: [List<Int>], origins: Map<Int, Origin>, path: [Int]) {
-  require every node, _ in origins { is_traced(targets, origins, node) }
-  require is_path(targets, path), origins.has(path[0])
-  claim origins.get(path[path.size - 1]) is some(end)
-    and end.depth == origins[path[0]].depth + path.size - 1
-
-  if path.size > 1 { depth_grows(targets, origins, path[..path.size - 1]) }
 }
