@@ -1,0 +1,136 @@
+// What a reader sees in a finished SVG. Nothing here looks at the snapshots or the plan.
+import ./elements { Element, only }
+import ./pictures
+import ./snapshots { Story }
+import ./stages { Rect }
+import ./storyboards { Storyboard }
+
+pub data Point { x: Int, y: Int }
+
+// A piece of text. The point is on its baseline, at the end that it's aligned to.
+pub data Label { shown: Text, tooltip: Text?, at: Point }
+
+// `marks` has the classes that set the field apart, in order.
+pub data DrawnField { name: Label?, value: Label, marks: List<Text>, highlight: Rect? }
+
+// `header` has the labels above an object's fields, by their classes.
+pub data DrawnBox {
+  name: Text,
+  is_object: Bool,
+  classes: List<Text>,
+  rect: Rect,
+  header: Map<Text, Label>,
+  fields: List<DrawnField>,
+}
+
+// The points are the start, the corners and the tip.
+pub data DrawnArrow { kind: Text, points: List<Point> }
+
+// Boxes and arrows are measured from `origin`, and have `area` to stay in.
+pub data Drawing {
+  page: Rect,
+  origin: Point,
+  area: Rect,
+  captions: List<Label>,
+  boxes: List<DrawnBox>,
+  arrows: List<DrawnArrow>,
+}
+
+pub fn Label.whole(self) -> Str { @tooltip else @shown }
+
+// JSON allows an empty name, which has no label.
+pub fn DrawnField.whole_name(self) -> Str { @name?.whole() else "" }
+
+pub fn Drawing.objects(self) -> List<DrawnBox> { @boxes.filter(box => box.is_object) }
+pub fn Drawing.variables(self) -> List<DrawnBox> { @boxes.filter(box => not box.is_object) }
+
+pub fn svgs(story: Story) -> List<Text> {
+  var drawn = List<Text>()
+  pictures.draw_each(Storyboard(story), (_, svg) => drawn.push(svg))
+  drawn
+}
+
+pub fn of_story(story: Story) -> List<Drawing> { svgs(story).map(svg => read(svg)) }
+
+pub fn read(svg: Str) -> Drawing {
+  root = elements.parse(svg)
+  page = Rect { x: 0, y: 0, width: root.number("width"), height: root.number("height") }
+  expect root.attributes["viewBox"] == "0 0 {page.width} {page.height}"
+
+  stage = only(root.children.filter(child => child.attributes.has("transform")))
+  origin = read_point(stage.attributes["transform"].trim_prefix("translate(").trim_suffix(")"))
+  [above, below] = root.with_class("rule").map(rule => read_rect(rule))
+    else panic("the heading and the legend are ruled off")
+  Drawing {
+    page,
+    origin,
+    area: Rect {
+      x: -origin.x,
+      y: above.y - origin.y,
+      width: page.width,
+      height: below.y - above.y,
+    },
+    captions: root.children
+      .flat_map(child => if child.has_class("key") { child.children } else { [child] })
+      .filter_map(child => if child.tag == "text" { read_label(child) } else { none }),
+    boxes: stage.children.filter(child => not child.has_class("arrow")).map(box => read_box(box)),
+    arrows: stage.with_class("arrow").map(arrow => read_arrow(arrow)),
+  }
+}
+
+fn read_point(text: Str) -> Point {
+  [x, y] =
+    text.replace(",", " ").words().filter_map(part => part.to_int()) else panic("it isn't a point")
+  Point { x, y }
+}
+
+fn read_rect(element: Element) -> Rect {
+  Rect {
+    x: element.number("x"),
+    y: element.number("y"),
+    width: element.number("width"),
+    height: element.number("height"),
+  }
+}
+
+fn read_label(element: Element) -> Label {
+  Label {
+    shown: element.text,
+    tooltip: element.with_tag("title").first()?.text,
+    at: Point { x: element.number("x"), y: element.number("y") },
+  }
+}
+
+fn read_box(element: Element) -> DrawnBox {
+  rect = read_rect(only(element.with_class("body")))
+  expect read_rect(only(element.with_class("outline"))) == rect
+  expect element.has_class("object") != element.has_class("variable")
+  DrawnBox {
+    name: only(element.with_tag("title")).text,
+    is_object: element.has_class("object"),
+    classes: element.classes(),
+    rect,
+    header: Map.of(element.with_tag("text"), text => (text.attributes["class"], read_label(text))),
+    fields: element.with_class("field").map(field => read_field(field)),
+  }
+}
+
+fn read_field(element: Element) -> DrawnField {
+  DrawnField {
+    name: element.with_class("name").first().map(name => read_label(name)),
+    value: read_label(only(element.with_class("value"))),
+    marks: element.classes().filter(class => class != "field").sorted(),
+    highlight: element.with_class("highlight").first().map(rect => read_rect(rect)),
+  }
+}
+
+fn read_arrow(element: Element) -> DrawnArrow {
+  commands = only(element.with_tag("path")).attributes["d"]
+  head = only(element.with_tag("polygon")).attributes["points"]
+  DrawnArrow {
+    kind: element.classes()[1],
+    points: commands.words().filter_map(word => {
+      if word[0] is 'M' | 'Q' { read_point(word[1..]) } else { none }
+    }) + [read_point(head.cut(' ').0)],
+  }
+}

@@ -1,0 +1,151 @@
+// The rules of NOTES.md, checked by comparing the finished pictures with the snapshots.
+import ./drawings { Drawing, DrawnArrow, DrawnBox, Point }
+import ./snapshots { Fields, Snapshot, Story }
+import ./stages { Rect }
+
+// `drawn` has a picture for each step.
+pub fn expect_all(story: Story, drawn: [Drawing]) {
+  expect drawn.size == story.snapshots.size
+  expect_boxes_stay(drawn)
+  for step, drawing in drawn {
+    before = story.snapshots[max(step - 1, 0)]
+    after = story.snapshots[step]
+    expect_boxes_once_and_apart(drawing, after)
+    expect_highlights(drawing, before, after)
+    expect_arrow_for_each_pointer(drawing, before, after)
+    expect_clear_arrows(drawing)
+  }
+}
+
+fn overlap(a: Rect, b: Rect) -> Bool {
+  a.x <= b.right() and b.x <= a.right() and a.y <= b.bottom() and b.y <= a.bottom()
+}
+
+fn is_within(inner: Rect, outer: Rect) -> Bool {
+  outer.x <= inner.x
+    and inner.right() < outer.right()
+    and outer.y <= inner.y
+    and inner.bottom() < outer.bottom()
+}
+
+fn expect_boxes_stay(drawn: [Drawing]) {
+  var places = Map<(Bool, Text), (Int, Int, Int)>()
+  for drawing in drawn {
+    expect drawing.page == drawn[0].page and drawing.origin == drawn[0].origin
+    for box in drawing.boxes {
+      place = (box.rect.x, box.rect.y, box.rect.width)
+      expect places.get_or_insert((box.is_object, box.name), place) == place
+    }
+  }
+}
+
+fn expect_boxes_once_and_apart(drawing: Drawing, snapshot: Snapshot) {
+  expect drawing.objects().map(box => box.name).sorted() == snapshot.objects.keys().sorted()
+  for index, box in drawing.boxes {
+    expect not drawing.boxes[..index].any(other => overlap(box.rect, other.rect))
+    expect is_within(box.rect, drawing.area)
+  }
+}
+
+fn differences(before: Fields, after: Fields) -> List<Text> {
+  Set.of(before.keys() + after.keys()).keys().filter(name => before.get(name) != after.get(name))
+}
+
+fn highlighted(box: DrawnBox) -> List<Text> {
+  box.fields.filter(field => field.highlight is not none).map(field => copy field.whole_name())
+}
+
+fn expect_highlights(drawing: Drawing, before: Snapshot, after: Snapshot) {
+  expect drawing.variables().flat_map(box => highlighted(box)).sorted()
+    == differences(before.variables, after.variables).sorted()
+  for box in drawing.objects() {
+    object = after.objects[box.name]
+    expect highlighted(box).sorted()
+      == differences((before.objects.get(box.name) else object).fields, object.fields).sorted()
+  }
+}
+
+// `owner` is none for a variable.
+data Pointer { owner: Text?, field: Text, target: Text, is_changed: Bool }
+
+fn box_at(drawing: Drawing, point: Point) -> DrawnBox {
+  dot = Rect { x: point.x, y: point.y, width: 0, height: 0 }
+  drawing.boxes.first_where(box => overlap(box.rect, dot)) else panic("an arrow ends at no box")
+}
+
+// A reader takes an arrow to belong to the line of text that it starts beside.
+fn pointer_shown(arrow: DrawnArrow, drawing: Drawing) -> Pointer {
+  start = arrow.points[0]
+  source = box_at(drawing, start)
+  target = box_at(drawing, arrow.points[arrow.points.size - 1])
+  expect target.is_object
+  field = source.fields.first_where(
+    field => not source.is_object or -12 <= start.y - field.value.at.y <= 4
+  ) else panic("an arrow starts at no field")
+  Pointer {
+    owner: if source.is_object { source.name } else { none },
+    field: field.whole_name(),
+    target: target.name,
+    is_changed: arrow.kind == "changed",
+  }
+}
+
+fn pointers_listed(owner: Text?, before: Fields, after: Fields, heap: Snapshot) -> List<Pointer> {
+  after.filter_map((field, value) => {
+    :pointer(target) = value else return none
+    if not heap.objects.has(target) { return none }
+    Pointer { owner, field, target, is_changed: before.get(field) != value }
+  })
+}
+
+fn expect_arrow_for_each_pointer(drawing: Drawing, before: Snapshot, after: Snapshot) {
+  var expected = pointers_listed(none, before.variables, after.variables, after)
+  for id, object in after.objects {
+    expected += pointers_listed(
+      id,
+      (before.objects.get(id) else object).fields,
+      object.fields,
+      after,
+    )
+  }
+
+  expect drawing.arrows.map(arrow => "{pointer_shown(arrow, drawing)}").sorted()
+    == expected.map(pointer => "{pointer}").sorted()
+}
+
+fn segments(arrow: DrawnArrow) -> List<Rect> {
+  List.filled_by(arrow.points.size - 1, at => {
+    (from, to) = (arrow.points[at], arrow.points[at + 1])
+    Rect {
+      x: min(from.x, to.x),
+      y: min(from.y, to.y),
+      width: (from.x - to.x).abs(),
+      height: (from.y - to.y).abs(),
+    }
+  })
+}
+
+fn inside(rect: Rect) -> Rect {
+  Rect { x: rect.x + 1, y: rect.y + 1, width: rect.width - 2, height: rect.height - 2 }
+}
+
+fn run_together(a: Rect, b: Rect) -> Bool { overlap(a, b) and (a.width == 0) == (b.width == 0) }
+
+fn expect_clear_arrows(drawing: Drawing) {
+  insides = drawing.boxes.map(box => inside(box.rect))
+  var earlier = List<(Rect, Point)>()
+  for arrow in drawing.arrows {
+    tip = arrow.points[arrow.points.size - 1]
+    for piece in segments(arrow) {
+      expect piece.width == 0 or piece.height == 0
+      expect is_within(piece, drawing.area)
+      expect insides.first_where(box => overlap(box, piece)) is none
+
+      // Arrows may only join if they end at the same point, since nobody can then be misled.
+      expect earlier.first_where(((other, end)) => end != tip and run_together(piece, other))
+        is none
+    }
+
+    earlier += segments(arrow).map(piece => (piece, tip))
+  }
+}
