@@ -41,6 +41,14 @@ pub fn Label.whole(self) -> Str { @tooltip else @shown }
 // JSON allows an empty name, which has no label.
 pub fn DrawnField.whole_name(self) -> Str { @name?.whole() else "" }
 
+pub fn DrawnField.labels(self) -> List<Label> {
+  if @name is some(name) { [name, @value] } else { [@value] }
+}
+
+pub fn DrawnBox.labels(self) -> List<Label> {
+  @header.values() + @fields.flat_map(field => field.labels())
+}
+
 pub fn Drawing.objects(self) -> List<DrawnBox> { @boxes.filter(box => box.is_object) }
 pub fn Drawing.variables(self) -> List<DrawnBox> { @boxes.filter(box => not box.is_object) }
 

@@ -17,6 +17,31 @@ test "lost objects are marked until they're found again" {
   }) == ["", "b", "b", "a"]
 }
 
+test "a picture shows each value, and what's new, removed or dangling" {
+  story = stories.written(["p>a q>b a.n=1 a.old=2 a.to>b b.n=1", "p>a a.n=5 a.to>b a.up>c c.to>"])
+  expect_rules(story)
+  expect drawings.of_story(story)[1].boxes
+      .map(box => { box.labels().map(label => label.shown).join(" ") })
+    == [
+      "p → a",
+      "q removed",
+      "Node chain a n 5 to dangling → b up → c old removed",
+      "Node c new to null",
+    ]
+}
+
+test "text loses its middle at 41 columns in a box and 101 in the heading, and gets a tooltip" {
+  extra = each(0, 1)
+  long = "<" + "x".repeat(38 + extra) + "&"
+  var story = stories.written(["{long}=1 {long}:{long} {long}.{long}={long}"])
+  story.title = "t".repeat(100 + extra)
+  expect_rules(story)
+  drawing = drawings.of_story(story)[0]
+  expect drawing.objects()[0].labels().count(label => label.tooltip is not none)
+    == if extra == 1 { 4 } else { 0 }
+  expect (drawing.captions[0].tooltip is not none) == (extra == 1)
+}
+
 test "a frame says which step it is, and what's in it" {
   var story = stories.written(["p>a a.l>b a.r>c b.l> c.l>", "p>a a.l>b a.r>b b.l> c.l>"])
   story.title = "Bug 7"

@@ -1,4 +1,5 @@
 // The rules of NOTES.md, checked by comparing the finished pictures with the snapshots.
+import ./contents
 import ./drawings { Drawing, DrawnArrow, DrawnBox, Point }
 import ./snapshots { Fields, Snapshot, Story }
 import ./stages { Rect }
@@ -11,6 +12,7 @@ pub fn expect_all(story: Story, drawn: [Drawing]) {
     before = story.snapshots[max(step - 1, 0)]
     after = story.snapshots[step]
     expect_boxes_once_and_apart(drawing, after)
+    contents.expect_true_to(drawing, story, step)
     expect_highlights(drawing, before, after)
     expect_arrow_for_each_pointer(drawing, before, after)
     expect_clear_arrows(drawing)
@@ -66,7 +68,7 @@ fn expect_highlights(drawing: Drawing, before: Snapshot, after: Snapshot) {
 }
 
 // `owner` is none for a variable.
-data Pointer { owner: Text?, field: Text, target: Text, is_changed: Bool }
+data Pointer { owner: Text?, field: Text, target: Text, kind: Text }
 
 fn box_at(drawing: Drawing, point: Point) -> DrawnBox {
   dot = Rect { x: point.x, y: point.y, width: 0, height: 0 }
@@ -86,29 +88,30 @@ fn pointer_shown(arrow: DrawnArrow, drawing: Drawing) -> Pointer {
     owner: if source.is_object { source.name } else { none },
     field: field.whole_name(),
     target: target.name,
-    is_changed: arrow.kind == "changed",
+    kind: arrow.kind,
   }
-}
-
-fn pointers_listed(owner: Text?, before: Fields, after: Fields, heap: Snapshot) -> List<Pointer> {
-  after.filter_map((field, value) => {
-    :pointer(target) = value else return none
-    if not heap.objects.has(target) { return none }
-    Pointer { owner, field, target, is_changed: before.get(field) != value }
-  })
 }
 
 fn expect_arrow_for_each_pointer(drawing: Drawing, before: Snapshot, after: Snapshot) {
-  var expected = pointers_listed(none, before.variables, after.variables, after)
-  for id, object in after.objects {
-    expected += pointers_listed(
-      id,
-      (before.objects.get(id) else object).fields,
-      object.fields,
-      after,
-    )
+  var expected = List<Pointer>()
+  for field, value in after.variables {
+    :pointer(target) = value else continue
+    kind = if before.variables.get(field) != value { "changed" } else { "from_variable" }
+    expected.push(Pointer { owner: none, field, target, kind })
   }
 
+  reachable = contents.reachable_ids(after)
+  for id, object in after.objects {
+    earlier = before.objects.get(id) else object
+    usual_kind = if reachable.has(id) { "plain" } else { "lost" }
+    for field, value in object.fields {
+      :pointer(target) = value else continue
+      kind = if earlier.fields.get(field) != value { "changed" } else { usual_kind }
+      expected.push(Pointer { owner: id, field, target, kind })
+    }
+  }
+
+  expected.retain(pointer => after.objects.has(pointer.target))
   expect drawing.arrows.map(arrow => "{pointer_shown(arrow, drawing)}").sorted()
     == expected.map(pointer => "{pointer}").sorted()
 }

@@ -1,0 +1,119 @@
+// Checks that a picture's words and marks are true of its snapshot. What to expect is worked out
+// from the snapshots alone, and not by the program's own comparison or wording.
+import unicode
+import ./drawings { Drawing, DrawnBox, DrawnField, Label }
+import ./snapshots { Fields, Snapshot, Story }
+
+pub fn expect_true_to(drawing: Drawing, story: Story, step: Int) {
+  before = story.snapshots[max(step - 1, 0)]
+  after = story.snapshots[step]
+  reachable = reachable_ids(after)
+
+  variables = drawing.variables()
+  expect variables.all(box => box.fields.map(field => copy field.whole_name()) == [box.name])
+  expect variables.flat_map(box => box.fields.map(field => seen(field)))
+    == expected_lines(before.variables, after.variables, after)
+
+  for box in drawing.objects() {
+    object = after.objects[box.name]
+    earlier = before.objects.get(box.name)
+    expect box.fields.map(field => seen(field))
+      == expected_lines((earlier else object).fields, object.fields, after)
+    expect header(box, "id") == box.name and header(box, "type") == object.type_name
+
+    is_lost = not reachable.has(box.name)
+    expect box.classes.has("unreachable") == is_lost
+    expect header(box, "status") == status(is_new: earlier is none, is_lost: is_lost)
+  }
+
+  for box in drawing.boxes {
+    for label in box.labels() { expect_shortened(label, 40) }
+  }
+
+  expect_heading(drawing, story, step)
+}
+
+// Goes over every object again until nothing more is found.
+pub fn reachable_ids(snapshot: Snapshot) -> Set<Text> {
+  var found = Set.of(targets(snapshot.variables, snapshot))
+  loop {
+    count = found.size
+    for id, object in snapshot.objects {
+      if found.has(id) { found.extend(targets(object.fields, snapshot)) }
+    }
+
+    if found.size == count { return found }
+  }
+}
+
+pub fn targets(fields: Fields, snapshot: Snapshot) -> List<Text> {
+  fields.values().filter_map(value => {
+    if value is :pointer(id) and snapshot.objects.has(id) { copy id } else { none }
+  })
+}
+
+data Line { name: Text, value: Text, marks: List<Text> }
+
+fn seen(field: DrawnField) -> Line {
+  Line { name: field.whole_name(), value: field.value.whole(), marks: field.marks }
+}
+
+// The fields that are there come in the order of their listing, and then those that were removed.
+fn expected_lines(before: Fields, after: Fields, heap: Snapshot) -> List<Line> {
+  present = after.map((name, value) => {
+    marks: List<Text> = if before.get(name) == value { [] } else { ["changed"] }
+    match value {
+      :null => Line { name, value: "null", marks }
+      :literal(text) => Line { name, value: text, marks }
+      :pointer(id) if heap.objects.has(id) => Line { name, value: "→ {id}", marks }
+      :pointer(id) => Line { name, value: "dangling → {id}", marks: marks + ["dangling"] }
+    }
+  })
+
+  removed = before.keys().filter(name => not after.has(name))
+  present + removed.map(name => Line { name, value: "removed", marks: ["changed", "removed"] })
+}
+
+fn header(box: DrawnBox, class: Str) -> Str { box.header.get(class)?.whole() else "" }
+
+table status(is_new: Bool, is_lost: Bool) -> Str {
+  false | false => ""
+  true  | false => "new"
+  false | true  => "unreachable"
+  true  | true  => "new, unreachable"
+}
+
+// Text is shown whole if it fits. If not, both of its ends are, and the tooltip has all of it.
+fn expect_shortened(label: Label, columns: Int) {
+  expect unicode.display_width(label.shown) <= columns
+  whole = label.tooltip else return
+  expect unicode.display_width(whole) > columns
+  (start, some(end)) = label.shown.cut_text("…") else panic("nothing shows that text is left out")
+  expect whole.starts_with(start) and whole.ends_with(end)
+  expect min(unicode.display_width(start), unicode.display_width(end)) >= columns / 2 - 2
+}
+
+fn expect_heading(drawing: Drawing, story: Story, step: Int) {
+  words = drawing.captions.map(label => copy label.whole())
+  label = story.snapshots[step].label
+  expect words[0] == if story.title == "" { "Memory snapshots" } else { story.title }
+  expect words[1]
+    == "Step {step + 1} of {story.snapshots.size}{if label == "" { "" } else { ": {label}" }}"
+  for caption in drawing.captions { expect_shortened(caption, 100) }
+
+  // The boxes have been checked, so the counts only have to agree with them.
+  marks = drawing.boxes.flat_map(box => box.fields.flat_map(field => field.marks))
+  changes = marks.count(mark => mark == "changed")
+  earlier_ids = story.snapshots[max(step - 1, 0)].objects.keys()
+  var events = "{changes} {if changes == 1 { "change" } else { "changes" }}"
+  for (word, count) in [
+    ("new", drawing.boxes.count(box => header(box, "status").starts_with("new"))),
+    ("freed", earlier_ids.count(id => not story.snapshots[step].objects.has(id))),
+    ("unreachable", drawing.boxes.count(box => box.classes.has("unreachable"))),
+    ("dangling", marks.count(mark => mark == "dangling")),
+  ] {
+    if count > 0 { events += ", {count} {word}" }
+  }
+
+  expect words.has(events)
+}
