@@ -31,6 +31,8 @@ pub fn expect_true_to(drawing: Drawing, story: Story, step: Int) {
   }
 
   expect_heading(drawing, story, step)
+  expect_true_trees(drawing, after)
+  expect_census(drawing)
 }
 
 // Goes over every object again until nothing more is found.
@@ -116,4 +118,57 @@ fn expect_heading(drawing: Drawing, story: Story, step: Int) {
   }
 
   expect words.has(events)
+}
+
+// Following every pointer from a box that's tagged as a tree meets nothing twice, and nothing else
+// has a tree's color.
+fn expect_true_trees(drawing: Drawing, snapshot: Snapshot) {
+  var in_trees = Set<Text>()
+  for root in drawing.objects().filter(box => header(box, "tag") == "tree") {
+    var met: List<Text> = [root.name], done = 0
+    while done < met.size {
+      for target in targets(snapshot.objects[met[done]].fields, snapshot) {
+        expect not met.has(target)
+        met.push(target)
+      }
+
+      done += 1
+    }
+
+    in_trees.extend(met)
+  }
+
+  colored = Set.of(drawing.objects().filter(box => box.classes.has("tree")).map(box => box.name))
+  expect in_trees.has_all(colored)
+
+  // Nor does a tree's node have two parents of its own type, unless one of them has been dropped.
+  reachable = reachable_ids(snapshot)
+  var children = Set<Text>()
+  for id, object in snapshot.objects {
+    for child in targets(object.fields, snapshot).filter(child => colored.has(child)) {
+      if snapshot.objects[child].type_name != object.type_name { continue }
+      if reachable.has(child) != reachable.has(id) { continue }
+
+      expect colored.has(id) and not children.has(child)
+      children.add(child)
+    }
+  }
+}
+
+// The heading names a shape exactly if some box is tagged with it, and counts what has its color.
+fn expect_census(drawing: Drawing) {
+  for shape in ["chain", "ring", "tree", "graph"] {
+    members = drawing.objects().filter(box => box.classes.has(shape))
+    count = drawing.objects().count(box => header(box, "tag") == shape)
+    expect members.count(box => header(box, "tag") == shape) == count
+    expect members.is_empty() == (count == 0)
+    expected: List<Text> = match count {
+      0 => []
+      1 => ["{shape} of {members.size}"]
+      else => ["{count} {shape}s"]
+    }
+
+    expect drawing.captions[2..].map(label => label.shown).filter(words => words.contains(shape))
+      == expected
+  }
 }

@@ -135,10 +135,19 @@ fn read_field(element: Element) -> DrawnField {
 fn read_arrow(element: Element) -> DrawnArrow {
   commands = only(element.with_tag("path")).attributes["d"]
   head = only(element.with_tag("polygon")).attributes["points"]
-  DrawnArrow {
-    kind: element.classes()[1],
-    points: commands.words().filter_map(word => {
-      if word[0] is 'M' | 'Q' { read_point(word[1..]) } else { none }
-    }) + [read_point(head.cut(' ').0)],
-  }
+  [tip, left, right] = head.words().map(word => read_point(word)) else panic("a head is a triangle")
+  base = Point { x: (left.x + right.x) / 2, y: (left.y + right.y) / 2 }
+  words = commands.words().list()
+  expect words[words.size - 1] == "L{base.x},{base.y}" and left != right
+
+  // A corner is rounded, so it's a curve's control point.
+  points = words.filter_map(word => if word[0] is 'M' | 'Q' { read_point(word[1..]) } else { none })
+  dot = only(element.with_tag("circle"))
+  expect points[0] == Point { x: dot.number("cx"), y: dot.number("cy") }
+  expect direction(base, tip) == direction(points[points.size - 1], tip)
+  DrawnArrow { kind: element.classes()[1], points: points + [tip] }
+}
+
+fn direction(from: Point, to: Point) -> (Int, Int) {
+  ((to.x - from.x).sign(), (to.y - from.y).sign())
 }

@@ -56,6 +56,16 @@ test "a frame says which step it is, and what's in it" {
   expect not second.contains(">tree") and not second.contains("object tree")
 }
 
+test "the rules hold however five pointers join three nodes" {
+  ends = ["", "a", "b", "c"]
+  from_a = "a.l>{each(ends)} a.r>{each(ends)}"
+  for rest in 0..64 {
+    expect_rules(stories.written([
+      "p>a {from_a} b.l>{ends[rest % 4]} b.r>{ends[rest / 4 % 4]} c.l>{ends[rest / 16]}",
+    ]))
+  }
+}
+
 test "a debuggee's text can't become markup" {
   svg = svgs(stories.written(["a.<i>=<script>&\u{1} a:</svg>"]))[0]
   expect svg.contains("&lt;script&gt;&amp;") and svg.count("</svg>") == 1

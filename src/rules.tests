@@ -1,6 +1,7 @@
 // The rules of NOTES.md, checked by comparing the finished pictures with the snapshots.
+import unicode
 import ./contents
-import ./drawings { Drawing, DrawnArrow, DrawnBox, Point }
+import ./drawings { Drawing, DrawnArrow, DrawnBox, Label, Point }
 import ./snapshots { Fields, Snapshot, Story }
 import ./stages { Rect }
 
@@ -13,6 +14,7 @@ pub fn expect_all(story: Story, drawn: [Drawing]) {
     after = story.snapshots[step]
     expect_boxes_once_and_apart(drawing, after)
     contents.expect_true_to(drawing, story, step)
+    for box in drawing.boxes { expect_legible(box) }
     expect_highlights(drawing, before, after)
     expect_arrow_for_each_pointer(drawing, before, after)
     expect_clear_arrows(drawing)
@@ -46,6 +48,40 @@ fn expect_boxes_once_and_apart(drawing: Drawing, snapshot: Snapshot) {
   for index, box in drawing.boxes {
     expect not drawing.boxes[..index].any(other => overlap(box.rect, other.rect))
     expect is_within(box.rect, drawing.area)
+  }
+}
+
+// The room that a label takes. A monospaced letter is about 0.6 of its font's size wide.
+fn ink(label: Label, font_size: Int, ends_at_point: Bool = false) -> Rect {
+  width = unicode.display_width(label.shown) * font_size * 6 / 10
+  Rect {
+    x: if ends_at_point { label.at.x - width } else { label.at.x },
+    y: label.at.y - font_size + 3,
+    width,
+    height: font_size - 1,
+  }
+}
+
+// The words are inside their box and clear of each other, and a highlight is behind just its field.
+fn expect_legible(box: DrawnBox) {
+  var inks = box.header.map((class, label) => {
+    ink(label, if class == "type" { 13 } else { 11 }, class is "tag" | "status")
+  })
+
+  for field in box.fields {
+    inks.push(ink(field.value, 13, ends_at_point: true))
+    if field.name is some(name) { inks.push(ink(name, 13)) }
+  }
+
+  for index, words in inks {
+    expect is_within(words, box.rect) and not inks[..index].any(other => overlap(words, other))
+  }
+
+  for field in box.fields {
+    highlight = field.highlight else continue
+    expect is_within(inside(highlight), box.rect)
+    expect inks.count(words => overlap(words, highlight)) == field.labels().size
+    expect is_within(ink(field.value, 13, ends_at_point: true), highlight)
   }
 }
 
