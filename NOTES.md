@@ -8,6 +8,9 @@
   a graph. So is a tree in which two nodes share a payload.
 - **Is an id that comes back the same object?** An allocator may have reused the address, or the
   debugger may have left the object out. It gets its old position, and is marked as new.
+- **Should a later step change what an earlier one is called?** Nodes are told from headers and
+  payloads by looking at all the steps. So if `next` ever points to a payload, payloads count as
+  nodes in every step, and a list that has them is then called a tree or a graph.
 - **Are the fields of a new object changed?** We say no, since they had no earlier value.
 
 ## Rules that must always hold

@@ -1,6 +1,8 @@
 // These tests read the finished SVG, and compare it with the snapshots.
 import ./drawings { svgs }
+import ./heaps
 import ./rules
+import ./sessions { Kind, Recipe }
 import ./snapshots { Story }
 import ./stories { Change }
 
@@ -8,6 +10,35 @@ fn expect_rules(story: Story) { rules.expect_all(story, drawings.of_story(story)
 
 test "the pictures of a small heap keep every rule" (changes: List<Change>) {
   expect_rules(stories.generated(changes))
+}
+
+// The pictures are drawn from the JSON, and compared with heaps that the parser never saw.
+fn expect_session(recipe: Recipe) {
+  session = sessions.generated(recipe)
+  title = session[1].label
+  drawn = drawings.of_story(snapshots.parse(heaps.to_json(title, session)))
+  rules.expect_all(Story { title, snapshots: session.map(heap => heap.snapshot()) }, drawn)
+
+  // A stray pointer in a later step can make a header or a payload count as a node, so the first
+  // step is drawn alone for this.
+  alone = drawings.of_story(snapshots.parse(heaps.to_json(title, session[..1])))
+  expect alone[0].captions[2].shown == "{recipe.kind.shape} of {recipe.size}"
+}
+
+test "the pictures of a debugging session keep every rule" (recipe: Recipe) {
+  expect_session(recipe)
+}
+
+test "they do for the largest of each kind, and where rows wrap and rings fold" {
+  size = each(7, 24, 25, 70)
+  is_busy = size != 24
+  expect_session(Recipe {
+    kind: each(Kind.all),
+    size,
+    has_header: is_busy,
+    has_payloads: is_busy,
+    is_wordy: is_busy,
+  })
 }
 
 test "lost objects are marked until they're found again" {
