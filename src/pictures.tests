@@ -1,4 +1,5 @@
 // These tests read the finished SVG, and compare it with the snapshots.
+import random
 import ./drawings { svgs }
 import ./heaps
 import ./rules
@@ -111,4 +112,46 @@ test "arrows stay clear around a hub, and in a dense graph" {
   hub = List.filled_by(60, n => "n{n}.next>n{n + 1} n{n}.owner>hub").join(" ")
   dense = List.filled_by(90, n => "n{n / 3}.f{n % 3}>n{n * n % 29}").join(" ")
   expect_rules(stories.written([each("hub:List {hub}", dense)]))
+}
+
+type Few = Int where 1 <= it <= 12
+
+// A few objects and variables, with so many pointers that the lanes beside the boxes run out.
+fn crowded(count: Few, seed: u32) -> Story {
+  var rng = random.new(seed), words = List<Text>()
+  for source in 0..count {
+    words.push("n{source}:T{rng.below(2)}")
+    favorite = rng.below(count)
+    for field in 0..[1, 2, 12, 40][rng.below(4)] {
+      target = if rng.chance(0.5) { favorite } else { rng.below(count) }
+      words.push("n{source}.f{field}>n{target}")
+    }
+  }
+
+  for variable in 0..rng.below(12) { words.push("v{variable}>n{rng.below(count)}") }
+
+  moves = List.filled_by(6, variable => "v{variable}>n{rng.below(count)}")
+  stories.written([words.join(" "), (words + moves).join(" ")])
+}
+
+test "arrows stay clear where boxes have dozens of pointers" (count: Few, seed: u32) {
+  expect_rules(crowded(count, seed))
+}
+
+type Steps = Int where 10 <= it <= 40
+
+test "boxes that reuse a place never meet, as a queue creeps along" (steps: Steps, seed: u32) {
+  var rng = random.new(seed), snapshots = List<Text>(), first = 0, last = 0
+
+  // As with an allocator, an id may come back.
+  ids = rng.between(12, 60)
+  for _ in 0..steps {
+    last += rng.below(3)
+    first = (first + rng.below(3)).clamp(last - 10, last)
+    nodes =
+      List.filled_by(last - first, at => "n{(first + at) % ids}.next>n{(first + at + 1) % ids}")
+    snapshots.push("head>n{first % ids} {nodes.join(" ")} n{last % ids}.next>")
+  }
+
+  expect_rules(stories.written(snapshots.map(words => words[..])))
 }
