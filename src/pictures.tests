@@ -114,6 +114,23 @@ test "arrows stay clear around a hub, and in a dense graph" {
   expect_rules(stories.written([each("hub:List {hub}", dense)]))
 }
 
+// An object's pointers, as runs of a target and how many fields in a row point to it.
+fn fan(id: Str, runs: [(Text, Int)]) -> Text {
+  targets = runs.flat_map(((target, count)) => List.filled(count, target))
+  List.filled_by(targets.size, at => "{id}.f{at}>{targets[at]}").join(" ")
+}
+
+test "an arrow gets a port of its own, even where others fill every lane below its target" {
+  words = [
+    "v0>n10 n0.f0>n6 n1.f0>n5",
+    fan("n2", [("n1", 1), ("n3", 31)]),
+    fan("n3", [("n5", 5), ("n0", 1), ("n5", 17), ("n8", 1), ("n9", 1)]),
+    fan("n5", [("n7", 1), ("n5", 11)]),
+    "n6.f0>n2 n7:Node n8:Node n9:Node n10.f0>n1",
+  ]
+  expect_rules(stories.written([words.join(" ")]))
+}
+
 type Few = Int where 1 <= it <= 12
 
 // A few objects and variables, with so many pointers that the lanes beside the boxes run out.

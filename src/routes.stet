@@ -22,6 +22,9 @@ data Place { row: Int, left: Int, right: Int, margin: Int, order: Int }
 
 fn Place.middle(self) -> Int { (@left + @right) / 2 }
 
+// For each target and channel, where an arrow last met it, or else the port that's kept for one.
+type Arrivals = Map<(Text, Int), Int>
+
 // How far arrows keep from a box's corners, and from its sides once they've turned.
 const clearance = 2 * per_lane
 
@@ -42,12 +45,16 @@ pub fn find(frame: Frame, plan: Plan) -> List<Route> {
     -route.pointer.line
   })
 
+  var arrivals = Map<(Text, Int), Int>()
+  for route in routes {
+    if not is_straight(route, frame, places) { keep_port(route, places, edit lanes, edit arrivals) }
+  }
+
   // An arrow has to leave next to its box, so all of them do that before any passes by.
   for edit route in routes {
     if not is_straight(route, frame, places) { leave(edit route, places, edit lanes) }
   }
 
-  var arrivals = Map<(Text, Int), Int>()
   for edit route in routes {
     if route.hops.is_empty() { continue }
 
@@ -119,6 +126,18 @@ fn is_straight(route: Route, frame: Frame, places: Map<Item, Place>) -> Bool {
     and pointer.line < frame.cards[pointer.target].lines.size
 }
 
+// Arrows that leave a crowded box could take every port of a box across the channel. So one is kept
+// beforehand, between the lanes, on each side that an arrow will arrive at.
+fn keep_port(route: Route, places: Map<Item, Place>, edit lanes: Lanes, edit arrivals: Arrivals) {
+  target = places[:object(route.pointer.target)]
+  channel = last_channel(route, target)
+  if arrivals.has((route.pointer.target, channel)) { return }
+
+  spare = lanes.squeeze_in(target.ports(target.middle()), in_channel(channel))
+  lanes.occupy(spare, in_channel(channel))
+  arrivals[(route.pointer.target, channel)] = spare
+}
+
 // Starts the first hop. An arrow to the same row goes below it, since variables' arrows come from
 // above.
 fn leave(edit route: Route, places: Map<Item, Place>, edit lanes: Lanes) {
@@ -149,11 +168,14 @@ fn leave(edit route: Route, places: Map<Item, Place>, edit lanes: Lanes) {
   route.hops.push(Hop { channel, from: position, to: position })
 }
 
+fn last_channel(route: Route, target: Place) -> Int {
+  if route.heading == :down { target.row } else { target.row + 1 }
+}
+
 // Passes the rows that are in the way, and only turns where it has to.
 fn travel(edit route: Route, target: Place, edit lanes: Lanes) {
-  last_channel = if route.heading == :down { target.row } else { target.row + 1 }
   var hop = route.hops.pop() else panic("the route has left its box")
-  while hop.channel != last_channel {
+  while hop.channel != last_channel(route, target) {
     next = if route.heading == :down { hop.channel + 1 } else { hop.channel - 1 }
     ahead = in_row(min(hop.channel, next)).through(in_channel(next))
     levels = ahead.through(in_channel(hop.channel))
@@ -169,22 +191,15 @@ fn travel(edit route: Route, target: Place, edit lanes: Lanes) {
   route.hops.push(hop)
 }
 
-// Ends at the target's top or bottom. If that's full, the arrow joins another to the same object.
-// `arrivals` has where one met each target, in each channel.
-fn arrive(
-  edit route: Route,
-  target: Place,
-  edit lanes: Lanes,
-  edit arrivals: Map<(Text, Int), Int>,
-) {
+// Ends at the target's top or bottom. If that's full, the arrow joins another to the same object,
+// or takes the port that was kept.
+fn arrive(edit route: Route, target: Place, edit lanes: Lanes, edit arrivals: Arrivals) {
   edit hop = route.hops[route.hops.size - 1]
   side = (route.pointer.target, hop.channel)
   if not target.has_port(hop.from) {
     search = target.ports(target.middle())
     levels = in_channel(hop.channel)
-    hop.to = lanes.nearest_free(search, levels)
-      else arrivals.get(side)
-      else lanes.squeeze_in(search, levels)
+    hop.to = lanes.nearest_free(search, levels) else arrivals[side]
     lanes.occupy(hop.to, levels)
   }
 
