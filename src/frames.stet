@@ -1,4 +1,6 @@
 // What each step shows: its snapshot, what has changed since the one before, and what's been lost.
+part proofs/frames
+
 import graph
 import ./floor { Item }
 import ./snapshots { Fields, Snapshot, Story, Value }
@@ -30,19 +32,51 @@ pub fn Frame.target(self, line: Line) -> Str? {
 
 pub fn Frame.dangles(self, line: Line) -> Bool { line.pointee() is some(id) and not @cards.has(id) }
 
-// The first step is compared with itself, so nothing in it is new or changed.
 pub fn of_story(story: Story) -> List<Frame> {
+  claim are_frames_of(result, story)
+
   List.filled_by(
     story.snapshots.size,
     step => compare(story.snapshots[max(step - 1, 0)], story.snapshots[step]),
   )
 }
 
+// The first step is compared with itself, so nothing in it is new or changed.
+pub spec fn are_frames_of(frames: [Frame], story: Story) -> Bool {
+  frames.size == story.snapshots.size and every step, frame in frames {
+    is_frame_of(frame, story.snapshots[if step == 0 { 0 } else { step - 1 }], story.snapshots[step])
+  }
+}
+
+spec fn is_frame_of(frame: Frame, before: Snapshot, after: Snapshot) -> Bool {
+  (every id: Text { frame.cards.has(id) == after.objects.has(id) })
+    and shows_changes(frame.variables, before.variables, after.variables)
+    and (every id, card in frame.cards { is_card_of(card, id, before, after) })
+    and every id, card in frame.cards { card.is_reachable == is_led_to(id, after) }
+}
+
+// Some variable leads to the id, by a trail of pointers.
+spec fn is_led_to(id: Text, snapshot: Snapshot) -> Bool {
+  any trail: Trail { leads_to(trail.ids, id, snapshot) }
+}
+
+spec data Trail { ids: List<Text> }
+
+spec fn leads_to(trail: [Text], id: Text, snapshot: Snapshot) -> Bool {
+  trail.size > 0
+    and points_to(snapshot.variables, trail[0])
+    and trail[trail.size - 1] == id
+    and every at in 1..trail.size {
+      snapshot.objects.get(trail[at - 1]) is some(object) and points_to(object.fields, trail[at])
+    }
+}
+
+spec fn points_to(fields: Fields, id: Text) -> Bool {
+  any _, value in fields { value is :pointer(target) and target == id }
+}
+
 fn compare(before: Snapshot, after: Snapshot) -> Frame {
-  // There's a card for each object, and for nothing else.
-  claim every id: Text { result.cards.has(id) == after.objects.has(id) }
-  claim shows_changes(result.variables, before.variables, after.variables)
-  claim every id, card in result.cards { is_card_of(card, id, before, after) }
+  claim is_frame_of(result, before, after)
 
   // Nothing that's still in use is marked as unreachable.
   claim keeps_pointees(result.cards, after.variables)
@@ -133,14 +167,32 @@ fn compare_fields(before: Fields, after: Fields) -> Lines {
 }
 
 fn reachable_ids(snapshot: Snapshot) -> Set<Text> {
-  claim holds_pointees(result, snapshot.variables)
-  claim every id, object in snapshot.objects {
-    if result.has(id) { holds_pointees(result, object.fields) }
-  }
+  claim is_closed(result, snapshot)
+  claim every id: Text { result.has(id) == is_led_to(id, snapshot) }
 
-  graph.reachable(pointees(snapshot.variables), id => {
+  found = graph.reachable(pointees(snapshot.variables), id => {
     if snapshot.objects.get(id) is some(object) { pointees(object.fields) } else { [] }
   })
+
+  prove is_closed(found, snapshot)
+  prove is_search(found.keys(), snapshot)
+  prove every at in 0..found.size { is_led_to(found.keys()[at], snapshot) } by {
+    search_follows_trails(found.keys(), at, snapshot)
+  }
+
+  prove every id: Text {
+    if is_led_to(id, snapshot) { found.has(id) }
+  } by {
+    closed_set_holds_trails(found, id, snapshot)
+  }
+
+  found
+}
+
+spec fn is_closed(ids: Set<Text>, snapshot: Snapshot) -> Bool {
+  holds_pointees(ids, snapshot.variables) and every id, object in snapshot.objects {
+    if ids.has(id) { holds_pointees(ids, object.fields) }
+  }
 }
 
 spec fn holds_pointees(ids: Set<Text>, fields: Fields) -> Bool {
@@ -150,9 +202,7 @@ spec fn holds_pointees(ids: Set<Text>, fields: Fields) -> Bool {
 }
 
 fn pointees(fields: Fields) -> List<Text> {
-  claim every _, value in fields {
-    if value is :pointer(id) { result.has(id) }
-  }
+  claim every id: Text { result.has(id) == points_to(fields, id) }
 
   fields.filter_map((_, value) => if value is :pointer(id) { copy id } else { none })
 }

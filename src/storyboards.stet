@@ -18,6 +18,8 @@ pub data Storyboard {
 }
 
 pub fn Storyboard.new(story: Story) -> Storyboard {
+  claim frames.are_frames_of(result.frames, story)
+
   steps = frames.of_story(story)
   related = families.of_frames(steps)
   structures = steps.map(frame => shapes.recognize(frame, related))
