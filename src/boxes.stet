@@ -1,35 +1,42 @@
 // Draws objects and variables.
 import markup
 import ./frames { Card, Frame, Line }
-import ./shapes { Structure }
+import ./shapes { Shape, Structure }
 import ./stages { Rect, Stage, header_height, line_height }
 import ./wording { brief }
 
 const inset = 10
 
 pub fn draw(frame: Frame, structures: [Structure], stage: Stage) -> List<Html> {
-  var structure_of = Map<Text, Int>()
-  for index, structure in structures {
-    for id, _ in structure.links { structure_of[id] = index }
-  }
+  proved require shapes.are_trees_sound(structures, frame)
 
+  roles = roles_in(structures)
   variables = frame.variables.map((name, line) => {
     variable(name, line, frame, stage.rect(:variable(name), frame))
   })
 
   variables + frame.cards.map((id, card) => {
-    var shape = "lone", tag = ""
-    if structure_of.get(id) is some(index) {
-      shape = structures[index].shape.name
-      if structures[index].first() == id { tag = shape }
-    }
-
-    object(id, card, Role { shape, tag }, frame, stage.rect(:object(id), frame))
+    object(id, card, roles.get(id), frame, stage.rect(:object(id), frame))
   })
 }
 
 // Every member of a structure has its shape's color, and the first has its name as a tag.
-data Role { shape: Text, tag: Text }
+data Role { shape: Shape, is_first: Bool }
+
+fn roles_in(structures: [Structure]) -> Map<Text, Role> {
+  claim every id, role in result {
+    any structure in structures { structure.shape == role.shape and structure.links.has(id) }
+  }
+
+  var roles = Map<Text, Role>()
+  for structure in structures {
+    for id, _ in structure.links {
+      roles[id] = Role { shape: structure.shape, is_first: id == structure.first() }
+    }
+  }
+
+  roles
+}
 
 fn variable(name: Str, line: Line, frame: Frame, box: Rect) -> Html {
   """
@@ -42,21 +49,30 @@ fn variable(name: Str, line: Line, frame: Frame, box: Rect) -> Html {
     """
 }
 
-fn object(id: Str, card: Card, role: Role, frame: Frame, box: Rect) -> Html {
+fn object(id: Str, card: Card, role: Role?, frame: Frame, box: Rect) -> Html {
+  // A box is only colored or tagged as a tree's if it's in one, in this very frame.
+  proved require if role?.shape == :tree {
+    any structure: Structure {
+      structure.links.has(id) and shapes.is_tree_in(structure.links.keys(), frame)
+    }
+  }
+
   var fields = List<Html>()
   for name, line in card.lines {
     y = box.y + header_height + fields.size * line_height
     fields.push(field(name, line, frame, Rect { ..box, y, height: line_height }, 0))
   }
 
+  shape = role?.shape.name else "lone"
+  tag = if role?.is_first == true { shape } else { "" }
   reach = if card.is_reachable { "reachable" } else { "unreachable" }
   left = box.x + inset
   right = box.right() - inset
   """
-    <g class="object {role.shape} {reach}"><title>{id}</title>
+    <g class="object {shape} {reach}"><title>{id}</title>
     {rect("body", box, 3)}
     {rect("header", Rect { ..box, height: header_height }, 3)}
-    {text("type", left, box.y + 17, card.type_name)}{text("tag", right, box.y + 17, role.tag)}
+    {text("type", left, box.y + 17, card.type_name)}{text("tag", right, box.y + 17, tag)}
     {text("id", left, box.y + 31, id)}{text("status", right, box.y + 31, wording.status(card))}
     {fields}{rect("outline", box, 3)}
     </g>

@@ -1,6 +1,8 @@
 // Recognizes the chains, rings and trees in one frame.
+part proofs/shapes
+
 import ./families { Families }
-import ./frames { Frame }
+import ./frames { Frame, Lines }
 import ./partition { Partition }
 import ./trees
 
@@ -21,6 +23,8 @@ pub fn Structure.first(self) -> Str { @links.key_at(0) }
 
 // An object that has no links is in no structure.
 pub fn recognize(frame: Frame, families: Families) -> List<Structure> {
+  claim are_trees_sound(result, frame)
+
   var connected = Partition<Text>()
   for id, _ in frame.cards {
     for link in links_from(id, frame, families) { connected.join(id, link.target) }
@@ -31,6 +35,54 @@ pub fn recognize(frame: Frame, families: Families) -> List<Structure> {
     classify(Map.of(members, id => (id, links_from(id, frame, families))), pointers)
   })
 }
+
+// Nothing with sharing or a cycle is called a tree. This looks at all of the members' pointers in
+// the frame, and not just at those that were taken for links.
+pub spec fn are_trees_sound(structures: [Structure], frame: Frame) -> Bool {
+  every structure in structures {
+    if structure.shape == :tree { is_tree_in(structure.links.keys(), frame) }
+  }
+}
+
+pub spec fn is_tree_in(members: [Text], frame: Frame) -> Bool {
+  has_no_sharing(members, frame) and has_no_cycle(members, frame)
+}
+
+// No two of the members' fields point to the same object.
+spec fn has_no_sharing(members: [Text], frame: Frame) -> Bool {
+  every a in members {
+    every b in members {
+      every a_field, a_line in lines_of(a, frame) {
+        every b_field, b_line in lines_of(b, frame) {
+          if a_line.value is some(:pointer(id))
+              and frame.cards.has(id)
+              and b_line.value == a_line.value {
+            a == b and a_field == b_field
+          }
+        }
+      }
+    }
+  }
+}
+
+// No path of pointers, through any objects, leads from a member back to itself.
+spec fn has_no_cycle(members: [Text], frame: Frame) -> Bool {
+  every path: [Text] {
+    if path.size > 1 and is_path(path, frame) and members.has(path[0]) {
+      path[path.size - 1] != path[0]
+    }
+  }
+}
+
+spec fn is_path(path: [Text], frame: Frame) -> Bool {
+  every at in 1..path.size {
+    any _, line in lines_of(path[at - 1], frame) {
+      line.value is some(:pointer(id)) and id == path[at]
+    }
+  }
+}
+
+spec fn lines_of(id: Text, frame: Frame) -> Lines { frame.cards.get(id)?.lines else Map() }
 
 // A node that has been dropped from a list often still points into it. That isn't a link, since the
 // program can no longer follow it.
@@ -46,15 +98,20 @@ fn links_from(id: Str, frame: Frame, families: Families) -> List<Link> {
 
 // A frame's objects by number, with all of their pointers. `held` has what the variables point to.
 type Pointers { frame: read Frame, targets: List<List<Int>>, held: Set<Text> }
+  claim is_numbering(@targets, @frame)
 
 fn Pointers.of(frame: Frame) -> Pointers {
   Pointers {
     frame,
-    targets: frame.cards.map((_, card) => {
-      card.lines.filter_map((_, line) => frame.cards.position(try line.pointee()))
-    }),
+    targets: frame.cards.map((_, card) => target_numbers(card.lines, frame)),
     held: Set.of(frame.variables.filter_map((_, line) => copy try frame.target(line))),
   }
+}
+
+fn target_numbers(lines: Lines, frame: Frame) -> List<Int> {
+  claim lists_targets(result, lines, frame)
+
+  lines.filter_map((_, line) => frame.cards.position(try line.pointee()))
 }
 
 fn Pointers.number(self, id: Str) -> Int {
@@ -62,6 +119,8 @@ fn Pointers.number(self, id: Str) -> Int {
 }
 
 fn classify(links: Map<Text, List<Link>>, pointers: Pointers) -> Structure {
+  claim if result.shape == :tree { is_tree_in(result.links.keys(), pointers.frame) }
+
   for next in successions(links, pointers.frame) {
     start = entry(links.keys(), Set.of(next.values()), pointers)
     (shape, order) = follow(next, start, links.size) else continue
@@ -70,15 +129,20 @@ fn classify(links: Map<Text, List<Link>>, pointers: Pointers) -> Structure {
 
   linked_to = Set.of(links.values().flat_map(outgoing => outgoing.map(link => link.target)))
   root = entry(links.keys(), linked_to, pointers)
-  is_tree = trees.is_tree(
-    pointers.targets,
-    links.map((id, _) => pointers.number(id)),
-    pointers.number(root),
-  )
-  Structure {
-    shape: if is_tree { :tree } else { :graph },
-    links: Map.of([root] + links.keys().filter(id => id != root), id => (id, links[id])),
+  numbers = links.map((id, _) => pointers.number(id))
+  is_tree = trees.is_tree(pointers.targets, numbers, pointers.number(root))
+  prove if is_tree { is_tree_in(links.keys(), pointers.frame) } by {
+    sharing_shows_in_numbers(links.keys(), numbers, pointers.targets, pointers.frame)
+    cycles_show_in_numbers(links.keys(), numbers, pointers.targets, pointers.frame)
   }
+
+  ordered = Map.of([root] + links.keys().filter(id => id != root), id => (id, links[id]))
+  prove if is_tree { is_tree_in(ordered.keys(), pointers.frame) } by {
+    prove every id in ordered.keys() { links.has(id) }
+    order_is_ignored(links.keys(), ordered.keys(), pointers.frame)
+  }
+
+  Structure { shape: if is_tree { :tree } else { :graph }, links: ordered }
 }
 
 // The member to start reading from: one that no other links to, or else one that a variable holds.
@@ -126,6 +190,8 @@ fn along(links: Map<Text, List<Link>>, field: Str) -> Map<Text, Text> {
 
 // Returns none unless the walk meets every member, and then ends or comes back to its start.
 fn follow(next: Map<Text, Text>, start: Str, size: Int) -> (Shape, List<Text>)? {
+  claim if result is some((shape, _)) { shape is :chain | :ring }
+
   var order = Set<Text>(), at: Text? = start
   while at is some(id) and not order.has(id) {
     order.add(id)

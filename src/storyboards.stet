@@ -9,13 +9,15 @@ import ./snapshots { Story }
 import ./stages { Stage }
 
 // Each list has an item for each step.
-pub data Storyboard {
-  title: Text,
-  frames: List<Frame>,
-  structures: List<List<Structure>>,
-  routes: List<List<Route>>,
-  stage: Stage,
+pub type Storyboard {
+  pub readonly title: Text,
+  pub readonly frames: List<Frame>,
+  pub readonly structures: List<List<Structure>>,
+  pub readonly routes: List<List<Route>>,
+  pub readonly stage: Stage,
 }
+  claim @structures.size == @frames.size
+  claim every step, frame in @frames { shapes.are_trees_sound(@structures[step], frame) }
 
 pub fn Storyboard.new(story: Story) -> Storyboard {
   claim frames.are_frames_of(result.frames, story)

@@ -4,6 +4,11 @@ import ./shapes { Shape, Structure }
 
 // A phrase for each shape that's there, such as "chain of 4" or "2 trees".
 pub fn census(structures: [Structure]) -> List<(Shape, Text)> {
+  claim every shape: Shape {
+    (any entry in result { entry.0 == shape })
+      == any structure in structures { structure.shape == shape }
+  }
+
   Shape.all.filter_map(shape => {
     sizes = structures.filter_map(structure => if structure.shape == shape {
       structure.size()

@@ -46,11 +46,11 @@ pub spec fn has_no_cycle(targets: [List<Int>], members: [Int]) -> Bool {
   }
 }
 
-spec fn is_path(targets: [List<Int>], path: [Int]) -> Bool {
+pub spec fn is_path(targets: [List<Int>], path: [Int]) -> Bool {
   path.size > 0 and every i in 1..path.size { targets_of(targets, path[i - 1]).has(path[i]) }
 }
 
-spec fn targets_of(targets: [List<Int>], node: Int) -> [Int] {
+pub spec fn targets_of(targets: [List<Int>], node: Int) -> [Int] {
   if 0 <= node < targets.size { targets[node] } else { [] }
 }
 
