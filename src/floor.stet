@@ -26,14 +26,28 @@ spec fn is_behind(spot: Spot, row: Skyline) -> Bool {
 
 // Gives each item the spot that it wants, or one further right if that's taken.
 pub fn Floor.settle(wishes: [(Item, Spot)]) -> Floor {
+  claim every entry in wishes { result.grants(entry.0, entry.1) }
+
   var floor = Floor {}
-  for (item, wish) in wishes.sorted_by(((_, wish)) => wish.left) { floor.place(item, wish) }
+  from_left = wishes.sorted_by(((_, wish)) => wish.left)
+  for at, (item, wish) in from_left {
+    invariant every entry in from_left[..at] { floor.grants(entry.0, entry.1) }
+
+    floor.place(item, wish)
+  }
 
   floor
 }
 
+pub spec fn Floor.grants(self, item: Item, wish: Spot) -> Bool {
+  spot = @spots.get(item) else return false
+  spot.left >= max(wish.left, 0) and spot == Spot { ..wish, left: spot.left }
+}
+
 fn Floor.place(edit self, item: Item, wish: Spot) {
   require not @spots.has(item)
+
+  claim @grants(item, wish)
 
   // Nothing that has a place is moved.
   claim every other, spot in old @spots { @spots.get(other) == spot }

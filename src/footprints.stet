@@ -18,35 +18,76 @@ const shape_tag_width = 5
 pub fn Footprint.span(self) -> Int { @width + 2 * @margin }
 
 pub fn measure(story: [Frame]) -> Footprints {
+  claim covers_steps(result, story, story.size)
+
   var footprints = Map<Item, Footprint>()
   for step, frame in story {
+    invariant covers_steps(footprints, story, step)
+
     life = Life.at(step)
     for name, line in frame.variables {
+      invariant covers_steps(footprints, story, step)
+      invariant every other, _ in frame.variables {
+        _rest.has(other) or covers(footprints, :variable(other), step)
+      }
+
       needed = Footprint {
         width: padded(line_width(name, line, frame)),
         margin: variable_margin,
         life,
       }
 
-      footprints.get_or_insert(:variable(name), needed).include(needed)
+      include(edit footprints, :variable(name), needed)
     }
 
     for id, card in frame.cards {
+      invariant covers_steps(footprints, story, step)
+      invariant every name, _ in frame.variables { covers(footprints, :variable(name), step) }
+      invariant every other, _ in frame.cards {
+        _rest.has(other) or covers(footprints, :object(other), step)
+      }
+
       needed = of_card(id, card, frame, life)
-      footprints.get_or_insert(:object(id), needed).include(needed)
+      include(edit footprints, :object(id), needed)
     }
   }
 
   footprints
 }
 
-fn Footprint.include(edit self, other: Footprint) {
-  @width = max(@width, other.width)
-  @margin = max(@margin, other.margin)
-  @life = @life.union(other.life)
+// In each of the first `count` steps, everything that's shown is within its life.
+pub spec fn covers_steps(footprints: Footprints, story: [Frame], count: Int) -> Bool {
+  every step, frame in story {
+    every item: Item {
+      if step < count and frame.shows(item) { covers(footprints, item, step) }
+    }
+  }
+}
+
+spec fn covers(footprints: Footprints, item: Item, step: Int) -> Bool {
+  footprints.get(item) is some(size)
+    and size.life.covers(step)
+    and size.width > 0
+    and size.margin > 0
+}
+
+fn include(edit footprints: Footprints, item: Item, needed: Footprint) {
+  claim if needed.width > 0 and needed.margin > 0 { covers(footprints, item, needed.life.first) }
+  claim every other: Item {
+    every step: Int {
+      if covers(old footprints, other, step) { covers(footprints, other, step) }
+    }
+  }
+
+  edit size = footprints.get_or_insert(item, needed)
+  size.width = max(size.width, needed.width)
+  size.margin = max(size.margin, needed.margin)
+  size.life = size.life.union(needed.life)
 }
 
 fn of_card(id: Str, card: Card, frame: Frame, life: Life) -> Footprint {
+  claim result.life == life and result.width > 0 and result.margin > 0
+
   // The header's second line is in smaller letters.
   var widest = max(
     width(brief(card.type_name)) + shape_tag_width,
@@ -63,6 +104,8 @@ fn of_card(id: Str, card: Card, frame: Frame, life: Life) -> Footprint {
 }
 
 fn line_width(name: Str, line: Line, frame: Frame) -> Int {
+  claim result > 0
+
   width(brief(name)) + 1 + width(brief(wording.value(line, frame)))
 }
 

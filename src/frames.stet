@@ -16,7 +16,16 @@ pub data Frame { label: Text, variables: Lines, cards: Map<Text, Card>, freed: L
 
 // All that has a box in this frame.
 pub fn Frame.items(self) -> List<Item> {
+  claim every item: Item { result.has(item) == @shows(item) }
+
   @variables.map((name, _) => Item.variable(name)) + @cards.map((id, _) => Item.object(id))
+}
+
+pub spec fn Frame.shows(self, item: Item) -> Bool {
+  match item {
+    :variable(name) => @variables.has(name)
+    :object(id) => @cards.has(id)
+  }
 }
 
 // The id that the line points to, even if it dangles.

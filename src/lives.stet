@@ -5,6 +5,8 @@ pub data Life { first: Size, last: Size } where first <= last
 
 pub fn Life.at(step: Size) -> Life { Life { first: step, last: step } }
 
+pub spec fn Life.covers(self, step: Int) -> Bool { @first <= step <= @last }
+
 pub fn Life.union(self, other: Life) -> Life {
   Life { first: min(@first, other.first), last: max(@last, other.last) }
 }
@@ -19,6 +21,7 @@ pub fn Skyline.end_at(self, step: Int) -> Int { @ends.get(step) else 0 }
 // The first position that's free for the whole life.
 pub fn Skyline.end(self, life: Life) -> Int {
   claim every step in life.first..=life.last { @end_at(step) <= result }
+  claim result >= 0
 
   var end = 0
   for step in life.first..life.last + 1 { end = max(end, @end_at(step)) }

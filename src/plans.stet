@@ -13,6 +13,21 @@ import ./shelves { Block, Offset, running_totals }
 // The width is in lanes. Every row has a box in some step.
 pub data Plan { floor: Floor, footprints: Footprints, width: Int, rows: Int }
 
+// Every box has a spot on the page that's as wide as its footprint, and is its own in each step
+// that shows it.
+pub spec fn Plan.has_room_for(self, story: [Frame]) -> Bool {
+  footprints.covers_steps(@footprints, story, story.size) and @fits_footprints()
+}
+
+spec fn Plan.fits_footprints(self) -> Bool {
+  every item, size in @footprints {
+    @floor.spots.get(item) is some(spot)
+      and spot.life == size.life
+      and spot.width == size.width + 2 * size.margin
+      and 0 <= spot.left <= @width - spot.width
+  }
+}
+
 // Boxes and whole groups, by their offsets from the block's top left corner.
 data Layout { block: Block, boxes: Map<Item, Offset> = Map(), groups: Map<Int, Offset> = Map() }
 
@@ -55,6 +70,8 @@ fn placeholder(index: Int, layouts: Map<Int, Layout>) -> Layout {
 
 // `structures` has each step's.
 pub fn plan(story: [Frame], structures: [List<Structure>]) -> Plan {
+  claim result.has_room_for(story)
+
   sizes = footprints.measure(story)
   gathered = groups.gather(story, structures)
   layouts = lay_out_groups(gathered, story, sizes)
@@ -170,6 +187,8 @@ fn add_variables(members: Layout, variables: [Holder], sizes: Footprints) -> Lay
 
 // Closes up the empty rows, and has the floor make sure that no box covers another.
 fn settle(boxes: Map<Item, Offset>, sizes: Footprints) -> Plan {
+  claim identical(result.footprints, sizes) and result.fits_footprints()
+
   used_rows = Set.of(boxes.map((_, offset) => offset.row)).keys().sorted()
   settled = Floor.settle(sizes.map((item, size) => {
     row = used_rows.partition_point(used => used < boxes[item].row)
