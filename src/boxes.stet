@@ -8,7 +8,7 @@ import ./wording { brief }
 const inset = 10
 
 pub fn draw(frame: Frame, structures: [Structure], stage: Stage) -> List<Html> {
-  proved require shapes.are_trees_sound(structures, frame)
+  proved require shapes.are_trees_sound(structures, frame), stage.keeps_apart(frame)
 
   roles = roles_in(structures)
   variables = frame.variables.map((name, line) => {

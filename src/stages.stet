@@ -1,4 +1,6 @@
 // Turns a plan's rows and lanes into pixels. One stage serves every step.
+part proofs/stages
+
 import ./floor { Item }
 import ./frames { Frame }
 import ./lanes
@@ -31,16 +33,14 @@ pub type Stage {
 
 // Each row and channel is as tall as it has to be in any step. `found` has each step's routes.
 pub fn Stage.new(take plan: Plan, story: [Frame], found: [List<Route>]) -> Stage {
-  var heights = List.filled(plan.rows + 1, 0)
-  for frame in story {
-    for item in frame.items() {
-      edit height = heights[plan.floor.spots[item].row]
-      height = max(height, box_height(item, frame))
-    }
-  }
+  proved require plan.has_room_for(story)
+  claim every frame in story { result.keeps_apart(frame) }
 
+  heights = row_heights(plan, story)
   var channel_tops = List<Int>(), row_tops = List<Int>(), y = 0
   for channel, track_count in tracks.count(found, plan.rows + 1) {
+    invariant row_tops.size == channel and y >= 0 and are_stacked(row_tops, heights, y)
+
     channel_tops.push(y)
     y += above_tracks + max(track_count, 1) * track_pitch + below_tracks
     row_tops.push(y)
@@ -55,7 +55,69 @@ pub fn Stage.new(take plan: Plan, story: [Frame], found: [List<Route>]) -> Stage
     }
   }
 
-  Stage { channel_tops, row_tops, width, height: y, plan }
+  stage = Stage { channel_tops, row_tops, width, height: y, plan }
+  prove every step in 0..story.size { stage.keeps_apart(story[step]) } by {
+    boxes_stay_in_spots_and_rows(stage, heights, story, step)
+  }
+
+  stage
+}
+
+fn row_heights(plan: Plan, story: [Frame]) -> List<Int> {
+  claim result.size == plan.rows + 1 and every height in result { height >= 0 }
+  claim every frame in story { fits_rows(frame, plan, result) }
+
+  var heights = List.filled(plan.rows + 1, 0)
+  for step, frame in story {
+    invariant every done in story[..step] { fits_rows(done, plan, heights) }
+
+    items = frame.items()
+    for at, item in items {
+      invariant every done in story[..step] { fits_rows(done, plan, heights) }
+      invariant every done in items[..at] { fits_row(done, frame, plan, heights) }
+
+      edit height = heights[plan.floor.spots[item].row]
+      height = max(height, box_height(item, frame))
+    }
+  }
+
+  heights
+}
+
+// In pixels, each of the frame's boxes is on the stage, and no two of them cover or touch each
+// other.
+pub spec fn Stage.keeps_apart(self, frame: Frame) -> Bool {
+  every item: Item {
+    every rect: Rect {
+      if is_box_of(rect, item, frame, self) {
+        0 < rect.x
+          and rect.x + rect.width < @width
+          and 0 < rect.y
+          and rect.y + rect.height <= @height
+          and every other: Item {
+            every other_rect: Rect {
+              if other != item and is_box_of(other_rect, other, frame, self) {
+                are_apart(rect, other_rect)
+              }
+            }
+          }
+      }
+    }
+  }
+}
+
+spec fn are_apart(a: Rect, b: Rect) -> Bool {
+  a.x + a.width < b.x or b.x + b.width < a.x or a.y + a.height < b.y or b.y + b.height < a.y
+}
+
+// This is the rectangle that `Stage.rect` gives.
+spec fn is_box_of(rect: Rect, item: Item, frame: Frame, stage: Stage) -> Bool {
+  frame.shows(item) and is_at_home(rect, item, stage) and rect.height == needed_height(item, frame)
+}
+
+spec fn needed_height(item: Item, frame: Frame) -> Int {
+  :object(id) = item else return variable_height
+  header_height + (frame.cards.get(id)?.lines.size else 0) * line_height
 }
 
 pub fn Stage.track_y(self, channel: Int, track: Int) -> Int {
@@ -64,6 +126,7 @@ pub fn Stage.track_y(self, channel: Int, track: Int) -> Int {
 
 pub fn Stage.rect(self, item: Item, frame: Frame) -> Rect {
   claim is_at_home(result, item, self)
+  claim if frame.shows(item) { is_box_of(result, item, frame, self) }
 
   spot = @plan.floor.spots[item]
   size = @plan.footprints[item]

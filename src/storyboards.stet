@@ -18,6 +18,7 @@ pub type Storyboard {
 }
   claim @structures.size == @frames.size
   claim every step, frame in @frames { shapes.are_trees_sound(@structures[step], frame) }
+  claim every frame in @frames { @stage.keeps_apart(frame) }
 
 pub fn Storyboard.new(story: Story) -> Storyboard {
   claim frames.are_frames_of(result.frames, story)
