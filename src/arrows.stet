@@ -18,6 +18,9 @@ const head_half_width = 4
 const keep_apart = 4
 
 pub fn draw(found: [Route], frame: Frame, stage: Stage) -> List<Html> {
+  proved require routes.are_routes_of(found, frame)
+  claim result.size == found.size
+
   found
     .sorted_by(route => Int(kind(route, frame)))
     .map(route => arrow(course(route, frame, stage), kind(route, frame)))

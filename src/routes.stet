@@ -1,7 +1,7 @@
 // Finds each arrow's way around the boxes of one frame. An arrow to the box next door is straight.
 // Any other runs up or down in lanes between the boxes, and sideways in the channels between rows.
 import ./floor { Item }
-import ./frames { Frame }
+import ./frames { Frame, Lines }
 import ./lanes { Lanes, Search, in_channel, in_row, per_lane }
 import ./plans { Plan }
 
@@ -29,6 +29,8 @@ type Arrivals = Map<(Text, Int), Int>
 const clearance = 2 * per_lane
 
 pub fn find(frame: Frame, plan: Plan) -> List<Route> {
+  claim are_routes_of(result, frame)
+
   places = locate(frame, plan)
   var lanes = Lanes(plan.rows)
   for _, place in places {
@@ -66,6 +68,29 @@ pub fn find(frame: Frame, plan: Plan) -> List<Route> {
   routes
 }
 
+// Each pointer to an object that's there has a route, and each route is such a pointer's.
+pub spec fn are_routes_of(found: [Route], frame: Frame) -> Bool {
+  every pointer: Pointer {
+    is_pointer_in(pointer, frame) == any route in found { route.pointer == pointer }
+  }
+}
+
+spec fn is_pointer_in(pointer: Pointer, frame: Frame) -> Bool {
+  if not frame.cards.has(pointer.target) { return false }
+
+  match pointer.source {
+    :variable(name) =>
+      pointer.field == name and pointer.line == 0 and has_pointer(frame.variables, pointer)
+    :object(id) => frame.cards.get(id) is some(card)
+      and card.lines.position(pointer.field) == pointer.line
+      and has_pointer(card.lines, pointer)
+  }
+}
+
+spec fn has_pointer(lines: Lines, pointer: Pointer) -> Bool {
+  lines.get(pointer.field)?.value is some(:pointer(id)) and id == pointer.target
+}
+
 fn locate(frame: Frame, plan: Plan) -> Map<Item, Place> {
   var places = Map<Item, Place>()
   for order, item in frame.items()
@@ -81,12 +106,30 @@ fn locate(frame: Frame, plan: Plan) -> Map<Item, Place> {
 }
 
 fn pointers(frame: Frame) -> List<Pointer> {
+  claim every pointer: Pointer { result.has(pointer) == is_pointer_in(pointer, frame) }
+
   var found = frame.variables.filter_map((name, line) => {
     Pointer { source: :variable(name), field: name, line: 0, target: try frame.target(line) }
   })
 
   for id, card in frame.cards {
+    invariant every pointer in found { is_pointer_in(pointer, frame) }
+    invariant every pointer: Pointer {
+      if is_pointer_in(pointer, frame) {
+        found.has(pointer) or (pointer.source is :object(owner) and _rest.has(owner))
+      }
+    }
+
+    spec earlier = found
     for line, field in card.lines.keys() {
+      invariant every pointer in found { is_pointer_in(pointer, frame) }
+      invariant every pointer in earlier { found.has(pointer) }
+      invariant every pointer: Pointer {
+        if is_pointer_in(pointer, frame) and pointer.source == :object(id) and pointer.line < line {
+          found.has(pointer)
+        }
+      }
+
       target = frame.target(card.lines[field]) else continue
       found.push(Pointer { source: :object(id), field, line, target })
     }
@@ -141,6 +184,8 @@ fn keep_port(route: Route, places: Map<Item, Place>, edit lanes: Lanes, edit arr
 // Starts the first hop. An arrow to the same row goes below it, since variables' arrows come from
 // above.
 fn leave(edit route: Route, places: Map<Item, Place>, edit lanes: Lanes) {
+  claim route.pointer == old route.pointer
+
   source = places[route.pointer.source]
   channel = if route.heading == :up { source.row } else { source.row + 1 }
   levels = if route.exit == :bottom {
@@ -174,6 +219,8 @@ fn last_channel(route: Route, target: Place) -> Int {
 
 // Passes the rows that are in the way, and only turns where it has to.
 fn travel(edit route: Route, target: Place, edit lanes: Lanes) {
+  claim route.pointer == old route.pointer
+
   var hop = route.hops.pop() else panic("the route has left its box")
   while hop.channel != last_channel(route, target) {
     next = if route.heading == :down { hop.channel + 1 } else { hop.channel - 1 }
@@ -194,6 +241,8 @@ fn travel(edit route: Route, target: Place, edit lanes: Lanes) {
 // Ends at the target's top or bottom. If that's full, the arrow joins another to the same object,
 // or takes the port that was kept.
 fn arrive(edit route: Route, target: Place, edit lanes: Lanes, edit arrivals: Arrivals) {
+  claim route.pointer == old route.pointer
+
   edit hop = route.hops[route.hops.size - 1]
   side = (route.pointer.target, hop.channel)
   if not target.has_port(hop.from) {

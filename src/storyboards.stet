@@ -19,6 +19,8 @@ pub type Storyboard {
   claim @structures.size == @frames.size
   claim every step, frame in @frames { shapes.are_trees_sound(@structures[step], frame) }
   claim every frame in @frames { @stage.keeps_apart(frame) }
+  claim @routes.size == @frames.size
+  claim every step, frame in @frames { routes.are_routes_of(@routes[step], frame) }
 
 pub fn Storyboard.new(story: Story) -> Storyboard {
   claim frames.are_frames_of(result.frames, story)

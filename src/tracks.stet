@@ -2,6 +2,9 @@
 import ./routes { Heading, Hop, Route }
 
 pub fn assign(edit found: List<Route>) {
+  claim found.size == (old found).size
+  claim every index, route in found { route.pointer == (old found)[index].pointer }
+
   var channels = Map<Int, List<(Int, Int)>>()
   for index, route in found {
     for at, hop in route.hops {
