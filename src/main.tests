@@ -1,5 +1,9 @@
 // These tests run the real main on a simulated machine.
 import server/scenarios { CommandResult, read_file, run_command }
+import ./drawings
+import ./heaps
+import ./rules
+import ./sessions { Recipe }
 
 const two_steps = `
   {"snapshots":[
@@ -24,6 +28,25 @@ test "each step is saved and reported, from a file or from standard input" with 
     expect read_file("first/step-002.svg") is some(svg) and svg.starts_with("<svg ")
     expect read_file("first/step-002.svg") == read_file("second/deeper/step-002.svg")
   })
+}
+
+test "the saved files keep every rule, each for its own step" with scenarios {
+  session =
+    sessions.generated(Recipe { kind: :bushy_tree, size: 12, has_payloads: true, is_wordy: true })
+  with_tool(() => {
+    expect run_command("-o out", input: heaps.to_json("", session)).exit_code == 0
+    saved = List.filled_by(session.size, step => {
+      drawings.read(read_file("out/step-00{step + 1}.svg") else panic("it wasn't saved"))
+    })
+
+    story = snapshots.Story { title: "", snapshots: session.map(heap => heap.snapshot()) }
+    rules.expect_all(story, saved)
+  })
+}
+
+test "file names sort in order, however many steps there are" {
+  expect file_name(998, 999) == "step-999.svg"
+  expect file_name(0, 1000) == "step-0001.svg" and file_name(999, 1000) == "step-1000.svg"
 }
 
 test "bad input exits with 1, a missing file with 2, and a failed save with 3" with scenarios {

@@ -20,6 +20,10 @@ check() {
   "$PROGRAM" in.json --out pictures > out
   echo "step-001.svg: $3 of 30000; 0 changes" | diff - out
   test "$(grep -c '^<g class="object' pictures/step-001.svg)" = 30000
+
+  # Each pointer has an arrow, and each box a corner of its own.
+  test "$(grep -c '^<g class="arrow' pictures/step-001.svg)" = "$(grep -o '"ref"' in.json | grep -c .)"
+  test "$(grep '^<rect class="body"' pictures/step-001.svg | cut -d ' ' -f 3,4 | sort -u | grep -c .)" = 30001
 }
 
 check '0' 'i + 1' chain
