@@ -29,7 +29,8 @@
 - A pointer hasn't changed just because its target was freed. It's shown as dangling, with no arrow.
 - If an id changes its type, it's still the same object, and its fields are compared by name.
 - An object may be listed twice in a snapshot, but listings that disagree are refused. So are
-  unknown members, an empty id and an empty list of snapshots. Nothing is saved then.
+  unknown members, an empty id, an empty list of snapshots and JSON that nests more than 100 levels
+  deep. Nothing is saved then.
 - Pointers from variables, from a header and from unreachable objects don't count as sharing.
 - A path that always follows the same field is a chain, even if its nodes are a tree's. An object
   that points to itself is a ring of 1.

@@ -73,6 +73,9 @@ fn read_fields(node: json.Node) -> Fields {
 
 // Arrays and inline records become a field for each part, as in `children[0]` and `origin.x`.
 fn add_value(edit fields: Fields, name: Str, node: json.Node) {
+  // The parser leaves what's over 100 levels deep unread, and it could hold a pointer.
+  if node.value() is :raw { fail node.error("is nested too deeply") }
+
   var part_count = 0
   if node.get("ref") is some(target) {
     node.deny_unknown_names(["ref"])

@@ -41,3 +41,14 @@ test "mistakes are refused, with their place" {
 test "two spellings of one string are the same value" {
   expect variables_of(`{"s":"\u0041\/"}`) == variables_of(`{"s":"A/"}`)
 }
+
+test "a pointer is never taken for a plain value, however deeply it's nested" {
+  depth = each(90..110)
+  (open, close) = each(("[", "]"), (`{"a":`, "}"))
+  nested = `{"p":` + open.repeat(depth) + `{"ref":"x"}` + close.repeat(depth) + "}"
+  if depth <= 95 {
+    expect variables_of(nested).values() == [:pointer("x")]
+  } else {
+    expect variables_of(nested) fails json.Error { .. }
+  }
+}
