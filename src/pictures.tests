@@ -172,3 +172,26 @@ test "boxes that reuse a place never meet, as a queue creeps along" (steps: Step
 
   expect_rules(stories.written(snapshots.map(words => words[..])))
 }
+
+test "text that can't be printed is replaced, and the picture is still XML" {
+  odd = each("\u{0}", "\n", "\u{1B}", "\u{202E}", "\u{FFFF}")
+  text = "a{odd}b"
+  object = snapshots.Object { type_name: text, fields: Map.of_pairs([(text, :literal(text))]) }
+  snapshot = snapshots.Snapshot {
+    label: text,
+    variables: Map.of_pairs([(text, :pointer(text))]),
+    objects: Map.of_pairs([(text, object)]),
+  }
+
+  drawing = drawings.of_story(Story { title: text, snapshots: [snapshot] })[0]
+  labels = drawing.captions[..2] + drawing.boxes.flat_map(box => box.labels())
+  expect labels.size == 8 and labels.all(label => label.shown.ends_with("a\u{FFFD}b"))
+}
+
+test "a field, a variable and a type may have no name" {
+  expect_rules(snapshots.parse(`
+    {"snapshots":[
+    {"variables":{"":{"ref":1}},"objects":[{"id":1,"type":"","fields":{"":null}}]},
+    {"variables":{},"objects":[{"id":1,"type":"","fields":{"":{"ref":1}}}]}]}
+    `))
+}
