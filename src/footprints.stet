@@ -22,11 +22,8 @@ pub fn measure(story: [Frame]) -> Footprints {
 
   var footprints = Map<Item, Footprint>()
   for step, frame in story {
-    invariant covers_steps(footprints, story, step)
-
     life = Life.at(step)
     for name, line in frame.variables {
-      invariant covers_steps(footprints, story, step)
       invariant every other, _ in frame.variables {
         _rest.has(other) or covers(footprints, :variable(other), step)
       }

@@ -39,6 +39,7 @@ pub fn Stage.new(take plan: Plan, story: [Frame], found: [List<Route>]) -> Stage
   heights = row_heights(plan, story)
   var channel_tops = List<Int>(), row_tops = List<Int>(), y = 0
   for channel, track_count in tracks.count(found, plan.rows + 1) {
+    // This is why boxes in different rows never meet.
     invariant row_tops.size == channel and y >= 0 and are_stacked(row_tops, heights, y)
 
     channel_tops.push(y)

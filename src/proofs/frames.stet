@@ -54,6 +54,7 @@ proof fn closed_set_holds_trails(ids: Set<Text>, id: Text, snapshot: Snapshot) {
   prove every trail: Trail {
     if leads_to(trail.ids, id, snapshot) { ids.has(id) }
   } by {
+    // A trail starts inside the set, and no pointer leads out of it.
     prove every at in 0..trail.ids.size { ids.has(trail.ids[at]) }
   }
 }

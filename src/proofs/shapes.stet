@@ -63,12 +63,8 @@ proof fn cycles_show_in_numbers(
     }
   } by {
     spec numbered = path.map(id => frame.cards.position(id) else -1)
-    prove if path[path.size - 1] == path[0] {
-      every id in path { frame.cards.has(id) }
-    }
 
     prove if path[path.size - 1] == path[0] { trees.is_path(targets, numbered) }
-    prove numbers.has(numbered[0])
   }
 }
 
