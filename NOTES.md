@@ -37,4 +37,5 @@
 - A doubly linked list runs along its first link field, unless that's named like `prev` or `back`.
 - All the pictures of a run have the same size. Objects that never exist together may share a place.
 - Text of more than 40 columns in a box, or 100 in the heading, loses its middle. A tooltip has it all.
+- A character that can't be printed, such as a line break in an id, is shown as U+FFFD.
 - Pictures of the same name are replaced. Others from an earlier run are kept, with a warning.

@@ -61,23 +61,30 @@ header is then drawn above the list, and each payload below its node.
 
 ## What's proved, and what's tested
 
-Proved, for every input:
-- Comparing two snapshots gives one entry for each object. It marks a field or a variable as changed
-  exactly if it was added, removed or given another value. No field of a new object is marked.
-- That comparison never marks an object as unreachable if a variable leads to it.
-- A structure only passes the test for a tree if no two of its pointers have the same target, and no
-  path leads from a member back to itself.
-- No two spots in a row of the plan overlap in a step that's planned for both. A box's corner and
-  width are worked out from its one spot, and don't depend on the step.
+The proofs start at the snapshots, once they've been read, and stop at what's handed to the code that
+writes the SVG. For every input:
 
-Only tested, mostly on generated stories and by reading the finished SVG:
-- The picture shows what was worked out: each object once, in its place, clear of the other boxes,
-  and with exactly the changed fields highlighted.
-- Every object that no variable leads to is marked.
-- Only structures that pass that test are called trees, and chains, rings and trees are all found.
-- Each pointer has one arrow, from its field to its target. It crosses no box, and only runs on top
-  of arrows to the same object.
-- Reading the JSON, the arrangements and the command line.
+| Proved | Only tested |
+|-|-|
+| **Changes.** Each step has one entry for each object, with its fields' values. A field or a variable is marked exactly if it was added, removed or given another value since the step before. An object is new exactly if that step didn't have it, and none of its fields is marked then. | The words and highlights that show this. |
+| **Unreachable objects.** An object is marked exactly when no trail of pointers leads to it from a variable. | That the mark is drawn. |
+| **Places.** The rectangle for a box has the same corner and width in every step. In each step, no two of them cover or touch each other, and all are inside the area that's set aside for boxes. | That each box is drawn once, in that rectangle, with its words inside it, and that the area is at the same place in every picture. |
+| **Trees.** In a structure that a step calls a tree, no two of the members' fields point to the same object, and no path of pointers leads from a member back to itself. Only a member of such a structure is given a tree's role, which sets its color and tag. | Which objects are members, and so which pointers come from outside. That every chain, ring and tree is found. The words in the heading. |
+| **Arrows.** Each pointer to an object that's there gets a route, and nothing else does. | That there's just one arrow for it, which runs from its field to its target, crosses no box, and only runs on top of arrows to the same object. |
+
+Reading the JSON, the arrangements and the command line are only tested too. It isn't proved that
+the program finishes without a panic: lookups, indexes and sums are checked as it runs, and so is
+the rule that no box is given two spots.
+
+The tests parse the finished SVG, and compare it with the snapshots (src/rules.tests and
+src/contents.tests). They look at every box, value, mark, tooltip and arrow, on:
+- generated heaps of a few objects, and every way to join three nodes by five pointers
+- generated sessions that are read from JSON, with lists, rings, trees and graphs of up to 70 nodes,
+  arrays, inline records and long text
+- boxes with dozens of pointers, and queues that reuse their places for up to 40 steps
+
+Other tests check that the style sheet sets each mark apart. None renders a picture, so the widths of
+letters are assumed. Structures of 30,000 nodes only have their shapes, boxes and arrows counted.
 
 A snapshot of 100,000 objects takes about 3 seconds and 400 MB. Thousands of arrows across the whole
 picture take longer: 10,000 nodes that all point to one owner take about 25 seconds.
