@@ -66,7 +66,7 @@ writes the SVG. For every input:
 
 | Proved | Only tested |
 |-|-|
-| **Changes.** Each step has one entry for each object, with its fields' values. A field or a variable is marked exactly if it was added, removed or given another value since the step before. An object is new exactly if that step didn't have it, and none of its fields is marked then. | The words and highlights that show this. |
+| **Changes.** Each step has one entry for each object, with its fields' values. A field or a variable is marked exactly if it was added, removed or given another value since the step before. An object is new exactly if that step didn't have it, and none of its fields is marked then. The first step is compared with itself. | The words and highlights that show this. |
 | **Unreachable objects.** An object is marked exactly when no trail of pointers leads to it from a variable. | That the mark is drawn. |
 | **Places.** The rectangle for a box has the same corner and width in every step. In each step, no two of them cover or touch each other, and all are inside the area that's set aside for boxes. | That each box is drawn once, in that rectangle, with its words inside it, and that the area is at the same place in every picture. |
 | **Trees.** In a structure that a step calls a tree, no two of the members' fields point to the same object, and no path of pointers leads from a member back to itself. Only a member of such a structure is given a tree's role, which sets its color and tag. | Which objects are members, and so which pointers come from outside. That every chain, ring and tree is found. The words in the heading. |
