@@ -195,3 +195,15 @@ test "a field, a variable and a type may have no name" {
     {"variables":{},"objects":[{"id":1,"type":"","fields":{"":{"ref":1}}}]}]}
     `))
 }
+
+test "an array that gets its first item isn't shown as removed, nor a null that becomes a record" {
+  story = snapshots.parse(`
+    {"snapshots":[
+    {"variables":{"stack":[]},"objects":[{"id":1,"fields":{"children":[],"at":null}}]},
+    {"variables":{"stack":[7]},"objects":[{"id":1,"fields":{"children":[7],"at":{"x":7}}}]}]}
+    `)
+  drawing = drawings.of_story(story)[1]
+  expect drawing.boxes.flat_map(box => box.fields.map(field => copy field.whole_name()))
+    == ["stack[0]", "children[0]", "at.x"]
+  expect drawing.captions.any(label => label.shown == "3 changes, 1 unreachable")
+}
