@@ -88,3 +88,19 @@ fn flatten(edit fields: Fields, name: Str, datum: Datum) {
     else => fields[name] = :literal(datum_json(datum))
   }
 }
+
+// The names that the debuggee has, at every level: `at`, `at.tags` and `at.tags[0]`.
+pub fn names(members: Members) -> List<Text> {
+  members.map((name, datum) => names_within(name, datum)).flat_map(found => found)
+}
+
+fn names_within(name: Str, datum: Datum) -> List<Text> {
+  var found: List<Text> = [name]
+  match datum {
+    :array(items) => for index, item in items { found += names_within("{name}[{index}]", item) }
+    :record(pairs) => for (part, item) in pairs { found += names_within("{name}.{part}", item) }
+    else => {}
+  }
+
+  found
+}

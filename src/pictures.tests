@@ -1,7 +1,7 @@
 // These tests read the finished SVG, and compare it with the snapshots.
 import random
-import ./drawings { svgs }
-import ./heaps
+import ./drawings { Drawing, svgs }
+import ./heaps { Heap }
 import ./rules
 import ./sessions { Kind, Recipe }
 import ./snapshots { Story }
@@ -19,11 +19,22 @@ fn expect_session(recipe: Recipe) {
   title = session[1].label
   drawn = drawings.of_story(snapshots.parse(heaps.to_json(title, session)))
   rules.expect_all(Story { title, snapshots: session.map(heap => heap.snapshot()) }, drawn)
+  for step, drawing in drawn { expect_removed_names_gone(drawing, session[step]) }
 
   // A stray pointer in a later step can make a header or a payload count as a node, so the first
   // step is drawn alone for this.
   alone = drawings.of_story(snapshots.parse(heaps.to_json(title, session[..1])))
   expect alone[0].captions[2].shown == "{recipe.kind.shape} of {recipe.size}"
+}
+
+// This looks at the heap itself, and not at the fields that it's flattened to.
+fn expect_removed_names_gone(drawing: Drawing, heap: Heap) {
+  for box in drawing.boxes {
+    present = heaps.names(if box.is_object { heap.nodes[box.name].members } else { heap.variables })
+    for field in box.fields {
+      expect field.marks.has("removed") == (not present.has(field.whole_name()))
+    }
+  }
 }
 
 test "the pictures of a debugging session keep every rule" (recipe: Recipe) {
