@@ -25,6 +25,8 @@
 - Nothing is highlighted as changed or new in the first step.
 - A field or a variable that disappears is shown once more, struck out and highlighted. A freed
   object is just gone, and is counted in the heading.
+- An array or an inline record is shown by its parts alone, and has a line of its own only if it's
+  empty. So when `[]` gets an item, just that item is highlighted.
 - Values are compared as they're written, so 1 and 1.0 differ. The order of fields doesn't matter.
 - A pointer hasn't changed just because its target was freed. It's shown as dangling, with no arrow.
 - If an id changes its type, it's still the same object, and its fields are compared by name.

@@ -62,17 +62,18 @@ fn seen(field: DrawnField) -> Line {
 
 // The fields that are there come in the order of their listing, and then those that were removed.
 fn expected_lines(before: Fields, after: Fields, heap: Snapshot) -> List<Line> {
-  present = after.map((name, value) => {
+  present = after.filter_map((name, value) => {
     marks: List<Text> = if before.get(name) == value { [] } else { ["changed"] }
     match value {
       :null => Line { name, value: "null", marks }
       :literal(text) => Line { name, value: text, marks }
       :pointer(id) if heap.objects.has(id) => Line { name, value: "→ {id}", marks }
       :pointer(id) => Line { name, value: "dangling → {id}", marks: marks + ["dangling"] }
+      :parts => none
     }
   })
 
-  removed = before.keys().filter(name => not after.has(name))
+  removed = before.keys().filter(name => not after.has(name) and before[name] != :parts)
   present + removed.map(name => Line { name, value: "removed", marks: ["changed", "removed"] })
 }
 

@@ -132,13 +132,14 @@ spec fn is_card_of(card: Card, id: Text, before: Snapshot, after: Snapshot) -> B
 }
 
 // Every field has a line with its value, which is marked exactly if it was added, removed or
-// altered.
+// altered. An array or a record that has parts is shown by their lines alone.
 spec fn shows_changes(lines: Lines, before: Fields, after: Fields) -> Bool {
   every name: Text { lines.get(name) == line_for(name, before, after) }
 }
 
 spec fn line_for(name: Text, before: Fields, after: Fields) -> Line? {
-  if not before.has(name) and not after.has(name) { return none }
+  latest = if after.has(name) { after.get(name) } else { before.get(name) }
+  if latest is none | some(:parts) { return none }
   Line { value: after.get(name), is_changed: before.get(name) != after.get(name) }
 }
 
@@ -156,10 +157,12 @@ fn compare_fields(before: Fields, after: Fields) -> Lines {
         }
     }
 
-    lines[name] = Line { value, is_changed: before.get(name) != value }
+    if value is not :parts {
+      lines[name] = Line { value, is_changed: before.get(name) != value }
+    }
   }
 
-  for name, _ in before {
+  for name, value in before {
     invariant every other: Text {
       lines.get(other)
         == if after.has(other) or not _rest.has(other) {
@@ -169,7 +172,9 @@ fn compare_fields(before: Fields, after: Fields) -> Lines {
         }
     }
 
-    if not after.has(name) { lines[name] = Line { value: none, is_changed: true } }
+    if value is not :parts and not after.has(name) {
+      lines[name] = Line { value: none, is_changed: true }
+    }
   }
 
   lines

@@ -76,6 +76,7 @@ fn flattened(members: Members) -> Fields {
 }
 
 fn flatten(edit fields: Fields, name: Str, datum: Datum) {
+  fields[name] = :parts  // This stays only for an array or a record that isn't empty.
   match datum {
     :null => fields[name] = :null
     :ref(id) => fields[name] = :pointer(id)

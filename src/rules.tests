@@ -85,8 +85,12 @@ fn expect_legible(box: DrawnBox) {
   }
 }
 
+// An array or a record that has parts has no line of its own to highlight.
 fn differences(before: Fields, after: Fields) -> List<Text> {
-  Set.of(before.keys() + after.keys()).keys().filter(name => before.get(name) != after.get(name))
+  Set.of(before.keys() + after.keys())
+    .keys()
+    .filter(name => before.get(name) != after.get(name))
+    .filter(name => (after.get(name) else before[name]) != :parts)
 }
 
 fn highlighted(box: DrawnBox) -> List<Text> {

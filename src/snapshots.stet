@@ -1,8 +1,9 @@
 // What the debugger saw, and how it's read from JSON.
 import json
 
-// A pointer holds an object's id. It dangles if its snapshot has no such object.
-pub type Value = literal(Text) | null | pointer(Text)
+// A pointer holds an object's id. It dangles if its snapshot has no such object. `parts` stands for
+// an array or an inline record that isn't empty, each of whose parts is a field of its own.
+pub type Value = literal(Text) | null | pointer(Text) | parts
 
 // An object's fields or a snapshot's variables, in the order that they were listed.
 pub type Fields = Map<Text, Value>
@@ -95,10 +96,15 @@ fn add_value(edit fields: Fields, name: Str, node: json.Node) {
 
   if part_count == 0 {
     add_field(edit fields, name, if node.has_value() { :literal(node.json()) } else { :null }, node)
+  } else {
+    _ = fields.get_or_insert(name, :parts)
   }
 }
 
 fn add_field(edit fields: Fields, name: Str, take value: Value, node: json.Node) {
-  if fields.has(name) { fail node.error("has the same name as an earlier field") }
+  if fields.get(name) is some(earlier) and earlier != :parts {
+    fail node.error("has the same name as an earlier field")
+  }
+
   fields[name] = value
 }

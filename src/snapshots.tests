@@ -16,9 +16,12 @@ test "values are pointers, nulls or literals as they were written" {
 
 test "arrays and inline records are flattened" {
   fields = variables_of(`{"kids":[{"ref":"x"},null],"at":{"x":1,"y":[true]},"none":[]}`)
-  expect fields.keys() == ["kids[0]", "kids[1]", "at.x", "at.y[0]", "none"]
-  expect fields.values() == [:pointer("x"), :null, :literal("1"), :literal("true"), :literal("[]")]
+  expect fields.filter((_, value) => value is :parts).keys() == ["kids", "at.y", "at"]
+  leaves = fields.filter((_, value) => value is not :parts)
+  expect leaves.keys() == ["kids[0]", "kids[1]", "at.x", "at.y[0]", "none"]
+  expect leaves.values() == [:pointer("x"), :null, :literal("1"), :literal("true"), :literal("[]")]
   expect variables_of(`{"a":[1],"a[0]":2}`) fails json.Error { .. }
+  expect variables_of(each(`{"a":[[1]],"a[0]":2}`, `{"a[0]":2,"a":[[1]]}`))["a[0]"] == :literal("2")
 }
 
 test "an object may be listed twice, if the listings agree" {
@@ -47,7 +50,7 @@ test "a pointer is never taken for a plain value, however deeply it's nested" {
   (open, close) = each(("[", "]"), (`{"a":`, "}"))
   nested = `{"p":` + open.repeat(depth) + `{"ref":"x"}` + close.repeat(depth) + "}"
   if depth <= 95 {
-    expect variables_of(nested).values() == [:pointer("x")]
+    expect variables_of(nested).values().filter(value => value is not :parts) == [:pointer("x")]
   } else {
     expect variables_of(nested) fails json.Error { .. }
   }

@@ -45,6 +45,7 @@ pub fn value(line: Line, frame: Frame) -> Text {
     some(:null) => "null"
     some(:literal(text)) => text
     some(:pointer(id)) => if frame.dangles(line) { "dangling → {id}" } else { "→ {id}" }
+    some(:parts) => panic("only the parts of an array or a record have lines")
   }
 }
 
