@@ -21,3 +21,8 @@ test "a rotation leaves the nodes in order" {
   expect arranged(["b.l>a b.r>c a.l> a.r> c.l> c.r>", "a.l> a.r>b b.l> b.r>c c.l> c.r>"])
     == [" b", "a c"]
 }
+
+test "children keep their sides if `right` is listed first, or null fields are left out" {
+  expect arranged(["b.rb_right>c b.rb_left>a a:Node c:Node"]) == [" b", "a c"]
+  expect arranged(["c.l>b c.r>d b.l>a d.r>e a:Node e:Node"]) == ["  c", " b d", "a   e"]
+}
