@@ -1,5 +1,5 @@
 // These tests read the finished SVG, and compare it with the snapshots.
-import random
+import random { Rng }
 import ./drawings { Drawing, svgs }
 import ./heaps { Heap }
 import ./rules
@@ -217,4 +217,45 @@ test "an array that gets its first item isn't shown as removed, nor a null that 
   expect drawing.boxes.flat_map(box => box.fields.map(field => copy field.whole_name()))
     == ["stack[0]", "children[0]", "at.x"]
   expect drawing.captions.any(label => label.shown == "3 changes, 1 unreachable")
+}
+
+// How a debugger lists a binary tree's two child fields.
+type Listing = left_first | right_first | any_order
+
+// A search tree of the keys from `low` to `high`. Returns its root's id, which is empty for none.
+fn grow(edit children: Map<Text, (Text, Text)>, low: Int, high: Int, edit rng: Rng) -> Text {
+  if low > high { return "" }
+
+  // The root has two children, so it's no chain.
+  key = if children.is_empty() { rng.between(low + 1, high - 1) } else { rng.between(low, high) }
+  children["{key}"] = ("", "")
+  left = grow(edit children, low, key - 1, edit rng)
+  right = grow(edit children, key + 1, high, edit rng)
+  children["{key}"] = (left, right)
+  "{key}"
+}
+
+test "a search tree's keys are in order from left to right, however it's listed" (
+  size: sessions.NodeCount,
+  listing: Listing,
+  omits_nulls: Bool,
+  seed: u32,
+) {
+  var rng = random.new(seed), children = Map<Text, (Text, Text)>()
+  root = grow(edit children, 1, size, edit rng)
+
+  // Names that don't say their side can only be told by their order.
+  names = [("left", "right"), ("_M_left", "_M_right"), ("LeftChild", "RightChild"), ("lo", "hi")]
+  (left, right) = names[rng.below(if listing == :left_first { 4 } else { 3 })]
+  var nodes = children.map((id, pair) => {
+    var fields: List<Text> = ["{id}.{left}>{pair.0}", "{id}.{right}>{pair.1}"]
+    if listing == :right_first or (listing == :any_order and rng.chance(0.5)) { fields.reverse() }
+    if omits_nulls { fields.retain(field => not field.ends_with(">")) }
+    "{id}:Node {fields.join(" ")}"
+  })
+
+  rng.shuffle(edit nodes)
+  boxes = drawings.of_story(stories.written(["root>{root} {nodes.join(" ")}"]))[0].objects()
+  expect boxes.sorted_by(box => box.rect.x + box.rect.width / 2).map(box => box.name)
+    == List.filled_by(size, index => "{index + 1}")
 }
