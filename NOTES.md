@@ -36,6 +36,8 @@
 - Pointers from variables, from a header and from unreachable objects don't count as sharing.
 - A path that always follows the same field is a chain, even if its nodes are a tree's. An object
   that points to itself is a ring of 1.
+- A tree's children are in the order of their fields, except that a field named like `left` or `right`
+  goes to that side. A binary tree has one order for all its nodes, even if null fields are left out.
 - A doubly linked list runs along its first link field, unless that's named like `prev` or `back`.
 - All the pictures of a run have the same size. Objects that never exist together may share a place.
 - Text of more than 40 columns in a box, or 100 in the heading, loses its middle. A tooltip has it all.

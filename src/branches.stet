@@ -1,6 +1,6 @@
 // Arranges a tree from the top down. Nodes go from left to right in the order of an in-order walk,
 // which insertions, deletions and rotations in a search tree all keep.
-import ./frames { Frame }
+import ./frames { Card, Frame }
 import ./lives { Skyline }
 import ./orders
 import ./rows { Cell, Cells, Lives }
@@ -14,11 +14,7 @@ data Walk { visits: Map<Text, Visit>, in_order: List<Text> }
 
 // Where sightings disagree, the earlier in the list wins.
 pub fn tree(sightings: [Sighting], story: [Frame], lives: Lives) -> Cells {
-  var child_fields = Set<Text>()
-  for sighting in sightings {
-    for _, links in sighting.structure.links { child_fields.extend(links.map(link => link.field)) }
-  }
-
+  child_fields = find_child_fields(sightings, story)
   walks = sightings.map(sighting => walk(sighting.structure, story[sighting.step], child_fields))
   order = orders.merge(walks.map(walk => walk.in_order))
   var cells = spread(order, assign_rows(walks), lives)
@@ -26,11 +22,49 @@ pub fn tree(sightings: [Sighting], story: [Frame], lives: Lives) -> Cells {
   cells
 }
 
+// A binary tree's two sides count in every node, since a debugger may leave out null fields. In any
+// other tree, a node has just the fields that it lists.
+type ChildFields = sides(List<Text>) | as_listed(Set<Text>)
+
+fn find_child_fields(sightings: [Sighting], story: [Frame]) -> ChildFields {
+  var names = Set<Text>()
+  for sighting in sightings {
+    for _, links in sighting.structure.links { names.extend(links.map(link => link.field)) }
+  }
+
+  // The only item of an array has no side.
+  if names.size != 2 or names.any(name => name.contains("[")) { return :as_listed(names) }
+
+  for sighting in sightings {
+    for id, _ in sighting.structure.links {
+      if story[sighting.step].cards[id].order_of(names) is some(order) { return :sides(order) }
+    }
+  }
+
+  :sides(names.keys().sorted())
+}
+
+// The node's child fields, from left to right.
+fn ChildFields.of(self, card: Card) -> List<Text> {
+  fields = match self {
+    :sides(both) => both
+    :as_listed(names) => card.lines.keys().filter(field => names.has(field))
+  }
+
+  fields.sorted_by(field => leaning(field))
+}
+
+// A name that says its side counts for more than the order of the listing.
+fn leaning(field: Str) -> Int {
+  name = field.lower_ascii()
+  if name.contains("left") { -1 } else if name.contains("right") { 1 } else { 0 }
+}
+
 type Task = enter(Text) | list(Text)
 
 // A pointer to a node that's already been met is left out, so a step with sharing can be walked
 // too.
-fn walk(structure: Structure, frame: Frame, child_fields: Set<Text>) -> Walk {
+fn walk(structure: Structure, frame: Frame, child_fields: ChildFields) -> Walk {
   var visits = Map<Text, Visit>(), in_order = List<Text>()
   for root, _ in structure.links {
     if visits.has(root) { continue }
@@ -41,7 +75,7 @@ fn walk(structure: Structure, frame: Frame, child_fields: Set<Text>) -> Walk {
       match task {
         :list(id) => in_order.push(id)
         :enter(id) => {
-          fields = frame.cards[id].lines.keys().filter(field => child_fields.has(field))
+          fields = child_fields.of(frame.cards[id])
           tasks.append(visit(edit visits, id, fields, structure).reversed())
         }
       }

@@ -26,3 +26,7 @@ test "children keep their sides if `right` is listed first, or null fields are l
   expect arranged(["b.rb_right>c b.rb_left>a a:Node c:Node"]) == [" b", "a c"]
   expect arranged(["c.l>b c.r>d b.l>a d.r>e a:Node e:Node"]) == ["  c", " b d", "a   e"]
 }
+
+test "an array's only item is straight below its owner" {
+  expect arranged(["b.kids[0]>a b.kids[1]>c c.kids[0]>d a:Node d:Node"]) == [" b", "a  c", "   d"]
+}

@@ -28,6 +28,12 @@ pub spec fn Frame.shows(self, item: Item) -> Bool {
   }
 }
 
+// The names in the order that the object lists them, if it has them all.
+pub fn Card.order_of(self, names: Set<Text>) -> List<Text>? {
+  listed = @lines.filter((name, line) => names.has(name) and line.value is not none).keys()
+  if listed.size == names.size { listed } else { none }
+}
+
 // The id that the line points to, even if it dangles.
 pub fn Line.pointee(self) -> Str? {
   if @value is some(:pointer(id)) { id } else { none }
