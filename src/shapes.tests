@@ -72,3 +72,9 @@ test "whatever is called a tree has no sharing and no cycle" (changes: List<stor
     }
   }
 }
+
+test "a payload or a header isn't a node just because it has a field named `data` too" {
+  list = "a.next>b a.data>x b.next> b.data>y x:String y:String"
+  expect found("{list} x.data>i y.data>j i:Bytes j:Bytes") == "chain ab"
+  expect found("{list} h:List h.data>a h.last>b") == "chain ab"
+}
