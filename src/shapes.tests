@@ -1,3 +1,5 @@
+import ./sessions { Kind, NodeCount, Recipe }
+import ./snapshots { Object, Story, Value }
 import ./stories
 
 fn found(step: Str) -> Text {
@@ -77,4 +79,35 @@ test "a payload or a header isn't a node just because it has a field named `data
   list = "a.next>b a.data>x b.next> b.data>y x:String y:String"
   expect found("{list} x.data>i y.data>j i:Bytes j:Bytes") == "chain ab"
   expect found("{list} h:List h.data>a h.last>b") == "chain ab"
+}
+
+// Types that have nothing to do with each other often use these names.
+type CommonName = data | value | item
+
+fn holder(type_name: Str, name: CommonName, value: Value) -> Object {
+  Object { type_name, fields: Map.of_pairs([(name.name, value)]) }
+}
+
+test "a structure has just its nodes, whatever the fields around it are called" (
+  kind: Kind,
+  size: NodeCount,
+  seed: u32,
+  in_header: CommonName,
+  in_node: CommonName,
+  in_payload: CommonName,
+) {
+  var heap = sessions.generated(Recipe { kind, size, seed })[0].snapshot()
+  nodes = heap.objects.keys()
+  for id in nodes {
+    heap.objects[id].fields[in_node.name] = :pointer("string {id}")
+    heap.objects["string {id}"] = holder("String", in_payload, :pointer("bytes {id}"))
+    heap.objects["bytes {id}"] = Object { type_name: "Bytes", fields: Map() }
+  }
+
+  heap.objects["header"] = holder("Header", in_header, heap.variables["root"])
+  heap.variables["root"] = :pointer("header")
+  story = frames.of_story(Story { title: "", snapshots: [heap] })
+  expect recognize(story[0], families.of_frames(story))
+      .map(structure => (copy structure.shape.name, structure.links.keys().sorted()))
+    == [(kind.shape, nodes.sorted())]
 }
