@@ -33,6 +33,8 @@
 - An object may be listed twice in a snapshot, but listings that disagree are refused. So are
   unknown members, an empty id, an empty list of snapshots and JSON that nests more than 100 levels
   deep. Nothing is saved then.
+- A type is a node's if it has a field, such as `next`, by which some type points to itself. Its fields
+  that never lead to a node hold payloads, even if a header or a payload has a field of the same name.
 - Pointers from variables, from a header and from unreachable objects don't count as sharing.
 - A path that always follows the same field is a chain, even if its nodes are a tree's. An object
   that points to itself is a ring of 1.

@@ -28,6 +28,7 @@ test "trees may zigzag, and mix their types" {
   expect found("b.left> c.left> a.left>b a.right>c") == "tree abc"
   expect found("a.left>b b.right>c c.left>") == "tree abc"
   expect found("a:Add b:Mul c:Num d:Num e:Num a.l>b a.r>c b.l>d b.r>e") == "tree abcde"
+  expect found("a:P b:Div c:Text d:Div e:Text a.k[0]>b b.k[0]>c b.k[1]>d d.k[0]>e") == "tree abcde"
 }
 
 test "sharing or a cycle makes a graph" {
