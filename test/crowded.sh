@@ -24,3 +24,5 @@ check() {
 }
 
 check 30000 '2 * i' '2 * i + 1' '(i > 1 ? int(i / 2) : -1)' graph  # a tree with parent pointers
+check 20000 'i + 1' '0' '-1' chain                                 # a list whose nodes know their owner
+check 30000 'i + 1' 'i * i % 65521 % n + 1' '-1' graph                 # pointers to all over the picture
