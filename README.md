@@ -87,4 +87,4 @@ Other tests check that the style sheet sets each mark apart. None renders a pict
 letters are assumed. Structures of 30,000 nodes only have their shapes, boxes and arrows counted.
 
 A snapshot of 100,000 objects takes about 3 seconds and 400 MB. Thousands of arrows across the whole
-picture take longer: 10,000 nodes that all point to one owner take about 25 seconds.
+picture take longer: 20,000 nodes that all point to one owner take about 4 seconds.

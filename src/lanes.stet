@@ -20,6 +20,8 @@ pub fn Levels.through(self, other: Levels) -> Levels {
 
 pub fn Lanes.new(rows: Int) -> Lanes { Lanes { levels: List.filled(2 * rows + 1, Map()) } }
 
+const every_lane: u64 = 0x5555_5555_5555_5555  // A word's even positions.
+
 fn bit(position: Int) -> u64 { u64(1) << (position % 64) }
 
 pub fn Lanes.is_free(self, position: Int, levels: Levels) -> Bool {
@@ -39,16 +41,47 @@ pub fn Lanes.occupy(edit self, position: Int, levels: Levels) {
 // The positions to search, and the one to be near.
 pub data Search { wanted: Int, low: Int, high: Int }
 
-// Looks at `wanted`, and at the positions that are whole lanes away from it.
+// Looks at `wanted`, and at the positions that are whole lanes away from it. Of two that are as
+// near, it takes the one on the right.
 pub fn Lanes.nearest_free(self, search: Search, levels: Levels) -> Int? {
   Search { wanted, low, high } = search
-  for distance in 0..=max(wanted - low, high - wanted) by per_lane {
-    for position in [wanted + distance, wanted - distance] {
-      if low <= position <= high and @is_free(position, levels) { return position }
-    }
+  right = @first_free(Search { ..search, low: max(low, wanted) }, levels)
+  reach = if right is some(position) { position - wanted - 1 } else { wanted - low }
+  @last_free(Search { wanted, low: max(low, wanted - reach), high: min(high, wanted) }, levels)
+    else right
+}
+
+// These two look at a word's positions at once, since an arrow may have thousands of others to
+// pass.
+fn Lanes.first_free(self, search: Search, levels: Levels) -> Int? {
+  for word in search.low / 64..=search.high / 64 {
+    free = @free_in(word, search, levels)
+    if free != 0 { return word * 64 + free.trailing_zeros() }
   }
 
   none
+}
+
+fn Lanes.last_free(self, search: Search, levels: Levels) -> Int? {
+  for word in reverse search.low / 64..=search.high / 64 {
+    free = @free_in(word, search, levels)
+    if free != 0 { return word * 64 + 63 - free.leading_zeros() }
+  }
+
+  none
+}
+
+// The bits of the word that the search covers, and that are free at every level.
+fn Lanes.free_in(self, word: Int, search: Search, levels: Levels) -> u64 {
+  var free = every_lane << (search.wanted % per_lane)
+  if word == search.low / 64 { free &= ~(bit(search.low) - 1) }
+  if word == search.high / 64 { free &= bit(search.high) | (bit(search.high) - 1) }
+  for words in @levels[levels.top..levels.bottom + 1] {
+    free &= ~(words.get(word) else 0)
+    if free == 0 { break }
+  }
+
+  free
 }
 
 // The same between the lanes. If those are taken too, the arrow has to share the wanted one.
