@@ -112,3 +112,7 @@ test "a structure has just its nodes, whatever the fields around it are called" 
       .map(structure => (copy structure.shape.name, structure.links.keys().sorted()))
     == [(kind.shape, nodes.sorted())]
 }
+
+test "a doubly linked list runs along its first field, even if its last node is listed first" {
+  expect found("c.flink> c.blink>b b.flink>c b.blink>a a.flink>b a.blink>") == "chain abc"
+}
