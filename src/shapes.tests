@@ -1,3 +1,4 @@
+import random
 import ./sessions { Kind, NodeCount, Recipe }
 import ./snapshots { Object, Story, Value }
 import ./stories
@@ -115,4 +116,35 @@ test "a structure has just its nodes, whatever the fields around it are called" 
 
 test "a doubly linked list runs along its first field, even if its last node is listed first" {
   expect found("c.flink> c.blink>b b.flink>c b.blink>a a.flink>b a.blink>") == "chain abc"
+}
+
+// A doubly linked list's fields, as each node lists them, and the one that it should run along.
+table LinkNames | first: Str | second: Str | forward: Str {
+  next_prev     | "next"     | "prev"      | "next"
+  prev_next     | "prev"     | "next"      | "next"
+  flink_blink   | "flink"    | "blink"     | "flink"
+  after_ahead   | "after"    | "ahead"     | "after"
+}
+
+test "a doubly linked list is found from its head on, in whatever order its nodes are listed" (
+  names: LinkNames,
+  size: NodeCount,
+  is_ring: Bool,
+  omits_nulls: Bool,
+  seed: u32,
+) {
+  var nodes = List.filled_by(size, at => {
+    [names.first, names.second]
+      .filter_map(field => {
+        to = if field == names.forward { at + 1 } else { at - 1 }
+        if is_ring or 0 <= to < size { return "{at}.{field}>{to.floor_mod(size)}" }
+        if omits_nulls { none } else { "{at}.{field}>" }
+      })
+      .join(" ")
+  })
+
+  var rng = random.new(seed)
+  rng.shuffle(edit nodes)
+  expect found("head>0 {nodes.join(" ")}")
+    == "{if is_ring { "ring" } else { "chain" }} {List.filled_by(size, at => "{at}").join("")}"
 }
