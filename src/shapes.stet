@@ -157,8 +157,11 @@ fn successions(links: Map<Text, List<Link>>, frame: Frame) -> List<Map<Text, Tex
     return [Map.of_pairs(links.filter_map((id, outgoing) => (id, (try outgoing.first()).target)))]
   }
 
-  fields = Set.of(links.values().flat_map(outgoing => outgoing.map(link => link.field))).keys()
-  [first, second] = fields.sorted_by(field => sounds_backward(field)) else return []
+  fields = Set.of(links.values().flat_map(outgoing => outgoing.map(link => link.field)))
+  if fields.size != 2 { return [] }
+
+  listed = links.filter_map((id, _) => frame.cards[id].order_of(fields)).first() else fields.keys()
+  [first, second] = listed.sorted_by(field => sounds_backward(field)) else panic("there are two")
   [(first, second), (second, first)].filter_map(((forward, backward)) => {
     next = along(links, forward)
     if along(links, backward).all((id, previous) => next.get(previous) == id) { next } else { none }
