@@ -5,7 +5,9 @@
   arrangement. That is planned from its largest recognizable step, and may be a tree's. It's named
   and colored as a tree only in the steps in which it has no sharing and no cycle.
 - **Is a tree with parent pointers a tree?** We take the spec at its word: those are cycles, so it's
-  a graph. So is a tree in which two nodes share a payload.
+  a graph. So is a tree whose nodes share a payload or a nil node, or whose payload has a cycle.
+- **Is a doubly linked list with a null link still whole?** We name it by the links that run the other
+  way. So a ring whose `next` was cut is still a ring, and such a chain runs along `prev`.
 - **Is an id that comes back the same object?** An allocator may have reused the address, or the
   debugger may have left the object out. It gets its old position, and is marked as new.
 - **Should a later step change what an earlier one is called?** Nodes are told from headers and
@@ -35,7 +37,10 @@
   deep. Nothing is saved then.
 - A type is a node's if it has a field, such as `next`, by which some type points to itself. Its fields
   that never lead to a node hold payloads, even if a header or a payload has a field of the same name.
-- Pointers from variables, from a header and from unreachable objects don't count as sharing.
+- Pointers from variables, from unreachable objects and from a header don't count as sharing. A header
+  is any object that points to a structure and isn't taken for one of its nodes.
+- Linked objects of different types are one structure if no step links two of their nodes. So a header
+  with a single node is a chain of 2, or a graph of 2 if it has both `head` and `tail`.
 - A path that always follows the same field is a chain, even if its nodes are a tree's. An object
   that points to itself is a ring of 1.
 - A tree's children are in the order of their fields, except that a field named like `left` or `right`

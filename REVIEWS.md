@@ -9,6 +9,8 @@ doubled, and a full standard output. Some pictures were looked at in a browser. 
 panic, and no box moved. Below, `a.next>b` is a pointer, and `a.next>` is null.
 
 ### Bugs, worst first
+All five have since been fixed.
+
 1. **A field that's still there is shown as removed.** `"children": []` becomes
    `"children": [{"ref": "b"}]`. Only `children[0]` should be highlighted. The picture also has
    "children removed", struck out, and counts 2 changes. The same happens to a variable, and where
@@ -33,6 +35,8 @@ panic, and no box moved. Below, `a.next>b` is a pointer, and `a.next>` is null.
 - **A tree is a graph if its nodes have parent pointers or share a nil node,** or if a payload has a
   cycle of its own, as a doubly linked list does. It's then in layers, with no sides. That covers most
   libraries' search trees.
+- **A pointer from outside isn't sharing.** `Add(Mul(x, y), n)` is a "tree of 5" even while a `Neg` that
+  another variable holds also points to the `Mul`, since the `Neg` is taken for a header.
 - **A doubly linked list with a null link keeps its name,** as long as the links the other way are whole.
   A ring whose `next` was cut is still a "ring", and so is a list whose first `prev` is its last node.
 - **A header and a single node** are a "chain of 2", or with `head` and `tail` a "graph of 2", unless
