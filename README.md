@@ -66,11 +66,11 @@ writes the SVG. For every input:
 
 | Proved | Only tested |
 |-|-|
-| **Changes.** Each step has one entry for each object, with its fields' values. A field or a variable is marked exactly if it was added, removed or given another value since the step before. An object is new exactly if that step didn't have it, and none of its fields is marked then. The first step is compared with itself. | The words and highlights that show this. |
+| **Changes.** Each step has one entry for each object, with its fields' values. A field or a variable is marked exactly if it was added, removed or given another value since the step before. An array or an inline record is marked part by part. An object is new exactly if the step before didn't have it, and none of its fields is marked then. Nothing is new or changed in the first step. | The words and highlights that show this, and the counts in the heading. |
 | **Unreachable objects.** An object is marked exactly when no trail of pointers leads to it from a variable. | That the mark is drawn. |
 | **Places.** The rectangle for a box has the same corner and width in every step. In each step, no two of them cover or touch each other, and all are inside the area that's set aside for boxes. | That each box is drawn once, in that rectangle, with its words inside it, and that the area is at the same place in every picture. |
-| **Trees.** In a structure that a step calls a tree, no two of the members' fields point to the same object, and no path of pointers leads from a member back to itself. Only a member of such a structure is given a tree's role, which sets its color and tag. | Which objects are members, and so which pointers come from outside. That every chain, ring and tree is found. The words in the heading. |
-| **Arrows.** Each pointer to an object that's there gets a route, and nothing else does. | That there's just one arrow for it, which runs from its field to its target, crosses no box, and only runs on top of arrows to the same object. |
+| **Trees.** If a step calls something a tree, no two of its nodes' fields point to the same object, and no path of pointers leads from a node back to itself. An object outside the tree may still point to one of its nodes. | Which objects count as its nodes, which is guessed from their types and field names. That every chain, ring and tree is found, and is named and colored as one. |
+| **Arrows.** An arrow is planned for each pointer to an object that's there, and for nothing else. | That just one is drawn, and that it runs from its field to its target, crosses no box, and only runs on top of arrows to the same object. |
 
 Reading the JSON, the arrangements and the command line are only tested too. It isn't proved that
 the program finishes without a panic: lookups, indexes and sums are checked as it runs, and so is
@@ -83,8 +83,9 @@ src/contents.tests). They look at every box, value, mark, tooltip and arrow, on:
   arrays, inline records and long text
 - boxes with dozens of pointers, and queues that reuse their places for up to 40 steps
 
-Other tests check that the style sheet sets each mark apart. None renders a picture, so the widths of
-letters are assumed. Structures of 30,000 nodes only have their shapes, boxes and arrows counted.
+Other tests check that search trees and doubly linked lists are in order however they're listed, and
+that the style sheet sets each mark apart. None renders a picture, so the widths of letters are
+assumed. Structures of 30,000 nodes only have their shapes, boxes and arrows counted.
 
 A snapshot of 100,000 objects takes about 3 seconds and 400 MB. Thousands of arrows across the whole
 picture take longer: 20,000 nodes that all point to one owner take about 4 seconds.
