@@ -21,10 +21,7 @@ fn expect_session(recipe: Recipe) {
   rules.expect_all(Story { title, snapshots: session.map(heap => heap.snapshot()) }, drawn)
   for step, drawing in drawn { expect_removed_names_gone(drawing, session[step]) }
 
-  // A stray pointer in a later step can make a header or a payload count as a node, so the first
-  // step is drawn alone for this.
-  alone = drawings.of_story(snapshots.parse(heaps.to_json(title, session[..1])))
-  expect alone[0].captions[2].shown == "{recipe.kind.shape} of {recipe.size}"
+  expect drawn[0].captions[2].shown == "{recipe.kind.shape} of {recipe.size}"
 }
 
 // This looks at the heap itself, and not at the fields that it's flattened to.
