@@ -10,9 +10,6 @@
   way. So a ring whose `next` was cut is still a ring, and such a chain runs along `prev`.
 - **Is an id that comes back the same object?** An allocator may have reused the address, or the
   debugger may have left the object out. It gets its old position, and is marked as new.
-- **Should a later step change what an earlier one is called?** Nodes are told from headers and
-  payloads by looking at all the steps. So if `next` ever points to a payload, payloads count as
-  nodes in every step, and a list that has them is then called a tree or a graph.
 - **Are the fields of a new object changed?** We say no, since they had no earlier value.
 
 ## Rules that must always hold
@@ -22,6 +19,7 @@
 4. Every field that changed since the previous step is highlighted, and no other field is.
 5. An object is marked unreachable exactly when no variable leads to it.
 6. Every arrow goes from its field to the object that the field points to, and through no box.
+7. A step that links two objects of one type names their structure as it would alone.
 
 ## Other rules that a user would notice
 - Nothing is highlighted as changed or new in the first step.
@@ -39,6 +37,8 @@
   that never lead to a node hold payloads, even if a header or a payload has a field of the same name.
 - Pointers from variables, from unreachable objects and from a header don't count as sharing. A header
   is any object that points to a structure and isn't taken for one of its nodes.
+- Connected objects are named by their own step alone if one of them points to its own type. If not,
+  all the steps tell their nodes from their header and payloads.
 - Linked objects of different types are one structure if no step links two of their nodes. So a header
   with a single node is a chain of 2, or a graph of 2 if it has both `head` and `tail`.
 - A path that always follows the same field is a chain, even if its nodes are a tree's. An object

@@ -91,7 +91,7 @@ fn links_from(id: Str, frame: Frame, families: Families) -> List<Link> {
   card.lines.filter_map((field, line) => {
     target = try frame.target(line)
     is_link =
-      families[target] == families[id] and frame.cards[target].is_reachable == card.is_reachable
+      families.relates(id, target, frame) and frame.cards[target].is_reachable == card.is_reachable
     if is_link { Link { field, target } } else { none }
   })
 }

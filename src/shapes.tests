@@ -47,13 +47,6 @@ test "headers, payloads and dropped nodes aren't members" {
   expect found("p>a a.next>c b.next>c c.next>") == "chain ac"
 }
 
-test "a payload counts as a node in every step, once a link has pointed to it in any" {
-  list = "x:Text y:Text a.next>b a.data>x b.data>y"
-  story = frames.of_story(stories.written(["{list} b.next>", "{list} b.next>x"]))
-  expect recognize(story[0], families.of_frames(story[..1])).map(found => found.size()) == [2]
-  expect recognize(story[0], families.of_frames(story)).map(found => found.size()) == [4]
-}
-
 test "whatever is called a tree has no sharing and no cycle" (changes: List<stories.Change>) {
   story = frames.of_story(stories.generated(changes))
   for frame in story {

@@ -26,9 +26,13 @@ pub fn Storyboard.new(story: Story) -> Storyboard {
   claim frames.are_frames_of(result.frames, story)
 
   steps = frames.of_story(story)
-  related = families.of_frames(steps)
-  structures = steps.map(frame => shapes.recognize(frame, related))
-  plan = plans.plan(steps, structures)
+  overall = families.of_frames(steps)
+  structures = List.filled_by(steps.size, step => {
+    shapes.recognize(steps[step], families.of_step(steps, step, overall))
+  })
+
+  // A step is named by what it shows, but an object has one place, so the plan goes by them all.
+  plan = plans.plan(steps, steps.map(frame => shapes.recognize(frame, overall)))
   var found = steps.map(frame => routes.find(frame, plan))
   for edit step in found { tracks.assign(edit step) }
 
