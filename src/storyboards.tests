@@ -59,3 +59,37 @@ test "each step of a session is named as it is alone, in either order" (recipe: 
   expect_named_as_alone(Story { title: "", snapshots })
   expect_named_as_alone(Story { title: "", snapshots: snapshots.reversed() })
 }
+
+// Each object's row, and its rank from the left in that row. A pointer's text can widen a box, so
+// the pixels themselves may differ.
+fn places(story: Story) -> Map<Text, (Int, Int)> {
+  board = Storyboard(story)
+  var rects = Map<Text, stages.Rect>()
+  for frame in board.frames {
+    for id, _ in frame.cards { rects[id] = board.stage.rect(:object(id), frame) }
+  }
+
+  tops = Set.of(rects.map((_, rect) => rect.y))
+  Map.of_pairs(rects.map((id, rect) => {
+    rank = rects.count((_, other) => other.y == rect.y and other.x < rect.x)
+    (id, (tops.count(top => top < rect.y), rank))
+  }))
+}
+
+// The objects in each row, from the top down.
+fn rows(steps: [Str]) -> List<Text> {
+  found = places(stories.written(steps))
+  found.keys().sorted_by(id => found[id]).group_by(id => found[id].0).map((_, ids) => ids.join(""))
+}
+
+test "a stray pointer leaves the header above the nodes, and the payloads below them" {
+  sound = "{with_payloads} c.next>"
+  expect rows([sound, "{with_payloads} c.next>p", sound]) == ["abc", "pqr"]
+  expect rows(["{with_header} c.next>L", "{with_header} c.next>"]) == ["L", "abc"]
+  expect rows(["{with_keys} c.left>", "{with_keys} c.left>p"]) == ["a", "p", "bc", "qr"]
+}
+
+test "a header with one node stays unnamed if the list grows, and then breaks" {
+  expect described([one_node, two_nodes, "{two_nodes} b.next>L"])
+    == ["0 changes", "chain of 2; 2 changes, 1 new", "graph of 3; 1 change"]
+}
