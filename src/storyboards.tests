@@ -1,3 +1,4 @@
+import random
 import ./sessions
 import ./stories
 import ./summary
@@ -92,4 +93,35 @@ test "a stray pointer leaves the header above the nodes, and the payloads below 
 test "a header with one node stays unnamed if the list grows, and then breaks" {
   expect described([one_node, two_nodes, "{two_nodes} b.next>L"])
     == ["0 changes", "chain of 2; 2 changes, 1 new", "graph of 3; 1 change"]
+}
+
+test "any link that strays to the header or a payload leaves the boxes where a null would" (
+  kind: sessions.Kind,
+  size: sessions.NodeCount,
+  is_first: Bool,
+  seed: u32,
+) {
+  var rng = random.new(seed)
+  recipe = sessions.Recipe { kind, size, seed, has_header: true, has_payloads: true }
+  var sound = sessions.generated(recipe)[0].snapshot()
+  nodes = sound.objects.filter((_, object) => object.type_name == "Node").keys()
+  others = sound.objects.keys().filter(id => not nodes.has(id))
+  sound.variables["cursor"] = :pointer(nodes[0])
+
+  links = nodes.flat_map(id => {
+    sound.objects[id].fields.filter_map((field, value) => {
+      if field != "data" and value is :pointer(_) | :null { (copy id, copy field) } else { none }
+    })
+  })
+
+  (id, field) = links[rng.below(links.size)]
+  target = if rng.chance(0.5) { "header" } else { others[rng.below(others.size)] }
+  values: List<snapshots.Value> = [:pointer(target), :null]
+  found = values.map(value => {
+    var broken = sound
+    broken.objects[id].fields[field] = value
+    places(Story { title: "", snapshots: if is_first { [broken, sound] } else { [sound, broken] } })
+  })
+
+  expect found[0] == found[1]
 }
