@@ -37,8 +37,12 @@
   that never lead to a node hold payloads, even if a header or a payload has a field of the same name.
 - Pointers from variables, from unreachable objects and from a header don't count as sharing. A header
   is any object that points to a structure and isn't taken for one of its nodes.
-- Connected objects are named by their own step alone if one of them points to its own type. If not,
-  all the steps tell their nodes from their header and payloads.
+- Connected objects are named by their own step alone if one of them points to its own type, or if a
+  link such as `next` has strayed to a header or a payload. If not, all the steps tell their nodes
+  from their header and payloads.
+- What one step shows as a header or a payload is arranged as one, even if a stray pointer makes
+  another step count it as a node. That doesn't go for a structure that ends in leaves of other
+  types, as an expression does, since a later step may add one more kind of leaf.
 - Linked objects of different types are one structure if no step links two of their nodes. So a header
   with a single node is a chain of 2, or a graph of 2 if it has both `head` and `tail`.
 - A path that always follows the same field is a chain, even if its nodes are a tree's. An object

@@ -2,64 +2,105 @@
 // its header and its payloads are in others, so they don't keep it from being recognized as a
 // chain.
 
-import ./frames { Frame, Line }
+import ./frames { Card, Frame, Line }
 import ./partition { Partition }
 
-// Each family has a number. An object is in its type's, unless its id has one.
-pub type Families { of_types: Map<Text, Int>, of_ids: Map<Text, Int> = Map() }
-
-// Whether the two ends of a pointer are in one family.
-pub fn Families.relates(self, owner: Str, target: Str, frame: Frame) -> Bool {
-  @number(owner, frame) == @number(target, frame)
+// Each family has a number. An object is in its type's, unless its id has one. A stray is a link
+// field that points to a header or a payload: its owner's type, its name and its target's type.
+pub type Families {
+  of_types: Map<Text, Int>,
+  of_ids: Map<Text, Int> = Map(),
+  strays: Set<(Text, Text, Text)> = Set(),
 }
 
-fn Families.number(self, id: Str, frame: Frame) -> Int {
-  @of_ids.get(id) else @of_types[frame.cards[id].type_name]
+pub fn Families.number(self, id: Str, card: Card) -> Int {
+  @of_ids.get(id) else @of_types[card.type_name]
 }
 
-// The families that these steps show together.
+pub fn Families.is_stray(self, owner: Card, field: Str, target: Card) -> Bool {
+  @strays.has((owner.type_name, field, target.type_name))
+}
+
+// The families that these steps show together. What one step shows to be a header or a payload
+// stays out of the nodes' family, even if a stray pointer in another would bring it in.
 pub fn of_frames(story: [Frame]) -> Families {
-  typed = Families { of_types: by_type(usages_in(story)) }
+  steps = story.map(frame => usages_in(frame))
+  var all = Set<Usage>()
+  for usages in steps { all.add_all(usages) }
 
-  // Where connected objects have no pointer within a family, their types tell us nothing, so they
-  // become one family.
-  of_ids = parts_without(story, (owner, target, frame) => typed.relates(owner, target, frame))
-  Families { ..typed, of_ids }
+  joined = by_type(all)
+  var of_types = joined, highest = joined.values().max() else 0, links = Set<(Text, Text)>()
+  for usages in steps {
+    alone = by_type(usages)
+    plain = plain_families(usages, alone)
+    for usage in usages {
+      target = usage.target else continue
+      for (node, other) in [(usage.owner, target), (target, usage.owner)] {
+        if not plain.has(alone[node]) { continue }
+        if alone[node] == alone[other] {
+          links.add((usage.owner, usage.field))
+        } else if joined[node] == joined[other] {
+          highest += 1
+          of_types[other] = highest
+        }
+      }
+    }
+  }
+
+  var strays = Set<(Text, Text, Text)>()
+  for usage in all {
+    target = usage.target else continue
+    if links.has((usage.owner, usage.field)) and of_types[usage.owner] != of_types[target] {
+      strays.add((usage.owner, usage.field, target))
+    }
+  }
+
+  Families { of_types, of_ids: join_unlinked(of_types, story), strays }
 }
 
-// The families that a step is named by. Connected objects have those of the step alone if one of
-// them points to its own type. If not, the step has too little to go on, so they have the story's.
-pub fn of_step(story: [Frame], step: Int, overall: Families) -> Families {
-  alone = story[step..step + 1]
-  unclear = parts_without(alone, (owner, target, frame) => {
-    frame.cards[owner].type_name == frame.cards[target].type_name
+// The families that a step is named by, or none if the story's give it the same links. Connected
+// objects have those of the step alone if one of them points to its own type, or has a stray to
+// show. If not, the step has too little to go on, so they have the story's.
+pub fn of_step(story: [Frame], step: Int, overall: Families) -> Families? {
+  usages = usages_in(story[step])
+  of_types = by_type(usages)
+  is_same = usages.all(usage => {
+    target = usage.target else return true
+    (of_types[usage.owner] == of_types[target])
+        == (overall.of_types[usage.owner] == overall.of_types[target])
+      and not overall.strays.has((usage.owner, usage.field, target))
   })
 
-  var families = of_frames(alone)
-  for id, _ in unclear { families.of_ids[id] = overall.number(id, story[step]) }
+  if is_same { return none }
 
-  families
+  alone = story[step..step + 1]
+  unclear = parts_without(alone, (owner, field, target) => {
+    owner.type_name == target.type_name or overall.is_stray(owner, field, target)
+  })
+
+  var of_ids = join_unlinked(of_types, alone)
+  for id, _ in unclear { of_ids[id] = overall.number(id, story[step].cards[id]) }
+
+  Families { of_types, of_ids }
 }
 
 // A type's pointer field, and the type that it was seen to point to, if any. It recurs if that
 // object has a pointer field of the same name.
 data Usage { owner: Text, field: Text, target: Text?, recurs: Bool }
 
-fn usages_in(story: [Frame]) -> Set<Usage> {
+fn usages_in(frame: Frame) -> Set<Usage> {
   var usages = Set<Usage>()
-  for frame in story {
-    for _, card in frame.cards {
-      for field, line in card.lines {
-        if not is_pointer(line) { continue }
+  for _, card in frame.cards {
+    for field, line in card.lines {
+      if not is_pointer(line) { continue }
 
-        var usage = Usage { owner: card.type_name, field, target: none, recurs: false }
-        if frame.target(line) is some(id) {
-          usage.target = frame.cards[id].type_name
-          usage.recurs = frame.cards[id].lines.get(field) is some(onward) and is_pointer(onward)
-        }
-
-        usages.add(usage)
+      var usage = Usage { owner: card.type_name, field, target: none, recurs: false }
+      if frame.target(line) is some(id) {
+        usage.target = frame.cards[id].type_name
+        usage.recurs = frame.cards[id].lines.get(field) is some(onward) and is_pointer(onward)
       }
+
+      usages.add(usage)
     }
   }
 
@@ -121,16 +162,33 @@ fn payload_fields(usages: Set<Usage>) -> Set<(Text, Text)> {
   )
 }
 
+// The families that are plainly a structure's nodes: one type points to itself, and all are nodes.
+// A tree with leaves of other types isn't plain, since a later step may add one more kind of leaf.
+fn plain_families(usages: Set<Usage>, of_types: Map<Text, Int>) -> Set<Int> {
+  nodes = node_types(usages)
+  linked = usages.filter(usage => usage.target == usage.owner).map(usage => of_types[usage.owner])
+  Set.of(linked).difference(Set.of(of_types.filter((name, _) => not nodes.has(name)).values()))
+}
+
+// Where connected objects have no pointer within a family, their types tell us nothing, so they
+// become one family.
+fn join_unlinked(of_types: Map<Text, Int>, story: [Frame]) -> Map<Text, Int> {
+  parts_without(
+    story,
+    (owner, _, target) => of_types[owner.type_name] == of_types[target.type_name],
+  )
+}
+
 // Numbers the sets of connected objects in which no pointer counts, and returns each id's number.
-// They're negative, since `by_type` uses the others.
-fn parts_without(story: [Frame], counts: fn(Str, Str, Frame) -> Bool) -> Map<Text, Int> {
+// They're negative, since the types have the others.
+fn parts_without(story: [Frame], counts: fn(Card, Str, Card) -> Bool) -> Map<Text, Int> {
   var connected = Partition<Text>(), counted = Set<Text>()
   for frame in story {
     for id, card in frame.cards {
-      for _, line in card.lines {
+      for field, line in card.lines {
         target = frame.target(line) else continue
         connected.join(id, target)
-        if counts(id, target, frame) { counted.add(id) }
+        if counts(card, field, frame.cards[target]) { counted.add(id) }
       }
     }
   }

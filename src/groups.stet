@@ -1,4 +1,5 @@
 // Gathers the objects that are ever in a structure together, and finds what each group hangs from.
+import ./families { Families }
 import ./frames { Frame }
 import ./partition { Partition }
 import ./shapes { Sighting, Structure }
@@ -16,7 +17,7 @@ pub data Group {
 pub data Holder { name: Text, targets: List<Text> }
 
 // `structures` has each step's. A group comes after its holder's.
-pub fn gather(story: [Frame], structures: [List<Structure>]) -> List<Group> {
+pub fn gather(story: [Frame], structures: [List<Structure>], related: Families) -> List<Group> {
   var together = Partition<Text>()
   for step, frame in story {
     for id, _ in frame.cards { together.join(id, id) }
@@ -46,7 +47,7 @@ pub fn gather(story: [Frame], structures: [List<Structure>]) -> List<Group> {
     })
   }
 
-  hang(groups, group_of, object_targets(story))
+  hang(groups, group_of, object_targets(story, related, group_of))
 }
 
 fn variable_targets(story: [Frame]) -> Map<Text, List<Text>> {
@@ -60,13 +61,34 @@ fn variable_targets(story: [Frame]) -> Map<Text, List<Text>> {
   targets
 }
 
-fn object_targets(story: [Frame]) -> Map<Text, List<Text>> {
-  var targets = Map<Text, List<Text>>()
+// A stray pointer is left out if it would take a payload from its owner, or pull a header down.
+fn object_targets(
+  story: [Frame],
+  related: Families,
+  group_of: Map<Text, Int>,
+) -> Map<Text, List<Text>> {
+  var targets = Map<Text, List<Text>>(), stray_owners = Map<Text, Text>()
   for frame in story {
     for id, card in frame.cards {
-      targets.get_or_insert(id, [])
-        .extend(card.lines.filter_map((_, line) => copy try frame.target(line)))
+      edit ids = targets.get_or_insert(id, [])
+      for field, line in card.lines {
+        target = frame.target(line) else continue
+        if related.is_stray(card, field, frame.cards[target]) {
+          stray_owners[target] = id
+        } else {
+          ids.push(target)
+        }
+      }
     }
+  }
+
+  for _, ids in targets {
+    for id in ids { stray_owners.swap_remove(id) }
+  }
+
+  for target, owner in stray_owners {
+    is_header = targets[target].any(id => group_of[id] == group_of[owner])
+    if not is_header { targets[owner].push(target) }
   }
 
   targets

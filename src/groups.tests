@@ -4,7 +4,7 @@ import ./stories
 fn gathered(steps: [Str]) -> List<Text> {
   story = frames.of_story(stories.written(steps))
   related = families.of_frames(story)
-  gather(story, story.map(frame => shapes.recognize(frame, related))).map(group => {
+  gather(story, story.map(frame => shapes.recognize(frame, related)), related).map(group => {
     holders = group.variables.map(variable => variable.name) + [group.holder?.name else "-"]
     "{group.members.join("")} under {holders.join(" ")}"
   })

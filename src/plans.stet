@@ -2,6 +2,7 @@
 // in a row above it. A cell of that grid holds a bundle: a member, above the groups that hang from
 // it.
 import ./arrangements
+import ./families { Families }
 import ./floor { Floor, Item, Spot }
 import ./footprints { Footprints }
 import ./frames { Frame }
@@ -68,12 +69,12 @@ fn placeholder(index: Int, layouts: Map<Int, Layout>) -> Layout {
   Layout { block: layouts[index].block, groups: Map.of_pairs([(index, Offset {})]) }
 }
 
-// `structures` has each step's.
-pub fn plan(story: [Frame], structures: [List<Structure>]) -> Plan {
+// `structures` has each step's. An object has one place, so they go by the whole story's families.
+pub fn plan(story: [Frame], structures: [List<Structure>], related: Families) -> Plan {
   claim result.has_room_for(story)
 
   sizes = footprints.measure(story)
-  gathered = groups.gather(story, structures)
+  gathered = groups.gather(story, structures, related)
   layouts = lay_out_groups(gathered, story, sizes)
 
   // Variables that never point to an object go at the top.

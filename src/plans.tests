@@ -4,7 +4,7 @@ import ./stories
 fn planned(steps: [Str]) -> Map<Text, Spot> {
   story = frames.of_story(stories.written(steps))
   related = families.of_frames(story)
-  spots = plan(story, story.map(frame => shapes.recognize(frame, related))).floor.spots
+  spots = plan(story, story.map(frame => shapes.recognize(frame, related)), related).floor.spots
   Map.of_pairs(spots.map((item, spot) => match item {
     :object(name) | :variable(name) => (name, spot)
   }))

@@ -5,7 +5,8 @@ import ./stories
 // The way that each field's arrow leaves, and the channels that it runs in.
 fn courses(step: Str) -> Map<Text, (Side, List<Int>)> {
   story = frames.of_story(stories.written([step]))
-  plan = plans.plan(story, [shapes.recognize(story[0], families.of_frames(story))])
+  related = families.of_frames(story)
+  plan = plans.plan(story, [shapes.recognize(story[0], related)], related)
   Map.of(find(story[0], plan), route => {
     (
       "{route.pointer.field}>{route.pointer.target}",

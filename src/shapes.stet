@@ -90,8 +90,9 @@ fn links_from(id: Str, frame: Frame, families: Families) -> List<Link> {
   card = frame.cards[id]
   card.lines.filter_map((field, line) => {
     target = try frame.target(line)
-    is_link =
-      families.relates(id, target, frame) and frame.cards[target].is_reachable == card.is_reachable
+    other = frame.cards[target]
+    is_link = families.number(target, other) == families.number(id, card)
+      and other.is_reachable == card.is_reachable
     if is_link { Link { field, target } } else { none }
   })
 }

@@ -27,12 +27,15 @@ pub fn Storyboard.new(story: Story) -> Storyboard {
 
   steps = frames.of_story(story)
   overall = families.of_frames(steps)
-  structures = List.filled_by(steps.size, step => {
-    shapes.recognize(steps[step], families.of_step(steps, step, overall))
-  })
+  var structures = steps.map(frame => shapes.recognize(frame, overall))
+  plan = plans.plan(steps, structures, overall)
 
-  // A step is named by what it shows, but an object has one place, so the plan goes by them all.
-  plan = plans.plan(steps, steps.map(frame => shapes.recognize(frame, overall)))
+  // The space is planned from all the steps, but each is named by what it shows.
+  for step, frame in steps {
+    own = families.of_step(steps, step, overall) else continue
+    structures[step] = shapes.recognize(frame, own)
+  }
+
   var found = steps.map(frame => routes.find(frame, plan))
   for edit step in found { tracks.assign(edit step) }
 

@@ -125,3 +125,30 @@ test "any link that strays to the header or a payload leaves the boxes where a n
 
   expect found[0] == found[1]
 }
+
+test "a lone node's stray pointer is still shown up, as it is alone" {
+  expect described([two_nodes, "list>L L:List L.head>a L.tail>a a.next>L"])[1]
+    == "graph of 2; 2 changes, 1 freed"
+}
+
+test "a list stays in a row whichever field goes astray, or if an address is reused" {
+  sound = "{with_payloads} c.next> h:List h.first>a head>h"
+  for change in ["c.data>a", "a.next>r", "c.next>h"] {
+    expect rows([sound, "{sound} {change}"]) == ["h", "abc", "pqr"]
+  }
+
+  reused = "head>h h:List h.first>a a.data>p a.next>b b.data>c b.next> p:Item c:Item"
+  expect rows([sound, reused]) == ["h", "abc", "pqr"]
+
+  // What a header points to is right below it, as it would be for a field such as `current`.
+  expect rows([sound, "{sound} h.first>q"]) == ["h", "abcq", "pr"]
+}
+
+test "an object that only a stray pointer leads to is below its node" {
+  expect rows(["{with_payloads} c.next>", "{with_payloads} c.next>s s:Item"]) == ["abc", "pqrs"]
+}
+
+test "a tree that gains another kind of leaf is still arranged as a tree" {
+  leaves = "x:Num y:Var z:Var a.l>b a.r>z"
+  expect rows(["{leaves} b.l>x b.r>y", "{leaves} b.l>y b.r>x"]) == ["a", "bz", "yx"]
+}
