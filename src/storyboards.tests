@@ -152,3 +152,23 @@ test "a tree that gains another kind of leaf is still arranged as a tree" {
   leaves = "x:Num y:Var z:Var a.l>b a.r>z"
   expect rows(["{leaves} b.l>x b.r>y", "{leaves} b.l>y b.r>x"]) == ["a", "bz", "yx"]
 }
+
+// This lacks the two pointers that would close the ring.
+const doubly_linked = "head>a a.next>b b.next>c b.prev>a c.next>d c.prev>b d.prev>c"
+
+test "a doubly linked list is a graph while a link has no partner, and keeps its loop or row" {
+  cut = ["a.prev>d d.next>a", "a.prev>d d.next>", "a.prev> d.next>"].map(
+    ends => "{doubly_linked} {ends}"
+  )
+  expect described(cut.map(step => step[..]))
+    == ["ring of 4; 0 changes", "graph of 4; 1 change", "chain of 4; 1 change"]
+  expect rows([cut[1]]) == ["ad", "bc"]
+
+  inserted = "head>a a.next>x a.prev> x.next>b b.next> b.prev>x"
+  expect described([
+    "head>a a.next>b a.prev> b.next> b.prev>a",
+    "{inserted} x.prev>",
+    "{inserted} x.prev>a",
+  ]) == ["chain of 2; 0 changes", "graph of 3; 2 changes, 1 new", "chain of 3; 1 change"]
+  expect rows(["{inserted} x.prev>"]) == ["axb"]
+}
