@@ -24,6 +24,7 @@ pub fn Structure.first(self) -> Str { @links.key_at(0) }
 // An object that has no links is in no structure.
 pub fn recognize(frame: Frame, families: Families) -> List<Structure> {
   claim are_trees_sound(result, frame)
+  claim are_lists_sound(result, frame)
 
   var connected = Partition<Text>()
   for id, _ in frame.cards {
@@ -84,6 +85,34 @@ spec fn is_path(path: [Text], frame: Frame) -> Bool {
 
 spec fn lines_of(id: Text, frame: Frame) -> Lines { frame.cards.get(id)?.lines else Map() }
 
+// A doubly linked chain or ring has a partner for every link.
+pub spec fn are_lists_sound(structures: [Structure], frame: Frame) -> Bool {
+  every structure in structures {
+    if structure.shape is :chain | :ring { is_sound_list(structure.links, frame) }
+  }
+}
+
+spec fn is_sound_list(links: Map<Text, List<Link>>, frame: Frame) -> Bool {
+  has_one_field_per_type(links, frame) or every id, outgoing in links {
+    every link in outgoing {
+      links.get(link.target) is some(returning)
+        and any partner in returning { partner.target == id and partner.field != link.field }
+    }
+  }
+}
+
+spec fn has_one_field_per_type(links: Map<Text, List<Link>>, frame: Frame) -> Bool {
+  every a, a_links in links {
+    every b, b_links in links {
+      if frame.cards.get(a)?.type_name == frame.cards.get(b)?.type_name {
+        every a_link in a_links {
+          every b_link in b_links { a_link.field == b_link.field }
+        }
+      }
+    }
+  }
+}
+
 // A node that has been dropped from a list often still points into it. That isn't a link, since the
 // program can no longer follow it.
 fn links_from(id: Str, frame: Frame, families: Families) -> List<Link> {
@@ -121,6 +150,7 @@ fn Pointers.number(self, id: Str) -> Int {
 
 fn classify(links: Map<Text, List<Link>>, pointers: Pointers) -> Structure {
   claim if result.shape == :tree { is_tree_in(result.links.keys(), pointers.frame) }
+  claim if result.shape is :chain | :ring { is_sound_list(result.links, pointers.frame) }
 
   for next in successions(links, pointers.frame) {
     start = entry(links.keys(), Set.of(next.values()), pointers)

@@ -141,3 +141,23 @@ test "a doubly linked list is found from its head on, in whatever order its node
   expect found("head>0 {nodes.join(" ")}")
     == "{if is_ring { "ring" } else { "chain" }} {List.filled_by(size, at => "{at}").join("")}"
 }
+
+test "three nodes that use `next` and `prev` are a list exactly if the two mirror each other" {
+  // Each node is held, so none is dropped. Node 3 isn't there, so a pointer to it dangles.
+  types = each("", "0:Head", "0:A 1:B 2:C")
+  for code in 0..4096 {
+    next = List.filled_by(3, node => code / 4.pow(node) % 4)
+    prev = List.filled_by(3, node => code / 4.pow(node + 3) % 4)
+    if next.all(to => to == 3) or prev.all(to => to == 3) { continue }
+
+    nodes = List.filled_by(3, at => "v{at}>{at} {at}.next>{next[at]} {at}.prev>{prev[at]}")
+    named = found("{nodes.join(" ")} {types}")
+    if named.contains(",") or named.cut(' ').1?.size != 3 { continue }
+
+    is_mirrored = [0, 1, 2].all(at => {
+      (next[at] == 3 or prev[next[at]] == at) and (prev[at] == 3 or next[prev[at]] == at)
+    })
+
+    expect (named.starts_with("chain") or named.starts_with("ring")) == is_mirrored
+  }
+}

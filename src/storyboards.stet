@@ -18,6 +18,7 @@ pub type Storyboard {
 }
   claim @structures.size == @frames.size
   claim every step, frame in @frames { shapes.are_trees_sound(@structures[step], frame) }
+  claim every step, frame in @frames { shapes.are_lists_sound(@structures[step], frame) }
   claim every frame in @frames { @stage.keeps_apart(frame) }
   claim @routes.size == @frames.size
   claim every step, frame in @frames { routes.are_routes_of(@routes[step], frame) }
