@@ -6,8 +6,9 @@
   and colored as a tree only in the steps in which it has no sharing and no cycle.
 - **Is a tree with parent pointers a tree?** We take the spec at its word: those are cycles, so it's
   a graph. So is a tree whose nodes share a payload or a nil node, or whose payload has a cycle.
-- **Is a doubly linked list with a null link still whole?** We name it by the links that run the other
-  way. So a ring whose `next` was cut is still a ring, and such a chain runs along `prev`.
+- **Is a list doubly linked if its two fields belong to different types?** A header's `head` and its
+  nodes' `next` may form a ring. We call that singly linked, and ask for no partners, as long as each
+  type keeps to one of the two fields and no object has both.
 - **Is an id that comes back the same object?** An allocator may have reused the address, or the
   debugger may have left the object out. It gets its old position, and is marked as new.
 - **Are the fields of a new object changed?** We say no, since they had no earlier value.
@@ -20,6 +21,7 @@
 5. An object is marked unreachable exactly when no variable leads to it.
 6. Every arrow goes from its field to the object that the field points to, and through no box.
 7. A step that links two objects of one type names their structure as it would alone.
+8. A doubly linked chain or ring has a partner for every link.
 
 ## Other rules that a user would notice
 - Nothing is highlighted as changed or new in the first step.
@@ -50,6 +52,9 @@
 - A tree's children are in the order of their fields, except that a field named like `left` or `right`
   goes to that side. A binary tree has one order for all its nodes, even if null fields are left out.
 - A doubly linked list runs along its first link field, unless that's named like `prev` or `back`.
+- A list whose links use two fields is named and colored as a graph while any link lacks its partner.
+  It keeps its row or loop if the links one way are whole. If they all use one field, it's singly
+  linked. Null, dangling and a dropped node's pointers aren't links.
 - All the pictures of a run have the same size. Objects that never exist together may share a place.
 - Text of more than 40 columns in a box, or 100 in the heading, loses its middle. A tooltip has it all.
 - A character that can't be printed, such as a line break in an id, is shown as U+FFFD.

@@ -12,10 +12,10 @@ pub fn arrange(sightings: [Sighting], story: [Frame], lives: Lives) -> Cells {
 
   // The model settles disagreements, and then the steps that are most like it.
   ranked = [model] + sightings.sorted_by(sighting => {
-    (sighting.structure.shape == :graph, (sighting.step - model.step).abs())
+    (sighting.structure.form == :graph, (sighting.step - model.step).abs())
   })
 
-  match model.structure.shape {
+  match model.structure.form {
     :chain => rows.chain(merged_order(ranked), lives)
     :ring => rows.ring(merged_order(ranked), lives)
     :tree => branches.tree(ranked, story, lives)
@@ -23,11 +23,11 @@ pub fn arrange(sightings: [Sighting], story: [Frame], lives: Lives) -> Cells {
   }
 }
 
-// The sighting that the arrangement should suit best, which is the largest with a known shape. It
+// The sighting that the arrangement should suit best, which is the largest with a known form. It
 // has to be most of the structure, since any graph may start out as a chain of two.
 fn choose_model(sightings: [Sighting]) -> Sighting? {
   model = try sightings
-    .filter(sighting => sighting.structure.shape != :graph)
+    .filter(sighting => sighting.structure.form != :graph)
     .max_by(sighting => merit(sighting))
   if sightings.all(other => model.structure.size() * 4 >= other.structure.size() * 3) {
     model
@@ -40,7 +40,7 @@ fn choose_model(sightings: [Sighting]) -> Sighting? {
 // after its rotations, and a list as it starts, so that a reversal turns its arrows around.
 fn merit(sighting: Sighting) -> (Int, Int, Int) {
   size = sighting.structure.size()
-  match sighting.structure.shape {
+  match sighting.structure.form {
     :tree => (size, 2, sighting.step)
     :ring => (size, 1, -sighting.step)
     :chain | :graph => (size, 0, -sighting.step)

@@ -11,9 +11,10 @@ pub type Shape = chain | ring | tree | graph
 // A pointer from one member of a structure to another, or to itself.
 pub data Link { field: Text, target: Text }
 
-// Objects that are connected by links. `links` has each member's. A chain's and a ring's members
-// are in order, and a tree's root or a graph's entry comes first.
-pub data Structure { shape: Shape, links: Map<Text, List<Link>> }
+// Objects that are connected by links. `shape` is what they're called, and `form` is how they're
+// best arranged, which only differs for a broken doubly linked list. `links` has each member's. In
+// the form of a chain or a ring they're in order, and a tree's root or a graph's entry comes first.
+pub data Structure { shape: Shape, form: Shape, links: Map<Text, List<Link>> }
 
 // A structure as it is in one step.
 pub data Sighting { step: Size, structure: Structure }
@@ -154,8 +155,10 @@ fn classify(links: Map<Text, List<Link>>, pointers: Pointers) -> Structure {
 
   for next in successions(links, pointers.frame) {
     start = entry(links.keys(), Set.of(next.values()), pointers)
-    (shape, order) = follow(next, start, links.size) else continue
-    return Structure { shape, links: Map.of(order, id => (id, links[id])) }
+    (form, order) = follow(next, start, links.size) else continue
+    in_order = Map.of(order, id => (id, links[id]))
+    shape = if is_whole(in_order, pointers.frame) { form } else { :graph }
+    return Structure { shape, form, links: in_order }
   }
 
   linked_to = Set.of(links.values().flat_map(outgoing => outgoing.map(link => link.target)))
@@ -173,7 +176,29 @@ fn classify(links: Map<Text, List<Link>>, pointers: Pointers) -> Structure {
     order_is_ignored(links.keys(), ordered.keys(), pointers.frame)
   }
 
-  Structure { shape: if is_tree { :tree } else { :graph }, links: ordered }
+  shape: Shape = if is_tree { :tree } else { :graph }
+  Structure { shape, form: shape, links: ordered }
+}
+
+// Whether a list is singly linked, or else has a partner coming back for each link. Types that each
+// keep to a field of their own are singly linked, unless there are two fields and a member has
+// both.
+fn is_whole(links: Map<Text, List<Link>>, frame: Frame) -> Bool {
+  claim if result { is_sound_list(links, frame) }
+
+  fields = link_fields(links)
+  has_pair = fields.size == 2 and links.any((id, _) => frame.cards[id].order_of(fields) is not none)
+  if not has_pair and is_singly_linked(links, frame) { return true }
+
+  links.all((id, outgoing) => {
+    outgoing.all(
+      link => links[link.target].any(back => back.target == id and back.field != link.field)
+    )
+  })
+}
+
+fn link_fields(links: Map<Text, List<Link>>) -> Set<Text> {
+  Set.of(links.values().flat_map(outgoing => outgoing.map(link => link.field)))
 }
 
 // The member to start reading from: one that no other links to, or else one that a variable holds.
@@ -182,13 +207,14 @@ fn entry(members: [Text], linked_to: Set<Text>, pointers: Pointers) -> Text {
     else panic("there are members")
 }
 
-// The ways to give each member at most one successor, as a singly or a doubly linked list does.
+// The ways to give each member at most one successor, as a singly or a doubly linked list does,
+// even if some of the links that should come back are missing.
 fn successions(links: Map<Text, List<Link>>, frame: Frame) -> List<Map<Text, Text>> {
   if is_singly_linked(links, frame) {
     return [Map.of_pairs(links.filter_map((id, outgoing) => (id, (try outgoing.first()).target)))]
   }
 
-  fields = Set.of(links.values().flat_map(outgoing => outgoing.map(link => link.field)))
+  fields = link_fields(links)
   if fields.size != 2 { return [] }
 
   listed = links.filter_map((id, _) => frame.cards[id].order_of(fields)).first() else fields.keys()
@@ -201,8 +227,16 @@ fn successions(links: Map<Text, List<Link>>, frame: Frame) -> List<Map<Text, Tex
 
 // A path that turns left and then right is a tree's, so each type has to keep to one field.
 fn is_singly_linked(links: Map<Text, List<Link>>, frame: Frame) -> Bool {
+  claim if result { has_one_field_per_type(links, frame) }
+
   var field_by_type = Map<Text, Text>()
   for id, outgoing in links {
+    invariant every done, its_links in links {
+      _rest.has(done) or every link in its_links {
+        frame.cards.get(done) is some(card) and field_by_type.get(card.type_name) == link.field
+      }
+    }
+
     link = outgoing.first() else continue
     usual_field = field_by_type.get_or_insert(frame.cards[id].type_name, link.field)
     if outgoing.size > 1 or link.field != usual_field { return false }

@@ -161,3 +161,8 @@ test "three nodes that use `next` and `prev` are a list exactly if the two mirro
     expect (named.starts_with("chain") or named.starts_with("ring")) == is_mirrored
   }
 }
+
+test "types that each go on by a field of their own are singly linked" {
+  expect found("h:List h.head>a a.next>b b.next>h") == "ring hab"
+  expect found("h:List x:Item h.head>a a.data>x a.next>") == "chain hax"
+}
