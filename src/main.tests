@@ -78,3 +78,28 @@ test "pictures from a longer run are pointed out, and kept" with scenarios {
     expect read_file("step-002.svg") is not none
   })
 }
+
+const reused_address = `
+  {"snapshots":[
+  {"variables":{"s":{"ref":"a"},"t":{"ref":"b"},"u":{"ref":"c"},"w":{"ref":"d"}},
+   "objects":[{"id":"a","type":"Session","fields":{"len":3}},{"id":"b","type":"Item","fields":{}},
+              {"id":"c","type":"Item","fields":{}},{"id":"d"}]},
+  {"variables":{"s":{"ref":"a"},"t":{"ref":"b"},"u":null,"w":{"ref":"d"}},
+   "objects":[{"id":"a","type":"Buffer","fields":{"len":3}},{"id":"c","type":"Item","fields":{}},
+              {"id":"d","type":"Item","fields":{}}]},
+  {"variables":{"s":{"ref":"a"},"t":{"ref":"b"},"u":null,"w":{"ref":"d"}},
+   "objects":[{"id":"a","type":"Buffer","fields":{"len":3}},{"id":"c","type":"Item","fields":{}},
+              {"id":"d","type":"Item","fields":{}},{"id":"b","type":"Buffer","fields":{}}]}]}
+  `
+
+test "an address that's reused for another type is counted, and says what it was" with scenarios {
+  with_tool(() => {
+    expect run_command("--out out", input: reused_address).stdout.lines() == [
+      "step-001.svg: 0 changes",
+      "step-002.svg: 1 change, 1 freed, 1 retyped, 1 unreachable, 1 dangling",
+      "step-003.svg: 0 changes, 1 new, 1 unreachable",
+    ]
+
+    expect read_file("out/step-002.svg") is some(svg) and svg.contains(">was Session<")
+  })
+}
