@@ -19,11 +19,20 @@ pub fn expect_true_to(drawing: Drawing, story: Story, step: Int) {
     earlier = before.objects.get(box.name)
     expect box.fields.map(field => seen(field))
       == expected_lines((earlier else object).fields, object.fields, after)
-    expect header(box, "id") == box.name and header(box, "type") == object.type_name
+    expect header(box, "id") == box.name and header(box, "type") == (object.type_name else "object")
+
+    types = [earlier?.type_name else "", object.type_name else ""]
+    is_retyped = types[0] != types[1] and not types.has("")
+    expect (box.highlight is not none) == is_retyped and box.classes.has("retyped") == is_retyped
 
     is_lost = not reachable.has(box.name)
     expect box.classes.has("unreachable") == is_lost
-    expect header(box, "status") == status(is_new: earlier is none, is_lost: is_lost)
+    expect header(box, "status")
+      == if is_retyped {
+        "was {types[0]}{if is_lost { ", unreachable" } else { "" }}"
+      } else {
+        status(is_new: earlier is none, is_lost: is_lost)
+      }
   }
 
   for box in drawing.boxes {
@@ -112,6 +121,7 @@ fn expect_heading(drawing: Drawing, story: Story, step: Int) {
   for (word, count) in [
     ("new", drawing.boxes.count(box => header(box, "status").starts_with("new"))),
     ("freed", earlier_ids.count(id => not story.snapshots[step].objects.has(id))),
+    ("retyped", drawing.boxes.count(box => box.highlight is not none)),
     ("unreachable", drawing.boxes.count(box => box.classes.has("unreachable"))),
     ("dangling", marks.count(mark => mark == "dangling")),
   ] {

@@ -13,13 +13,15 @@ pub data Label { shown: Text, tooltip: Text?, at: Point }
 // `marks` has the classes that set the field apart, in order.
 pub data DrawnField { name: Label?, value: Label, marks: List<Text>, highlight: Rect? }
 
-// `header` has the labels above an object's fields, by their classes.
+// `header` has the labels above an object's fields, by their classes, and `highlight` is among
+// those.
 pub data DrawnBox {
   name: Text,
   is_object: Bool,
   classes: List<Text>,
   rect: Rect,
   header: Map<Text, Label>,
+  highlight: Rect?,
   fields: List<DrawnField>,
 }
 
@@ -119,6 +121,7 @@ fn read_box(element: Element) -> DrawnBox {
     classes: element.classes(),
     rect,
     header: Map.of(element.with_tag("text"), text => (text.attributes["class"], read_label(text))),
+    highlight: element.with_class("highlight").first().map(found => read_rect(found)),
     fields: element.with_class("field").map(field => read_field(field)),
   }
 }

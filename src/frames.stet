@@ -108,7 +108,7 @@ fn compare(before: Snapshot, after: Snapshot) -> Frame {
 
     earlier = before.objects.get(id)
     cards[id] = Card {
-      type_name: object.type_name,
+      type_name: object.shown_type(),
       lines: compare_fields((earlier else object).fields, object.fields),
       is_new: earlier is none,
       is_reachable: reachable.has(id),

@@ -256,3 +256,11 @@ test "a search tree's keys are in order from left to right, however it's listed"
   expect boxes.sorted_by(box => box.rect.x + box.rect.width / 2).map(box => box.name)
     == List.filled_by(size, index => "{index + 1}")
 }
+
+test "just a change between two given types is marked, however long they are" {
+  types: List<Text?> = [none, "", "object", "A", "日本語".repeat(9), "<" + "x".repeat(38) + "&"]
+  var story = stories.written(["p>a a.n=1", each("p>a a.n=1", "p> a.n=2"), "p>a a.n=1"])
+  story.snapshots[0].objects["a"].type_name = each(types)
+  story.snapshots[1].objects["a"].type_name = each(types)
+  expect_rules(story)
+}

@@ -62,7 +62,8 @@ fn ink(label: Label, font_size: Int, ends_at_point: Bool = false) -> Rect {
   }
 }
 
-// The words are inside their box and clear of each other, and a highlight is behind just its field.
+// The words are inside their box and clear of each other, and a highlight is behind just its field
+// or its type.
 fn expect_legible(box: DrawnBox) {
   var inks = box.header.map((class, label) => {
     ink(label, if class == "type" { 13 } else { 11 }, class is "tag" | "status")
@@ -75,6 +76,11 @@ fn expect_legible(box: DrawnBox) {
 
   for index, words in inks {
     expect is_within(words, box.rect) and not inks[..index].any(other => overlap(words, other))
+  }
+
+  if box.highlight is some(highlight) {
+    expect is_within(highlight, box.rect) and is_within(ink(box.header["type"], 13), highlight)
+    expect inks.count(words => overlap(words, highlight)) == 1
   }
 
   for field in box.fields {

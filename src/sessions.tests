@@ -161,7 +161,7 @@ fn mutate(edit heap: Heap, fresh: Str, recipe: Recipe, edit rng: Rng) {
   victim = rng.choice(ids) else return
   other = ids[rng.below(ids.size)]
   name = rng.choice(heap.nodes[victim].members.keys()) else "next"
-  match rng.below(10) {
+  match rng.below(11) {
     0 => heap.nodes[victim].members["value"] = value(recipe, edit rng)
     1 => heap.nodes[victim].members[name] = :ref(other)
     2 => heap.nodes[victim].members[name] = :null
@@ -174,6 +174,9 @@ fn mutate(edit heap: Heap, fresh: Str, recipe: Recipe, edit rng: Rng) {
     7 => if heap.nodes[victim].members.get(name) is some(:ref(next)) {
       heap.nodes[victim].members[name] = heap.nodes.get(next)?.members.get(name) else :null
     }
+
+    // The victim's address is reused.
+    8 => heap.nodes[victim].type_name = words(recipe, edit rng)
 
     // A node is inserted after the victim.
     else => {

@@ -8,7 +8,10 @@ pub type Value = literal(Text) | null | pointer(Text) | parts
 // An object's fields or a snapshot's variables, in the order that they were listed.
 pub type Fields = Map<Text, Value>
 
-pub data Object { type_name: Text, fields: Fields }
+// An object has no type's name if the debugger gave none.
+pub data Object { type_name: Text?, fields: Fields }
+
+pub fn Object.shown_type(self) -> Str { @type_name else "object" }
 
 // The objects are keyed by their ids.
 pub data Snapshot { label: Text = "", variables: Fields, objects: Map<Text, Object> }
@@ -43,13 +46,16 @@ fn read_objects(node: json.Node) -> Map<Text, Object> {
     item.deny_unknown_names(["id", "type", "fields"])
     id = read_id(item.at("id"))
     object = Object {
-      type_name: item.at("type").opt_text() else "object",
+      type_name: item.at("type").opt_text(),
       fields: read_fields(item.at("fields")),
     }
 
-    if objects.get_or_insert(id, object) != object {
+    edit listed = objects.get_or_insert(id, object)
+    if listed.shown_type() != object.shown_type() or listed.fields != object.fields {
       fail item.error("has the same id as an earlier object, but different contents")
     }
+
+    if listed.type_name is none { listed.type_name = object.type_name }
   }
 
   objects

@@ -32,6 +32,13 @@ test "an object may be listed twice, if the listings agree" {
   }
 }
 
+test "a listing with no type agrees with one of the type `object`, and with no other" {
+  both = each(`[{"id":1},{"id":1,"type":"object"}]`, `[{"id":1,"type":"object"},{"id":1}]`)
+  expect objects_of(both)["1"].type_name == "object"
+  expect objects_of(`[{"id":1},{"id":1,"type":null}]`)["1"].type_name is none
+  expect objects_of(`[{"id":1},{"id":1,"type":"T"}]`) fails json.Error { .. }
+}
+
 test "mistakes are refused, with their place" {
   expect parse(`{"snapshots":[]}`) fails json.Error { path: "snapshots", .. }
   expect parse(`{"snapshots":[{"object":[]}]}`) fails json.Error { .. }

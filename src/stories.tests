@@ -44,6 +44,8 @@ pub type Change =
   | set_number(Id, Name, u8)
   | remove_field(Id, Name)
   | retype(Id, Name)
+  | hide_type(Id)
+  | blank_type(Id)
   | free(Id)
   | hold(Name, Id)
   | release(Name)
@@ -63,6 +65,8 @@ pub fn generated(changes: [Change]) -> Story {
         object(edit heap, id).fields[name.name] = :literal("{Int(number).pow(5)}")
       :remove_field(id, name) => object(edit heap, id).fields.swap_remove(name.name)
       :retype(id, name) => object(edit heap, id).type_name = name.name
+      :hide_type(id) => object(edit heap, id).type_name = none
+      :blank_type(id) => object(edit heap, id).type_name = ""
       :free(id) => heap.objects.swap_remove(id.name)
       :hold(name, id) => heap.variables[name.name] = :pointer(id.name)
       :release(name) => heap.variables.swap_remove(name.name)
