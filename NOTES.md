@@ -22,6 +22,8 @@
 6. Every arrow goes from its field to the object that the field points to, and through no box.
 7. A step that links two objects of one type names their structure as it would alone.
 8. A doubly linked chain or ring has a partner for every link.
+9. An object is marked as retyped exactly when its type differs from the step before's, both being
+   given. An empty type isn't given.
 
 ## Other rules that a user would notice
 - Nothing is highlighted as changed or new in the first step.
@@ -31,7 +33,9 @@
   empty. So when `[]` gets an item, just that item is highlighted.
 - Values are compared as they're written, so 1 and 1.0 differ. The order of fields doesn't matter.
 - A pointer hasn't changed just because its target was freed. It's shown as dangling, with no arrow.
-- If an id changes its type, it's still the same object, and its fields are compared by name.
+- A retyped object keeps its place, isn't new, and has its fields compared by name. It's counted after
+  the freed and before the unreachable, and not among the changes.
+- An object with no type is shown as `object`. A type that's really called that counts as given.
 - An object may be listed twice in a snapshot, but listings that disagree are refused. So are
   unknown members, an empty id, an empty list of snapshots and JSON that nests more than 100 levels
   deep. Nothing is saved then.

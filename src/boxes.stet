@@ -2,7 +2,7 @@
 import markup
 import ./frames { Card, Frame, Line }
 import ./shapes { Shape, Structure }
-import ./stages { Rect, Stage, header_height, line_height }
+import ./stages { Rect, Stage, header_height, lane_width, line_height }
 import ./wording { brief }
 
 const inset = 10
@@ -66,18 +66,26 @@ fn object(id: Str, card: Card, role: Role?, frame: Frame, box: Rect) -> Html {
   shape = role?.shape.name else "lone"
   tag = if role?.is_first == true { shape } else { "" }
   reach = if card.is_reachable { "reachable" } else { "unreachable" }
+  is_retyped = card.former_type is not none
+  mark = if is_retyped { " retyped" } else { "" }
+  highlight: Html = if is_retyped { rect("highlight", behind_type(card, box), 3) } else { "" }
   left = box.x + inset
   right = box.right() - inset
   """
-    <g class="object {shape} {reach}"><title>{id}</title>
+    <g class="object {shape} {reach}{mark}"><title>{id}</title>
     {rect("body", box, 3)}
     {rect("header", Rect { ..box, height: header_height }, 3)}
-    {text("type", left, box.y + 17, card.type_name)}{text("tag", right, box.y + 17, tag)}
+    {highlight}{text("type", left, box.y + 17, card.type_name)}{text("tag", right, box.y + 17, tag)}
     {text("id", left, box.y + 31, id)}{text("status", right, box.y + 31, wording.status(card))}
     {fields}{rect("outline", box, 3)}
     </g>
 
     """
+}
+
+fn behind_type(card: Card, box: Rect) -> Rect {
+  width = wording.width(brief(card.type_name)) * lane_width
+  Rect { x: box.x + inset - 3, y: box.y + 4, width: width + 6, height: 17 }
 }
 
 fn field(name: Str, line: Line, frame: Frame, box: Rect, radius: Int) -> Html {

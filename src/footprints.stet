@@ -88,7 +88,7 @@ fn of_card(id: Str, card: Card, frame: Frame, life: Life) -> Footprint {
   // The header's second line is in smaller letters.
   var widest = max(
     width(brief(card.type_name)) + shape_tag_width,
-    ((width(brief(id)) + 1 + width(wording.status(card))) * 5).ceil_div(6),
+    ((width(brief(id)) + 1 + width(brief(wording.status(card)))) * 5).ceil_div(6),
   )
   for name, line in card.lines { widest = max(widest, line_width(name, line, frame)) }
 

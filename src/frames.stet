@@ -3,13 +3,20 @@ part proofs/frames
 
 import graph
 import ./floor { Item }
-import ./snapshots { Fields, Snapshot, Story, Value }
+import ./snapshots { Fields, Object, Snapshot, Story, Value }
 
 // A field or a variable. One that has just been removed has no value, and is shown a last time.
 pub data Line { value: Value?, is_changed: Bool }
 pub type Lines = Map<Text, Line>
 
-pub data Card { type_name: Text, lines: Lines, is_new: Bool, is_reachable: Bool }
+// An object that has a former type was retyped in this step, as when its address is reused.
+pub data Card {
+  type_name: Text,
+  former_type: Text?,
+  lines: Lines,
+  is_new: Bool,
+  is_reachable: Bool,
+}
 
 // The cards are keyed by their objects' ids. `freed` has the ids that only the previous step had.
 pub data Frame { label: Text, variables: Lines, cards: Map<Text, Card>, freed: List<Text> }
@@ -109,6 +116,7 @@ fn compare(before: Snapshot, after: Snapshot) -> Frame {
     earlier = before.objects.get(id)
     cards[id] = Card {
       type_name: object.shown_type(),
+      former_type: former_type(earlier else object, object),
       lines: compare_fields((earlier else object).fields, object.fields),
       is_new: earlier is none,
       is_reachable: reachable.has(id),
@@ -123,19 +131,32 @@ fn compare(before: Snapshot, after: Snapshot) -> Frame {
   }
 }
 
+fn former_type(before: Object, after: Object) -> Text? {
+  former = try before.type_name
+  current = try after.type_name
+  if former.is_empty() or current.is_empty() or former == current { none } else { former }
+}
+
 spec fn keeps_pointees(cards: Map<Text, Card>, fields: Fields) -> Bool {
   every _, value in fields {
     if value is :pointer(id) and cards.get(id) is some(card) { card.is_reachable }
   }
 }
 
-// A new object has no earlier values, so none of its fields has changed.
+// A new object has no earlier values, so neither its type nor any of its fields has changed.
 spec fn is_card_of(card: Card, id: Text, before: Snapshot, after: Snapshot) -> Bool {
   object = after.objects.get(id) else return false
   earlier = before.objects.get(id) else object
   card.is_new == (not before.objects.has(id))
     and shows_changes(card.lines, earlier.fields, object.fields)
+    and if has_type(earlier) and has_type(object) and earlier.type_name != object.type_name {
+      card.former_type == earlier.type_name
+    } else {
+      card.former_type is none
+    }
 }
+
+spec fn has_type(object: Object) -> Bool { object.type_name is some(name) and name != "" }
 
 // Every field has a line with its value, which is marked exactly if it was added, removed or
 // altered. An array or a record that has parts is shown by their lines alone.

@@ -8,7 +8,7 @@ import ./plans { Plan }
 import ./routes { Route }
 import ./tracks
 
-const lane_width = 8
+pub const lane_width = 8
 pub const position_width = lane_width / lanes.per_lane
 pub const header_height = 38
 pub const line_height = 22

@@ -14,6 +14,7 @@ text { font: 13px "DejaVu Sans Mono", Menlo, Consolas, monospace; fill: #1f2933;
 .name { fill: #52606d }
 .highlight { fill: #ffe58a }
 .changed .name, .changed .value { font-weight: bold; fill: #7a3100 }
+.retyped .type, .retyped .status { fill: #7a3100 }
 .removed .name { text-decoration: line-through }
 .dangling .value { font-weight: bold; fill: #c81e1e }
 .chain .header { fill: #d6e8ff } .chain .outline { stroke: #3b78c4 }

@@ -47,8 +47,10 @@ fn sample() -> List<List<Element>> {
   shapes = "#1.n>#2 #2.n> #3.n>#3 #4.l>#5 #4.r>#6 #5.l> #6.l> #7.l>#9 #7.r>#9 #9.l> #8.n>gone"
   heap = "{shapes.replace("#", "a")} {shapes.replace("#", "z")}"
   held = "c>a1 r>a3 t>a4 g>a7 l>a8"
-  story =
-    stories.written(["{held} p>a1 q>a1 {heap} z8.old=1 z8.x>", "{held} p>a2 {heap} z8.x>gone"])
+  story = stories.written([
+    "{held} p>a1 q>a1 {heap} z8.old=1 z8.x>",
+    "{held} p>a2 {heap} z8.x>gone a8:Other z8:Other",
+  ])
   paths_below([elements.parse(drawings.svgs(story)[1])])
 }
 
@@ -73,6 +75,7 @@ test "each mark looks like nothing else, and like its key in the legend" {
   expect stands_out(paths, ".unreachable .header", ".header", "fill")
   expect stands_out(paths, ".removed .name", "text", "text-decoration")
   expect stands_out(paths, ".dangling .value", ".value", "fill")
+  expect stands_out(paths, ".retyped .type", ".type", "fill")
   expect stands_out(paths, ".arrow.changed", ".arrow", "color")
   expect stands_out(paths, ".highlight", ".body", "fill")
   expect looks(paths, ".highlight", "fill") == looks(paths, ".key.changed .header", "fill")

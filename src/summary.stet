@@ -38,6 +38,7 @@ pub fn events(frame: Frame) -> Text {
   for (count, word) in [
     (frame.cards.count((_, card) => card.is_new), "new"),
     (frame.freed.size, "freed"),
+    (frame.cards.count((_, card) => card.former_type is not none), "retyped"),
     (frame.cards.count((_, card) => not card.is_reachable), "unreachable"),
     (count_dangling(frame), "dangling"),
   ] {

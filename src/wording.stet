@@ -49,13 +49,13 @@ pub fn value(line: Line, frame: Frame) -> Text {
   }
 }
 
-pub fn status(card: Card) -> Str {
-  match (card.is_new, card.is_reachable) {
-    (true, true) => "new"
-    (true, false) => "new, unreachable"
-    (false, true) => ""
-    (false, false) => "unreachable"
-  }
+pub fn status(card: Card) -> Text {
+  var parts = List<Text>()
+  if card.is_new { parts.push("new") }
+  if card.former_type is some(name) { parts.push("was {name}") }
+  if not card.is_reachable { parts.push("unreachable") }
+
+  parts.join(", ")
 }
 
 test "long text keeps both of its ends" {
