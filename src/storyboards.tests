@@ -51,6 +51,11 @@ fn expect_named_as_alone(story: Story) {
   }
 }
 
+test "a link to a payload doesn't make a tree of an earlier chain" {
+  first = "c.next>d d.right>e e:Leaf"
+  expect_named_as_alone(stories.written([first, "{first} d.left>e f.left>c"]))
+}
+
 test "each step of a small heap is named as it is alone" (changes: List<stories.Change>) {
   expect_named_as_alone(stories.generated(changes))
 }
