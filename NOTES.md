@@ -1,17 +1,9 @@
 # Notes
 
 ## Open questions about the spec
-- **What if a structure is a tree in some steps only?** Its objects can't move, so it has one
-  arrangement. That is planned from its largest recognizable step, and may be a tree's. It's named
-  and colored as a tree only in the steps in which it has no sharing and no cycle.
-- **Is a tree with parent pointers a tree?** We take the spec at its word: those are cycles, so it's
-  a graph. So is a tree whose nodes share a payload or a nil node, or whose payload has a cycle.
 - **Is a list doubly linked if its two fields belong to different types?** A header's `head` and its
   nodes' `next` may form a ring. We call that singly linked, and ask for no partners, as long as each
   type keeps to one of the two fields and no object has both.
-- **Is an id that comes back the same object?** An allocator may have reused the address, or the
-  debugger may have left the object out. It gets its old position, and is marked as new.
-- **Are the fields of a new object changed?** We say no, since they had no earlier value.
 
 ## Rules that must always hold
 1. An object stays in the same place for as long as it exists.
@@ -27,6 +19,7 @@
 
 ## Other rules that a user would notice
 - Nothing is highlighted as changed or new in the first step.
+- An id that comes back gets its old place and is new. A new object's fields aren't changed.
 - A field or a variable that disappears is shown once more, struck out and highlighted. A freed
   object is just gone, and is counted in the heading.
 - An array or an inline record is shown by its parts alone, and has a line of its own only if it's
@@ -51,6 +44,10 @@
   types, as an expression does, since a later step may add one more kind of leaf.
 - Linked objects of different types are one structure if no step links two of their nodes. So a header
   with a single node is a chain of 2, or a graph of 2 if it has both `head` and `tail`.
+- A structure that's a tree in some steps has one arrangement, and is called a tree only in those.
+  The arrangement is planned from its largest recognizable step.
+- Parent pointers, a shared nil node or a shared payload make a graph of a tree. So does a cycle in a
+  payload.
 - A path that always follows the same field is a chain, even if its nodes are a tree's. An object
   that points to itself is a ring of 1.
 - A tree's children are in the order of their fields, except that a field named like `left` or `right`

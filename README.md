@@ -3,7 +3,8 @@
 Draws successive debugger snapshots as boxes and pointers, in one SVG for each step, to attach to a
 bug report. It recognizes chains, rings and trees, and plans the space for all the steps at once, so
 an object never moves. Changed fields are yellow and their arrows orange. Objects that no variable
-leads to are red and dashed.
+leads to are red and dashed. An object whose type has changed, as when an address is reused, has its
+type in yellow, says what it was, and is counted as retyped.
 
 ## Running it
 
@@ -51,13 +52,21 @@ mistake in the snapshots, 2 for a wrong option or a file that can't be read, and
 
 | Shape | What it is | How it's arranged |
 |-|-|-|
-| chain | a singly or doubly linked list | in rows, from left to right |
+| chain | a singly linked list, or a doubly linked one with a partner for every link | in rows, from left to right |
 | ring | such a list that returns to its start | in a loop, which is folded if it's large |
 | tree | one root, no sharing and no cycle | from the top down, with children on their own sides |
-| graph | anything else | in layers |
+| graph | anything else | in layers, though a doubly linked list that only lacks partners keeps its row or loop |
 
 Give objects their types, so that a list's header and payloads can be told from its nodes. The
-header is then drawn above the list, and each payload below its node.
+header is then drawn above the list, and each payload below its node. A step that links two objects
+of one type names their structure as it would alone, so a stray pointer only renames its own step.
+
+## Limits
+
+- A pointer from outside a tree isn't sharing.
+- Ids are compared as they're written. `16`, `"0x10"` and `"0x0010"` are different ids, and `"0x0"`
+  isn't null.
+- A record with just a `ref` member is a pointer, even if it's meant as a reference count.
 
 ## What's proved, and what's tested
 
@@ -67,9 +76,11 @@ writes the SVG. For every input:
 | Proved | Only tested |
 |-|-|
 | **Changes.** Each step has one entry for each object, with its fields' values. A field or a variable is marked exactly if it was added, removed or given another value since the step before. An array or an inline record is marked part by part. An object is new exactly if the step before didn't have it, and none of its fields is marked then. Nothing is new or changed in the first step. | The words and highlights that show this, and the counts in the heading. |
+| **Retyped objects.** An object is marked with its former type exactly if this step and the one before both give it a type that isn't empty, and the two differ. | The highlight, the words and the count that show this, and reading a missing type from the JSON. |
 | **Unreachable objects.** An object is marked exactly when no trail of pointers leads to it from a variable. | That the mark is drawn. |
 | **Places.** The rectangle for a box has the same corner and width in every step. In each step, no two of them cover or touch each other, and all are inside the area that's set aside for boxes. | That each box is drawn once, in that rectangle, with its words inside it, and that the area is at the same place in every picture. |
 | **Trees.** If a step calls something a tree, no two of its nodes' fields point to the same object, and no path of pointers leads from a node back to itself. An object outside the tree may still point to one of its nodes. | Which objects count as its nodes, which is guessed from their types and field names. That every chain, ring and tree is found, and is named and colored as one. |
+| **Doubly linked lists.** If a step calls something a chain or a ring, and its nodes of one type link by more than one field, every link has a partner that comes back by another field. | Which pointers count as links. That whole lists keep their names, that partners are also needed if each type uses one of two fields but a node has both, and that a broken list keeps its row or loop. |
 | **Arrows.** An arrow is planned for each pointer to an object that's there, and for nothing else. | That just one is drawn, and that it runs from its field to its target, crosses no box, and only runs on top of arrows to the same object. |
 
 Reading the JSON, the arrangements and the command line are only tested too. It isn't proved that
@@ -83,9 +94,11 @@ src/contents.tests). They look at every box, value, mark, tooltip and arrow, on:
   arrays, inline records and long text
 - boxes with dozens of pointers, and queues that reuse their places for up to 40 steps
 
-Other tests check that search trees and doubly linked lists are in order however they're listed, and
-that the style sheet sets each mark apart. None renders a picture, so the widths of letters are
-assumed. Structures of 30,000 nodes only have their shapes, boxes and arrows counted.
+Other tests check that each step is named as it is alone, that a link which strays to a header or a
+payload leaves the boxes in their rows and order, that search trees and doubly linked lists are in
+order however they're listed, and that the style sheet sets each mark apart. None renders a picture,
+so the widths of letters are assumed. Structures of 30,000 nodes only have their shapes, boxes and
+arrows counted.
 
 A snapshot of 100,000 objects takes about 3 seconds and 400 MB. Thousands of arrows across the whole
 picture take longer: 20,000 nodes that all point to one owner take about 4 seconds.

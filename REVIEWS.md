@@ -28,6 +28,8 @@ All five have since been fixed.
    then `blink`. NOTES.md says that it runs along the first link field, but the head is on the right.
 
 ### For the owner to decide
+The owner has since decided all but the last two. NOTES.md and README.md have the rules.
+
 - **A later step can rename an earlier one.** A sound list with a header and payloads is "tree of 6" in
   step 1 if its last `next` points to a payload in step 2, and "graph of 4" if it points to the header.
   A bug report is likely to have such a pointer. Naming each step by itself would mend the name, but a
