@@ -172,7 +172,6 @@ fn classify(links: Map<Text, List<Link>>, pointers: Pointers) -> Structure {
 
   ordered = Map.of([root] + links.keys().filter(id => id != root), id => (id, links[id]))
   prove if is_tree { is_tree_in(ordered.keys(), pointers.frame) } by {
-    prove every id in ordered.keys() { links.has(id) }
     order_is_ignored(links.keys(), ordered.keys(), pointers.frame)
   }
 
