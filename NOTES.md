@@ -1,21 +1,27 @@
 # Notes
 
 ## Open questions about the spec
-- **Is a list doubly linked if its two fields belong to different types?** A header's `head` and its
-  nodes' `next` may form a ring. We call that singly linked, and ask for no partners, as long as each
-  type keeps to one of the two fields and no object has both.
+- **Which side of a fold is its child on?** A fold's arrows have no field names. We put the fold where
+  its topmost node would be, so a search tree's keys stay in order. In the ticket's case 2, `t13` is
+  left of its fold, since it's left of `t3`, though it's the right child of the folded `t6`.
 
 ## Rules that must always hold
 1. An object stays in the same place for as long as it exists.
 2. Every object is drawn once in a frame, however many pointers share it, and no box covers another.
+   It has either its own box or one fold, the same in every step.
 3. Nothing with sharing or a cycle is called a tree.
 4. Every field that changed since the previous step is highlighted, and no other field is.
-5. An object is marked unreachable exactly when no variable leads to it.
-6. Every arrow goes from its field to the object that the field points to, and through no box.
+5. An object is marked unreachable exactly when no variable leads to it, and a fold exactly when its
+   objects are.
+6. Every arrow goes from its field to the object that the field points to, or to that object's fold,
+   and through no box. A fold or a run has one arrow to each box that it points to, though a fold has
+   none to itself.
 7. A step that links two objects of one type names their structure as it would alone.
 8. A doubly linked chain or ring has a partner for every link.
 9. An object is marked as retyped exactly when its type differs from the step before's, both being
    given. An empty type isn't given.
+10. Folding hides no change: every highlight, dangling pointer and new or retyped object is still
+    shown.
 
 ## Other rules that a user would notice
 - Nothing is highlighted as changed or new in the first step.
@@ -56,7 +62,27 @@
 - A list whose links use two fields is named and colored as a graph while any link lacks its partner.
   It keeps its row or loop if the links one way are whole. If they all use one field, it's singly
   linked. Null, dangling and a dropped node's pointers aren't links.
-- All the pictures of a run have the same size. Objects that never exist together may share a place.
+- A header's `head` and its nodes' `next` are singly linked, and need no partners, as long as each type
+  keeps to one of the two fields and no object has both.
+- All the pictures have the same size. Objects that never exist together may share a place.
 - Text of more than 40 columns in a box, or 100 in the heading, loses its middle. A tooltip has it all.
 - A character that can't be printed, such as a line break in an id, is shown as U+FFFD.
 - Pictures of the same name are replaced. Others from an earlier run are kept, with a warning.
+
+With `--fold`:
+- An object is quiet unless, in some step, it's new, freed or retyped, it has a changed field or a
+  dangling pointer, a field or a variable changes from or to a pointer to it, or a variable points to
+  it from outside any array. One that `--keep` names isn't quiet.
+- The pointers of a new or a freed object haven't changed, so what they point to may be quiet.
+- An array's item is quiet if it's there, with the same value in all its parts, in every step that has
+  its object, and points to nothing but quiet objects. A variable's has to be there in every step.
+- Only a JSON array has items. A field or a variable that's just named like `a[0]` isn't one.
+- Three or more quiet items in a row are a run, taken as long as possible. An item that's in no run
+  may have runs inside it.
+- Two quiet objects are joined if they're reachable in the same steps, and one points to the other or
+  one run points to both, even a run that's inside a fold. Three or more that are joined are a fold.
+- A fold counts its three commonest types as each step gives them, with ties in the order of their
+  names' bytes. It has a shape's color if those of its objects that are in a structure all have it.
+- A fold with objects from several structures stands in the outermost one that has another box. In a
+  list, it stands where its first object would. A list of more than six boxes still wraps.
+- The printed line counts the runs that the step's picture shows, and so none inside a fold.
