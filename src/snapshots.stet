@@ -8,13 +8,35 @@ pub type Value = literal(Text) | null | pointer(Text) | parts
 // An object's fields or a snapshot's variables, in the order that they were listed.
 pub type Fields = Map<Text, Value>
 
+// The arrays among some fields, by name. Each has the positions in those fields at which its items
+// start, and then the one at which the last ends. An array comes after those that are inside it.
+pub type Arrays = Map<Text, List<Int>>
+
+// The names of the fields that one item of an array was made into, if there's such an item.
+pub fn item_parts(fields: Fields, arrays: Arrays, array: Str, index: Int) -> List<Text>? {
+  starts = try arrays.get(array)
+  end = try starts.get(index + 1)
+  var parts = List<Text>()
+  for at in starts[index]..end {
+    if fields.value_at(at) is not :parts { parts.push(fields.key_at(at)) }
+  }
+
+  parts
+}
+
 // An object has no type's name if the debugger gave none.
-pub data Object { type_name: Text?, fields: Fields }
+pub data Object { type_name: Text?, fields: Fields, arrays: Arrays = Map() }
 
 pub fn Object.shown_type(self) -> Str { @type_name else "object" }
 
-// The objects are keyed by their ids.
-pub data Snapshot { label: Text = "", variables: Fields, objects: Map<Text, Object> }
+// The objects are keyed by their ids. `arrays` has those among the variables.
+pub data Snapshot {
+  label: Text = "",
+  variables: Fields,
+  arrays: Arrays = Map(),
+  objects: Map<Text, Object>,
+}
+
 pub data Story { title: Text, snapshots: List<Snapshot> }
 
 // Fails with a json.Error that says where the input is wrong.
@@ -29,11 +51,9 @@ pub fn parse(source: [u8]) -> Story {
 
 fn read_snapshot(node: json.Node) -> Snapshot {
   node.deny_unknown_names(["label", "variables", "objects"])
-  Snapshot {
-    label: node.at("label").opt_text() else "",
-    variables: read_fields(node.at("variables")),
-    objects: read_objects(node.at("objects")),
-  }
+  label = node.at("label").opt_text() else ""
+  (variables, arrays) = read_fields(node.at("variables"))
+  Snapshot { label, variables, arrays, objects: read_objects(node.at("objects")) }
 }
 
 // A debugger that walks from each variable lists a shared object several times. That's accepted, as
@@ -45,10 +65,9 @@ fn read_objects(node: json.Node) -> Map<Text, Object> {
   for item in node.items() {
     item.deny_unknown_names(["id", "type", "fields"])
     id = read_id(item.at("id"))
-    object = Object {
-      type_name: item.at("type").opt_text(),
-      fields: read_fields(item.at("fields")),
-    }
+    type_name = item.at("type").opt_text()
+    (fields, arrays) = read_fields(item.at("fields"))
+    object = Object { type_name, fields, arrays }
 
     edit listed = objects.get_or_insert(id, object)
     if listed.shown_type() != object.shown_type() or listed.fields != object.fields {
@@ -69,17 +88,19 @@ fn read_id(node: json.Node) -> Text {
   }
 }
 
-fn read_fields(node: json.Node) -> Fields {
-  var fields = Map<Text, Value>()
-  if not node.has_value() { return fields }
+fn read_fields(node: json.Node) -> (Fields, Arrays) {
+  var fields: Fields = Map(), arrays: Arrays = Map()
+  if not node.has_value() { return (fields, arrays) }
 
-  for member in node.entries() { add_value(edit fields, member.name, member.value) }
+  for member in node.entries() {
+    add_value(edit fields, edit arrays, member.name, member.value)
+  }
 
-  fields
+  (fields, arrays)
 }
 
 // Arrays and inline records become a field for each part, as in `children[0]` and `origin.x`.
-fn add_value(edit fields: Fields, name: Str, node: json.Node) {
+fn add_value(edit fields: Fields, edit arrays: Arrays, name: Str, node: json.Node) {
   // The parser leaves what's over 100 levels deep unread, and it could hold a pointer.
   if node.value() is :raw { fail node.error("is nested too deeply") }
 
@@ -89,13 +110,17 @@ fn add_value(edit fields: Fields, name: Str, node: json.Node) {
     value: Value = if target.has_value() { :pointer(read_id(target)) } else { :null }
     return add_field(edit fields, name, value, node)
   } else if node.as_list() is not none {
+    var starts: List<Int> = [fields.size]
     for item in node.items() {
-      add_value(edit fields, "{name}[{part_count}]", item)
+      add_value(edit fields, edit arrays, "{name}[{part_count}]", item)
+      starts.push(fields.size)
       part_count += 1
     }
+
+    arrays[name] = starts
   } else if node.as_object() is not none {
     for member in node.entries() {
-      add_value(edit fields, "{name}.{member.name}", member.value)
+      add_value(edit fields, edit arrays, "{name}.{member.name}", member.value)
       part_count += 1
     }
   }
