@@ -68,7 +68,7 @@ pub fn Heap.snapshot(self) -> Snapshot {
   }
 }
 
-fn flattened(members: Members) -> Fields {
+pub fn flattened(members: Members) -> Fields {
   var fields: Fields = Map()
   for name, datum in members { flatten(edit fields, name, datum) }
 

@@ -1,5 +1,5 @@
 // What `--fold` should do, worked out slowly from the debuggee's heaps and the words of NOTES.md.
-import ./heaps { Datum, Heap }
+import ./heaps { Datum, Heap, Members }
 import ./snapshots { Fields }
 
 pub fn quiet_objects(session: [Heap], kept: [Text]) -> Set<Text> {
@@ -43,4 +43,73 @@ fn held_outside_arrays(datum: Datum) -> List<Text> {
     :record(pairs) => pairs.flat_map(((_, part)) => held_outside_arrays(part))
     else => []
   }
+}
+
+// `owner` is none for a variable's, and `parts` has the fields that the items are made into.
+pub data Run { owner: Text?, name: Text, size: Int, parts: Fields }
+
+pub fn runs(session: [Heap], quiet: Set<Text>) -> List<Run> {
+  var found = runs_among(none, session.map(heap => heap.variables), quiet)
+  for id in Set.of(session.flat_map(heap => heap.nodes.keys())) {
+    found += runs_among(id, session.filter_map(heap => heap.nodes.get(id)?.members), quiet)
+  }
+
+  found
+}
+
+// `versions` has the members in each step that has their owner.
+fn runs_among(owner: Text?, versions: [Members], quiet: Set<Text>) -> List<Run> {
+  versions[0].keys().flat_map(name => {
+    runs_within(owner, name, versions.map(members => copy_of(members.get(name))), quiet)
+  })
+}
+
+fn copy_of(datum: read Datum?) -> Datum? { copy try datum }
+
+// `versions` has what goes by the name in each of those steps, if anything does.
+fn runs_within(owner: Text?, name: Str, versions: [Datum?], quiet: Set<Text>) -> List<Run> {
+  if versions[0] is some(:record(pairs)) {
+    return pairs.flat_map(((part, _)) => {
+      runs_within(owner, "{name}.{part}", versions.map(datum => part_of(try datum, part)), quiet)
+    })
+  }
+
+  some(:array(items)) = versions[0] else return []
+  histories = List.filled_by(items.size, at => versions.map(datum => item_of(try datum, at)))
+  var found = List<Run>(), start = 0
+  while start < items.size {
+    var end = start
+    while end < items.size and is_quiet_item(histories[end], quiet) { end += 1 }
+
+    if end - start < 3 {
+      found += runs_within(owner, "{name}[{start}]", histories[start], quiet)
+      start += 1
+      continue
+    }
+
+    members =
+      Map.of_pairs(List.filled_by(end - start, n => ("{name}[{start + n}]", items[start + n])))
+    parts = heaps.flattened(members).filter((_, value) => value is not :parts)
+    found.push(Run { owner, name: "{name}[{start}..{end - 1}]", size: end - start, parts })
+    start = end
+  }
+
+  found
+}
+
+fn part_of(datum: Datum, name: Str) -> Datum? {
+  :record(pairs) = datum else return none
+  (try pairs.first_where(pair => pair.0 == name)).1
+}
+
+fn item_of(datum: Datum, index: Int) -> Datum? {
+  :array(items) = datum else return none
+  copy try items.get(index)
+}
+
+fn is_quiet_item(history: [Datum?], quiet: Set<Text>) -> Bool {
+  values = history.filter_map(datum => heaps.flattened(Map.of_pairs([("", try datum)])))
+  values.size == history.size
+    and values.all(value => value == values[0])
+    and pointees(values[0]).all(id => quiet.has(id))
 }
