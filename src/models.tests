@@ -1,4 +1,5 @@
 // What `--fold` should do, worked out slowly from the debuggee's heaps and the words of NOTES.md.
+import ./contents
 import ./heaps { Datum, Heap, Members }
 import ./snapshots { Fields }
 
@@ -112,4 +113,37 @@ fn is_quiet_item(history: [Datum?], quiet: Set<Text>) -> Bool {
   values.size == history.size
     and values.all(value => value == values[0])
     and pointees(values[0]).all(id => quiet.has(id))
+}
+
+// Each fold's objects. The folds and their objects are in the order of the first step.
+pub fn folds(session: [Heap], quiet: Set<Text>) -> List<List<Text>> {
+  steps = session.map(heap => heap.snapshot())
+  reachable = steps.map(snapshot => contents.reachable_ids(snapshot))
+  of_runs = runs(session, quiet).map(run => pointees(run.parts))
+  ids = steps[0].objects.keys().filter(id => quiet.has(id))
+  targets =
+    Map.of(ids, id => (id, steps.flat_map(snapshot => pointees(snapshot.objects[id].fields))))
+
+  var found = List<List<Text>>(), met = Set<Text>()
+  for first in ids {
+    if not met.add(first) { continue }
+
+    var group: List<Text> = [first], done = 0
+    while done < group.size {
+      a = copy group[done]
+      for b in ids {
+        is_tied =
+          targets[a].has(b) or targets[b].has(a) or of_runs.any(run => run.has(a) and run.has(b))
+        if is_tied and reachable.all(set => set.has(a) == set.has(b)) and met.add(b) {
+          group.push(b)
+        }
+      }
+
+      done += 1
+    }
+
+    if group.size >= 3 { found.push(ids.filter(id => group.has(id))) }
+  }
+
+  found
 }
