@@ -6,16 +6,25 @@ import ./floor { Item }
 import ./snapshots { Fields, Object, Snapshot, Story, Value }
 
 // A field or a variable. One that has just been removed has no value, and is shown a last time.
-pub data Line { value: Value?, is_changed: Bool }
+pub data Line { value: Value?, is_changed: Bool, form: Form = :plain }
 pub type Lines = Map<Text, Line>
 
-// An object that has a former type was retyped in this step, as when its address is reused.
+// Lines are plain until their frame is folded. Then a pointer may lead into a fold, and a tally
+// counts a run's items, or a fold's objects of one type.
+pub type Form = plain | into_fold(Text) | tally(Tally)
+
+// The name to show, and the ids of the cards that it has arrows to.
+pub data Tally { name: Text, targets: List<Text> }
+
+// An object that has a former type was retyped in this step, as when its address is reused. In a
+// folded frame, a card may be a fold's, which has a count in place of a type.
 pub data Card {
   type_name: Text,
   former_type: Text?,
   lines: Lines,
   is_new: Bool,
   is_reachable: Bool,
+  is_fold: Bool = false,
 }
 
 // The cards are keyed by their objects' ids. `freed` has the ids that only the previous step had.
@@ -52,7 +61,18 @@ pub fn Frame.target(self, line: Line) -> Str? {
   if @cards.has(id) { id } else { none }
 }
 
-pub fn Frame.dangles(self, line: Line) -> Bool { line.pointee() is some(id) and not @cards.has(id) }
+// The ids of the cards that the line has arrows to.
+pub fn Frame.arrow_ends(self, line: Line) -> List<Text> {
+  match line.form {
+    :plain => if @target(line) is some(id) { [id] } else { [] }
+    :into_fold(id) => [id]
+    :tally(tally) => tally.targets
+  }
+}
+
+pub fn Frame.dangles(self, line: Line) -> Bool {
+  line.form is :plain and line.pointee() is some(id) and not @cards.has(id)
+}
 
 pub fn of_story(story: Story) -> List<Frame> {
   claim are_frames_of(result, story)

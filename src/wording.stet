@@ -39,6 +39,11 @@ fn leading(pieces: [Text], columns: Int) -> [Text] {
 
 pub fn width(text: Str) -> Int { unicode.display_width(text) }
 
+// `key` is what the line goes by in its frame.
+pub fn name(key: Str, line: Line) -> Text {
+  if line.form is :tally(tally) { tally.name } else { key }
+}
+
 pub fn value(line: Line, frame: Frame) -> Text {
   match line.value {
     none => "removed"
@@ -52,7 +57,7 @@ pub fn value(line: Line, frame: Frame) -> Text {
 pub fn status(card: Card) -> Text {
   var parts = List<Text>()
   if card.is_new { parts.push("new") }
-  if card.former_type is some(name) { parts.push("was {name}") }
+  if card.former_type is some(former) { parts.push("was {former}") }
   if not card.is_reachable { parts.push("unreachable") }
 
   parts.join(", ")
