@@ -1,14 +1,16 @@
 // Chooses one arrangement for a structure, from all the steps that it's in.
 import ./branches
+import ./folds { Folds }
 import ./frames { Frame }
 import ./layers
 import ./orders
 import ./rows { Cells, Lives }
 import ./shapes { Sighting }
 
-// The sightings are in order of their steps, and there's at least one.
-pub fn arrange(sightings: [Sighting], story: [Frame], lives: Lives) -> Cells {
-  model = choose_model(sightings) else return layers.layered(sightings, lives)
+// The sightings are in order of their steps, and there's at least one. They're of the whole heap,
+// and `lives` has the boxes to arrange, which leaves out a fold that stands in another structure.
+pub fn arrange(sightings: [Sighting], story: [Frame], lives: Lives, folded: Folds) -> Cells {
+  model = choose_model(sightings) else return layers.layered(sightings, lives, folded)
 
   // The model settles disagreements, and then the steps that are most like it.
   ranked = [model] + sightings.sorted_by(sighting => {
@@ -16,9 +18,9 @@ pub fn arrange(sightings: [Sighting], story: [Frame], lives: Lives) -> Cells {
   })
 
   match model.structure.form {
-    :chain => rows.chain(merged_order(ranked), lives)
-    :ring => rows.ring(merged_order(ranked), lives)
-    :tree => branches.tree(ranked, story, lives)
+    :chain => rows.chain(merged_order(ranked, lives, folded), lives)
+    :ring => rows.ring(merged_order(ranked, lives, folded), lives)
+    :tree => branches.tree(ranked, story, lives, folded)
     :graph => panic("a graph isn't chosen as a model")
   }
 }
@@ -47,6 +49,8 @@ fn merit(sighting: Sighting) -> (Int, Int, Int) {
   }
 }
 
-fn merged_order(sightings: [Sighting]) -> List<Text> {
-  orders.merge(sightings.map(sighting => sighting.structure.links.keys()))
+// A fold goes where the first of its objects would.
+fn merged_order(sightings: [Sighting], lives: Lives, folded: Folds) -> List<Text> {
+  ids = orders.merge(sightings.map(sighting => sighting.structure.links.keys()))
+  if folded.is_empty() { ids } else { folded.boxes_of(ids).filter(box => lives.has(box)) }
 }

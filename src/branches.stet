@@ -1,5 +1,6 @@
 // Arranges a tree from the top down. Nodes go from left to right in the order of an in-order walk,
 // which insertions, deletions and rotations in a search tree all keep.
+import ./folds { Folds }
 import ./frames { Card, Frame }
 import ./lives { Skyline }
 import ./orders
@@ -13,9 +14,13 @@ data Visit { parent: Text?, depth: Int, children: List<Text> = [], is_over_child
 data Walk { visits: Map<Text, Visit>, in_order: List<Text> }
 
 // Where sightings disagree, the earlier in the list wins.
-pub fn tree(sightings: [Sighting], story: [Frame], lives: Lives) -> Cells {
+pub fn tree(sightings: [Sighting], story: [Frame], lives: Lives, folded: Folds) -> Cells {
   child_fields = find_child_fields(sightings, story)
-  walks = sightings.map(sighting => walk(sighting.structure, story[sighting.step], child_fields))
+  walks = sightings.map(sighting => {
+    whole = walk(sighting.structure, story[sighting.step], child_fields)
+    if folded.is_empty() { whole } else { over_boxes(whole, lives, folded) }
+  })
+
   order = orders.merge(walks.map(walk => walk.in_order))
   var cells = spread(order, assign_rows(walks), lives)
   center_parents(edit cells, walks, lives)
@@ -106,6 +111,29 @@ fn visit(
 
   visits[id].is_over_child = fields.size % 2 == 1
   if fields.is_empty() { [:list(id)] } else { tasks }
+}
+
+// A fold takes the place of the first of its nodes to be met, and adopts the children of the rest.
+fn over_boxes(whole: Walk, lives: Lives, folded: Folds) -> Walk {
+  var visits = Map<Text, Visit>(), places = Set<Text>(), nearest_boxes = Map<Text, Text?>()
+  for id, visit in whole.visits {
+    parent: Text? = if visit.parent is some(node) { nearest_boxes[node] } else { none }
+    box = folded.box_of(id)
+    nearest_boxes[id] = if lives.has(box) { box } else { parent }
+    if not lives.has(box) or visits.has(box) { continue }
+
+    depth = if parent is some(above) { visits[above].depth + 1 } else { 0 }
+    visits[box] = Visit { parent, depth, is_over_child: visit.is_over_child }
+    places.add(id)
+  }
+
+  in_order = folded.boxes_of(whole.in_order.filter(id => places.has(id)))
+  for box in in_order {
+    parent = visits[box].parent else continue
+    visits[parent].children.push(box)
+  }
+
+  Walk { visits, in_order }
 }
 
 // A node goes below the first parent that it's seen with. A new root goes above a node that has a

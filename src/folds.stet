@@ -12,6 +12,7 @@ pub type Folds {
 }
 
 pub fn Folds.empty() -> Folds { Folds {} }
+pub fn Folds.is_empty(self) -> Bool { @members.is_empty() }
 
 // The box that shows the object, which is its fold or else its own.
 pub fn Folds.box_of(self, id: Str) -> Text { @fold_of.get(id) else id }

@@ -1,10 +1,12 @@
 // Gathers the objects that are ever in a structure together, and finds what each group hangs from.
 import ./families { Families }
+import ./folds { Folds }
 import ./frames { Frame }
 import ./partition { Partition }
 import ./shapes { Sighting, Structure }
 
-// An object that's never in a structure is a group by itself, with no sightings.
+// An object that's never in a structure is a group by itself, with no sightings. The members are
+// boxes, so a fold stands for its objects, though the sightings still have those.
 pub data Group {
   members: List<Text>,
   sightings: List<Sighting> = [],
@@ -16,8 +18,15 @@ pub data Group {
 // for each step, so that the holder can go nearest to where it points the longest.
 pub data Holder { name: Text, targets: List<Text> }
 
-// `structures` has each step's. A group comes after its holder's.
-pub fn gather(story: [Frame], structures: [List<Structure>], related: Families) -> List<Group> {
+// `structures` has each step's, and `shown` has the frames that are drawn. A group comes after its
+// holder's.
+pub fn gather(
+  story: [Frame],
+  structures: [List<Structure>],
+  related: Families,
+  shown: [Frame],
+  folded: Folds,
+) -> List<Group> {
   var together = Partition<Text>()
   for step, frame in story {
     for id, _ in frame.cards { together.join(id, id) }
@@ -27,18 +36,68 @@ pub fn gather(story: [Frame], structures: [List<Structure>], related: Families) 
   }
 
   var groups = together.parts().map(members => Group { members })
-  var group_of = Map<Text, Int>()
-  for index, group in groups {
-    for id in group.members { group_of[id] = index }
-  }
-
+  var group_of = indexes_of(groups)
   for step, found in structures {
     for structure in found {
       groups[group_of[structure.first()]].sightings.push(Sighting { step, structure })
     }
   }
 
-  // A variable is drawn above the first group that it points to.
+  var targets = object_targets(story, related, group_of)
+  if not folded.is_empty() {
+    add_variables(edit groups, group_of, story)
+    groups = with_folds(hang(groups, group_of, targets), folded)
+    group_of = indexes_of(groups)
+    targets = between_boxes(targets, folded)
+  }
+
+  add_variables(edit groups, group_of, shown)
+  hang(groups, group_of, targets)
+}
+
+// A fold may have objects from several groups, of which the outermost come first. It stands in the
+// first where it has a neighbor, so it's in a list's row even if it has the header and payloads
+// too.
+fn with_folds(whole: [Group], folded: Folds) -> List<Group> {
+  boxes = whole.map(group => folded.boxes_of(group.members))
+  var homes = Map<Text, Int>()
+  for index in List
+      .filled_by(whole.size, index => index)
+      .sorted_by(index => boxes[index].size == 1) {
+    for box in boxes[index] { _ = homes.get_or_insert(box, index) }
+  }
+
+  var groups = List<Group>()
+  for index, group in whole {
+    members = boxes[index].filter(box => homes[box] == index)
+    if members.size == 1 { groups.push(Group { members }) }
+    if members.size > 1 { groups.push(Group { sightings: group.sightings, members }) }
+  }
+
+  groups
+}
+
+fn between_boxes(targets: Map<Text, List<Text>>, folded: Folds) -> Map<Text, List<Text>> {
+  var found = Map<Text, List<Text>>()
+  for id, ids in targets {
+    found.get_or_insert(folded.box_of(id), []).append(ids.map(target => folded.box_of(target)))
+  }
+
+  found
+}
+
+// The group that each member is in.
+fn indexes_of(groups: [Group]) -> Map<Text, Int> {
+  var group_of = Map<Text, Int>()
+  for index, group in groups {
+    for id in group.members { group_of[id] = index }
+  }
+
+  group_of
+}
+
+// A variable is drawn above the first group that it points to.
+fn add_variables(edit groups: List<Group>, group_of: Map<Text, Int>, story: [Frame]) {
   for name, targets in variable_targets(story) {
     home = group_of[targets[0]]
     groups[home].variables.push(Holder {
@@ -46,15 +105,13 @@ pub fn gather(story: [Frame], structures: [List<Structure>], related: Families) 
       targets: targets.filter(id => group_of[id] == home),
     })
   }
-
-  hang(groups, group_of, object_targets(story, related, group_of))
 }
 
 fn variable_targets(story: [Frame]) -> Map<Text, List<Text>> {
   var targets = Map<Text, List<Text>>()
   for frame in story {
     for name, line in frame.variables {
-      if frame.target(line) is some(id) { targets.get_or_insert(name, []).push(id) }
+      for id in frame.arrow_ends(line) { targets.get_or_insert(name, []).push(id) }
     }
   }
 

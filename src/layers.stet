@@ -1,18 +1,21 @@
 // Arranges a structure of any shape in layers, so that most of its pointers lead downward.
 import graph
+import ./folds { Folds }
 import ./rows { Cell, Cells, Lives }
 import ./shapes { Sighting }
 
 // Each member's targets, in any step.
 type Links = Map<Text, Set<Text>>
 
-pub fn layered(sightings: [Sighting], lives: Lives) -> Cells {
+pub fn layered(sightings: [Sighting], lives: Lives, folded: Folds) -> Cells {
   var links = Map<Text, Set<Text>>()
   for sighting in sightings {
     for id, outgoing in sighting.structure.links {
       links.get_or_insert(id, Set()).extend(outgoing.map(link => link.target))
     }
   }
+
+  if not folded.is_empty() { links = between_boxes(links, lives, folded) }
 
   var depths = distances(links)
   deepen(edit depths, links)
@@ -24,6 +27,21 @@ pub fn layered(sightings: [Sighting], lives: Lives) -> Cells {
   }
 
   stack(layers, rows.max_row_size(links.size) + 2, lives)
+}
+
+// Leaves out the links within a fold, and those of a fold that stands in another structure.
+fn between_boxes(links: Links, lives: Lives, folded: Folds) -> Links {
+  var found = Map<Text, Set<Text>>()
+  for id, targets in links {
+    box = folded.box_of(id)
+    if not lives.has(box) { continue }
+
+    ends = folded.boxes_of(targets.keys())
+      .filter(end => lives.has(end) and (end != box or not folded.members.has(box)))
+    found.get_or_insert(box, Set()).extend(ends)
+  }
+
+  found
 }
 
 // How many links each member is from an entry. They're listed breadth first, which keeps siblings

@@ -4,6 +4,7 @@
 import ./arrangements
 import ./families { Families }
 import ./floor { Floor, Item, Spot }
+import ./folds { Folds }
 import ./footprints { Footprints }
 import ./frames { Frame }
 import ./groups { Group, Holder }
@@ -70,12 +71,19 @@ fn placeholder(index: Int, layouts: Map<Int, Layout>) -> Layout {
 }
 
 // `structures` has each step's. An object has one place, so they go by the whole story's families.
-pub fn plan(story: [Frame], structures: [List<Structure>], related: Families) -> Plan {
-  claim result.has_room_for(story)
+// `shown` has the frames that are drawn, which are the story's own unless it's folded.
+pub fn plan(
+  story: [Frame],
+  structures: [List<Structure>],
+  related: Families,
+  shown: [Frame],
+  folded: Folds,
+) -> Plan {
+  claim result.has_room_for(shown)
 
-  sizes = footprints.measure(story)
-  gathered = groups.gather(story, structures, related)
-  layouts = lay_out_groups(gathered, story, sizes)
+  sizes = footprints.measure(shown)
+  gathered = groups.gather(story, structures, related, shown, folded)
+  layouts = lay_out_groups(gathered, story, sizes, folded)
 
   // Variables that never point to an object go at the top.
   attached = Set.of(gathered.flat_map(group => group.variables.map(variable => variable.name)))
@@ -102,7 +110,12 @@ pub fn plan(story: [Frame], structures: [List<Structure>], related: Families) ->
 }
 
 // A group comes after its holder's, so going backward lays out the innermost first.
-fn lay_out_groups(gathered: [Group], story: [Frame], sizes: Footprints) -> Map<Int, Layout> {
+fn lay_out_groups(
+  gathered: [Group],
+  story: [Frame],
+  sizes: Footprints,
+  folded: Folds,
+) -> Map<Int, Layout> {
   var layouts = Map<Int, Layout>(), hanging = Map<Text, List<(Int, Holder)>>()
   for index, group in gathered {
     if group.holder is some(holder) { hanging.get_or_insert(holder.name, []).push((index, holder)) }
@@ -121,7 +134,7 @@ fn lay_out_groups(gathered: [Group], story: [Frame], sizes: Footprints) -> Map<I
       bundles[group.members[0]]
     } else {
       lives = Map.of(group.members, id => (id, bundles[id].block.life))
-      on_grid(bundles, arrangements.arrange(group.sightings, story, lives))
+      on_grid(bundles, arrangements.arrange(group.sightings, story, lives, folded))
     }
 
     layouts[index] = add_variables(members, group.variables, sizes)

@@ -1,10 +1,15 @@
 import ./families
+import ./foldings { Folding }
 import ./stories
 
-fn planned(steps: [Str]) -> Map<Text, Spot> {
-  story = frames.of_story(stories.written(steps))
+fn planned(steps: [Str], is_folded: Bool = false) -> Map<Text, Spot> {
+  written = stories.written(steps)
+  story = frames.of_story(written)
+  folding = if is_folded { Folding(written, story, []) } else { Folding.empty() }
   related = families.of_frames(story)
-  spots = plan(story, story.map(frame => shapes.recognize(frame, related)), related).floor.spots
+  structures = story.map(frame => shapes.recognize(frame, related))
+  shown = story.map(frame => folding.apply(frame))
+  spots = plan(story, structures, related, shown, folding.folds).floor.spots
   Map.of_pairs(spots.map((item, spot) => match item {
     :object(name) | :variable(name) => (name, spot)
   }))
@@ -36,3 +41,47 @@ test "structures that never meet use the same space" {
 }
 
 test "an empty heap has an empty plan" { expect planned([""]).is_empty() }
+
+// The boxes in each row of a folded plan, from the top down. A fold goes by its first object.
+fn folded_rows(steps: [Str]) -> List<Text> {
+  spots = planned(steps, is_folded: true)
+  spots.keys()
+    .sorted_by(name => (spots[name].row, spots[name].left))
+    .group_by(name => spots[name].row)
+    .map((_, names) => names.join(""))
+}
+
+// Each object points to the next by that field.
+fn linked(ids: Str, field: Str = "n") -> Text {
+  List.filled_by(ids.size - 1, at => "{ids[at..at + 1]}.{field}>{ids[at + 1..at + 2]}").join(" ")
+}
+
+test "a fold stands in its list's row, its ring's loop or its graph's layers" {
+  list = "P>a {linked("abcdefgh")}"
+  expect folded_rows(["{list} h.n>", "{list} h.n> e.x=1"]) == ["P", "abef"]
+  expect folded_rows(["{list} h.n>a", "{list} h.n>a e.x=1"]) == ["P", "ab", "fe"]
+
+  diamond = "P>a {linked("abcdz", "l")} {linked("aefgz", "r")} z.l>"
+  expect folded_rows([diamond, "{diamond} z.x=1"]) == ["P", "a", "be", "z"]
+}
+
+test "a fold stays in the row if it has the list's header and payloads too" {
+  list = "P>o o:Owner o.list>H H:List H.head>a {linked("abcde")} e.n>"
+  payloads = "a.data>x x:Item x.more>y y:Item y.more>z z:Item c.data>w w:Item e.data>v v:Item"
+  expect folded_rows(["{list} {payloads}", "{list} {payloads} c.x=1"]) == ["P", "o", "Hcd", "w"]
+}
+
+test "lists that share a fold keep rows of their own" {
+  outer = "P>a {linked("abcd")} d.n> b.data>p c.data>u"
+  inner = "{linked("pqr", "more")} {linked("uvw", "more")} p:I q:I r:I u:I v:I w:I"
+  expect folded_rows(["{outer} {inner}", "{outer} {inner} q.x=1 v.x=1"]) == ["P", "ab", "qrvw"]
+}
+
+test "a fold is on its own side in a tree, above the children that it has adopted" {
+  tree = "P>m m.l>c m.r>s c.l>b c.r>d s.l>o s.r>u o.l>n o.r>p b.l> d.l> n.l> p.l> u.l>"
+  steps: List<Text> = [tree, "{tree} p.x=1 u.x=1"]
+  expect folded_rows(steps.map(step => step[..])) == ["P", "m", "cs", "pu"]
+
+  spots = planned(steps.map(step => step[..]), is_folded: true)
+  expect ["c", "m", "p", "s", "u"].map(name => center(spots[name])).is_sorted()
+}

@@ -1,4 +1,5 @@
 import ./families
+import ./folds { Folds }
 import ./shapes
 import ./stories
 
@@ -6,7 +7,7 @@ import ./stories
 fn courses(step: Str) -> Map<Text, (Side, List<Int>)> {
   story = frames.of_story(stories.written([step]))
   related = families.of_frames(story)
-  plan = plans.plan(story, [shapes.recognize(story[0], related)], related)
+  plan = plans.plan(story, [shapes.recognize(story[0], related)], related, story, Folds.empty())
   Map.of(find(story[0], plan), route => {
     (
       "{route.pointer.field}>{route.pointer.target}",

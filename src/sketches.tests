@@ -1,5 +1,6 @@
 // Shows an arrangement as text.
 import ./families
+import ./folds { Folds }
 import ./frames { Frame }
 import ./lives { Life }
 import ./rows { Cells, Lives }
@@ -7,7 +8,10 @@ import ./shapes { Sighting }
 import ./stories
 
 // Arranges all that's linked in the steps as one structure.
-pub fn of_steps(steps: [Str], arrange: fn([Sighting], [Frame], Lives) -> Cells) -> List<Text> {
+pub fn of_steps(
+  steps: [Str],
+  arrange: fn([Sighting], [Frame], Lives, Folds) -> Cells,
+) -> List<Text> {
   story = frames.of_story(stories.written(steps))
   var sightings = List<Sighting>(), spans = Map<Text, Life>()
   for step, frame in story {
@@ -20,7 +24,7 @@ pub fn of_steps(steps: [Str], arrange: fn([Sighting], [Frame], Lives) -> Cells) 
     }
   }
 
-  sketch(arrange(sightings, story, spans))
+  sketch(arrange(sightings, story, spans, Folds.empty()))
 }
 
 // A line for each row, and a character for each column. `*` is a cell that several objects share.

@@ -1,5 +1,6 @@
 // Works out all that the pictures need, before any is drawn.
 import ./families
+import ./folds { Folds }
 import ./frames { Frame }
 import ./plans
 import ./routes { Route }
@@ -29,7 +30,7 @@ pub fn Storyboard.new(story: Story) -> Storyboard {
   steps = frames.of_story(story)
   overall = families.of_frames(steps)
   var structures = steps.map(frame => shapes.recognize(frame, overall))
-  plan = plans.plan(steps, structures, overall)
+  plan = plans.plan(steps, structures, overall, steps, Folds.empty())
 
   // The space is planned from all the steps, but each is named by what it shows.
   for step, frame in steps {
