@@ -86,3 +86,4 @@ With `--fold`:
 - A fold with objects from several structures stands in the outermost one that has another box. In a
   list, it stands where its first object would. A list of more than six boxes still wraps.
 - The printed line counts the runs that the step's picture shows, and so none inside a fold.
+  Folding's counts have no commas.

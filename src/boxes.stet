@@ -1,14 +1,24 @@
-// Draws objects and variables.
+// Draws objects, folds and variables.
 import markup
+import ./folds { Folds }
 import ./frames { Card, Frame, Line }
 import ./shapes { Shape, Structure }
 import ./stages { Rect, Stage, header_height, lane_width, line_height }
 import ./wording { brief }
 
 const inset = 10
+const sheet_offset = 3
+const sheet_radius = 6
 
-pub fn draw(frame: Frame, structures: [Structure], stage: Stage) -> List<Html> {
-  proved require shapes.are_trees_sound(structures, frame), stage.keeps_apart(frame)
+// `frame` is the one to draw. The structures are those of `whole`, in which nothing is folded.
+pub fn draw(
+  frame: Frame,
+  whole: Frame,
+  structures: [Structure],
+  folded: Folds,
+  stage: Stage,
+) -> List<Html> {
+  proved require shapes.are_trees_sound(structures, whole), stage.keeps_apart(frame)
 
   roles = roles_in(structures)
   variables = frame.variables.map((name, line) => {
@@ -16,7 +26,12 @@ pub fn draw(frame: Frame, structures: [Structure], stage: Stage) -> List<Html> {
   })
 
   variables + frame.cards.map((id, card) => {
-    object(id, card, roles.get(id), frame, stage.rect(:object(id), frame))
+    box = stage.rect(:object(id), frame)
+    if card.is_fold {
+      fold(card, common_shape(folded.members[id], roles), frame, box)
+    } else {
+      object(id, card, roles.get(id), frame, whole, box)
+    }
   })
 }
 
@@ -38,9 +53,15 @@ fn roles_in(structures: [Structure]) -> Map<Text, Role> {
   roles
 }
 
+// Objects that are in no structure, such as payloads, have no say.
+fn common_shape(ids: [Text], roles: Map<Text, Role>) -> Shape? {
+  [shape] = Set.of(ids.filter_map(id => roles.get(id)?.shape)).keys() else return none
+  shape
+}
+
 fn variable(name: Str, line: Line, frame: Frame, box: Rect) -> Html {
   """
-    <g class="variable"><title>{name}</title>
+    <g class="variable"><title>{wording.name(name, line)}</title>
     {rect("body", box, box.height / 2)}
     {field(name, line, frame, box, box.height / 2)}
     {rect("outline", box, box.height / 2)}
@@ -49,38 +70,66 @@ fn variable(name: Str, line: Line, frame: Frame, box: Rect) -> Html {
     """
 }
 
-fn object(id: Str, card: Card, role: Role?, frame: Frame, box: Rect) -> Html {
+fn object(id: Str, card: Card, role: Role?, frame: Frame, whole: Frame, box: Rect) -> Html {
   // A box is only colored or tagged as a tree's if it's in one, in this very frame.
   proved require if role?.shape == :tree {
     any structure: Structure {
-      structure.links.has(id) and shapes.is_tree_in(structure.links.keys(), frame)
+      structure.links.has(id) and shapes.is_tree_in(structure.links.keys(), whole)
     }
-  }
-
-  var fields = List<Html>()
-  for name, line in card.lines {
-    y = box.y + header_height + fields.size * line_height
-    fields.push(field(name, line, frame, Rect { ..box, y, height: line_height }, 0))
   }
 
   shape = role?.shape.name else "lone"
   tag = if role?.is_first == true { shape } else { "" }
-  reach = if card.is_reachable { "reachable" } else { "unreachable" }
   is_retyped = card.former_type is not none
   mark = if is_retyped { " retyped" } else { "" }
   highlight: Html = if is_retyped { rect("highlight", behind_type(card, box), 3) } else { "" }
   left = box.x + inset
   right = box.right() - inset
   """
-    <g class="object {shape} {reach}{mark}"><title>{id}</title>
+    <g class="object {shape} {reach(card)}{mark}"><title>{id}</title>
     {rect("body", box, 3)}
     {rect("header", Rect { ..box, height: header_height }, 3)}
     {highlight}{text("type", left, box.y + 17, card.type_name)}{text("tag", right, box.y + 17, tag)}
     {text("id", left, box.y + 31, id)}{text("status", right, box.y + 31, wording.status(card))}
-    {fields}{rect("outline", box, 3)}
+    {fields(card, frame, box)}{rect("outline", box, 3)}
     </g>
 
     """
+}
+
+// A stack of three sheets, which are tinted all over, and have no id.
+fn fold(card: Card, shape: Shape?, frame: Frame, box: Rect) -> Html {
+  depth = 2 * sheet_offset
+  front = Rect { x: box.x, y: box.y + depth, width: box.width - depth, height: box.height - depth }
+  sheets = [depth, sheet_offset, 0].map(back => {
+    sheet = Rect { ..front, x: front.x + back, y: front.y - back }
+    drawn: Html = "{rect("header", sheet, sheet_radius)}{rect("outline", sheet, sheet_radius)}\n"
+    drawn
+  })
+
+  left = front.x + inset
+  right = front.right() - inset
+  """
+    <g class="fold {shape?.name else "lone"} {reach(card)}"><title>{card.type_name}</title>
+    {rect("body", box, sheet_radius)}
+    {sheets}{text("type", left, box.y + 23, card.type_name)}{text("status", right, box.y + 36, wording.status(card))}
+    {fields(card, frame, Rect { ..box, width: front.width })}</g>
+
+    """
+}
+
+fn reach(card: Card) -> Str {
+  if card.is_reachable { "reachable" } else { "unreachable" }
+}
+
+fn fields(card: Card, frame: Frame, box: Rect) -> List<Html> {
+  var drawn = List<Html>()
+  for name, line in card.lines {
+    y = box.y + header_height + drawn.size * line_height
+    drawn.push(field(name, line, frame, Rect { ..box, y, height: line_height }, 0))
+  }
+
+  drawn
 }
 
 fn behind_type(card: Card, box: Rect) -> Rect {
@@ -96,7 +145,7 @@ fn field(name: Str, line: Line, frame: Frame, box: Rect, radius: Int) -> Html {
 
   highlight: Html = if line.is_changed { rect("highlight", box, radius) } else { "" }
   baseline = box.y + box.height / 2 + 4
-  label = text("name", box.x + inset, baseline, name)
+  label = text("name", box.x + inset, baseline, wording.name(name, line))
   value = text("value", box.right() - inset, baseline, wording.value(line, frame))
   "<g class=\"{classes}\">{highlight}{label}{value}</g>\n"
 }

@@ -15,6 +15,10 @@ pub fn Folding.empty() -> Folding {
   Folding { folds: Folds.empty(), of_variables: Runs {}, of_objects: Map() }
 }
 
+pub fn Folding.is_empty(self) -> Bool {
+  @folds.is_empty() and @of_variables.parts.is_empty() and @of_objects.is_empty()
+}
+
 // `steps` has the story's frames, and `kept` the ids that mustn't be folded.
 pub fn Folding.new(story: Story, steps: [Frame], kept: [Text]) -> Folding {
   calm = quiet.objects(story, steps, kept)

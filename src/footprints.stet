@@ -14,6 +14,7 @@ const min_object_width = 12
 const min_margin = 4
 const variable_margin = 3
 const shape_tag_width = 5
+const stack_width = 1  // A fold is drawn as a stack of boxes.
 
 pub fn Footprint.span(self) -> Int { @width + 2 * @margin }
 
@@ -92,7 +93,11 @@ fn of_card(id: Str, card: Card, frame: Frame, life: Life) -> Footprint {
   )
   for name, line in card.lines { widest = max(widest, line_width(name, line, frame)) }
 
-  arrows = card.lines.count((_, line) => frame.target(line) is not none)
+  if card.is_fold { widest += stack_width }
+
+  var arrows = 0
+  for _, line in card.lines { arrows += frame.arrow_ends(line).size }
+
   Footprint {
     width: max(padded(widest), min_object_width),
     margin: max(arrows + 2, min_margin),
@@ -103,7 +108,7 @@ fn of_card(id: Str, card: Card, frame: Frame, life: Life) -> Footprint {
 fn line_width(name: Str, line: Line, frame: Frame) -> Int {
   claim result > 0
 
-  width(brief(name)) + 1 + width(brief(wording.value(line, frame)))
+  width(brief(wording.name(name, line))) + 1 + width(brief(wording.value(line, frame)))
 }
 
 // It's even, so that a box's middle is on a lane.

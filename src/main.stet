@@ -1,4 +1,4 @@
-// storyboard [FILE] --out FOLDER
+// storyboard [FILE] --out FOLDER [--fold [--keep ID]...]
 //
 // Reads debugger snapshots, saves a picture of each step, and prints a line about each.
 import cli
@@ -6,16 +6,20 @@ import io
 import json
 import ./pictures
 import ./snapshots
-import ./storyboards { Storyboard }
+import ./storyboards { Detail, Storyboard }
 import ./summary
 
 // Draws debugger snapshots as boxes and pointers, in one SVG file for each step.
 data Options {
-  file: cli.File?,  // the snapshots, as JSON (default: standard input)
-  out: cli.File,    // where to save step-001.svg and the rest
-}
+  file: cli.File?,   // the snapshots, as JSON (default: standard input)
+  out: cli.File,     // where to save step-001.svg and the rest
+  fold: Bool,        // fold away the objects and array items that never change
+  keep: List<Text>,  // with --fold, give this object a box of its own
+} where fold or keep.is_empty(), "--keep needs --fold"
 
-Options is cli.Cli { file as "FILE", out as "-o --out FOLDER" }
+Options is cli.Cli {
+  file as "FILE", out as "-o --out FOLDER", keep as "--keep ID"
+}
 
 fn read_story(file: cli.File?) -> snapshots.Story {
   snapshots.parse(io.reader_or_stdin(file?.path()).read_all())
@@ -31,7 +35,10 @@ fn save_pictures(board: Storyboard, folder: Path) {
   pictures.draw_each(board, (step, svg) => {
     name = file_name(step, board.frames.size)
     io.save("{folder}/{name}", svg, durable: false)
-    Console.print("{name}: {summary.describe(board.frames[step], board.structures[step])}")
+    frame = board.frames[step]
+    Console.print(
+      "{name}: {summary.describe(frame, board.structures[step])}{summary.ending(board.folding, frame)}"
+    )
   })
 
   // They could end up in a bug report with the new ones. But they're the user's, so they're only
@@ -67,7 +74,12 @@ fn main() -> u8 {
     }
   }
 
-  save_pictures(Storyboard(story), options.out.path()) catch e {
+  if options.keep.first_where(id => not story.lists(id)) is some(id) {
+    return io.report(2, "storyboard: --keep: no snapshot lists an object with the id {id}")
+  }
+
+  detail: Detail = if options.fold { :folded(options.keep) } else { :whole }
+  save_pictures(Storyboard(story, detail), options.out.path()) catch e {
     return io.report(3, "storyboard: {e}")
   }
 

@@ -1,7 +1,7 @@
 // These tests run the real main on a simulated machine.
 import server/scenarios { CommandResult, read_file, run_command }
 import ./drawings
-import ./heaps
+import ./heaps { Datum, Heap, Node }
 import ./rules
 import ./sessions { Recipe }
 
@@ -101,5 +101,184 @@ test "an address that's reused for another type is counted, and says what it was
     ]
 
     expect read_file("out/step-002.svg") is some(svg) and svg.contains(">was Session<")
+  })
+}
+
+// Nodes that are numbered from 1 after the prefix, each of which points to the next.
+fn add_list(edit heap: Heap, prefix: Str, last: Int, end: Datum = :null) {
+  for at in 1..=last {
+    next: Datum = if at < last { :ref("{prefix}{at + 1}") } else { end }
+    heap.nodes["{prefix}{at}"] = Node { type_name: "Node", members: Map.of_pairs([("next", next)]) }
+  }
+}
+
+fn list_of(size: Int) -> Heap {
+  var heap = Heap { variables: Map.of_pairs([("head", Datum.ref("n1"))]) }
+  add_list(edit heap, "n", size)
+  heap
+}
+
+// What the command prints after each picture's name.
+fn folded(session: [Heap], options: Str = "") -> List<Text> {
+  result = run_command("--fold {options} --out out", input: heaps.to_json("", session))
+  expect result.exit_code == 0
+  result.stdout.lines().map(line => copy line["step-001.svg: ".size..])
+}
+
+test "a list is folded around a skipped node, or a retyped and a freed one" with scenarios {
+  var skipped = list_of(12), retyped = list_of(12)
+  skipped.nodes["n6"].members["next"] = :ref("n8")
+  retyped.nodes["n5"].type_name = "Buffer"
+  var freed = retyped
+  freed.nodes.retain((id, _) => id != "n9")
+  with_tool(() => {
+    expect folded([list_of(12), skipped]) == [
+      "chain of 12; 0 changes; folded 8 objects into 2 boxes",
+      "chain of 11; 1 change, 1 unreachable; folded 8 objects into 2 boxes",
+    ]
+
+    expect folded([list_of(12), retyped, freed]) == [
+      "chain of 12; 0 changes; folded 6 objects into 2 boxes",
+      "chain of 12; 0 changes, 1 retyped; folded 6 objects into 2 boxes",
+      "2 chains; 0 changes, 1 freed, 3 unreachable, 1 dangling; folded 6 objects into 2 boxes",
+    ]
+  })
+}
+
+fn branch(left: Datum, right: Datum) -> Node {
+  Node { type_name: "Node", members: Map.of_pairs([("left", left), ("right", right)]) }
+}
+
+test "a tree is folded around a new leaf" with scenarios {
+  var before = Heap { variables: Map.of_pairs([("root", Datum.ref("t1"))]) }
+  for at in 1..8 {
+    before.nodes["t{at}"] = branch(:ref("t{2 * at}"), :ref("t{2 * at + 1}"))
+  }
+
+  for at in 8..16 { before.nodes["t{at}"] = branch(:null, :null) }
+
+  var after = before
+  after.nodes["t13"] = branch(:ref("x"), :null)
+  after.nodes["x"] = branch(:null, :null)
+  with_tool(() => {
+    expect folded([before, after]) == [
+      "tree of 15; 0 changes; folded 13 objects into 2 boxes",
+      "tree of 16; 1 change, 1 new; folded 13 objects into 2 boxes",
+    ]
+  })
+}
+
+test "what's lost is folded apart from what's still held" with scenarios {
+  var before = Heap { variables: Map.of_pairs([("p", Datum.ref("a1")), ("q", Datum.ref("b1"))]) }
+  add_list(edit before, "a", 4, :ref("m1"))
+  add_list(edit before, "b", 1, :ref("m1"))
+  add_list(edit before, "m", 3)
+  var after = before
+  after.variables["p"] = :null
+  with_tool(() => {
+    expect folded([before, after]) == [
+      "graph of 8; 0 changes; folded 6 objects into 2 boxes",
+      "2 chains; 1 change, 4 unreachable; folded 6 objects into 2 boxes",
+    ]
+  })
+}
+
+fn buckets(middle: Str) -> Datum {
+  :array([:ref("a"), :null, :ref("b"), :ref(middle), :ref("e"), :null, :ref("f")])
+}
+
+fn entry(next: Datum) -> Node {
+  Node { type_name: "Entry", members: Map.of_pairs([("next", next)]) }
+}
+
+test "a run of buckets joins the entries that it points to" with scenarios {
+  var before = Heap { variables: Map.of_pairs([("buckets", buckets("d"))]) }
+  for id in ["a", "b", "c", "d", "e", "f"] {
+    before.nodes[id] = entry(if id == "b" { :ref("c") } else { :null })
+  }
+
+  var after = before
+  after.variables["buckets"] = buckets("x")
+  after.nodes["x"] = entry(:ref("d"))
+  with_tool(() => {
+    expect folded([before, after]) == [
+      "chain of 2; 0 changes; folded 3 objects into 1 box, 6 items into 2 lines",
+      "2 chains; 1 change, 1 new; folded 3 objects into 1 box, 6 items into 2 lines",
+    ]
+  })
+}
+
+fn numbers(values: [Int]) -> Datum { :array(values.map(value => Datum.number(value))) }
+
+fn matrix(sums: [Int], corner: Int) -> Heap {
+  rows: List<List<Int>> = [[1, 1, 1], [2, 2, 2], [3, 3, 3], [4, 4, 4, corner], [5, 5, 5]]
+  members: Map<Text, Datum> =
+    Map.of_pairs([("sums", numbers(sums)), ("rows", Datum.array(rows.map(row => numbers(row))))])
+  Heap {
+    variables: Map.of_pairs([("m", Datum.ref("M"))]),
+    nodes: Map.of_pairs([("M", Node { type_name: "Matrix", members })]),
+  }
+}
+
+test "the rows of a matrix have runs of their own, if they're in none" with scenarios {
+  with_tool(() => {
+    expect folded([
+      matrix([0, 0, 0, 0, 0, 0], 0),
+      matrix([0, 0, 9, 0, 0, 0], 9),
+      matrix([0, 0, 9, 0, 0, 0, 7], 9),
+    ])
+      == [
+        "0 changes; folded 12 items into 4 lines",
+        "2 changes; folded 12 items into 4 lines",
+        "1 change; folded 12 items into 4 lines",
+      ]
+  })
+}
+
+test "a line only counts the runs that its picture shows, and may have no ending" with scenarios {
+  var late = list_of(4)
+  late.nodes["n3"].members["inside"] = numbers([1, 2, 3])
+  early = copy late
+  late.nodes["x"] = Node {
+    type_name: "Node",
+    members: Map.of_pairs([("all", numbers(List.filled(1000, 0)))]),
+  }
+
+  with_tool(() => {
+    expect folded([list_of(3)]) == ["chain of 3; 0 changes"]
+    expect folded([early, late]) == [
+      "chain of 4; 0 changes; folded 3 objects into 1 box",
+      "chain of 4; 0 changes, 1 new, 1 unreachable; folded 3 objects into 1 box, 1000 items into 1 line",
+    ]
+  })
+}
+
+test "each object that's kept has a box of its own" with scenarios {
+  var lasso = list_of(12)
+  lasso.nodes["n12"].members["next"] = :ref("n5")
+  with_tool(() => {
+    expect folded([lasso], "--keep n5 --keep n12")
+      == ["graph of 12; 0 changes; folded 9 objects into 2 boxes"]
+    expect read_file("out/step-001.svg") is some(svg)
+      and svg.contains(">n5<")
+      and svg.contains(">n12<")
+  })
+}
+
+test "--keep exits with 2 and saves nothing, without --fold or with an id that isn't listed"
+    with scenarios {
+  var heap = list_of(4)
+  heap.nodes["n4"].members["next"] = :ref("n99")
+  input = heaps.to_json("", [heap])
+  with_tool(() => {
+    expect run_command("--keep n2 --out out", input: input)
+      == CommandResult { exit_code: 2, stderr: "storyboard: --keep needs --fold (see --help)\n" }
+    expect run_command("--fold --keep n2 --keep n99 --out out", input: input) == CommandResult {
+      exit_code: 2,
+      stderr: "storyboard: --keep: no snapshot lists an object with the id n99\n",
+    }
+
+    expect read_file("out/step-001.svg") is none
+    expect folded([heap, list_of(5)], "--keep n5").size == 2
   })
 }

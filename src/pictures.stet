@@ -15,7 +15,7 @@ pub fn draw_each<E>(board: Storyboard, use: fn(Int, Text) fails E) {
 }
 
 fn draw(board: Storyboard, step: Int, width: Int) -> Text {
-  frame = board.frames[step]
+  frame = board.shown[step]
   legend_top = captions.heading_height + board.stage.height
   height = legend_top + captions.legend_height
   picture: Html = """
@@ -23,7 +23,7 @@ fn draw(board: Storyboard, step: Int, width: Int) -> Text {
     {style}<rect class="page" width="{width}" height="{height}"/>
     {captions.heading(board, step, width)}
     <g transform="translate({(width - board.stage.width) / 2} {captions.heading_height})">
-    {boxes.draw(frame, board.structures[step], board.stage)}
+    {boxes.draw(frame, board.frames[step], board.structures[step], board.folding.folds, board.stage)}
     {arrows.draw(board.routes[step], frame, board.stage)}</g>
     {captions.legend(legend_top, width)}</svg>
 

@@ -5,7 +5,7 @@ import ./frames { Frame, Lines }
 import ./lanes { Lanes, Search, in_channel, in_row, per_lane }
 import ./plans { Plan }
 
-// `line` counts the source's fields from 0.
+// `line` counts the source's fields from 0. A tally has one of these for each of its targets.
 pub data Pointer { source: Item, field: Text, line: Int, target: Text }
 
 pub type Side = left | right | bottom
@@ -68,7 +68,8 @@ pub fn find(frame: Frame, plan: Plan) -> List<Route> {
   routes
 }
 
-// Each pointer to an object that's there has a route, and each route is such a pointer's.
+// Each pointer to an object that's there has a route, to that object or its fold, and so does each
+// target of a tally. There are no other routes.
 pub spec fn are_routes_of(found: [Route], frame: Frame) -> Bool {
   every pointer: Pointer {
     is_pointer_in(pointer, frame) == any route in found { route.pointer == pointer }
@@ -76,19 +77,22 @@ pub spec fn are_routes_of(found: [Route], frame: Frame) -> Bool {
 }
 
 spec fn is_pointer_in(pointer: Pointer, frame: Frame) -> Bool {
-  if not frame.cards.has(pointer.target) { return false }
-
   match pointer.source {
     :variable(name) =>
-      pointer.field == name and pointer.line == 0 and has_pointer(frame.variables, pointer)
+      pointer.field == name and pointer.line == 0 and has_pointer(frame.variables, pointer, frame)
     :object(id) => frame.cards.get(id) is some(card)
       and card.lines.position(pointer.field) == pointer.line
-      and has_pointer(card.lines, pointer)
+      and has_pointer(card.lines, pointer, frame)
   }
 }
 
-spec fn has_pointer(lines: Lines, pointer: Pointer) -> Bool {
-  lines.get(pointer.field)?.value is some(:pointer(id)) and id == pointer.target
+spec fn has_pointer(lines: Lines, pointer: Pointer, frame: Frame) -> Bool {
+  line = lines.get(pointer.field) else return false
+  match line.form {
+    :plain => line.value is some(:pointer(id)) and id == pointer.target and frame.cards.has(id)
+    :into_fold(id) => id == pointer.target
+    :tally(tally) => tally.targets.has(pointer.target)
+  }
 }
 
 fn locate(frame: Frame, plan: Plan) -> Map<Item, Place> {
@@ -108,9 +112,11 @@ fn locate(frame: Frame, plan: Plan) -> Map<Item, Place> {
 fn pointers(frame: Frame) -> List<Pointer> {
   claim every pointer: Pointer { result.has(pointer) == is_pointer_in(pointer, frame) }
 
-  var found = frame.variables.filter_map((name, line) => {
-    Pointer { source: :variable(name), field: name, line: 0, target: try frame.target(line) }
-  })
+  var found = List<Pointer>()
+  for name, line in frame.variables {
+    found += frame.arrow_ends(line)
+      .map(target => Pointer { source: :variable(name), field: name, line: 0, target })
+  }
 
   for id, card in frame.cards {
     invariant every pointer in found { is_pointer_in(pointer, frame) }
@@ -130,8 +136,8 @@ fn pointers(frame: Frame) -> List<Pointer> {
         }
       }
 
-      target = frame.target(card.lines[field]) else continue
-      found.push(Pointer { source: :object(id), field, line, target })
+      found += frame.arrow_ends(card.lines[field])
+        .map(target => Pointer { source: :object(id), field, line, target })
     }
   }
 

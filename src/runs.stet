@@ -11,6 +11,8 @@ pub data Run { name: Text, size: Int, pointees: List<Text> }
 // that they stand for, and each run is keyed by the first of its own.
 pub data Runs { by_first_part: Map<Text, Run> = Map(), parts: Set<Text> = Set() }
 
+pub fn Runs.sizes(self) -> List<Int> { @by_first_part.map((_, run) => run.size) }
+
 // An object's fields or the variables, in one step.
 data Listing { lines: read Lines, fields: read Fields, arrays: read Arrays }
 

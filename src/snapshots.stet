@@ -39,6 +39,8 @@ pub data Snapshot {
 
 pub data Story { title: Text, snapshots: List<Snapshot> }
 
+pub fn Story.lists(self, id: Str) -> Bool { @snapshots.any(snapshot => snapshot.objects.has(id)) }
+
 // Fails with a json.Error that says where the input is wrong.
 pub fn parse(source: [u8]) -> Story {
   document = json.parse(source)

@@ -1,6 +1,6 @@
 // Works out all that the pictures need, before any is drawn.
 import ./families
-import ./folds { Folds }
+import ./foldings { Folding }
 import ./frames { Frame }
 import ./plans
 import ./routes { Route }
@@ -9,10 +9,16 @@ import ./shapes { Structure }
 import ./snapshots { Story }
 import ./stages { Stage }
 
-// Each list has an item for each step.
+// A folded storyboard keeps the objects with these ids out of its folds.
+pub type Detail = whole | folded(kept: List<Text>)
+
+// Each list has an item for each step. Names and counts come from `frames`, and `shown` is drawn.
+// They're one and the same unless it's folded.
 pub type Storyboard {
   pub readonly title: Text,
-  pub readonly frames: List<Frame>,
+  pub readonly frames: Frozen<List<Frame>>,
+  pub readonly folding: Folding,
+  pub readonly shown: Frozen<List<Frame>>,
   pub readonly structures: List<List<Structure>>,
   pub readonly routes: List<List<Route>>,
   pub readonly stage: Stage,
@@ -20,17 +26,28 @@ pub type Storyboard {
   claim @structures.size == @frames.size
   claim every step, frame in @frames { shapes.are_trees_sound(@structures[step], frame) }
   claim every step, frame in @frames { shapes.are_lists_sound(@structures[step], frame) }
-  claim every frame in @frames { @stage.keeps_apart(frame) }
-  claim @routes.size == @frames.size
-  claim every step, frame in @frames { routes.are_routes_of(@routes[step], frame) }
+  claim every frame in @shown { @stage.keeps_apart(frame) }
+  claim @shown.size == @frames.size and @routes.size == @frames.size
+  claim every step, frame in @shown { routes.are_routes_of(@routes[step], frame) }
 
-pub fn Storyboard.new(story: Story) -> Storyboard {
+pub fn Storyboard.new(story: Story, detail: Detail = :whole) -> Storyboard {
   claim frames.are_frames_of(result.frames, story)
 
-  steps = frames.of_story(story)
+  steps = Frozen.of(frames.of_story(story))
+  folding = match detail {
+    :whole => Folding.empty()
+    :folded(kept) => Folding(story, steps, kept)
+  }
+
+  shown = if folding.is_empty() {
+    steps
+  } else {
+    Frozen.of(steps.map(frame => folding.apply(frame)))
+  }
+
   overall = families.of_frames(steps)
   var structures = steps.map(frame => shapes.recognize(frame, overall))
-  plan = plans.plan(steps, structures, overall, steps, Folds.empty())
+  plan = plans.plan(steps, structures, overall, shown, folding.folds)
 
   // The space is planned from all the steps, but each is named by what it shows.
   for step, frame in steps {
@@ -38,9 +55,9 @@ pub fn Storyboard.new(story: Story) -> Storyboard {
     structures[step] = shapes.recognize(frame, own)
   }
 
-  var found = steps.map(frame => routes.find(frame, plan))
+  var found = shown.map(frame => routes.find(frame, plan))
   for edit step in found { tracks.assign(edit step) }
 
-  stage = Stage(plan, steps, found)
-  Storyboard { title: story.title, frames: steps, structures, routes: found, stage }
+  stage = Stage(plan, shown, found)
+  Storyboard { title: story.title, frames: steps, folding, shown, structures, routes: found, stage }
 }

@@ -1,4 +1,5 @@
 // Says in a few words what happened in a step.
+import ./foldings { Folding }
 import ./frames { Frame, Lines }
 import ./shapes { Shape, Structure }
 
@@ -55,4 +56,29 @@ fn count_dangling(frame: Frame) -> Int {
   for _, card in frame.cards { count += card.lines.count((_, line) => frame.dangles(line)) }
 
   count
+}
+
+// For example, "; folded 8 objects into 2 boxes, 6 items into 1 line", or nothing if it's all
+// shown.
+pub fn ending(folding: Folding, frame: Frame) -> Text {
+  var sizes = folding.of_variables.sizes()
+  for id, _ in frame.cards {
+    if folding.of_objects.get(id) is some(runs) { sizes += runs.sizes() }
+  }
+
+  var parts = List<Text>()
+  boxes = folding.folds.members.size
+  if boxes > 0 {
+    parts.push(
+      "{folding.folds.fold_of.size} objects into {boxes} {if boxes == 1 { "box" } else { "boxes" }}"
+    )
+  }
+
+  if sizes.size > 0 {
+    parts.push(
+      "{sizes.sum()} items into {sizes.size} {if sizes.size == 1 { "line" } else { "lines" }}"
+    )
+  }
+
+  if parts.is_empty() { "" } else { "; folded {parts.join(", ")}" }
 }
