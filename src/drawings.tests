@@ -3,7 +3,7 @@ import ./elements { Element, only }
 import ./pictures
 import ./snapshots { Story }
 import ./stages { Rect }
-import ./storyboards { Storyboard }
+import ./storyboards { Detail, Storyboard }
 
 pub data Point { x: Int, y: Int }
 
@@ -52,15 +52,22 @@ pub fn DrawnBox.labels(self) -> List<Label> {
 }
 
 pub fn Drawing.objects(self) -> List<DrawnBox> { @boxes.filter(box => box.is_object) }
-pub fn Drawing.variables(self) -> List<DrawnBox> { @boxes.filter(box => not box.is_object) }
 
-pub fn svgs(story: Story) -> List<Text> {
+pub fn Drawing.variables(self) -> List<DrawnBox> {
+  @boxes.filter(box => box.classes.has("variable"))
+}
+
+pub fn Drawing.folds(self) -> List<DrawnBox> { @boxes.filter(box => box.classes.has("fold")) }
+
+pub fn svgs(story: Story, detail: Detail = :whole) -> List<Text> {
   var drawn = List<Text>()
-  pictures.draw_each(Storyboard(story), (_, svg) => drawn.push(svg))
+  pictures.draw_each(Storyboard(story, detail), (_, svg) => drawn.push(svg))
   drawn
 }
 
-pub fn of_story(story: Story) -> List<Drawing> { svgs(story).map(svg => read(svg)) }
+pub fn of_story(story: Story, detail: Detail = :whole) -> List<Drawing> {
+  svgs(story, detail).map(svg => read(svg))
+}
 
 pub fn read(svg: Str) -> Drawing {
   root = elements.parse(svg)
@@ -113,8 +120,14 @@ fn read_label(element: Element) -> Label {
 
 fn read_box(element: Element) -> DrawnBox {
   rect = read_rect(only(element.with_class("body")))
-  expect read_rect(only(element.with_class("outline"))) == rect
-  expect element.has_class("object") != element.has_class("variable")
+  expect element.classes().count(class => class is "object" | "variable" | "fold") == 1
+
+  // A fold is a stack of sheets, which together fill its box.
+  outlines = element.with_class("outline").map(outline => read_rect(outline))
+  expect outlines.size == if element.has_class("fold") { 3 } else { 1 }
+  (back, front) = (outlines[0], outlines[outlines.size - 1])
+  expect (front.x, back.y, back.right(), front.bottom())
+    == (rect.x, rect.y, rect.right(), rect.bottom())
   DrawnBox {
     name: only(element.with_tag("title")).text,
     is_object: element.has_class("object"),

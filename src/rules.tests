@@ -8,15 +8,24 @@ import ./stages { Rect }
 // `drawn` has a picture for each step.
 pub fn expect_all(story: Story, drawn: [Drawing]) {
   expect drawn.size == story.snapshots.size
-  expect_boxes_stay(drawn)
+  expect_tidy(drawn)
   for step, drawing in drawn {
     before = story.snapshots[max(step - 1, 0)]
     after = story.snapshots[step]
-    expect_boxes_once_and_apart(drawing, after)
+    expect drawing.objects().map(box => box.name).sorted() == after.objects.keys().sorted()
+    expect drawing.folds().is_empty()
     contents.expect_true_to(drawing, story, step)
-    for box in drawing.boxes { expect_legible(box) }
     expect_highlights(drawing, before, after)
     expect_arrow_for_each_pointer(drawing, before, after)
+  }
+}
+
+// The rules about where things are, which hold whether or not the pictures are folded.
+pub fn expect_tidy(drawn: [Drawing]) {
+  expect_boxes_stay(drawn)
+  for drawing in drawn {
+    expect_boxes_apart(drawing)
+    for box in drawing.boxes { expect_legible(box) }
     expect_clear_arrows(drawing)
   }
 }
@@ -43,8 +52,7 @@ fn expect_boxes_stay(drawn: [Drawing]) {
   }
 }
 
-fn expect_boxes_once_and_apart(drawing: Drawing, snapshot: Snapshot) {
-  expect drawing.objects().map(box => box.name).sorted() == snapshot.objects.keys().sorted()
+fn expect_boxes_apart(drawing: Drawing) {
   for index, box in drawing.boxes {
     expect not drawing.boxes[..index].any(other => overlap(box.rect, other.rect))
     expect is_within(box.rect, drawing.area)
@@ -113,8 +121,8 @@ fn expect_highlights(drawing: Drawing, before: Snapshot, after: Snapshot) {
   }
 }
 
-// `owner` is none for a variable.
-data Pointer { owner: Text?, field: Text, target: Text, kind: Text }
+// `owner` is none for a variable, and `field` is empty for a fold.
+pub data Pointer { owner: Text?, field: Text, target: Text, kind: Text }
 
 fn box_at(drawing: Drawing, point: Point) -> DrawnBox {
   dot = Rect { x: point.x, y: point.y, width: 0, height: 0 }
@@ -122,11 +130,15 @@ fn box_at(drawing: Drawing, point: Point) -> DrawnBox {
 }
 
 // A reader takes an arrow to belong to the line of text that it starts beside.
-fn pointer_shown(arrow: DrawnArrow, drawing: Drawing) -> Pointer {
+pub fn pointer_shown(arrow: DrawnArrow, drawing: Drawing) -> Pointer {
   start = arrow.points[0]
   source = box_at(drawing, start)
   target = box_at(drawing, arrow.points[arrow.points.size - 1])
-  expect target.is_object
+  expect not target.classes.has("variable")
+  if source.classes.has("fold") {
+    return Pointer { owner: source.name, field: "", target: target.name, kind: arrow.kind }
+  }
+
   field = source.fields.first_where(
     field => not source.is_object or -12 <= start.y - field.value.at.y <= 4
   ) else panic("an arrow starts at no field")
@@ -180,21 +192,29 @@ fn inside(rect: Rect) -> Rect {
 
 fn run_together(a: Rect, b: Rect) -> Bool { overlap(a, b) and (a.width == 0) == (b.width == 0) }
 
+fn is_from_fold_or_run(arrow: DrawnArrow, drawing: Drawing) -> Bool {
+  field = pointer_shown(arrow, drawing).field
+  box_at(drawing, arrow.points[0]).classes.has("fold") or field.contains("..")
+}
+
 fn expect_clear_arrows(drawing: Drawing) {
   insides = drawing.boxes.map(box => inside(box.rect))
-  var earlier = List<(Rect, Point)>()
+  var earlier = List<(Rect, Point, Point)>()
   for arrow in drawing.arrows {
-    tip = arrow.points[arrow.points.size - 1]
+    (start, tip) = (arrow.points[0], arrow.points[arrow.points.size - 1])
+    forks = is_from_fold_or_run(arrow, drawing)
     for piece in segments(arrow) {
       expect piece.width == 0 or piece.height == 0
       expect is_within(piece, drawing.area)
       expect insides.first_where(box => overlap(box, piece)) is none
 
-      // Arrows may only join if they end at the same point, since nobody can then be misled.
-      expect earlier.first_where(((other, end)) => end != tip and run_together(piece, other))
-        is none
+      // Arrows may only join if they end at the same point, since nobody can then be misled. Those
+      // of one fold or one run may start together.
+      expect earlier.first_where(((other, from, to)) => {
+        to != tip and not (forks and from == start) and run_together(piece, other)
+      }) is none
     }
 
-    earlier += segments(arrow).map(piece => (piece, tip))
+    earlier += segments(arrow).map(piece => (piece, start, tip))
   }
 }
