@@ -264,3 +264,59 @@ test "just a change between two given types is marked, however long they are" {
   story.snapshots[1].objects["a"].type_name = each(types)
   expect_rules(story)
 }
+
+fn fits_a_report(story: Story) -> Bool {
+  page = drawings.of_story(story, :folded([]))[0].page
+  page.width <= 1600 and page.height <= 1000
+}
+
+// A search tree of the keys from 1 to `size`, as `stories.written` reads it.
+fn search_tree(size: Int, edit rng: Rng) -> Text {
+  var children = Map<Text, (Text, Text)>()
+  root = grow(edit children, 1, size, edit rng)
+  nodes = children.map((id, pair) => "{id}.key={id} {id}.left>{pair.0} {id}.right>{pair.1}")
+  "root>{root} {nodes.join(" ")}"
+}
+
+test "a folded search tree runs from the top down, with its keys in order" (
+  size: sessions.NodeCount,
+  seed: u32,
+) {
+  var rng = random.new(seed)
+  tree = search_tree(size, edit rng)
+  changes = List.filled_by(3, _ => "{rng.between(1, size)}.key=0").join(" ")
+  board = storyboards.Storyboard(stories.written([tree, "{tree} {changes}"]), :folded([]))
+  frame = board.shown[0]
+  rects = Map.of(frame.cards.keys(), id => (id, board.stage.rect(:object(id), frame)))
+
+  // Parents are listed first, so a fold goes by the key of its topmost node.
+  expect rects.keys().sorted_by(id => rects[id].x + rects[id].width / 2)
+    == rects.keys().sorted_by(id => id.to_int() else panic("an id is a key"))
+  for id, card in frame.cards {
+    for _, line in card.lines {
+      expect frame.arrow_ends(line).all(child => rects[child].y > rects[id].bottom())
+    }
+  }
+}
+
+test "one change in a list of 300, a search tree of 200 or an array of 500 fits a bug report" {
+  list =
+    "head>n0 {List.filled_by(299, n => "n{n}.value={n} n{n}.next>n{n + 1}").join(" ")} n299.next>"
+  expect fits_a_report(stories.written([list, "{list} n150.next>n152"]))
+
+  var rng = random.new(each(0..5))
+  tree = search_tree(200, edit rng)
+  expect fits_a_report(stories.written([tree, "{tree} {rng.between(1, 200)}.key=0"]))
+  expect fits_a_report(stories.written([tree, "{tree} 1.left>x x.key=0 x.left> x.right>"]))
+
+  arrays = [250, -1].map(middle => {
+    items = List.filled_by(500, at => heaps.Datum.number(if at == 250 { middle } else { at }))
+    members: heaps.Members = Map.of_pairs([("data", heaps.Datum.array(items))])
+    Heap {
+      variables: members,
+      nodes: Map.of_pairs([("v", heaps.Node { type_name: "Vec", members })]),
+    }
+  })
+
+  expect fits_a_report(snapshots.parse(heaps.to_json("", arrays)))
+}

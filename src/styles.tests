@@ -96,3 +96,13 @@ test "words are aligned as the boxes were measured, and outlines and arrows hide
   expect looks(paths, ".arrow path", "fill").keys() == ["none"]
   expect looks(paths, ".arrow path", "stroke").keys() == ["currentColor"]
 }
+
+test "a fold is red and dashed just in the steps where its objects are lost" {
+  list = "a.n>b b.n>c c.n>d d.n>"
+  strokes = drawings.svgs(stories.written(["p>a {list}", "p> {list}"]), :folded([])).map(svg => {
+    paths = paths_below([elements.parse(svg)])
+    ["stroke", "stroke-dasharray"].map(property => looks(paths, ".fold .outline", property).keys())
+  })
+
+  expect strokes == [[["#3b78c4"], [""]], [["#c81e1e"], ["6 4"]]]
+}
