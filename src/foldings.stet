@@ -73,11 +73,15 @@ fn fold_lines(lines: Lines, in_runs: Runs, folded: Folds) -> Lines {
 fn redirect(line: Line, folded: Folds) -> Line {
   id = line.pointee() else return line
   fold = folded.fold_of.get(id) else return line
-  Line { ..line, form: :into_fold(fold) }
+  Line { ..line, folded: Box.of(:into_fold(fold)) }
 }
 
 fn tally_line(name: Str, count: Str, take targets: List<Text>) -> Line {
-  Line { value: :literal(count), is_changed: false, form: :tally(Tally { name, targets }) }
+  Line {
+    value: :literal(count),
+    is_changed: false,
+    folded: Box.of(:tally(Tally { name, targets })),
+  }
 }
 
 // The types are counted in each step, since one may be given in some steps and not in others.

@@ -5,13 +5,14 @@ import graph
 import ./floor { Item }
 import ./snapshots { Fields, Object, Snapshot, Story, Value }
 
-// A field or a variable. One that has just been removed has no value, and is shown a last time.
-pub data Line { value: Value?, is_changed: Bool, form: Form = :plain }
+// A field or a variable. One that has just been removed has no value, and is shown a last time. Few
+// lines are folded, so that part is boxed.
+pub data Line { value: Value?, is_changed: Bool, folded: Box<Folded>? = none }
 pub type Lines = Map<Text, Line>
 
-// Lines are plain until their frame is folded. Then a pointer may lead into a fold, and a tally
-// counts a run's items, or a fold's objects of one type.
-pub type Form = plain | into_fold(Text) | tally(Tally)
+// In a folded frame, a pointer may lead into a fold, and a tally counts a run's items, or a fold's
+// objects of one type.
+pub type Folded = into_fold(Text) | tally(Tally)
 
 // The name to show, and the ids of the cards that it has arrows to.
 pub data Tally { name: Text, targets: List<Text> }
@@ -63,15 +64,15 @@ pub fn Frame.target(self, line: Line) -> Str? {
 
 // The ids of the cards that the line has arrows to.
 pub fn Frame.arrow_ends(self, line: Line) -> List<Text> {
-  match line.form {
-    :plain => if @target(line) is some(id) { [id] } else { [] }
-    :into_fold(id) => [id]
-    :tally(tally) => tally.targets
+  match line.folded {
+    none => if @target(line) is some(id) { [id] } else { [] }
+    some(:into_fold(id)) => [id]
+    some(:tally(tally)) => tally.targets
   }
 }
 
 pub fn Frame.dangles(self, line: Line) -> Bool {
-  line.form is :plain and line.pointee() is some(id) and not @cards.has(id)
+  line.folded is none and line.pointee() is some(id) and not @cards.has(id)
 }
 
 pub fn of_story(story: Story) -> List<Frame> {

@@ -88,10 +88,10 @@ spec fn is_pointer_in(pointer: Pointer, frame: Frame) -> Bool {
 
 spec fn has_pointer(lines: Lines, pointer: Pointer, frame: Frame) -> Bool {
   line = lines.get(pointer.field) else return false
-  match line.form {
-    :plain => line.value is some(:pointer(id)) and id == pointer.target and frame.cards.has(id)
-    :into_fold(id) => id == pointer.target
-    :tally(tally) => tally.targets.has(pointer.target)
+  match line.folded {
+    none => line.value is some(:pointer(id)) and id == pointer.target and frame.cards.has(id)
+    some(:into_fold(id)) => id == pointer.target
+    some(:tally(tally)) => tally.targets.has(pointer.target)
   }
 }
 

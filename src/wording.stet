@@ -41,7 +41,7 @@ pub fn width(text: Str) -> Int { unicode.display_width(text) }
 
 // `key` is what the line goes by in its frame.
 pub fn name(key: Str, line: Line) -> Text {
-  if line.form is :tally(tally) { tally.name } else { key }
+  if line.folded is some(:tally(tally)) { tally.name } else { key }
 }
 
 pub fn value(line: Line, frame: Frame) -> Text {
