@@ -39,7 +39,7 @@ pub fn find(steps: [Frame], quiet: Set<Text>, runs: [Run]) -> Folds {
   }
 
   var folds = Folds {}
-  for _, members in quiet.keys().group_by(id => joined.part_of(id)) {
+  for _, members in quiet.keys().filter(id => joined.has(id)).group_by(id => joined.part_of(id)) {
     if members.size < min_size { continue }
 
     for id in members { folds.fold_of[id] = members[0] }
