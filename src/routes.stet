@@ -114,6 +114,13 @@ fn pointers(frame: Frame) -> List<Pointer> {
 
   var found = List<Pointer>()
   for name, line in frame.variables {
+    invariant every pointer: Pointer {
+      found.has(pointer)
+        == (is_pointer_in(pointer, frame)
+          and pointer.source is :variable(done)
+          and not _rest.has(done))
+    }
+
     found += frame.arrow_ends(line)
       .map(target => Pointer { source: :variable(name), field: name, line: 0, target })
   }
