@@ -1,5 +1,7 @@
 // What `--fold` leaves out of the pictures, and the frames that are drawn in place of the whole
 // ones.
+part proofs/foldings
+
 import ./folds { Folds }
 import ./frames { Card, Frame, Line, Lines, Tally }
 import ./quiet
@@ -21,23 +23,115 @@ pub fn Folding.is_empty(self) -> Bool {
 
 // `steps` has the story's frames, and `kept` the ids that mustn't be folded.
 pub fn Folding.new(story: Story, steps: [Frame], kept: [Text]) -> Folding {
+  claim every frame in steps { result.suits(frame) }
+  claim every id in kept { not result.folds.fold_of.has(id) }
+
   calm = quiet.objects(story, steps, kept)
   of_variables = runs.in_variables(story, steps, calm)
   of_objects = runs.in_objects(story, steps, calm)
   every_run = (of_objects.values() + [of_variables]).flat_map(owner => owner.by_first_part.values())
   found = folds.find(steps, calm, every_run)
-  Folding {
+  folding = Folding {
     of_variables,
     of_objects: of_objects.filter((id, _) => not found.fold_of.has(id)),
     folds: found,
   }
+
+  prove every step in 0..steps.size { folding.suits(steps[step]) } by {
+    calm_folding_suits(folding, steps[step], calm)
+  }
+
+  folding
+}
+
+// Folding hides no change. Each object has either its own card or a fold's, and that's marked as
+// unreachable exactly if the object is.
+pub spec fn is_true_to(shown: Frame, whole: Frame, folded: Folds) -> Bool {
+  are_lines_true(shown.variables, whole.variables, whole, folded)
+    and (every id, _ in folded.fold_of { whole.cards.has(id) })
+    and (every id, _ in shown.cards {
+      whole.cards.has(id) and (folded.fold_of.get(id) else id) == id
+    })
+    and every id, card in whole.cards {
+      if folded.fold_of.get(id) is some(fold) {
+        shown.cards.get(fold) is some(box)
+          and is_fold_card(box, card)
+          and quiet.is_uneventful(card, whole)
+      } else {
+        shown.cards.get(id) is some(box) and is_own_card(box, card, whole, folded)
+      }
+    }
+}
+
+spec fn is_fold_card(box: Card, card: Card) -> Bool {
+  box.is_fold
+    and box.is_reachable == card.is_reachable
+    and not box.is_new
+    and box.former_type is none
+    and every _, line in box.lines { not line.is_changed }
+}
+
+spec fn is_own_card(box: Card, card: Card, whole: Frame, folded: Folds) -> Bool {
+  not box.is_fold
+    and box.type_name == card.type_name
+    and box.former_type == card.former_type
+    and box.is_new == card.is_new
+    and box.is_reachable == card.is_reachable
+    and are_lines_true(box.lines, card.lines, whole, folded)
+}
+
+// A line is shown as it was, unless it has nothing to report. No tally is highlighted.
+spec fn are_lines_true(shown: Lines, lines: Lines, whole: Frame, folded: Folds) -> Bool {
+  (every name, line in lines {
+    if quiet.is_event(line, whole) { shown.has(name) }
+  })
+    and every name, seen in shown {
+      lines.get(name) is some(line)
+        and if seen.folded is some(:tally(_)) {
+          not seen.is_changed and not quiet.is_event(line, whole)
+        } else {
+          is_redirected(seen, line, folded)
+        }
+    }
+}
+
+// A pointer leads into a fold exactly if its object is in that one, so one that dangles still does.
+spec fn is_redirected(seen: Line, line: Line, folded: Folds) -> Bool {
+  seen.value == line.value and seen.is_changed == line.is_changed and match seen.folded {
+    none => not (line.value is some(:pointer(id)) and folded.fold_of.has(id))
+    some(:into_fold(fold)) => line.value is some(:pointer(id)) and folded.fold_of.get(id) == fold
+    some(:tally(_)) => false
+  }
+}
+
+// The frames as they're drawn, which are the same ones if there's nothing to fold.
+pub fn Folding.show(self, steps: Frozen<List<Frame>>) -> Frozen<List<Frame>> {
+  proved require every frame in steps { @suits(frame) and is_whole(frame) }
+  claim result.size == steps.size
+    and every step, frame in steps { is_true_to(result[step], frame, @folds) }
+  claim if @is_empty() { identical(result, steps) }
+
+  if @is_empty() { steps } else { Frozen.of(steps.map(frame => @apply(frame))) }
 }
 
 // The frame as it's drawn. The folds' cards come after those of the other objects.
 pub fn Folding.apply(self, frame: Frame) -> Frame {
+  proved require @suits(frame), is_whole(frame)
+  claim is_true_to(result, frame, @folds)
+
   no_runs = Runs {}
   var cards = Map<Text, Card>()
   for id, card in frame.cards {
+    invariant every done, box in cards {
+      not @folds.fold_of.has(done)
+        and frame.cards.get(done) is some(own)
+        and is_own_card(box, own, frame, @folds)
+    }
+
+    invariant every done, _ in frame.cards {
+      _rest.has(done) or @folds.fold_of.has(done) or cards.has(done)
+    }
+
     if @folds.fold_of.has(id) { continue }
     cards[id] = Card {
       ..card,
@@ -45,7 +139,21 @@ pub fn Folding.apply(self, frame: Frame) -> Frame {
     }
   }
 
-  for id, members in @folds.members { cards[id] = fold_card(id, members, frame, @folds) }
+  for id, members in @folds.members {
+    invariant every done, box in cards {
+      frame.cards.get(done) is some(own)
+        and if @folds.fold_of.has(done) {
+          @folds.members.has(done) and is_fold_card(box, own)
+        } else {
+          is_own_card(box, own, frame, @folds)
+        }
+    }
+
+    invariant every done, _ in frame.cards { @folds.fold_of.has(done) or cards.has(done) }
+    invariant every done, _ in @folds.members { _rest.has(done) or cards.has(done) }
+
+    cards[id] = fold_card(id, members, frame, @folds)
+  }
 
   Frame {
     label: frame.label,
@@ -58,6 +166,16 @@ pub fn Folding.apply(self, frame: Frame) -> Frame {
 // A run's line takes the key of its first part, so it can't clash with a field that's named like
 // it.
 fn fold_lines(lines: Lines, in_runs: Runs, folded: Folds) -> Lines {
+  claim every name, _ in lines { in_runs.parts.has(name) or result.has(name) }
+  claim every name, seen in result {
+    lines.get(name) is some(line)
+      and if in_runs.parts.has(name) {
+        seen.folded is some(:tally(_)) and not seen.is_changed
+      } else {
+        line.folded is not none or is_redirected(seen, line, folded)
+      }
+  }
+
   var shown = Map<Text, Line>()
   for name, line in lines {
     if not in_runs.parts.has(name) {
@@ -71,6 +189,8 @@ fn fold_lines(lines: Lines, in_runs: Runs, folded: Folds) -> Lines {
 }
 
 fn redirect(line: Line, folded: Folds) -> Line {
+  claim line.folded is not none or is_redirected(result, line, folded)
+
   id = line.pointee() else return line
   fold = folded.fold_of.get(id) else return line
   Line { ..line, folded: Box.of(:into_fold(fold)) }
@@ -86,6 +206,8 @@ fn tally_line(name: Str, count: Str, take targets: List<Text>) -> Line {
 
 // The types are counted in each step, since one may be given in some steps and not in others.
 fn fold_card(id: Str, members: [Text], frame: Frame, folded: Folds) -> Card {
+  claim frame.cards.get(id) is some(first) and is_fold_card(result, first)
+
   var counts = Map<Text, Int>(), targets = Set<Text>()
   for member in members {
     card = frame.cards[member]

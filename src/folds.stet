@@ -10,6 +10,15 @@ pub type Folds {
   pub readonly members: Map<Text, List<Text>> = Map(),
   pub readonly fold_of: Map<Text, Text> = Map(),
 }
+  claim every _, fold in @fold_of { @members.has(fold) }
+  claim every fold, _ in @members { @fold_of.get(fold) == fold }
+
+// In this frame, each folded object is reachable exactly if the first of its fold is.
+pub spec fn Folds.agree_on_reach(self, frame: Frame) -> Bool {
+  every id, fold in @fold_of {
+    frame.cards.get(id)?.is_reachable == frame.cards.get(fold)?.is_reachable
+  }
+}
 
 pub fn Folds.empty() -> Folds { Folds {} }
 pub fn Folds.is_empty(self) -> Bool { @members.is_empty() }
@@ -22,13 +31,42 @@ pub fn Folds.boxes_of(self, ids: [Text]) -> List<Text> { Set.of(ids.map(id => @b
 
 // Every step has the quiet objects, with the same pointers.
 pub fn find(steps: [Frame], quiet: Set<Text>, runs: [Run]) -> Folds {
-  reach = Map.of(quiet.keys(), id => (id, steps.map(frame => frame.cards[id].is_reachable)))
-  var joined = Partition<Text>()
+  claim every id, _ in result.fold_of { quiet.has(id) }
+  claim every frame in steps { result.agree_on_reach(frame) }
+
+  reach = Map.of(quiet.keys(), id => (id, steps.map(frame => frame.cards.get(id)?.is_reachable)))
+  parts = large_parts(steps[0], reach, runs)
+
+  // A part's objects all have the same reach. It's in the key so that this needn't be taken on
+  // trust.
+  var firsts = Map<(Int, List<Bool?>), Text>()
+  var members = Map<Text, List<Text>>(), fold_of = Map<Text, Text>()
   for id in quiet {
-    for _, line in steps[0].cards[id].lines {
-      if line.pointee() is some(target) and reach.get(target) == reach[id] {
-        joined.join(id, target)
-      }
+    invariant every key, fold in firsts { fold_of.get(fold) == fold and reach.get(fold) == key.1 }
+    invariant every fold, _ in members { fold_of.get(fold) == fold }
+    invariant every done, fold in fold_of {
+      quiet.has(done)
+        and not _rest.has(done)
+        and members.has(fold)
+        and reach.get(done) == reach.get(fold)
+    }
+
+    part = parts.get(id) else continue
+    fold = firsts.get_or_insert((part, reach[id]), id)
+    fold_of[id] = fold
+    members.get_or_insert(fold, []).push(id)
+  }
+
+  Folds { members, fold_of }
+}
+
+// Numbers the sets of joined objects that are large enough to fold, and returns each id's number.
+// `reach` says whether each quiet object is reachable, in each step.
+fn large_parts(frame: Frame, reach: Map<Text, List<Bool?>>, runs: [Run]) -> Map<Text, Int> {
+  var joined = Partition<Text>()
+  for id, own in reach {
+    for _, line in frame.cards[id].lines {
+      if line.pointee() is some(target) and reach.get(target) == own { joined.join(id, target) }
     }
   }
 
@@ -38,13 +76,11 @@ pub fn find(steps: [Frame], quiet: Set<Text>, runs: [Run]) -> Folds {
     }
   }
 
-  var folds = Folds {}
-  for _, members in quiet.keys().filter(id => joined.has(id)).group_by(id => joined.part_of(id)) {
-    if members.size < min_size { continue }
-
-    for id in members { folds.fold_of[id] = members[0] }
-    folds.members[members[0]] = members
+  var numbers = Map<Text, Int>()
+  for number, ids in joined.parts() {
+    if ids.size < min_size { continue }
+    for id in ids { numbers[id] = number }
   }
 
-  folds
+  numbers
 }

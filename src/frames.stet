@@ -169,6 +169,7 @@ spec fn is_card_of(card: Card, id: Text, before: Snapshot, after: Snapshot) -> B
   object = after.objects.get(id) else return false
   earlier = before.objects.get(id) else object
   card.is_new == (not before.objects.has(id))
+    and not card.is_fold
     and shows_changes(card.lines, earlier.fields, object.fields)
     and if has_type(earlier) and has_type(object) and earlier.type_name != object.type_name {
       card.former_type == earlier.type_name

@@ -11,8 +11,6 @@ pub fn Partition.join<K: Key + Copy + Owned>(edit self, a: K, b: K) {
   _ = @sets.union(@part_of(a), @part_of(b))
 }
 
-pub fn Partition.has<K: Key>(self, key: K) -> Bool { @numbers.has(key) }
-
 // A number that's the same for keys that have been joined. It holds until the next join.
 pub fn Partition.part_of<K: Key + Copy + Owned>(edit self, key: K) -> Int {
   @sets.find(@numbers.position_or_insert(key, 0))

@@ -1,10 +1,13 @@
 // Finds the objects that nothing happens to in the whole story, which may be folded away.
-import ./frames { Card, Frame, Lines }
+import ./frames { Card, Frame, Line, Lines }
 import ./snapshots { Snapshot, Story }
 
 // `steps` has the story's frames. The ids are in the order of the first step.
 pub fn objects(story: Story, steps: [Frame], kept: [Text]) -> Set<Text> {
-  var noticed = Set.of(kept)
+  claim every id in result { not kept.has(id) }
+  claim every frame in steps { are_uneventful(result, frame) }
+
+  var noticed = Set<Text>()
   for snapshot in story.snapshots { noticed.extend(held(snapshot)) }
   for step in 1..steps.size {
     noticed.extend(repointed(steps[step - 1].variables, steps[step].variables))
@@ -14,6 +17,7 @@ pub fn objects(story: Story, steps: [Frame], kept: [Text]) -> Set<Text> {
     }
   }
 
+  noticed.extend(kept)
   var found = Set<Text>()
   for id, _ in steps[0].cards {
     is_always_still =
@@ -24,10 +28,30 @@ pub fn objects(story: Story, steps: [Frame], kept: [Text]) -> Set<Text> {
   found
 }
 
-fn is_still(card: Card, frame: Frame) -> Bool {
+// The frame has each of the objects, and nothing to report about any.
+pub spec fn are_uneventful(ids: Set<Text>, frame: Frame) -> Bool {
+  every id in ids {
+    frame.cards.get(id) is some(card) and is_uneventful(card, frame)
+  }
+}
+
+pub spec fn is_uneventful(card: Card, frame: Frame) -> Bool {
   not card.is_new
     and card.former_type is none
-    and card.lines.all((_, line) => not line.is_changed and not frame.dangles(line))
+    and every _, line in card.lines { not is_event(line, frame) }
+}
+
+// The line is highlighted, or dangles.
+pub spec fn is_event(line: Line, frame: Frame) -> Bool {
+  line.is_changed or (line.value is some(:pointer(id)) and not frame.cards.has(id))
+}
+
+fn is_still(card: Card, frame: Frame) -> Bool {
+  claim if result { is_uneventful(card, frame) }
+
+  not card.is_new
+    and card.former_type is none
+    and card.lines.all((_, line) => not line.is_changed and frame.target(line) == line.pointee())
 }
 
 // What the variables point to, other than from within an array.

@@ -11,6 +11,19 @@ pub data Run { name: Text, size: Int, pointees: List<Text> }
 // that they stand for, and each run is keyed by the first of its own.
 pub data Runs { by_first_part: Map<Text, Run> = Map(), parts: Set<Text> = Set() }
 
+// None of these lines that's in a run is highlighted, or points to any but a quiet object.
+pub spec fn Runs.are_calm(self, lines: Lines, quiet: Set<Text>) -> Bool {
+  all_calm(@parts, lines, quiet)
+}
+
+spec fn all_calm(names: Set<Text>, lines: Lines, quiet: Set<Text>) -> Bool {
+  every name, line in lines {
+    if names.has(name) {
+      not line.is_changed and if line.value is some(:pointer(id)) { quiet.has(id) }
+    }
+  }
+}
+
 pub fn Runs.sizes(self) -> List<Int> { @by_first_part.map((_, run) => run.size) }
 
 // An object's fields or the variables, in one step.
@@ -18,6 +31,8 @@ data Listing { lines: read Lines, fields: read Fields, arrays: read Arrays }
 
 // `steps` has the story's frames.
 pub fn in_variables(story: Story, steps: [Frame], quiet: Set<Text>) -> Runs {
+  claim every frame in steps { result.are_calm(frame.variables, quiet) }
+
   listings = List.filled_by(steps.size, step => {
     snapshot = story.snapshots[step]
     Listing { lines: steps[step].variables, fields: snapshot.variables, arrays: snapshot.arrays }
@@ -28,6 +43,12 @@ pub fn in_variables(story: Story, steps: [Frame], quiet: Set<Text>) -> Runs {
 
 // Each object that has any runs, by its id.
 pub fn in_objects(story: Story, steps: [Frame], quiet: Set<Text>) -> Map<Text, Runs> {
+  claim every id, runs in result {
+    every frame in steps {
+      if frame.cards.get(id) is some(card) { runs.are_calm(card.lines, quiet) }
+    }
+  }
+
   var found = Map<Text, Runs>()
   for id, present in steps_of_objects(steps) {
     listings = present.map(step => {
@@ -43,6 +64,10 @@ pub fn in_objects(story: Story, steps: [Frame], quiet: Set<Text>) -> Map<Text, R
 }
 
 fn steps_of_objects(steps: [Frame]) -> Map<Text, List<Int>> {
+  claim every step, frame in steps {
+    every id, _ in frame.cards { result.get(id) is some(found) and found.has(step) }
+  }
+
   var present = Map<Text, List<Int>>()
   for step, frame in steps {
     for id, _ in frame.cards { present.get_or_insert(id, []).push(step) }
@@ -53,26 +78,34 @@ fn steps_of_objects(steps: [Frame]) -> Map<Text, List<Int>> {
 
 // There's a listing for each step that has the owner.
 fn find(listings: [Listing], quiet: Set<Text>) -> Runs {
+  claim every listing in listings { result.are_calm(listing.lines, quiet) }
+
   first = listings[0]
   var runs = Runs {}
   if first.arrays.is_empty() { return runs }
 
   // Outer arrays go first, since an array has no runs of its own if it's inside one.
-  var free = steady_lines(listings, quiet)
+  steady = steady_lines(listings, quiet)
   for array in first.arrays.keys().reversed() {
-    indexes = List.filled_by(first.arrays[array].size - 1, index => index)
-    for row in indexes.split_where(index => not is_made_of(free, listings, array, index)) {
-      if row.size < min_size { continue }
+    invariant every part in runs.parts { steady.has(part) }
 
-      parts = row.flat_map(index => first.parts_of(array, index))
+    items = List.filled_by(
+      first.arrays[array].size - 1,
+      index => (index, quiet_parts(listings, array, index, steady)),
+    )
+    for row in items.split_where(((_, parts)) => parts.is_empty()) {
+      invariant every part in runs.parts { steady.has(part) }
+
+      parts = row.flat_map(item => item.1)
+      if row.size < min_size or parts.any(part => runs.parts.has(part)) { continue }
+
       runs.by_first_part[parts[0]] = Run {
-        name: "{array}[{row[0]}..{row[row.size - 1]}]",
+        name: "{array}[{row[0].0}..{row[row.size - 1].0}]",
         size: row.size,
         pointees: parts.filter_map(part => copy try first.lines[part].pointee()),
       }
 
       runs.parts.extend(parts)
-      for part in parts { free.swap_remove(part) }
     }
   }
 
@@ -81,6 +114,8 @@ fn find(listings: [Listing], quiet: Set<Text>) -> Runs {
 
 // The names of the lines that always have the same value, and only point to quiet objects.
 fn steady_lines(listings: [Listing], quiet: Set<Text>) -> Set<Text> {
+  claim every listing in listings { all_calm(result, listing.lines, quiet) }
+
   var names = Set<Text>()
   for name, line in listings[0].lines {
     is_calm =
@@ -91,14 +126,15 @@ fn steady_lines(listings: [Listing], quiet: Set<Text>) -> Set<Text> {
   names
 }
 
-// Whether the item is always there, and has no parts but those that are named.
-fn is_made_of(names: Set<Text>, listings: [Listing], array: Str, index: Int) -> Bool {
-  listings.all(listing => {
-    parts = listing.parts_of(array, index)
-    not parts.is_empty() and parts.all(part => names.has(part))
-  })
-}
+// The item's parts if it's always there and they're all steady. If not, it's empty.
+fn quiet_parts(listings: [Listing], array: Str, index: Int, steady: Set<Text>) -> List<Text> {
+  claim every part in result { steady.has(part) }
 
-fn Listing.parts_of(self, array: Str, index: Int) -> List<Text> {
-  snapshots.item_parts(@fields, @arrays, array, index) else []
+  var parts = List<Text>()
+  for listing in listings {
+    parts = snapshots.item_parts(listing.fields, listing.arrays, array, index)
+    if parts.is_empty() or not parts.all(part => steady.has(part)) { return [] }
+  }
+
+  parts
 }

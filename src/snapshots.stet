@@ -12,10 +12,11 @@ pub type Fields = Map<Text, Value>
 // start, and then the one at which the last ends. An array comes after those that are inside it.
 pub type Arrays = Map<Text, List<Int>>
 
-// The names of the fields that one item of an array was made into, if there's such an item.
-pub fn item_parts(fields: Fields, arrays: Arrays, array: Str, index: Int) -> List<Text>? {
-  starts = try arrays.get(array)
-  end = try starts.get(index + 1)
+// The names of the fields that one item of an array was made into. It's empty if there's no such
+// item.
+pub fn item_parts(fields: Fields, arrays: Arrays, array: Str, index: Int) -> List<Text> {
+  starts = arrays.get(array) else return []
+  end = starts.get(index + 1) else return []
   var parts = List<Text>()
   for at in starts[index]..end {
     if fields.value_at(at) is not :parts { parts.push(fields.key_at(at)) }

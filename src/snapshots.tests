@@ -28,10 +28,10 @@ test "an array's items are known by their parts, and a name with brackets isn't 
   object = objects_of(`[{"id":1,"fields":{"a":[1,{"x":[2,3],"y":[]}],"a[2]":4,"b[0]":5}}]`)["1"]
   expect object.arrays.keys() == ["a[1].x", "a[1].y", "a"]
   parts = [("a", 0), ("a", 1), ("a[1].x", 1), ("a", 2), ("b", 0)].map(((array, index)) => {
-    item_parts(object.fields, object.arrays, array, index)?.join(" ") else "none"
+    item_parts(object.fields, object.arrays, array, index).join(" ")
   })
 
-  expect parts == ["a[0]", "a[1].x[0] a[1].x[1] a[1].y", "a[1].x[1]", "none", "none"]
+  expect parts == ["a[0]", "a[1].x[0] a[1].x[1] a[1].y", "a[1].x[1]", "", ""]
 }
 
 test "an object may be listed twice, if the listings agree" {

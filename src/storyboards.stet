@@ -28,10 +28,12 @@ pub type Storyboard {
   claim every step, frame in @frames { shapes.are_lists_sound(@structures[step], frame) }
   claim every frame in @shown { @stage.keeps_apart(frame) }
   claim @shown.size == @frames.size and @routes.size == @frames.size
+  claim every step, frame in @frames { foldings.is_true_to(@shown[step], frame, @folding.folds) }
   claim every step, frame in @shown { routes.are_routes_of(@routes[step], frame) }
 
 pub fn Storyboard.new(story: Story, detail: Detail = :whole) -> Storyboard {
   claim frames.are_frames_of(result.frames, story)
+  claim if detail is :whole { identical(result.shown, result.frames) }
 
   steps = Frozen.of(frames.of_story(story))
   folding = match detail {
@@ -39,12 +41,7 @@ pub fn Storyboard.new(story: Story, detail: Detail = :whole) -> Storyboard {
     :folded(kept) => Folding(story, steps, kept)
   }
 
-  shown = if folding.is_empty() {
-    steps
-  } else {
-    Frozen.of(steps.map(frame => folding.apply(frame)))
-  }
-
+  shown = folding.show(steps)
   overall = families.of_frames(steps)
   var structures = steps.map(frame => shapes.recognize(frame, overall))
   plan = plans.plan(steps, structures, overall, shown, folding.folds)
