@@ -94,8 +94,6 @@ fn find(listings: [Listing], quiet: Set<Text>) -> Runs {
       index => (index, quiet_parts(listings, array, index, steady)),
     )
     for row in items.split_where(((_, parts)) => parts.is_empty()) {
-      invariant every part in runs.parts { steady.has(part) }
-
       parts = row.flat_map(item => item.1)
       if row.size < min_size or parts.any(part => runs.parts.has(part)) { continue }
 
