@@ -21,6 +21,29 @@ That saves the pictures in tmp/reverse, and prints a line about each:
 examples/ has a tree and a ring too. With no file, it reads standard input. It exits with 1 for a
 mistake in the snapshots, 2 for a wrong option or a file that can't be read, and 3 if it can't save.
 
+## Folding a large heap
+
+With `--fold`, what never changes is folded away, so that one change in a list of 300, a search tree
+of 200 or an array of 500 fits in a bug report:
+
+    tmp/main examples/queue.json --fold --out tmp/queue
+
+    step-001.svg: chain of 16; 0 changes; folded 12 objects into 2 boxes, 15 items into 2 lines
+    step-002.svg: 2 chains; 2 changes, 2 unreachable; folded 12 objects into 2 boxes, 15 items into 2 lines
+
+- Three or more connected objects that nothing happens to become a *fold*: a stack of boxes that says
+  `7 objects`, and counts them by type. It stands where they would, and is red and dashed while
+  they're unreachable. A pointer into it still shows its object's id.
+- Three or more array items in a row that never change become a *run*: one line such as `done[7..15]`,
+  with the value `9 items`.
+- An object isn't folded if it changes in any step, if a pointer comes to it or leaves it, or if a
+  variable points to it from outside an array. **New objects are never folded, however many there
+  are,** so start the snapshots after a large structure has been built.
+- `--keep ID` gives an object its own box too, and may be repeated. Without `--fold`, or with an id that
+  no snapshot lists, it exits with 2 and saves nothing.
+
+Shapes, colors and the heading's counts still come from the whole heap. NOTES.md has the exact rules.
+
 ## The snapshots
 
 ```json
@@ -67,6 +90,8 @@ of one type names their structure as it would alone, so a stray pointer only ren
 - Ids are compared as they're written. `16`, `"0x10"` and `"0x0010"` are different ids, and `"0x0"`
   isn't null.
 - A record with just a `ref` member is a pointer, even if it's meant as a reference count.
+- A folded tree still takes a row for each level that's shown. Inserting a leaf or changing a key
+  usually fits in 1600 by 1000, but removing an inner node may take six or seven rows, and 1,200 pixels.
 
 ## What's proved, and what's tested
 
@@ -81,7 +106,8 @@ writes the SVG. For every input:
 | **Places.** The rectangle for a box has the same corner and width in every step. In each step, no two of them cover or touch each other, and all are inside the area that's set aside for boxes. | That each box is drawn once, in that rectangle, with its words inside it, and that the area is at the same place in every picture. |
 | **Trees.** If a step calls something a tree, no two of its nodes' fields point to the same object, and no path of pointers leads from a node back to itself. An object outside the tree may still point to one of its nodes. | Which objects count as its nodes, which is guessed from their types and field names. That every chain, ring and tree is found, and is named and colored as one. |
 | **Doubly linked lists.** If a step calls something a chain or a ring, and its nodes of one type link by more than one field, every link has a partner that comes back by another field. | Which pointers count as links. That whole lists keep their names, that partners are also needed if each type uses one of two fields but a node has both, and that a broken list keeps its row or loop. |
-| **Arrows.** An arrow is planned for each pointer to an object that's there, and for nothing else. | That just one is drawn, and that it runs from its field to its target, crosses no box, and only runs on top of arrows to the same object. |
+| **Arrows.** An arrow is planned for each pointer that's shown, to its object if that's there, or to that object's fold. The only others are those that a fold or a run lists. | Which boxes a fold or a run lists. That just one arrow is drawn, and that it runs from its field to its target, crosses no box, and only runs on top of arrows to the same box, or from the same fold or run. |
+| **Folding.** Every changed field or variable, dangling pointer, and new or retyped object is kept, with its value and its mark, and nothing else gains a mark. Each object has either its own box or one fold, the same in every step. A fold is marked unreachable exactly when each of its objects is. An object that `--keep` names isn't folded, and without `--fold` nothing is. | That anything is folded at all, and which objects and items are. A fold's counts, color and place, a run's name and count, and the ending of the printed line. |
 
 Reading the JSON, the arrangements and the command line are only tested too. It isn't proved that
 the program finishes without a panic: lookups, indexes and sums are checked as it runs, and so is
@@ -94,6 +120,9 @@ src/contents.tests). They look at every box, value, mark, tooltip and arrow, on:
   arrays, inline records and long text
 - boxes with dozens of pointers, and queues that reuse their places for up to 40 steps
 
+Folded pictures of such sessions, with long and nested arrays added, are compared with the whole ones
+and with a slow model of the rules (src/comparisons.tests and src/models.tests).
+
 Other tests check that each step is named as it is alone, that a link which strays to a header or a
 payload leaves the boxes in their rows and order, that search trees and doubly linked lists are in
 order however they're listed, and that the style sheet sets each mark apart. None renders a picture,
@@ -101,4 +130,6 @@ so the widths of letters are assumed. Structures of 30,000 nodes only have their
 arrows counted.
 
 A snapshot of 100,000 objects takes about 3 seconds and 400 MB. Thousands of arrows across the whole
-picture take longer: 20,000 nodes that all point to one owner take about 4 seconds.
+picture take longer: 20,000 nodes that all point to one owner take about 4 seconds. With `--fold`,
+100,000 objects take about half as long if most of them fold. If few do, it takes about as long as
+drawing them, and up to a quarter longer.

@@ -44,6 +44,16 @@ step-002.svg: ring of 6; 3 changes, 1 new
 step-003.svg: graph of 6; 2 changes
 END
 
+expect_exit 0 "$PROGRAM" "$examples/queue.json" --fold --out queue
+diff - out <<END
+step-001.svg: chain of 16; 0 changes; folded 12 objects into 2 boxes, 15 items into 2 lines
+step-002.svg: 2 chains; 2 changes, 2 unreachable; folded 12 objects into 2 boxes, 15 items into 2 lines
+END
+
+expect_exit 2 "$PROGRAM" "$examples/queue.json" --fold --keep 'j 99' --out unknown
+expect_text err 'j 99'
+test ! -e unknown
+
 echo '{"snapshots":[' > broken.json
 expect_exit 1 "$PROGRAM" broken.json --out broken
 test ! -e broken
