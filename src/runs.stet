@@ -124,12 +124,13 @@ fn steady_lines(listings: [Listing], quiet: Set<Text>) -> Set<Text> {
   names
 }
 
-// The item's parts if it's always there and they're all steady. If not, it's empty.
+// The item's parts, in the first step's order, if it's always there and they're all steady. If not,
+// it's empty.
 fn quiet_parts(listings: [Listing], array: Str, index: Int, steady: Set<Text>) -> List<Text> {
   claim every part in result { steady.has(part) }
 
   var parts = List<Text>()
-  for listing in listings {
+  for listing in reverse listings {
     parts = snapshots.item_parts(listing.fields, listing.arrays, array, index)
     if parts.is_empty() or not parts.all(part => steady.has(part)) { return [] }
   }

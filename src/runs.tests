@@ -45,7 +45,7 @@ test "fields that are only named like items are in no run" {
   expect names([`{"a[0]":[1],"a[1]":[1],"a[2]":[1],"a":[5,5,5]}`]) == []
 }
 
-test "the runs are the model's" (recipe: Recipe) {
+fn expect_as_in_model(recipe: Recipe) {
   session = collections.generated(recipe)
   expected = models.runs(session.heaps, models.quiet_objects(session.heaps, session.kept))
   (found, parts) = listed(session.story(), session.kept)
@@ -55,4 +55,10 @@ test "the runs are the model's" (recipe: Recipe) {
       .sorted()
   expect parts
     == expected.flat_map(run => run.parts.map((part, _) => "{run.owner else "-"} {part}")).sorted()
+}
+
+test "the runs are the model's" (recipe: Recipe) { expect_as_in_model(recipe) }
+
+test "they are if a record in a run lists its parts another way in the last step" {
+  expect_as_in_model(Recipe { kind: :list, size: 3, seed: 65601539 })
 }
