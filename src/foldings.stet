@@ -28,15 +28,13 @@ pub fn Folding.new(story: Story, steps: [Frame], kept: [Text]) -> Folding {
 
   calm = quiet.objects(story, steps, kept)
   of_variables = runs.in_variables(story, steps, calm)
-  of_objects = runs.in_objects(story, steps, calm)
-  every_run = (of_objects.values() + [of_variables]).flat_map(owner => owner.by_first_part.values())
-  found = folds.find(steps, calm, every_run)
-  folding = Folding {
-    of_variables,
-    of_objects: of_objects.filter((id, _) => not found.fold_of.has(id)),
-    folds: found,
-  }
+  var of_objects = runs.in_objects(story, steps, calm)
+  var every_run = of_variables.by_first_part.values()
+  for _, in_runs in of_objects { every_run += in_runs.by_first_part.values() }
 
+  found = folds.find(steps, calm, every_run)
+  of_objects.retain((id, _) => not found.fold_of.has(id))
+  folding = Folding { folds: found, of_variables, of_objects }
   prove every step in 0..steps.size { folding.suits(steps[step]) } by {
     calm_folding_suits(folding, steps[step], calm)
   }
