@@ -132,4 +132,4 @@ arrows counted.
 A snapshot of 100,000 objects takes about 3 seconds and 400 MB. Thousands of arrows across the whole
 picture take longer: 20,000 nodes that all point to one owner take about 4 seconds. With `--fold`,
 100,000 objects take about half as long if most of them fold. If few do, it takes about as long as
-drawing them, and up to a quarter longer.
+drawing them, or up to a third longer if each has a short run of its own.
