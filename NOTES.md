@@ -1,12 +1,10 @@
 # Notes
 
 ## Open questions about the spec
-- **Which side of a fold is its child on?** A fold's arrows have no field names. We put the fold where
-  its topmost node would be, so a search tree's keys stay in order. In the ticket's case 2, `t13` is
-  left of its fold, since it's left of `t3`, though it's the right child of the folded `t6`.
+None.
 
 ## Rules that must always hold
-1. An object stays in the same place for as long as it exists.
+1. An object stays in the same place for as long as it exists, and its gray box stands there too.
 2. Every object is drawn once in a frame, however many pointers share it, and no box covers another.
    It has either its own box or one fold, the same in every step.
 3. Nothing with sharing or a cycle is called a tree.
@@ -15,19 +13,26 @@
    objects are.
 6. Every arrow goes from its field to the object that the field points to, or to that object's fold,
    and through no box. A fold or a run has one arrow to each box that it points to, though a fold has
-   none to itself.
+   none to itself. No arrow starts or ends at a gray box.
 7. A step that links two objects of one type names their structure as it would alone.
 8. A doubly linked chain or ring has a partner for every link.
 9. An object is marked as retyped exactly when its type differs from the step before's, both being
    given. An empty type isn't given.
 10. Folding hides no change: every highlight, dangling pointer and new or retyped object is still
     shown.
+11. A picture has a gray box for exactly the objects that its heading counts as freed.
+12. A gray box shows what its object last held, and nothing in it is highlighted.
 
 ## Other rules that a user would notice
 - Nothing is highlighted as changed or new in the first step.
 - An id that comes back gets its old place and is new. A new object's fields aren't changed.
-- A field or a variable that disappears is shown once more, struck out and highlighted. A freed
-  object is just gone, and is counted in the heading.
+- A field or a variable that disappears is shown once more, struck out and highlighted.
+- A freed object is shown once more, as a gray box marked `freed`, with the type, id, fields and values
+  that it had in the step before. It has none of that step's marks, and no line for a removed field.
+- A gray box's pointers read `→ id`, are never called dangling, and have no arrows. The box is in no
+  structure, keeps nothing reachable, and isn't marked unreachable.
+- If any step frees something, the key under every picture explains the gray box. If none does, the
+  files have no trace of it, even in their style sheet.
 - An array or an inline record is shown by its parts alone, and has a line of its own only if it's
   empty. So when `[]` gets an item, just that item is highlighted.
 - Values are compared as they're written, so 1 and 1.0 differ. The order of fields doesn't matter.
@@ -64,7 +69,8 @@
   linked. Null, dangling and a dropped node's pointers aren't links.
 - A header's `head` and its nodes' `next` are singly linked, and need no partners, as long as each type
   keeps to one of the two fields and no object has both.
-- All the pictures have the same size. Objects that never exist together may share a place.
+- All the pictures have the same size. Objects that are never shown together may share a place, so a
+  new object doesn't take the place of one that's freed in the same step.
 - Text of more than 40 columns in a box, or 100 in the heading, loses its middle. A tooltip has it all.
 - A character that can't be printed, such as a line break in an id, is shown as U+FFFD.
 - Pictures of the same name are replaced. Others from an earlier run are kept, with a warning.
@@ -85,5 +91,7 @@ With `--fold`:
   names' bytes. It has a shape's color if those of its objects that are in a structure all have it.
 - A fold with objects from several structures stands in the outermost one that has another box. In a
   list, it stands where its first object would. A list of more than six boxes still wraps.
-- The printed line counts the runs that the step's picture shows, and so none inside a fold.
-  Folding's counts have no commas.
+- In a tree, a fold stands where its topmost node would, so a search tree's keys stay in order.
+- A gray box keeps its object's runs, which have no arrows there.
+- The printed line counts the runs that the step's picture shows, other than a gray box's, and so none
+  inside a fold. Folding's counts have no commas.
