@@ -6,8 +6,14 @@ import ./floor { Item }
 import ./snapshots { Fields, Object, Snapshot, Story, Value }
 
 // A field or a variable. One that has just been removed has no value, and is shown a last time. Few
-// lines are folded, so that part is boxed.
-pub data Line { value: Value?, is_changed: Bool, folded: Box<Folded>? = none }
+// lines are folded, so that part is boxed. `is_freed` says that the line's own object is gone.
+pub data Line {
+  value: Value?,
+  is_changed: Bool,
+  is_freed: Bool = false,
+  folded: Box<Folded>? = none,
+}
+
 pub type Lines = Map<Text, Line>
 
 // In a folded frame, a pointer may lead into a fold, and a tally counts a run's items, or a fold's
@@ -28,8 +34,12 @@ pub data Card {
   is_fold: Bool = false,
 }
 
-// The cards are keyed by their objects' ids. `freed` has the ids that only the previous step had.
-pub data Frame { label: Text, variables: Lines, cards: Map<Text, Card>, freed: List<Text> }
+// What a freed object last held, for its gray box. It isn't a card, so it has no marks or arrows,
+// and is in no structure.
+pub data Remains { type_name: Text, lines: Lines }
+
+// Objects are keyed by their ids. `freed` has those that only the previous step had.
+pub data Frame { label: Text, variables: Lines, cards: Map<Text, Card>, freed: Map<Text, Remains> }
 
 // All that has a box in this frame.
 pub fn Frame.items(self) -> List<Item> {
@@ -72,7 +82,7 @@ pub fn Frame.arrow_ends(self, line: Line) -> List<Text> {
 }
 
 pub fn Frame.dangles(self, line: Line) -> Bool {
-  line.folded is none and line.pointee() is some(id) and not @cards.has(id)
+  not line.is_freed and line.folded is none and line.pointee() is some(id) and not @cards.has(id)
 }
 
 pub fn of_story(story: Story) -> List<Frame> {
@@ -148,8 +158,28 @@ fn compare(before: Snapshot, after: Snapshot) -> Frame {
     label: after.label,
     variables: compare_fields(before.variables, after.variables),
     cards,
-    freed: before.objects.keys().filter(id => not after.objects.has(id)),
+    freed: freed_between(before, after),
   }
+}
+
+fn freed_between(before: Snapshot, after: Snapshot) -> Map<Text, Remains> {
+  var freed = Map<Text, Remains>()
+  for id, object in before.objects {
+    if not after.objects.has(id) { freed[id] = remains_of(object) }
+  }
+
+  freed
+}
+
+fn remains_of(object: Object) -> Remains {
+  var lines = Map<Text, Line>()
+  for name, value in object.fields {
+    if value is not :parts {
+      lines[name] = Line { value, is_changed: false, is_freed: true }
+    }
+  }
+
+  Remains { type_name: object.shown_type(), lines }
 }
 
 fn former_type(before: Object, after: Object) -> Text? {

@@ -26,8 +26,18 @@ test "nothing has changed in the first step, or in a new object" {
 
 test "a pointer to a freed object dangles, but hasn't changed" {
   frame = last_frame(["p>a a.n=1", "p>a"])
-  expect frame.freed == ["a"] and changed(frame.variables) == []
+  expect frame.freed.keys() == ["a"] and changed(frame.variables) == []
   expect frame.target(frame.variables["p"]) is none
+}
+
+test "a freed object keeps its last type and values for one step, but no mark or removed field" {
+  steps = ["a.n=1 a.old=1 a.to>x", "a:Buffer a.n=2 a.to>x", "", ""]
+  frame = last_frame(steps[..3])
+  remains = frame.freed["a"]
+  expect remains.type_name == "Buffer" and remains.lines.keys() == ["n", "to"]
+  expect remains.lines["n"].value == :literal("2") and changed(remains.lines) == []
+  expect remains.lines["to"].pointee() == "x" and not frame.dangles(remains.lines["to"])
+  expect last_frame(steps).freed.is_empty()
 }
 
 test "a cycle that no variable leads to is unreachable" {
