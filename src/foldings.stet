@@ -3,7 +3,7 @@
 part proofs/foldings
 
 import ./folds { Folds }
-import ./frames { Card, Frame, Line, Lines, Tally }
+import ./frames { Card, Frame, Line, Lines, Remains, Tally }
 import ./quiet
 import ./runs { Runs }
 import ./snapshots { Story }
@@ -157,8 +157,22 @@ pub fn Folding.apply(self, frame: Frame) -> Frame {
     label: frame.label,
     variables: fold_lines(frame.variables, @of_variables, @folds),
     cards,
-    freed: frame.freed,
+    freed: @fold_freed(frame.freed),
   }
+}
+
+// A freed object is in no fold, but it keeps its runs.
+fn Folding.fold_freed(self, freed: Map<Text, Remains>) -> Map<Text, Remains> {
+  var shown = Map<Text, Remains>()
+  for id, remains in freed {
+    shown[id] = if @of_objects.get(id) is some(in_runs) {
+      Remains { ..remains, lines: fold_lines(remains.lines, in_runs, @folds) }
+    } else {
+      remains
+    }
+  }
+
+  shown
 }
 
 // A run's line takes the key of its first part, so it can't clash with a field that's named like

@@ -46,3 +46,17 @@ test "a run takes its items' place, and doesn't hide a field that's named like i
     `)
   expect boxes(story, 1) == ["a[0] 2", "a[1..3] 3 items >1 >2", "a[4] 2", "a[1..3] 2", "1", "2"]
 }
+
+test "a freed object keeps its runs, and the last value of an item that's in none" {
+  story = snapshots.parse(`
+    {"snapshots":[
+    {"objects":[{"id":1,"fields":{"a":[1,2,3,4]}}]},
+    {"objects":[{"id":1,"fields":{"a":[1,2,3,5]}}]},
+    {}]}
+    `)
+  steps = frames.of_story(story)
+  frame = Folding(story, steps, []).apply(steps[2])
+  expect frame.freed["1"].lines.map((name, line) => {
+    "{wording.name(name, line)} {wording.value(line, frame)}"
+  }) == ["a[0..2] 3 items", "a[3] 5"]
+}
