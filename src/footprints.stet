@@ -1,7 +1,7 @@
 // The room that each box needs at its largest. Widths are in lanes, and a lane is as wide as a
 // character, or as the room that an arrow needs beside another.
 import ./floor { Item }
-import ./frames { Card, Frame, Line }
+import ./frames { Card, Frame, Line, Remains }
 import ./lives { Life }
 import ./wording { brief, width }
 
@@ -48,6 +48,10 @@ pub fn measure(story: [Frame]) -> Footprints {
       needed = of_card(id, card, frame, life)
       include(edit footprints, :object(id), needed)
     }
+
+    for id, remains in frame.freed {
+      include(edit footprints, :object(id), of_remains(id, remains, frame, life))
+    }
   }
 
   footprints
@@ -86,11 +90,7 @@ fn include(edit footprints: Footprints, item: Item, needed: Footprint) {
 fn of_card(id: Str, card: Card, frame: Frame, life: Life) -> Footprint {
   claim result.life == life and result.width > 0 and result.margin > 0
 
-  // The header's second line is in smaller letters.
-  var widest = max(
-    width(brief(card.type_name)) + shape_tag_width,
-    ((width(brief(id)) + 1 + width(brief(wording.status(card)))) * 5).ceil_div(6),
-  )
+  var widest = header_width(card.type_name, id, wording.status(card))
   for name, line in card.lines { widest = max(widest, line_width(name, line, frame)) }
 
   if card.is_fold { widest += stack_width }
@@ -103,6 +103,21 @@ fn of_card(id: Str, card: Card, frame: Frame, life: Life) -> Footprint {
     margin: max(arrows + 2, min_margin),
     life,
   }
+}
+
+fn of_remains(id: Str, remains: Remains, frame: Frame, life: Life) -> Footprint {
+  var widest = header_width(remains.type_name, id, wording.freed_status)
+  for name, line in remains.lines { widest = max(widest, line_width(name, line, frame)) }
+
+  Footprint { width: max(padded(widest), min_object_width), margin: min_margin, life }
+}
+
+// The header's second line is in smaller letters.
+fn header_width(type_name: Str, id: Str, status: Str) -> Int {
+  max(
+    width(brief(type_name)) + shape_tag_width,
+    ((width(brief(id)) + 1 + width(brief(status))) * 5).ceil_div(6),
+  )
 }
 
 fn line_width(name: Str, line: Line, frame: Frame) -> Int {

@@ -45,13 +45,15 @@ pub data Frame { label: Text, variables: Lines, cards: Map<Text, Card>, freed: M
 pub fn Frame.items(self) -> List<Item> {
   claim every item: Item { result.has(item) == @shows(item) }
 
-  @variables.map((name, _) => Item.variable(name)) + @cards.map((id, _) => Item.object(id))
+  @variables.map((name, _) => Item.variable(name))
+    + @cards.map((id, _) => Item.object(id))
+    + @freed.map((id, _) => Item.object(id))
 }
 
 pub spec fn Frame.shows(self, item: Item) -> Bool {
   match item {
     :variable(name) => @variables.has(name)
-    :object(id) => @cards.has(id)
+    :object(id) => @cards.has(id) or @freed.has(id)
   }
 }
 

@@ -36,8 +36,14 @@ test "variables are in the order of where they mostly point" {
 }
 
 test "structures that never meet use the same space" {
-  spots = planned(["a.n>b b.n>", "c.n>d d.n>"])
+  spots = planned(["a.n>b b.n>", "", "c.n>d d.n>"])
   expect spots["a"].left == spots["c"].left and spots["a"].row == spots["c"].row
+}
+
+test "a new object doesn't take the place of one that's freed in the same step" {
+  spots = planned(["a.n>b b.n>", "a.n>c c.n>"])
+  expect spots["b"].row == spots["c"].row
+  expect (spots["b"].left - spots["c"].left).abs() >= spots["b"].width
 }
 
 test "an empty heap has an empty plan" { expect planned([""]).is_empty() }

@@ -118,7 +118,8 @@ spec fn is_box_of(rect: Rect, item: Item, frame: Frame, stage: Stage) -> Bool {
 
 spec fn needed_height(item: Item, frame: Frame) -> Int {
   :object(id) = item else return variable_height
-  header_height + (frame.cards.get(id)?.lines.size else 0) * line_height
+  count = frame.cards.get(id)?.lines.size else frame.freed.get(id)?.lines.size else 0
+  header_height + count * line_height
 }
 
 pub fn Stage.track_y(self, channel: Int, track: Int) -> Int {
@@ -151,6 +152,7 @@ spec fn is_at_home(rect: Rect, item: Item, stage: Stage) -> Bool {
 fn box_height(item: Item, frame: Frame) -> Int {
   match item {
     :variable(_) => variable_height
-    :object(id) => header_height + frame.cards[id].lines.size * line_height
+    :object(id) => header_height
+      + (frame.cards.get(id)?.lines.size else frame.freed[id].lines.size) * line_height
   }
 }

@@ -3,6 +3,7 @@ import unicode
 import ./frames { Card, Frame, Line }
 
 pub const max_columns = 40
+pub const freed_status = "freed"
 const end_bytes = 1000
 
 // Text that fits on one line of a box. A long one loses its middle, since ids differ at their ends.
