@@ -1,7 +1,7 @@
-// Draws objects, folds and variables.
+// Draws objects, freed objects, folds and variables.
 import markup
 import ./folds { Folds }
-import ./frames { Card, Frame, Line }
+import ./frames { Card, Frame, Line, Lines, Remains }
 import ./shapes { Shape, Structure }
 import ./stages { Rect, Stage, header_height, lane_width, line_height }
 import ./wording { brief }
@@ -25,7 +25,7 @@ pub fn draw(
     variable(name, line, frame, stage.rect(:variable(name), frame))
   })
 
-  variables + frame.cards.map((id, card) => {
+  cards = frame.cards.map((id, card) => {
     box = stage.rect(:object(id), frame)
     if card.is_fold {
       fold(card, common_shape(folded.members[id], roles), frame, box)
@@ -33,6 +33,12 @@ pub fn draw(
       object(id, card, roles.get(id), frame, whole, box)
     }
   })
+
+  freed = frame.freed.map((id, remains) => {
+    gray_box(id, remains, frame, stage.rect(:object(id), frame))
+  })
+
+  variables + cards + freed
 }
 
 // Every member of a structure has its shape's color, and the first has its name as a tag.
@@ -91,7 +97,22 @@ fn object(id: Str, card: Card, role: Role?, frame: Frame, whole: Frame, box: Rec
     {rect("header", Rect { ..box, height: header_height }, 3)}
     {highlight}{text("type", left, box.y + 17, card.type_name)}{text("tag", right, box.y + 17, tag)}
     {text("id", left, box.y + 31, id)}{text("status", right, box.y + 31, wording.status(card))}
-    {fields(card, frame, box)}{rect("outline", box, 3)}
+    {fields(card.lines, frame, box)}{rect("outline", box, 3)}
+    </g>
+
+    """
+}
+
+fn gray_box(id: Str, remains: Remains, frame: Frame, box: Rect) -> Html {
+  left = box.x + inset
+  right = box.right() - inset
+  """
+    <g class="object freed"><title>{id}</title>
+    {rect("body", box, 3)}
+    {rect("header", Rect { ..box, height: header_height }, 3)}
+    {text("type", left, box.y + 17, remains.type_name)}
+    {text("id", left, box.y + 31, id)}{text("status", right, box.y + 31, wording.freed_status)}
+    {fields(remains.lines, frame, box)}{rect("outline", box, 3)}
     </g>
 
     """
@@ -113,7 +134,7 @@ fn fold(card: Card, shape: Shape?, frame: Frame, box: Rect) -> Html {
     <g class="fold {shape?.name else "lone"} {reach(card)}"><title>{card.type_name}</title>
     {rect("body", box, sheet_radius)}
     {sheets}{text("type", left, box.y + 23, card.type_name)}{text("status", right, box.y + 36, wording.status(card))}
-    {fields(card, frame, Rect { ..box, width: front.width })}</g>
+    {fields(card.lines, frame, Rect { ..box, width: front.width })}</g>
 
     """
 }
@@ -122,9 +143,9 @@ fn reach(card: Card) -> Str {
   if card.is_reachable { "reachable" } else { "unreachable" }
 }
 
-fn fields(card: Card, frame: Frame, box: Rect) -> List<Html> {
+fn fields(lines: Lines, frame: Frame, box: Rect) -> List<Html> {
   var drawn = List<Html>()
-  for name, line in card.lines {
+  for name, line in lines {
     y = box.y + header_height + drawn.size * line_height
     drawn.push(field(name, line, frame, Rect { ..box, y, height: line_height }, 0))
   }

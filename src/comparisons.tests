@@ -76,9 +76,10 @@ fn expect_other_boxes(folded: Drawing, whole: Drawing, model: Model) {
   expect folded.variables().flat_map(box => box.fields.map(field => words(field)))
     == with_runs(whole.variables().flat_map(box => box.fields), none, model)
 
-  own = whole.objects().filter(box => model.box_of(box.name) == box.name)
-  expect folded.objects().map(box => header(box)) == own.map(box => header(box))
-  expect folded.objects().map(box => box.fields.map(field => words(field)))
+  own = whole.objects().filter(box => model.box_of(box.name) == box.name) + whole.freed()
+  shown = folded.objects() + folded.freed()
+  expect shown.map(box => header(box)) == own.map(box => header(box))
+  expect shown.map(box => box.fields.map(field => words(field)))
     == own.map(box => with_runs(box.fields, box.name, model))
 }
 

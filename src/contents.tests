@@ -39,6 +39,7 @@ pub fn expect_true_to(drawing: Drawing, story: Story, step: Int) {
     for label in box.labels() { expect_shortened(label, 40) }
   }
 
+  expect_gray_boxes(drawing, before, after)
   expect_heading(drawing, story, step)
   expect_true_trees(drawing, after)
   expect_census(drawing)
@@ -84,6 +85,27 @@ fn expected_lines(before: Fields, after: Fields, heap: Snapshot) -> List<Line> {
 
   removed = before.keys().filter(name => not after.has(name) and before[name] != :parts)
   present + removed.map(name => Line { name, value: "removed", marks: ["changed", "removed"] })
+}
+
+// Each freed object has one, with what it held in the step before, and no mark but `freed`.
+fn expect_gray_boxes(drawing: Drawing, before: Snapshot, after: Snapshot) {
+  expect drawing.freed().map(box => box.name).sorted()
+    == before.objects.keys().filter(id => not after.objects.has(id)).sorted()
+  for box in drawing.freed() {
+    object = before.objects[box.name]
+    expect box.classes == ["object", "freed"] and box.highlight is none
+    expect header(box, "id") == box.name and header(box, "type") == (object.type_name else "object")
+    expect header(box, "status") == "freed" and header(box, "tag") == ""
+    expect box.fields.all(field => field.highlight is none)
+    expect box.fields.map(field => seen(field)) == object.fields.filter_map((name, value) => {
+      match value {
+        :null => Line { name, value: "null", marks: [] }
+        :literal(text) => Line { name, value: text, marks: [] }
+        :pointer(id) => Line { name, value: "→ {id}", marks: [] }
+        :parts => none
+      }
+    })
+  }
 }
 
 fn header(box: DrawnBox, class: Str) -> Str { box.header.get(class)?.whole() else "" }

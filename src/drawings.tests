@@ -51,7 +51,12 @@ pub fn DrawnBox.labels(self) -> List<Label> {
   @header.values() + @fields.flat_map(field => field.labels())
 }
 
-pub fn Drawing.objects(self) -> List<DrawnBox> { @boxes.filter(box => box.is_object) }
+// The live objects, without the gray boxes of those that were freed.
+pub fn Drawing.objects(self) -> List<DrawnBox> {
+  @boxes.filter(box => box.is_object and not box.classes.has("freed"))
+}
+
+pub fn Drawing.freed(self) -> List<DrawnBox> { @boxes.filter(box => box.classes.has("freed")) }
 
 pub fn Drawing.variables(self) -> List<DrawnBox> {
   @boxes.filter(box => box.classes.has("variable"))

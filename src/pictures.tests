@@ -19,14 +19,15 @@ fn expect_session(recipe: Recipe) {
   title = session[1].label
   drawn = drawings.of_story(snapshots.parse(heaps.to_json(title, session)))
   rules.expect_all(Story { title, snapshots: session.map(heap => heap.snapshot()) }, drawn)
-  for step, drawing in drawn { expect_removed_names_gone(drawing, session[step]) }
+  for step, drawing in drawn { expect_removed_names_gone(drawing, session, step) }
 
   expect drawn[0].captions[2].shown == "{recipe.kind.shape} of {recipe.size}"
 }
 
 // This looks at the heap itself, and not at the fields that it's flattened to.
-fn expect_removed_names_gone(drawing: Drawing, heap: Heap) {
+fn expect_removed_names_gone(drawing: Drawing, session: [Heap], step: Int) {
   for box in drawing.boxes {
+    heap = session[if box.classes.has("freed") { step - 1 } else { step }]
     present = heaps.names(if box.is_object { heap.nodes[box.name].members } else { heap.variables })
     for field in box.fields {
       expect field.marks.has("removed") == (not present.has(field.whole_name()))
@@ -57,7 +58,7 @@ test "lost objects are marked until they're found again" {
   }) == ["", "b", "b", "a"]
 }
 
-test "a picture shows each value, and what's new, removed or dangling" {
+test "a picture shows each value, and what's new, removed, dangling or freed" {
   story = stories.written(["p>a q>b a.n=1 a.old=2 a.to>b b.n=1", "p>a a.n=5 a.to>b a.up>c c.to>"])
   expect_rules(story)
   expect drawings.of_story(story)[1].boxes
@@ -67,7 +68,48 @@ test "a picture shows each value, and what's new, removed or dangling" {
       "q removed",
       "Node chain a n 5 to dangling → b up → c old removed",
       "Node c new to null",
+      "Node b freed n 1",
     ]
+}
+
+// The words in each step's gray boxes, in pictures that keep every rule.
+fn gray_words(steps: [Str]) -> List<Text> {
+  story = stories.written(steps)
+  expect_rules(story)
+  drawings.of_story(story).map(drawing => {
+    drawing.freed().map(box => box.labels().map(label => label.shown).join(" ")).join("; ")
+  })
+}
+
+const three_nodes = "head>a a.next>b b.next>c c.next>"
+
+test "a freed object is shown for one step, each time that it's freed" {
+  cut = "head>a cur>c a.next>b b.next>c"
+  expect gray_words(["cur>c {three_nodes}", cut, cut]) == ["", "Node c freed next null", ""]
+  expect gray_words(["p>a a.state=1", "p>a", "p>a a.state=0", "p>a"])
+    == ["", "Node a freed state 1", "", "Node a freed state 0"]
+}
+
+test "a gray box's pointers don't dangle, have no arrows and keep nothing reachable" {
+  expect gray_words([three_nodes, "head> b.next>c c.next>"])[1] == "Node a freed next → b"
+  expect gray_words([three_nodes, "head>"])[1]
+    == "Node a freed next → b; Node b freed next → c; Node c freed next null"
+  expect gray_words(["a.own>a a.to>gone", ""])[1] == "Node a freed own → a to → gone"
+}
+
+test "a gray box keeps none of the marks of the step before" {
+  expect gray_words(["p>a a:Job a.state=1 a.owner=ann", "p> a:Buffer a.state=2 b:Job", "p>"])[2]
+    == "Buffer a freed state 2; Job b freed"
+}
+
+test "a box with a long id has room to say that it's freed" {
+  id = "x".repeat(each(1..=45))
+  expect_rules(stories.written(["p>{id} {id}:T", ""]))
+}
+
+test "an arrow goes around a gray box, and so does one to a node that replaces it" {
+  after = each("head>a a.next>c c.next>", "head>a a.next>x x.next>c c.next>")
+  expect gray_words([three_nodes, after])[1] == "Node b freed next → c"
 }
 
 test "text loses its middle at 41 columns in a box and 101 in the heading, and gets a tooltip" {

@@ -31,6 +31,8 @@ pub type Storyboard {
   claim every step, frame in @frames { foldings.is_true_to(@shown[step], frame, @folding.folds) }
   claim every step, frame in @shown { routes.are_routes_of(@routes[step], frame) }
 
+pub fn Storyboard.frees_anything(self) -> Bool { @frames.any(frame => not frame.freed.is_empty()) }
+
 pub fn Storyboard.new(story: Story, detail: Detail = :whole) -> Storyboard {
   claim frames.are_frames_of(result.frames, story)
   claim if detail is :whole { identical(result.shown, result.frames) }

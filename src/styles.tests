@@ -1,6 +1,6 @@
 // The other tests take a class for a mark. These check that style.html makes each one look like it.
 import ./drawings
-import ./elements { Element, only }
+import ./elements { Element }
 import ./stories
 
 // Such as `g.key.changed`, or `.header`.
@@ -23,7 +23,8 @@ fn selects(selector: Str, path: [Element]) -> Bool {
 // As in a browser, the rule with the most classes wins, and then the last.
 fn look(path: [Element], property: Str) -> Text {
   var value = "", most_classes = 0
-  for rule in only(path[0].with_tag("style")).text.split('}') {
+  sheet = path[0].with_tag("style").map(style => style.text).join("")
+  for rule in sheet.split('}') {
     (selectors, some(body)) = rule.cut('{') else continue
     declared = body.split(';').filter_map(entry => entry.trim().strip_prefix("{property}: ")).last()
       else continue
@@ -48,7 +49,7 @@ fn sample() -> List<List<Element>> {
   heap = "{shapes.replace("#", "a")} {shapes.replace("#", "z")}"
   held = "c>a1 r>a3 t>a4 g>a7 l>a8"
   story = stories.written([
-    "{held} p>a1 q>a1 {heap} z8.old=1 z8.x>",
+    "{held} p>a1 q>a1 {heap} z8.old=1 z8.x> f.n=1",
     "{held} p>a2 {heap} z8.x>gone a8:Other z8:Other",
   ])
   paths_below([elements.parse(drawings.svgs(story)[1])])
@@ -73,6 +74,9 @@ test "each mark looks like nothing else, and like its key in the legend" {
   expect stands_out(paths, ".unreachable .outline", ".outline", "stroke")
   expect stands_out(paths, ".unreachable .outline", ".outline", "stroke-dasharray")
   expect stands_out(paths, ".unreachable .header", ".header", "fill")
+  expect stands_out(paths, ".freed .header", ".header", "fill")
+  expect stands_out(paths, ".freed .body", "rect", "fill")
+  expect stands_out(paths, ".freed .status", ".status", "fill")
   expect stands_out(paths, ".removed .name", "text", "text-decoration")
   expect stands_out(paths, ".dangling .value", ".value", "fill")
   expect stands_out(paths, ".retyped .type", ".type", "fill")
