@@ -19,10 +19,16 @@ data Key { class: Text, words: Text }
 
 fn Key.width(self) -> Int { 40 + wording.width(@words) * letter_width }
 
-const legend_keys: List<Key> = [
+const usual_keys: List<Key> = [
   Key { class: "changed", words: "changed in this step" },
   Key { class: "unreachable", words: "no variable leads here" },
 ]
+
+const freed_key = Key { class: "freed", words: "freed in this step (last values)" }
+
+fn legend_keys(has_freed: Bool) -> List<Key> {
+  if has_freed { usual_keys + [freed_key] } else { usual_keys }
+}
 
 data Heading { title: Text, step: Text, shapes: List<Key>, events: Text }
 
@@ -40,7 +46,7 @@ fn heading_of(board: Storyboard, step: Int) -> Heading {
 
 // The width that the captions need in every step.
 pub fn width(board: Storyboard) -> Int {
-  var widest = legend_keys.sum(key => key.width())
+  var widest = legend_keys(board.frees_anything()).sum(key => key.width())
   for step in 0..board.frames.size {
     words = heading_of(board, step)
     widest = max(widest, wording.width(brief(words.title, max_columns)) * title_letter_width)
@@ -62,8 +68,9 @@ pub fn heading(board: Storyboard, step: Int, page_width: Int) -> Html {
     """
 }
 
-pub fn legend(top: Int, page_width: Int) -> Html {
-  "{rule(top, page_width)}\n{keys(legend_keys, top + 24)}"
+// `has_freed` says that some step frees an object, even if this one doesn't.
+pub fn legend(top: Int, page_width: Int, has_freed: Bool) -> Html {
+  "{rule(top, page_width)}\n{keys(legend_keys(has_freed), top + 24)}"
 }
 
 fn keys(row: [Key], baseline: Int) -> List<Html> {

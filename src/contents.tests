@@ -41,6 +41,7 @@ pub fn expect_true_to(drawing: Drawing, story: Story, step: Int) {
 
   expect_gray_boxes(drawing, before, after)
   expect_heading(drawing, story, step)
+  expect_freed_key(drawing, story)
   expect_true_trees(drawing, after)
   expect_census(drawing)
 }
@@ -151,6 +152,21 @@ fn expect_heading(drawing: Drawing, story: Story, step: Int) {
   }
 
   expect words.has(events)
+}
+
+fn expect_freed_key(drawing: Drawing, story: Story) {
+  var has_freed = false
+  for step in 1..story.snapshots.size {
+    after = story.snapshots[step]
+    if story.snapshots[step - 1].objects.any((id, _) => not after.objects.has(id)) {
+      has_freed = true
+    }
+  }
+
+  last = drawing.captions[drawing.captions.size - 1]
+  expect last.shown
+    == if has_freed { "freed in this step (last values)" } else { "no variable leads here" }
+  expect last.at.x + last.shown.size * 8 < drawing.page.width
 }
 
 // Following every pointer from a box that's tagged as a tree meets nothing twice, and nothing else

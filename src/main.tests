@@ -253,6 +253,26 @@ test "a line only counts the runs that its picture shows, and may have no ending
   })
 }
 
+test "a gray box keeps its runs, though the line doesn't count them" with scenarios {
+  var after = list_of(6)
+  after.variables["buf"] = :ref("B")
+  var before = after
+  data = each(numbers([0, 1, 2, 3, 4, 5, 6, 7]), Datum.array(List.filled(8, Datum.ref("n3"))))
+  before.nodes["B"] = Node { type_name: "Buffer", members: Map.of_pairs([("data", data)]) }
+  with_tool(() => {
+    expect folded([before, after]) == [
+      "chain of 6; 0 changes; folded 5 objects into 1 box, 8 items into 1 line",
+      "chain of 6; 0 changes, 1 freed, 1 dangling; folded 5 objects into 1 box",
+    ]
+
+    drawing = drawings.read(read_file("out/step-002.svg") else panic("it wasn't saved"))
+    expect drawing.freed().flat_map(box => box.labels().map(label => label.shown))
+      == ["Buffer", "B", "freed", "data[0..7]", "8 items"]
+    expect drawing.arrows.map(arrow => rules.pointer_shown(arrow, drawing).field)
+      == ["head", "next"]
+  })
+}
+
 test "each object that's kept has a box of its own" with scenarios {
   var lasso = list_of(12)
   lasso.nodes["n12"].members["next"] = :ref("n5")

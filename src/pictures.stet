@@ -31,7 +31,7 @@ fn draw(board: Storyboard, step: Int, width: Int, has_freed: Bool) -> Text {
     <g transform="translate({(width - board.stage.width) / 2} {captions.heading_height})">
     {boxes.draw(frame, board.frames[step], board.structures[step], board.folding.folds, board.stage)}
     {arrows.draw(board.routes[step], frame, board.stage)}</g>
-    {captions.legend(legend_top, width)}</svg>
+    {captions.legend(legend_top, width, has_freed)}</svg>
 
     """
   picture.xml()

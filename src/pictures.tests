@@ -102,6 +102,11 @@ test "a gray box keeps none of the marks of the step before" {
     == "Buffer a freed state 2; Job b freed"
 }
 
+test "a story that frees nothing has no trace of the gray box, even in its style sheet" {
+  story = stories.written([three_nodes, "{three_nodes} a.next>gone x.next>"])
+  expect svgs(story).all(svg => not svg.contains("freed") and svg.count("<style>") == 1)
+}
+
 test "a box with a long id has room to say that it's freed" {
   id = "x".repeat(each(1..=45))
   expect_rules(stories.written(["p>{id} {id}:T", ""]))

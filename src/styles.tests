@@ -83,6 +83,7 @@ test "each mark looks like nothing else, and like its key in the legend" {
   expect stands_out(paths, ".arrow.changed", ".arrow", "color")
   expect stands_out(paths, ".highlight", ".body", "fill")
   expect looks(paths, ".highlight", "fill") == looks(paths, ".key.changed .header", "fill")
+  expect looks(paths, ".object.freed .header", "fill") == looks(paths, ".key.freed .header", "fill")
 
   in_use = paths.filter(path => not path.any(element => element.has_class("unreachable")))
   for shape in ["chain", "ring", "tree", "graph"] {
