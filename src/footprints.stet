@@ -50,6 +50,13 @@ pub fn measure(story: [Frame]) -> Footprints {
     }
 
     for id, remains in frame.freed {
+      invariant covers_steps(footprints, story, step)
+      invariant every name, _ in frame.variables { covers(footprints, :variable(name), step) }
+      invariant every other, _ in frame.cards { covers(footprints, :object(other), step) }
+      invariant every other, _ in frame.freed {
+        _rest.has(other) or covers(footprints, :object(other), step)
+      }
+
       include(edit footprints, :object(id), of_remains(id, remains, frame, life))
     }
   }
@@ -106,6 +113,8 @@ fn of_card(id: Str, card: Card, frame: Frame, life: Life) -> Footprint {
 }
 
 fn of_remains(id: Str, remains: Remains, frame: Frame, life: Life) -> Footprint {
+  claim result.life == life and result.width > 0 and result.margin > 0
+
   var widest = header_width(remains.type_name, id, wording.freed_status)
   for name, line in remains.lines { widest = max(widest, line_width(name, line, frame)) }
 
