@@ -95,11 +95,39 @@ spec fn are_lines_true(shown: Lines, lines: Lines, whole: Frame, folded: Folds) 
 
 // A pointer leads into a fold exactly if its object is in that one, so one that dangles still does.
 spec fn is_redirected(seen: Line, line: Line, folded: Folds) -> Bool {
-  seen.value == line.value and seen.is_changed == line.is_changed and match seen.folded {
-    none => not (line.value is some(:pointer(id)) and folded.fold_of.has(id))
-    some(:into_fold(fold)) => line.value is some(:pointer(id)) and folded.fold_of.get(id) == fold
-    some(:tally(_)) => false
+  seen.value == line.value
+    and seen.is_changed == line.is_changed
+    and seen.is_freed == line.is_freed
+    and match seen.folded {
+      none => not (line.value is some(:pointer(id)) and folded.fold_of.has(id))
+      some(:into_fold(fold)) => line.value is some(:pointer(id)) and folded.fold_of.get(id) == fold
+      some(:tally(_)) => false
+    }
+}
+
+// The same objects have gray boxes, with the same types, and the same lines outside their runs.
+pub spec fn Folding.keeps_freed(
+  self,
+  shown: Map<Text, Remains>,
+  whole: Map<Text, Remains>,
+) -> Bool {
+  (every id: Text { shown.has(id) == whole.has(id) }) and every id, box in shown {
+    whole.get(id) is some(remains) and @is_gray_box(box, id, remains)
   }
+}
+
+spec fn Folding.is_gray_box(self, box: Remains, id: Text, remains: Remains) -> Bool {
+  in_runs = @of_objects.get(id) else return identical(box, remains)
+  box.type_name == remains.type_name
+    and (every name, _ in remains.lines { in_runs.parts.has(name) or box.lines.has(name) })
+    and every name, seen in box.lines {
+      remains.lines.get(name) is some(line)
+        and if in_runs.parts.has(name) {
+          seen.folded is some(:tally(_)) and not seen.is_changed
+        } else {
+          is_redirected(seen, line, @folds)
+        }
+    }
 }
 
 // The frames as they're drawn, which are the same ones if there's nothing to fold.
@@ -107,6 +135,7 @@ pub fn Folding.show(self, steps: Frozen<List<Frame>>) -> Frozen<List<Frame>> {
   proved require every frame in steps { @suits(frame) and is_whole(frame) }
   claim result.size == steps.size
     and every step, frame in steps { is_true_to(result[step], frame, @folds) }
+  claim every step, frame in steps { @keeps_freed(result[step].freed, frame.freed) }
   claim if @is_empty() { identical(result, steps) }
 
   if @is_empty() { steps } else { Frozen.of(steps.map(frame => @apply(frame))) }
@@ -116,6 +145,7 @@ pub fn Folding.show(self, steps: Frozen<List<Frame>>) -> Frozen<List<Frame>> {
 pub fn Folding.apply(self, frame: Frame) -> Frame {
   proved require @suits(frame), is_whole(frame)
   claim is_true_to(result, frame, @folds)
+  claim @keeps_freed(result.freed, frame.freed)
 
   no_runs = Runs {}
   var cards = Map<Text, Card>()
@@ -163,6 +193,9 @@ pub fn Folding.apply(self, frame: Frame) -> Frame {
 
 // A freed object is in no fold, but it keeps its runs.
 fn Folding.fold_freed(self, freed: Map<Text, Remains>) -> Map<Text, Remains> {
+  proved require every _, remains in freed { are_plain(remains.lines) }
+  claim @keeps_freed(result, freed)
+
   var shown = Map<Text, Remains>()
   for id, remains in freed {
     shown[id] = if @of_objects.get(id) is some(in_runs) {

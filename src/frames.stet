@@ -106,6 +106,7 @@ pub spec fn are_frames_of(frames: [Frame], story: Story) -> Bool {
 spec fn is_frame_of(frame: Frame, before: Snapshot, after: Snapshot) -> Bool {
   (every id: Text { frame.cards.has(id) == after.objects.has(id) })
     and shows_changes(frame.variables, before.variables, after.variables)
+    and are_freed(frame.freed, before, after)
     and (every id, card in frame.cards { is_card_of(card, id, before, after) })
     and every id, card in frame.cards { card.is_reachable == is_led_to(id, after) }
 }
@@ -164,7 +165,28 @@ fn compare(before: Snapshot, after: Snapshot) -> Frame {
   }
 }
 
+spec fn are_freed(freed: Map<Text, Remains>, before: Snapshot, after: Snapshot) -> Bool {
+  (every id: Text {
+    freed.has(id) == (before.objects.has(id) and not after.objects.has(id))
+  })
+    and every id, remains in freed {
+      before.objects.get(id) is some(object) and are_remains_of(remains, object)
+    }
+}
+
+// There's a line for each field that had one, with its value and no mark, and there are no others.
+spec fn are_remains_of(remains: Remains, object: Object) -> Bool {
+  remains.type_name == (object.type_name else "object")
+    and (every name, value in object.fields { remains.lines.has(name) == (value is not :parts) })
+    and every name, line in remains.lines {
+      object.fields.get(name) is some(value)
+        and line == Line { value, is_changed: false, is_freed: true }
+    }
+}
+
 fn freed_between(before: Snapshot, after: Snapshot) -> Map<Text, Remains> {
+  claim are_freed(result, before, after)
+
   var freed = Map<Text, Remains>()
   for id, object in before.objects {
     if not after.objects.has(id) { freed[id] = remains_of(object) }
@@ -174,8 +196,15 @@ fn freed_between(before: Snapshot, after: Snapshot) -> Map<Text, Remains> {
 }
 
 fn remains_of(object: Object) -> Remains {
+  claim are_remains_of(result, object)
+
   var lines = Map<Text, Line>()
   for name, value in object.fields {
+    invariant every done, line in lines {
+      object.fields.get(done) is some(held)
+        and line == Line { value: held, is_changed: false, is_freed: true }
+    }
+
     if value is not :parts {
       lines[name] = Line { value, is_changed: false, is_freed: true }
     }

@@ -29,6 +29,7 @@ pub type Storyboard {
   claim every frame in @shown { @stage.keeps_apart(frame) }
   claim @shown.size == @frames.size and @routes.size == @frames.size
   claim every step, frame in @frames { foldings.is_true_to(@shown[step], frame, @folding.folds) }
+  claim every step, frame in @frames { @folding.keeps_freed(@shown[step].freed, frame.freed) }
   claim every step, frame in @shown { routes.are_routes_of(@routes[step], frame) }
 
 pub fn Storyboard.frees_anything(self) -> Bool { @frames.any(frame => not frame.freed.is_empty()) }
@@ -36,6 +37,15 @@ pub fn Storyboard.frees_anything(self) -> Bool { @frames.any(frame => not frame.
 pub fn Storyboard.new(story: Story, detail: Detail = :whole) -> Storyboard {
   claim frames.are_frames_of(result.frames, story)
   claim if detail is :whole { identical(result.shown, result.frames) }
+
+  // No live object is shown as freed, and a gray box has nothing that looks like a change or a bug.
+  claim every step, frame in result.shown {
+    every id, remains in frame.freed {
+      not story.snapshots[step].objects.has(id)
+        and not frame.cards.has(id)
+        and every _, line in remains.lines { not line.is_changed and not frame.dangles(line) }
+    }
+  }
 
   steps = Frozen.of(frames.of_story(story))
   folding = match detail {

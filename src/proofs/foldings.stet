@@ -33,6 +33,7 @@ proof fn calm_folding_suits(folding: Folding, frame: Frame, calm: Set<Text>) {
 // Nothing in the frame has been folded yet.
 pub spec fn is_whole(frame: Frame) -> Bool {
   are_plain(frame.variables)
+    and (every _, remains in frame.freed { are_plain(remains.lines) })
     and every _, card in frame.cards { not card.is_fold and are_plain(card.lines) }
 }
 
