@@ -6,6 +6,10 @@ an object never moves. Changed fields are yellow and their arrows orange. Object
 leads to are red and dashed. An object whose type has changed, as when an address is reused, has its
 type in yellow, says what it was, and is counted as retyped.
 
+In the step where an object is freed, it's shown one last time where it stood, as a gray box marked
+`freed`, with the values that it last held. It has no arrows, and pointers to it are dangling. The last
+step of examples/tree.json has one.
+
 ## Running it
 
     stet build
@@ -35,7 +39,7 @@ of 200 or an array of 500 fits in a bug report:
   `7 objects`, and counts them by type. It stands where they would, and is red and dashed while
   they're unreachable. A pointer into it still shows its object's id.
 - Three or more array items in a row that never change become a *run*: one line such as `done[7..15]`,
-  with the value `9 items`.
+  with the value `9 items`. A gray box keeps its runs, though the printed line doesn't count them.
 - An object isn't folded if it changes in any step, if a pointer comes to it or leaves it, or if a
   variable points to it from outside an array. **New objects are never folded, however many there
   are,** so start the snapshots after a large structure has been built.
@@ -103,10 +107,11 @@ writes the SVG. For every input:
 | **Changes.** Each step has one entry for each object, with its fields' values. A field or a variable is marked exactly if it was added, removed or given another value since the step before. An array or an inline record is marked part by part. An object is new exactly if the step before didn't have it, and none of its fields is marked then. Nothing is new or changed in the first step. | The words and highlights that show this, and the counts in the heading. |
 | **Retyped objects.** An object is marked with its former type exactly if this step and the one before both give it a type that isn't empty, and the two differ. | The highlight, the words and the count that show this, and reading a missing type from the JSON. |
 | **Unreachable objects.** An object is marked exactly when no trail of pointers leads to it from a variable. | That the mark is drawn. |
-| **Places.** The rectangle for a box has the same corner and width in every step. In each step, no two of them cover or touch each other, and all are inside the area that's set aside for boxes. | That each box is drawn once, in that rectangle, with its words inside it, and that the area is at the same place in every picture. |
+| **Freed objects.** A step has a gray box for exactly the objects that the step before had and it doesn't. The box has the type, fields and values of the step before, apart from those in a run with `--fold`. None of its lines is marked as changed or dangling, and no arrow is planned from it. | That it's drawn gray, says `freed` and is in no structure, the order of its fields, its runs, and that no arrow ends at it. The count in the heading, and the key. |
+| **Places.** The rectangle for a box has the same corner and width in every step, even when it's gray. In each step, no two of them cover or touch each other, and all are inside the area that's set aside for boxes. | That each box is drawn once, in that rectangle, with its words inside it, and that the area is at the same place in every picture. |
 | **Trees.** If a step calls something a tree, no two of its nodes' fields point to the same object, and no path of pointers leads from a node back to itself. An object outside the tree may still point to one of its nodes. | Which objects count as its nodes, which is guessed from their types and field names. That every chain, ring and tree is found, and is named and colored as one. |
 | **Doubly linked lists.** If a step calls something a chain or a ring, and its nodes of one type link by more than one field, every link has a partner that comes back by another field. | Which pointers count as links. That whole lists keep their names, that partners are also needed if each type uses one of two fields but a node has both, and that a broken list keeps its row or loop. |
-| **Arrows.** An arrow is planned for each pointer that's shown, to its object if that's there, or to that object's fold. The only others are those that a fold or a run lists. | Which boxes a fold or a run lists. That just one arrow is drawn, and that it runs from its field to its target, crosses no box, and only runs on top of arrows to the same box, or from the same fold or run. |
+| **Arrows.** An arrow is planned for each pointer that's shown outside a gray box, to its object if that's there, or to that object's fold. The only others are those that a fold or a run lists. | Which boxes a fold or a run lists. That just one arrow is drawn, and that it runs from its field to its target, crosses no box, and only runs on top of arrows to the same box, or from the same fold or run. |
 | **Folding.** Every changed field or variable, dangling pointer, and new or retyped object is kept, with its value and its mark, and nothing else gains a mark. Each object has either its own box or one fold, the same in every step. A fold is marked unreachable exactly when each of its objects is. An object that `--keep` names isn't folded, and without `--fold` nothing is. | That anything is folded at all, and which objects and items are. A fold's counts, color and place, a run's name and count, and the ending of the printed line. |
 
 Reading the JSON, the arrangements and the command line are only tested too. It isn't proved that
@@ -127,9 +132,10 @@ Other tests check that each step is named as it is alone, that a link which stra
 payload leaves the boxes in their rows and order, that search trees and doubly linked lists are in
 order however they're listed, and that the style sheet sets each mark apart. None renders a picture,
 so the widths of letters are assumed. Structures of 30,000 nodes only have their shapes, boxes and
-arrows counted.
+arrows counted. A list of 100,000 is freed too, to count its gray boxes and check their places.
 
 A snapshot of 100,000 objects takes about 3 seconds and 400 MB. Thousands of arrows across the whole
 picture take longer: 20,000 nodes that all point to one owner take about 4 seconds. With `--fold`,
 100,000 objects take about half as long if most of them fold. If few do, it takes about as long as
-drawing them, or up to a third longer if each has a short run of its own.
+drawing them, or up to a third longer if each has a short run of its own. Gray boxes take time and
+memory too: replacing 100,000 objects with as many new ones takes about 3 seconds and up to 900 MB.
