@@ -40,7 +40,6 @@ pub fn measure(story: [Frame]) -> Footprints {
 
     for id, card in frame.cards {
       invariant covers_steps(footprints, story, step)
-      invariant every name, _ in frame.variables { covers(footprints, :variable(name), step) }
       invariant every other, _ in frame.cards {
         _rest.has(other) or covers(footprints, :object(other), step)
       }

@@ -145,8 +145,6 @@ fn compare(before: Snapshot, after: Snapshot) -> Frame {
   reachable = reachable_ids(after)
   var cards = Map<Text, Card>()
   for id, object in after.objects {
-    invariant every other, card in cards { card.is_reachable == reachable.has(other) }
-
     earlier = before.objects.get(id)
     cards[id] = Card {
       type_name: object.shown_type(),

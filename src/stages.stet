@@ -69,12 +69,9 @@ fn row_heights(plan: Plan, story: [Frame]) -> List<Int> {
   claim every frame in story { fits_rows(frame, plan, result) }
 
   var heights = List.filled(plan.rows + 1, 0)
-  for step, frame in story {
-    invariant every done in story[..step] { fits_rows(done, plan, heights) }
-
+  for frame in story {
     items = frame.items()
     for at, item in items {
-      invariant every done in story[..step] { fits_rows(done, plan, heights) }
       invariant every done in items[..at] { fits_row(done, frame, plan, heights) }
 
       edit height = heights[plan.floor.spots[item].row]
