@@ -51,3 +51,64 @@ The owner has since decided all but the last two. NOTES.md and README.md have th
 - **An inline record with just a member named `ref`,** such as a reference count, is read as a pointer.
 - **A run that's stopped or can't save** leaves its first pictures beside an earlier run's later ones.
 - **Wide arrays give pictures that nobody can read.** One of 1,000 pointers is 176,000 pixels wide.
+
+## 2027-01-07: a second review, after folding and gray boxes
+
+Tried, on the built program: 5,000 random stories that free, reuse and retype objects, with and
+without `--fold`. Their SVG was checked against a separate model of the values, highlights, gray
+boxes, runs, places and arrows, and none differed or panicked. Also 6,000 search trees with
+insertions, removals, rotations and leaks, one structure inside another, odd text and numbers, links,
+pipes, input that's cut short, 10,000 steps, 100,000 objects and an array of a million items. Some
+pictures were looked at in a browser. Pointers are written as above, and those left out are null.
+
+### Bugs, worst first
+
+1. **A later leak scrambles the picture of a sound tree or list.** All the objects are `Node`s. Step 1
+   is `root>50 50.left>30 50.right>70 30.left>20`. In step 2, `50.left` is null, so 30 and 20 are
+   leaked, and there are two new leaves, `70.left>60 70.right>80`.
+   - Right: 30 is below 50 and to its left, since README.md and NOTES.md draw a tree from the top down
+     with children on their own sides. That suits both steps, and it's what is drawn if 30 and 20 are
+     freed instead.
+   - Seen: in step 1, a "tree of 4", the left child 30 is in the root's own row, at the far right. The
+     keys read 50, 70, 20, 30. It's the same if the leak and the insertions are separate steps.
+   - A list suffers too. Step 1 is `head>a a.next>b b.next>c c.next>d`, and step 2 is
+     `head>a a.next>d d.next>e e.next>f f.next>g b.next>c`. Step 1 should read a, b, c, d. It has a and
+     d in one row, and b and c in the next.
+2. **Payloads are taken for nodes if another structure has a field of the same name.** A tree is walked
+   with a linked queue, in one snapshot. Three `Tree`s are `root>t0 t0.left>t1 t0.right>t2`, and each
+   has a `data` that points to an `Item` of its own. Two `QNode`s are
+   `queue>q0 q0.next>q1 q0.data>t1 q1.data>t2`.
+   - Right: "chain of 2, tree of 3", which it says if the queue's field is called `item`. NOTES.md says
+     that a node's fields that never lead to a node hold payloads, "even if a header or a payload has a
+     field of the same name", and README.md that a pointer from outside a tree isn't sharing.
+   - Seen: "graph of 8".
+   - The two needn't be connected. The first review's bug 3, a list whose `data` leads to a `String` and
+     then a `char[]`, is a "chain of 3" alone. Beside that queue and a tree with no payloads, it's a
+     "tree of 9" again, and they're a "graph of 5".
+3. **One wrong pointer turns a second's work into a minute and 9 GB.** One snapshot of 1.2 MB has a
+   doubly linked list of 10,000 `Node`s, each of which also points to its `List` header. The sixth
+   node's `prev` points to the ninth.
+   - Right: a few seconds. README.md gives 4 for twice as many nodes with an owner, and with that `prev`
+     mended, this list takes 0.6 s and 125 MB, for an SVG of 31 MB.
+   - Seen: 59 s and 9.4 GB, for an SVG of 2 GB. With 5,000 nodes it's 7 s, 2.3 GB and 477 MB. With
+     `--fold` it's quick.
+
+### For the owner to decide
+
+- **An iterator with a field named `next` makes a graph of its list.** Four `Node`s are a "graph of 5"
+  while an `Iter`'s `next` points to the third, as in Java's lists. If the field is called `cur`, they're
+  a "chain of 4". NOTES.md's rule for a node's type allows this.
+- **A tree that keeps its children in list objects, as in Python, easily loses its name.** Seven `Node`s
+  and their seven `list`s are a "tree of 14". With a `Cursor` object that points to an inner node, they're
+  a "graph of 15". If a later step points one `Node` straight at another, the sound step names nothing.
+- **A tree is drawn in a row if its largest step is a path.** Rotate the search tree 95, 79, 98 to the left,
+  and insert 0. The first step's "tree of 3" then lies in one row, with its left child on the right.
+- **`--fold` can hide a fault that's already there in the first step.** A doubly linked list with one
+  wrong `prev` is a "graph of 2000" in a single box, with no sign of where it's broken.
+- **`--fold` can hide all that a freed buffer held.** One that's allocated with `[7, 8, 9]` and then freed
+  only ever shows `3 items`, even while it's new. README.md says that new objects are never folded,
+  which doesn't go for their arrays.
+- **A record with `ref` among other members is refused.** `{"ref": 1, "size": 8}` stops the whole story,
+  with the message that `size` "isn't allowed here". README.md only warns of a record with just `ref`.
+- **Nodes that all point to their owner are slow in large numbers,** as README.md warns. A sound list of
+  50,000 took 17 s, and one of 100,000 took 93 s and 3.5 GB.
