@@ -112,3 +112,68 @@ pictures were looked at in a browser. Pointers are written as above, and those l
   with the message that `size` "isn't allowed here". README.md only warns of a record with just `ref`.
 - **Nodes that all point to their owner are slow in large numbers,** as README.md warns. A sound list of
   50,000 took 17 s, and one of 100,000 took 93 s and 3.5 GB.
+
+## 2027-01-07: a third review, of heaps with several structures
+
+The code is as the second review found it, so its three bugs are still open. Tried, on the built
+program: addresses and nodes that pass from one structure to another, trees that grow before they
+break, lists of lists, smart pointers, Linux's lists, hash tables of 30,000 buckets, objects replaced
+in each of 3,000 steps, duplicate keys, bad UTF-8, and joined or right-to-left text. Some pictures were
+looked at in a browser. In 5,000 random stories of up to four types, nothing panicked, `--keep` kept
+its objects, the printed lines didn't depend on the objects' order, and an object that points to its
+own type had the shape that it has in its step alone. Pointers are written as above.
+
+### Bugs, worst first
+
+1. **A later wrong pointer mirrors a sound tree.** All the objects are `Tree`s. Step 1 is
+   `root>50 50.right>70`. Step 2 adds `50.left>30`. Step 3 adds `30.left>20 70.right>80`, and the fault
+   `80.left>50`.
+   - Right: 30 is on the left and 70 on the right, as they are without the fault. NOTES.md says that a
+     structure that's a tree in some steps is planned from its largest recognizable step, which is 2,
+     and that a field named `left` or `right` goes to that side.
+   - Seen: step 2 is a "tree of 3" with 70 on the left and 30 on the right.
+   - Two steps are enough. Start with `root>50 50.left>30 50.right>70 30.right>40`, and add
+     `70.left>60 70.right>80 80.left>50`. In step 1, the right child 40 is to the left of 30.
+2. **An address that's reused in another structure wrecks the arrangement in every step.** Step 1 has
+   five `Node`s, `q>a a.next>b b.next>c c.next>d d.next>e`, and three `Tree`s,
+   `root>50 50.left>30 50.right>70`. In step 2, `q>b` and a is freed. In step 3, a new `Tree` has its
+   address, as `malloc` would give it: `70.right>a`. No pointer ever joins the list and the tree.
+   - Right: 50 is above 30 and 70, each on its own side, as README.md says, and as they are if the new
+     leaf has another id. Only a has to keep its old place.
+   - Seen: the tree is laid out as the rest of the list. From step 1 on, the rows are a, b, c, d and
+     e, 50, 30, 70. It's the same without step 2, when a is retyped.
+   - If the list is just a, b and c, it's the list that suffers. In step 1, b is in the first row, c in
+     the second and a in the third.
+3. **Two smart pointers make a tree of a list.** One snapshot has three `Node`s, `a.next>b b.next>c`,
+   each with an `item` that points to a `String` of its own. A `Box<Node>` holds the list,
+   `l>u u.ptr>a`, and a `Box<String>` holds a fourth string that has nothing to do with it,
+   `n>w w.ptr>t`.
+   - Right: the list is a chain of 3 in a row, as it is without w and t, or if w's field is called `p`.
+     NOTES.md says that a node's fields that never lead to a node hold payloads.
+   - Seen: "chain of 2, tree of 6", with the list running down and to the left. Unlike in the second
+     review's bug 2, nothing shares a field's name with the list. It's a "tree of 6" even if both boxes
+     are unreachable, u points to a fourth `Node`, and a variable holds the list.
+4. **A sound list of lists is a graph or a tree if both use `next`.** One snapshot has two `Proc`s,
+   `p>A A.next>B B.prev>A A.threads>x`, and three `Thread`s, `x.next>y y.next>z y.prev>x z.prev>y`.
+   - Right: "2 chains", each in a row, as it is if the threads' fields are `tnext` and `tprev`. README.md
+     says that types tell a list's nodes from its header and payloads, and no `next` or `prev` here
+     leads from one type to the other.
+   - Seen: "graph of 5", which is also what a broken doubly linked list is called. B and x share a row.
+     Without the `prev` fields, it's a "tree of 5".
+
+### For the owner to decide
+
+- **A sound Linux list is a graph if its head has another name.** A `Bus` with an inline `devices` of
+  `next` and `prev`, in a circle with three `Dev`s that have them in `node`, is a "graph of 4". If both
+  are called `node`, it's a "ring of 4".
+- **Two lists become one arrangement if a node ever moves between them.** If a task moves from a chain
+  of 5 to a ring of 4, all nine stand in one loop, and the chain reads from right to left.
+- **A child can be drawn beside its parent.** Remove 30 from the search tree 50, 30, 70, 20, and then
+  insert 80. In the first step, 20 is in the row of its parent 30. A row lower would suit every step.
+- **An object that's replaced in every step creeps across the picture.** If the middle node of three gets
+  a new string in each of 100 steps, the pictures are 2,744 pixels wide, even with `--fold`, though two
+  places would do. With 40 steps, its first string is already nearer to the node before it.
+- **A variable's array can be out of order.** A short item fills a gap in an earlier row, so six strings
+  of mixed lengths read `words[0]`, `[1]`, `[3]`, `[2]`, `[4]`, `[5]`.
+- **A shadowed variable stops the whole story.** Two named `i` in one snapshot give "the input has a
+  duplicate key in an object", which names neither the key nor the step.
