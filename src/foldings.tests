@@ -60,3 +60,9 @@ test "a freed object keeps its runs, and the last value of an item that's in non
     "{wording.name(name, line)} {wording.value(line, frame)}"
   }) == ["a[0..2] 3 items", "a[3] 5"]
 }
+
+test "a fold counts an empty type and a missing one together, as `object`" {
+  var story = stories.written(["a.next>b b.next>c c.next> a: c:"])
+  story.snapshots[0].objects["b"].type_name = none
+  expect boxes(story, 0) == ["3 objects, unreachable, object × 3"]
+}
