@@ -2,7 +2,7 @@
 // from the snapshots alone, and not by the program's own comparison or wording.
 import unicode
 import ./drawings { Drawing, DrawnBox, DrawnField, Label }
-import ./snapshots { Fields, Snapshot, Story }
+import ./snapshots { Fields, Object, Snapshot, Story }
 
 pub fn expect_true_to(drawing: Drawing, story: Story, step: Int) {
   before = story.snapshots[max(step - 1, 0)]
@@ -19,7 +19,7 @@ pub fn expect_true_to(drawing: Drawing, story: Story, step: Int) {
     earlier = before.objects.get(box.name)
     expect box.fields.map(field => seen(field))
       == expected_lines((earlier else object).fields, object.fields, after)
-    expect header(box, "id") == box.name and header(box, "type") == (object.type_name else "object")
+    expect header(box, "id") == box.name and header(box, "type") == expected_type(object)
 
     types = [earlier?.type_name else "", object.type_name else ""]
     is_retyped = types[0] != types[1] and not types.has("")
@@ -88,6 +88,11 @@ fn expected_lines(before: Fields, after: Fields, heap: Snapshot) -> List<Line> {
   present + removed.map(name => Line { name, value: "removed", marks: ["changed", "removed"] })
 }
 
+fn expected_type(object: Object) -> Text {
+  given = object.type_name else ""
+  if given == "" { "object" } else { given }
+}
+
 // Each freed object has one, with what it held in the step before, and no mark but `freed`.
 fn expect_gray_boxes(drawing: Drawing, before: Snapshot, after: Snapshot) {
   expect drawing.freed().map(box => box.name).sorted()
@@ -95,7 +100,7 @@ fn expect_gray_boxes(drawing: Drawing, before: Snapshot, after: Snapshot) {
   for box in drawing.freed() {
     object = before.objects[box.name]
     expect box.classes == ["object", "freed"] and box.highlight is none
-    expect header(box, "id") == box.name and header(box, "type") == (object.type_name else "object")
+    expect header(box, "id") == box.name and header(box, "type") == expected_type(object)
     expect header(box, "status") == "freed" and header(box, "tag") == ""
     expect box.fields.all(field => field.highlight is none)
     expect box.fields.map(field => seen(field)) == object.fields.filter_map((name, value) => {

@@ -174,7 +174,7 @@ spec fn are_freed(freed: Map<Text, Remains>, before: Snapshot, after: Snapshot) 
 
 // There's a line for each field that had one, with its value and no mark, and there are no others.
 spec fn are_remains_of(remains: Remains, object: Object) -> Bool {
-  remains.type_name == (object.type_name else "object")
+  is_type_of(remains.type_name, object)
     and (every name, value in object.fields { remains.lines.has(name) == (value is not :parts) })
     and every name, line in remains.lines {
       object.fields.get(name) is some(value)
@@ -229,6 +229,7 @@ spec fn is_card_of(card: Card, id: Text, before: Snapshot, after: Snapshot) -> B
   earlier = before.objects.get(id) else object
   card.is_new == (not before.objects.has(id))
     and not card.is_fold
+    and is_type_of(card.type_name, object)
     and shows_changes(card.lines, earlier.fields, object.fields)
     and if has_type(earlier) and has_type(object) and earlier.type_name != object.type_name {
       card.former_type == earlier.type_name
@@ -238,6 +239,11 @@ spec fn is_card_of(card: Card, id: Text, before: Snapshot, after: Snapshot) -> B
 }
 
 spec fn has_type(object: Object) -> Bool { object.type_name is some(name) and name != "" }
+
+// A box is never without a type.
+spec fn is_type_of(shown: Text, object: Object) -> Bool {
+  if has_type(object) { object.type_name == shown } else { shown == "object" }
+}
 
 // Every field has a line with its value, which is marked exactly if it was added, removed or
 // altered. An array or a record that has parts is shown by their lines alone.
