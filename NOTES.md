@@ -39,7 +39,8 @@ None.
 - A pointer hasn't changed just because its target was freed. It's shown as dangling, with no arrow.
 - A retyped object keeps its place, isn't new, and has its fields compared by name. It's counted after
   the freed and before the unreachable, and not among the changes.
-- An object with no type is shown as `object`. A type that's really called that counts as given.
+- An object with no type, or an empty one, is shown as `object`. A type that's really called that
+  counts as given.
 - An object may be listed twice in a snapshot, but listings that disagree are refused. So are
   unknown members, an empty id, an empty list of snapshots and JSON that nests more than 100 levels
   deep. Nothing is saved then.

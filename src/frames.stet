@@ -212,9 +212,9 @@ fn remains_of(object: Object) -> Remains {
 }
 
 fn former_type(before: Object, after: Object) -> Text? {
-  former = try before.type_name
-  current = try after.type_name
-  if former.is_empty() or current.is_empty() or former == current { none } else { former }
+  former = try before.given_type()
+  current = try after.given_type()
+  if former == current { none } else { former }
 }
 
 spec fn keeps_pointees(cards: Map<Text, Card>, fields: Fields) -> Bool {

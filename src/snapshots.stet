@@ -28,7 +28,12 @@ pub fn item_parts(fields: Fields, arrays: Arrays, array: Str, index: Int) -> Lis
 // An object has no type's name if the debugger gave none.
 pub data Object { type_name: Text?, fields: Fields, arrays: Arrays = Map() }
 
-pub fn Object.shown_type(self) -> Str { @type_name else "object" }
+// An empty type counts as a missing one.
+pub fn Object.given_type(self) -> Str? {
+  if @type_name is some(name) and not name.is_empty() { name } else { none }
+}
+
+pub fn Object.shown_type(self) -> Str { @given_type() else "object" }
 
 // The objects are keyed by their ids. `arrays` has those among the variables.
 pub data Snapshot {
@@ -77,7 +82,7 @@ fn read_objects(node: json.Node) -> Map<Text, Object> {
       fail item.error("has the same id as an earlier object, but different contents")
     }
 
-    if listed.type_name is none { listed.type_name = object.type_name }
+    if listed.given_type() is none { listed.type_name = object.type_name }
   }
 
   objects

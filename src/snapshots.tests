@@ -49,6 +49,12 @@ test "a listing with no type agrees with one of the type `object`, and with no o
   expect objects_of(`[{"id":1},{"id":1,"type":"T"}]`) fails json.Error { .. }
 }
 
+test "a listing with an empty type is like one with none" {
+  expect objects_of(`[{"id":1,"type":""},{"id":1}]`)["1"].given_type() is none
+  expect objects_of(`[{"id":1,"type":""},{"id":1,"type":"object"}]`)["1"].given_type() == "object"
+  expect objects_of(`[{"id":1,"type":""},{"id":1,"type":"T"}]`) fails json.Error { .. }
+}
+
 test "mistakes are refused, with their place" {
   expect parse(`{"snapshots":[]}`) fails json.Error { path: "snapshots", .. }
   expect parse(`{"snapshots":[{"object":[]}]}`) fails json.Error { .. }
