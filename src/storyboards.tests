@@ -199,3 +199,21 @@ test "a freed object is only counted as freed, and its pointers not at all" {
     "0 changes, 1 freed, 1 dangling",
   ]
 }
+
+const tree_with_data = "root>a a.left>b a.right>c a.data>x b.data>y c.data>z x:Item y:Item z:Item"
+const queue_into_tree = "queue>p p:QNode q:QNode p.next>q p.data>b q.next> q.data>c"
+
+test "a tree and a queue that points into it are apart, though both have a `data`" {
+  expect described(["{tree_with_data} {queue_into_tree}"]) == ["chain of 2, tree of 3; 0 changes"]
+  expect rows(["{tree_with_data} {queue_into_tree}"]) == ["pq", "a", "x", "bc", "yz"]
+}
+
+test "a list of lists is two chains, though both use `next`" {
+  lists = "p>A A:Proc B:Proc A.next>B B.prev>A A.threads>x x.next>y y.next>z y.prev>x z.prev>y"
+  expect described([lists]) == ["2 chains; 0 changes"] and rows([lists]) == ["AB", "xyz"]
+}
+
+test "a list's payloads aren't its nodes, though smart pointers hold one of each" {
+  boxes = "head>u u:BoxedNode u.ptr>a name>w w:BoxedItem w.ptr>t t:Item"
+  expect described(["{with_payloads} c.next> {boxes}"]) == ["2 chains; 0 changes"]
+}
