@@ -22,6 +22,9 @@ None.
     shown.
 11. A picture has a gray box for exactly the objects that its heading counts as freed.
 12. A gray box shows what its object last held, and nothing in it is highlighted.
+13. A type whose links keep to itself is never counted in another type's structure. They keep to itself
+    in a step if it points to itself, and no field with the name of one of those links joins it to
+    another type there, in either direction. An array's indexes aren't part of a name.
 
 ## Other rules that a user would notice
 - Nothing is highlighted as changed or new in the first step.
@@ -55,7 +58,8 @@ None.
   another step count it as a node. That doesn't go for a structure that ends in leaves of other
   types, as an expression does, since a later step may add one more kind of leaf.
 - Linked objects of different types are one structure if no step links two of their nodes. So a header
-  with a single node is a chain of 2, or a graph of 2 if it has both `head` and `tail`.
+  with a single node is a chain of 2, or a graph of 2 if it has both `head` and `tail`, unless rule 13
+  keeps the node's type apart because of another list.
 - A structure that's a tree in some steps has one arrangement, and is called a tree only in those.
   The arrangement is planned from its largest recognizable step.
 - Parent pointers, a shared nil node or a shared payload make a graph of a tree. So does a cycle in a

@@ -88,8 +88,13 @@ Give objects their types, so that a list's header and payloads can be told from 
 header is then drawn above the list, and each payload below its node. A step that links two objects
 of one type names their structure as it would alone, so a stray pointer only renames its own step.
 
+If a type points to itself in a step, and no field with the name of one of those links joins it to
+another type there, its structures hold that type alone. So a tree and a queue may both have a `data`.
+
 ## Limits
 
+- If a link's name does join two types, the nodes are guessed from the fields' names. A list of four is
+  a "graph of 5" while an iterator's `next` points to its third node. With `cur`, it's a "chain of 4".
 - A pointer from outside a tree isn't sharing.
 - Ids are compared as they're written. `16`, `"0x10"` and `"0x0010"` are different ids, and `"0x0"`
   isn't null.

@@ -55,12 +55,12 @@ pub fn of_frames(story: [Frame]) -> Families {
     }
   }
 
-  Families { of_types, of_ids: join_unlinked(of_types, story), strays }
+  Families { of_types, of_ids: join_unlinked(of_types, always_closed(steps), story), strays }
 }
 
 // The families that a step is named by, or none if the story's give it the same links. Connected
-// objects have those of the step alone if one of them points to its own type, or has a stray to
-// show. If not, the step has too little to go on, so they have the story's.
+// objects have those of the step alone if one of them points to its own type, is of a closed type,
+// or has a stray to show. If not, the step has too little to go on, so they have the story's.
 pub fn of_step(story: [Frame], step: Int, overall: Families) -> Families? {
   usages = usages_in(story[step])
   of_types = by_type(usages)
@@ -71,14 +71,17 @@ pub fn of_step(story: [Frame], step: Int, overall: Families) -> Families? {
       and not overall.strays.has((usage.owner, usage.field, target))
   })
 
-  if is_same { return none }
+  closed = closed_types(usages)
+  is_mixed =
+    story[step].cards.any((id, card) => overall.of_ids.has(id) and closed.has(card.type_name))
+  if is_same and not is_mixed { return none }
 
   alone = story[step..step + 1]
-  unclear = parts_without(alone, (owner, field, target) => {
+  unclear = parts_without(alone, closed, (owner, field, target) => {
     owner.type_name == target.type_name or overall.is_stray(owner, field, target)
   })
 
-  var of_ids = join_unlinked(of_types, alone)
+  var of_ids = join_unlinked(of_types, closed, alone)
   for id, _ in unclear { of_ids[id] = overall.number(id, story[step].cards[id]) }
 
   Families { of_types, of_ids }
@@ -113,14 +116,17 @@ type Trait = of_type(Text) | target_of(Text) | payload_of(Text)
 
 // Types are related if fields of the same name point to them, as `left` does to a sum and to a
 // number. A field that recurs relates its owner too. A node's payload field is kept apart, since
-// other types often have a `data` or a `value` of their own.
+// other types often have a `data` or a `value` of their own. A closed type is related to none.
 fn by_type(usages: Set<Usage>) -> Map<Text, Int> {
+  closed = closed_types(usages)
   payloads = payload_fields(usages)
   var related = Partition<Trait>(), types = Set<Text>()
   for usage in usages {
     target = usage.target else continue
     types.extend([usage.owner, target])
-    if payloads.has((usage.owner, stem(usage.field))) {
+    if closed.has(target) { continue }
+
+    if closed.has(usage.owner) or payloads.has((usage.owner, stem(usage.field))) {
       related.join(:of_type(target), :payload_of(usage.field))
       continue
     }
@@ -132,6 +138,48 @@ fn by_type(usages: Set<Usage>) -> Map<Text, Int> {
   }
 
   Map.of(types.keys(), name => (name, related.part_of(:of_type(name))))
+}
+
+// A type is closed if it points to itself, and no field with the name of one of those links joins
+// it to another type.
+fn closed_types(usages: Set<Usage>) -> Set<Text> {
+  links = Set.of(
+    usages
+      .filter(usage => usage.target == usage.owner)
+      .map(usage => (usage.owner, without_indexes(usage.field)))
+  )
+
+  var closed = Set.of(links.map(((name, _)) => name))
+  for usage in usages {
+    target = usage.target else continue
+    if target == usage.owner { continue }
+
+    for name in [usage.owner, target] {
+      if links.has((name, without_indexes(usage.field))) { closed.swap_remove(name) }
+    }
+  }
+
+  closed
+}
+
+// The types that are closed in every step where a pointer leads to or from them.
+fn always_closed(steps: [Set<Usage>]) -> Set<Text> {
+  var closed = Set<Text>(), open = Set<Text>()
+  for usages in steps {
+    now = closed_types(usages)
+    closed.add_all(now)
+    for usage in usages {
+      target = usage.target else continue
+      open.extend([usage.owner, target].filter(name => not now.has(name)))
+    }
+  }
+
+  closed.difference(open)
+}
+
+// `slots[0].child` and `slots[1].child` are one link, but `slots[0].key` is another field.
+fn without_indexes(field: Str) -> Text {
+  field.split('[').map(part => part.cut(']').1 else part).join("[]")
 }
 
 // An array's items are all put to the same use.
@@ -172,23 +220,31 @@ fn plain_families(usages: Set<Usage>, of_types: Map<Text, Int>) -> Set<Int> {
 
 // Where connected objects have no pointer within a family, their types tell us nothing, so they
 // become one family.
-fn join_unlinked(of_types: Map<Text, Int>, story: [Frame]) -> Map<Text, Int> {
+fn join_unlinked(of_types: Map<Text, Int>, closed: Set<Text>, story: [Frame]) -> Map<Text, Int> {
   parts_without(
     story,
+    closed,
     (owner, _, target) => of_types[owner.type_name] == of_types[target.type_name],
   )
 }
 
-// Numbers the sets of connected objects in which no pointer counts, and returns each id's number.
-// They're negative, since the types have the others.
-fn parts_without(story: [Frame], counts: fn(Card, Str, Card) -> Bool) -> Map<Text, Int> {
+// Numbers the sets of connected objects in which no pointer counts and no type is closed, and
+// returns each id's number. They're negative, since the types have the others.
+fn parts_without(
+  story: [Frame],
+  closed: Set<Text>,
+  counts: fn(Card, Str, Card) -> Bool,
+) -> Map<Text, Int> {
   var connected = Partition<Text>(), counted = Set<Text>()
   for frame in story {
     for id, card in frame.cards {
       for field, line in card.lines {
         target = frame.target(line) else continue
         connected.join(id, target)
-        if counts(card, field, frame.cards[target]) { counted.add(id) }
+        other = frame.cards[target]
+        if counts(card, field, other) or closed.has(card.type_name) or closed.has(other.type_name) {
+          counted.add(id)
+        }
       }
     }
   }

@@ -217,3 +217,16 @@ test "a list's payloads aren't its nodes, though smart pointers hold one of each
   boxes = "head>u u:BoxedNode u.ptr>a name>w w:BoxedItem w.ptr>t t:Item"
   expect described(["{with_payloads} c.next> {boxes}"]) == ["2 chains; 0 changes"]
 }
+
+test "an iterator is taken for a node only if its field is named like the list's link" {
+  list = "head>a a.next>b b.next>c c.next>d d.next> it>i i:Iter"
+  expect described(["{list} i.next>c"]) == ["graph of 5; 0 changes"]
+  expect described(["{list} i.cur>c"]) == ["chain of 4; 0 changes"]
+}
+
+test "a lone node and its payload are a chain only while no nodes of its type are linked" {
+  lone = "spare>s s.data>t t:Item"
+  both = "{lone} {with_payloads} c.next>"
+  expect described([lone, both]) == ["chain of 2; 0 changes", "chain of 3; 1 change, 6 new"]
+  expect rows([both]) == ["sabc", "tpqr"]
+}
