@@ -230,3 +230,24 @@ test "a lone node and its payload are a chain only while no nodes of its type ar
   expect described([lone, both]) == ["chain of 2; 0 changes", "chain of 3; 1 change, 6 new"]
   expect rows([both]) == ["sabc", "tpqr"]
 }
+
+// A doubly linked list of the nodes from 0, each of which also points to the header.
+fn owned_list(size: Int, is_ring: Bool = false) -> Text {
+  nodes = List.filled_by(size, at => {
+    ends = [at + 1, at - 1].map(to => if is_ring or 0 <= to < size {
+      "{to.floor_mod(size)}"
+    } else {
+      ""
+    })
+
+    "{at}.next>{ends[0]} {at}.prev>{ends[1]} {at}.list>L"
+  })
+
+  "l>L L:List L.head>0 L.tail>{size - 1} {nodes.join(" ")}"
+}
+
+test "a list with one wrong `prev` is a graph, and keeps its rows" {
+  broken = "{owned_list(12)} 5.prev>8"
+  expect described([broken]) == ["graph of 12; 0 changes"]
+  expect rows([broken]) == ["L", "012345", "67891011"]
+}

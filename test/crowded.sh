@@ -26,3 +26,9 @@ check() {
 check 30000 '2 * i' '2 * i + 1' '(i > 1 ? int(i / 2) : -1)' graph  # a tree with parent pointers
 check 20000 'i + 1' '0' '-1' chain                                 # a list whose nodes know their owner
 check 30000 'i + 1' 'i * i % 65521 % n + 1' '-1' graph                 # pointers to all over the picture
+
+# A doubly linked list with one wrong `prev` has a picture of about the sound list's size.
+check 5000 'i + 1' '(i > 1 ? i - 1 : -1)' '0' chain
+sound=$(wc -c < pictures/step-001.svg)
+check 5000 'i + 1' '(i == 6 ? 9 : i > 1 ? i - 1 : -1)' '0' graph
+test "$(wc -c < pictures/step-001.svg)" -le $((sound * 11 / 10))
