@@ -251,3 +251,36 @@ test "a list with one wrong `prev` is a graph, and keeps its rows" {
   expect described([broken]) == ["graph of 12; 0 changes"]
   expect rows([broken]) == ["L", "012345", "67891011"]
 }
+
+test "a list keeps its places while the links one way are whole, wherever the others point" (
+  size: sessions.NodeCount,
+  is_ring: Bool,
+  breaks_next: Bool,
+  seed: u32,
+) {
+  var rng = random.new(seed)
+  payloads = List.filled_by(size, at => "{at}.data>p{at} p{at}:Item")
+  sound = "{owned_list(size, is_ring)} {payloads.join(" ")}"
+
+  // The ends are left alone, since a link between them makes a cut ring, which is drawn as a loop.
+  var faults = Map<Int, Text>()
+  for _ in 0..rng.between(1, size / 3) {
+    targets: List<Text> = ["L", "p{rng.below(size)}", "{rng.below(size)}"]
+    faults[rng.between(1, size - 2)] = targets[min(rng.below(5), 2)]
+  }
+
+  field = if breaks_next { "next" } else { "prev" }
+  broken = "{sound} {faults.map((at, target) => "{at}.{field}>{target}").join(" ")}"
+
+  // A ring that only lacks some `next` links has its loop the other way round.
+  is_cut = is_ring and breaks_next and faults.all((_, target) => target.to_int() is none)
+  mirrored = sound.replace("next", "back").replace("prev", "onward")
+  expect rows([broken]) == rows([if is_cut { mirrored } else { sound }])
+}
+
+test "it keeps its order if a link points to a node that's not in it" {
+  fault = "3.{each("prev", "next")}>"
+  expect rows(["{owned_list(8)} {fault}x x.next> x.prev>"]) == ["L", "01234", "567x"]
+  expect rows(["{owned_list(8)} {fault}y m>x x.next>y y.next>z y.prev>x z.prev>y"])
+    == ["L", "012345", "67xyz"]
+}
