@@ -70,8 +70,12 @@ None.
   goes to that side. A binary tree has one order for all its nodes, even if null fields are left out.
 - A doubly linked list runs along its first link field, unless that's named like `prev` or `back`.
 - A list whose links use two fields is named and colored as a graph while any link lacks its partner.
-  It keeps its row or loop if the links one way are whole. If they all use one field, it's singly
-  linked. Null, dangling and a dropped node's pointers aren't links.
+  If they all use one field, it's singly linked. Null, dangling and a dropped node's pointers aren't
+  links.
+- Such a list keeps its rows or loop if the links one way are whole, wherever the others point. Nodes
+  that only a wrong link joins to it come after its own, unless they're the longer list. A ring that
+  only lacks some forward links runs the other way round, and so does a list whose first `prev` is its
+  last node, since the two look the same.
 - A header's `head` and its nodes' `next` are singly linked, and need no partners, as long as each type
   keeps to one of the two fields and no object has both.
 - All the pictures have the same size. Objects that are never shown together may share a place, so a

@@ -82,7 +82,7 @@ Shapes, colors and the heading's counts still come from the whole heap. NOTES.md
 | chain | a singly linked list, or a doubly linked one with a partner for every link | in rows, from left to right |
 | ring | such a list that returns to its start | in a loop, which is folded if it's large |
 | tree | one root, no sharing and no cycle | from the top down, with children on their own sides |
-| graph | anything else | in layers, though a doubly linked list that only lacks partners keeps its row or loop |
+| graph | anything else | in layers, though a doubly linked list keeps its rows or loop while the links one way are whole |
 
 Give objects their types, so that a list's header and payloads can be told from its nodes. The
 header is then drawn above the list, and each payload below its node. A step that links two objects

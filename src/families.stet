@@ -24,7 +24,8 @@ pub fn Families.is_stray(self, owner: Card, field: Str, target: Card) -> Bool {
 // The families that these steps show together. What one step shows to be a header or a payload
 // stays out of the nodes' family, even if a stray pointer in another would bring it in.
 pub fn of_frames(story: [Frame]) -> Families {
-  steps = story.map(frame => usages_in(frame))
+  seen = story.map(frame => usages_in(frame))
+  steps = List.filled_by(story.size, step => with_faults(seen[step], story[step]))
   var all = Set<Usage>()
   for usages in steps { all.add_all(usages) }
 
@@ -55,7 +56,7 @@ pub fn of_frames(story: [Frame]) -> Families {
     }
   }
 
-  Families { of_types, of_ids: join_unlinked(of_types, always_closed(steps), story), strays }
+  Families { of_types, of_ids: join_unlinked(of_types, always_closed(seen), story), strays }
 }
 
 // The families that a step is named by, or none if the story's give it the same links. Connected
@@ -88,8 +89,8 @@ pub fn of_step(story: [Frame], step: Int, overall: Families) -> Families? {
 }
 
 // A type's pointer field, and the type that it was seen to point to, if any. It recurs if that
-// object has a pointer field of the same name.
-data Usage { owner: Text, field: Text, target: Text?, recurs: Bool }
+// object has a pointer field of the same name. A fault says nothing about how the two are related.
+data Usage { owner: Text, field: Text, target: Text?, recurs: Bool, is_fault: Bool = false }
 
 fn usages_in(frame: Frame) -> Set<Usage> {
   var usages = Set<Usage>()
@@ -111,6 +112,39 @@ fn usages_in(frame: Frame) -> Set<Usage> {
 }
 
 fn is_pointer(line: Line) -> Bool { line.value is some(:pointer(_) | :null) }
+
+// A doubly linked list shows which its nodes are as long as the links one way keep to them. So a
+// link the other way that leads to a header or a payload is a fault, even if no other step shows
+// that.
+fn with_faults(usages: Set<Usage>, frame: Frame) -> Set<Usage> {
+  var faults = Set<Usage>()
+  for owner, own in usages.keys().group_by(usage => copy usage.owner) {
+    links = Set.of(own.filter(usage => usage.target == owner).map(usage => usage.field))
+    astray = own.filter(usage => links.has(usage.field) and (usage.target else owner) != owner)
+    if astray.is_empty() or astray.any(usage => usage.field != astray[0].field) { continue }
+
+    if links.size == 2 and is_doubly_linked(owner, links.keys(), frame) { faults.extend(astray) }
+  }
+
+  Set.of(usages.map(usage => Usage { ..usage, is_fault: faults.has(usage) }))
+}
+
+// Whether at least half of the type's pointers in the two fields have a partner in the other.
+fn is_doubly_linked(type_name: Str, fields: [Text], frame: Frame) -> Bool {
+  var pointers = 0, partnered = 0
+  for id, card in frame.cards {
+    if card.type_name != type_name { continue }
+
+    for index, field in fields {
+      line = card.lines.get(field) else continue
+      target = frame.target(line) else continue
+      pointers += 1
+      if frame.cards[target].lines.get(fields[1 - index])?.pointee() == id { partnered += 1 }
+    }
+  }
+
+  partnered * 2 >= pointers
+}
 
 type Trait = of_type(Text) | target_of(Text) | payload_of(Text)
 
@@ -152,7 +186,7 @@ fn closed_types(usages: Set<Usage>) -> Set<Text> {
   var closed = Set.of(links.map(((name, _)) => name))
   for usage in usages {
     target = usage.target else continue
-    if target == usage.owner { continue }
+    if target == usage.owner or usage.is_fault { continue }
 
     for name in [usage.owner, target] {
       if links.has((name, without_indexes(usage.field))) { closed.swap_remove(name) }

@@ -153,10 +153,9 @@ fn classify(links: Map<Text, List<Link>>, pointers: Pointers) -> Structure {
   claim if result.shape == :tree { is_tree_in(result.links.keys(), pointers.frame) }
   claim if result.shape is :chain | :ring { is_sound_list(result.links, pointers.frame) }
 
-  for next in successions(links, pointers.frame) {
-    start = entry(links.keys(), Set.of(next.values()), pointers)
-    (form, order) = follow(next, start, links.size) else continue
-    in_order = Map.of(order, id => (id, links[id]))
+  if as_list(links, pointers) is some(list) {
+    form: Shape = if list.is_ring { :ring } else { :chain }
+    in_order = Map.of(list.order, id => (id, links[id]))
     shape = if is_whole(in_order, pointers.frame) { form } else { :graph }
     return Structure { shape, form, links: in_order }
   }
@@ -206,22 +205,58 @@ fn entry(members: [Text], linked_to: Set<Text>, pointers: Pointers) -> Text {
     else panic("there are members")
 }
 
-// The ways to give each member at most one successor, as a singly or a doubly linked list does,
-// even if some of the links that should come back are missing.
-fn successions(links: Map<Text, List<Link>>, frame: Frame) -> List<Map<Text, Text>> {
-  if is_singly_linked(links, frame) {
-    return [Map.of_pairs(links.filter_map((id, outgoing) => (id, (try outgoing.first()).target)))]
+// Members in the order that a list has them.
+data Strand { order: List<Text>, is_ring: Bool }
+
+// The same list, read from its other end. A ring keeps its start.
+fn Strand.turned(self) -> Strand {
+  kept = if @is_ring { 1 } else { 0 }
+  Strand { order: @order[..kept] + @order[kept..].reversed(), is_ring: @is_ring }
+}
+
+// All the members as a singly or a doubly linked list, even if the links one way are wrong.
+fn as_list(links: Map<Text, List<Link>>, pointers: Pointers) -> Strand? {
+  if is_singly_linked(links, pointers.frame) {
+    next = Map.of_pairs(links.filter_map((id, outgoing) => (id, (try outgoing.first()).target)))
+    return whole(next, links.keys(), pointers)
   }
 
   fields = link_fields(links)
-  if fields.size != 2 { return [] }
+  if fields.size != 2 { return none }
 
-  listed = links.filter_map((id, _) => frame.cards[id].order_of(fields)).first() else fields.keys()
+  listed = links.filter_map((id, _) => pointers.frame.cards[id].order_of(fields)).first()
+    else fields.keys()
   [first, second] = listed.sorted_by(field => sounds_backward(field)) else panic("there are two")
-  [(first, second), (second, first)].filter_map(((forward, backward)) => {
-    next = along(links, forward)
-    if along(links, backward).all((id, previous) => next.get(previous) == id) { next } else { none }
-  })
+  as_double_list(along(links, first), along(links, second), links.keys(), pointers)
+}
+
+fn as_double_list(
+  next: Map<Text, Text>,
+  previous: Map<Text, Text>,
+  members: [Text],
+  pointers: Pointers,
+) -> Strand? {
+  partners = next.count((id, target) => previous.get(target) == id)
+
+  // A ring whose `next` was cut is still a ring the other way round.
+  is_cut = partners == next.size and next.size < members.size
+  if is_cut and whole(previous, members, pointers) is some(back) and back.is_ring { return back }
+
+  if whole(next, members, pointers) is some(ahead) { return ahead }
+  if whole(previous, members, pointers) is some(back) {
+    // A singly linked list with a few pointers in another field has no way back.
+    return if next.size * 2 > previous.size { back.turned() } else { back }
+  }
+
+  // A wrong link may lead out of the list. Only the partners tell that from a tree.
+  if partners * 2 < members.size { return none }
+
+  ways = [
+    strands(next, members, pointers),
+    strands(previous, members, pointers).map(strand => strand.turned()),
+  ]
+  pieces = try ways.filter(way => way.size > 0).max_by(way => way[0].order.size)
+  Strand { order: pieces.flat_map(piece => piece.order), is_ring: pieces[0].is_ring }
 }
 
 // A path that turns left and then right is a tree's, so each type has to keep to one field.
@@ -256,16 +291,39 @@ fn along(links: Map<Text, List<Link>>, field: Str) -> Map<Text, Text> {
 }
 
 // Returns none unless the walk meets every member, and then ends or comes back to its start.
-fn follow(next: Map<Text, Text>, start: Str, size: Int) -> (Shape, List<Text>)? {
-  claim if result is some((shape, _)) { shape is :chain | :ring }
+fn whole(next: Map<Text, Text>, members: [Text], pointers: Pointers) -> Strand? {
+  strand = try follow(next, entry(members, Set.of(next.values()), pointers))
+  if strand.order.size == members.size { strand } else { none }
+}
 
+// The separate lists that the members are in, longest first. There are none if two of them merge.
+fn strands(next: Map<Text, Text>, members: [Text], pointers: Pointers) -> List<Strand> {
+  linked_to = Set.of(next.values())
+  if linked_to.size < next.size { return [] }
+
+  var found = List<Strand>(), met = Set<Text>()
+  for start in members.sorted_by(id => (linked_to.has(id), not pointers.held.has(id))) {
+    if met.has(start) { continue }
+
+    strand = follow(next, start) else panic("no two links lead to one member")
+    met.extend(strand.order)
+    found.push(strand)
+  }
+
+  found.sorted_by(strand => -strand.order.size)
+}
+
+// Returns none if the walk loops into its middle.
+fn follow(next: Map<Text, Text>, start: Str) -> Strand? {
   var order = Set<Text>(), at: Text? = start
   while at is some(id) and not order.has(id) {
     order.add(id)
     at = next.get(id)
   }
 
-  if order.size < size { return none }
-  if at is none { return (:chain, order.keys()) }
-  if at == start { (:ring, order.keys()) } else { none }
+  if at is none or at == start {
+    Strand { order: order.keys(), is_ring: at == start }
+  } else {
+    none
+  }
 }
