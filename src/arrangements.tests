@@ -31,3 +31,15 @@ test "a graph isn't arranged as the chain that it grew from" {
 test "a list that loops into its middle stays in a row" {
   expect arranged(["a.n>b b.n>c c.n>d d.n>b"]) == ["a b c d"]
 }
+
+test "a later leak leaves a tree's children below their parents, on their own sides" {
+  tree = "root>c c.left>b c.right>e b.left>a a.left> e.left>"
+  expect arranged([tree, "{tree} c.left> e.left>d e.right>f d.left> f.left>"])
+    == ["  c", " b  e", "a  d f"]
+}
+
+test "a later leak leaves a list in order" {
+  list = "head>a a.next>b b.next>c c.next>d d.next>"
+  expect arranged([list, "{list} a.next>d d.next>e e.next>f f.next>g g.next>"])
+    == ["a b c d", "e f g"]
+}
