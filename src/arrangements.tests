@@ -1,3 +1,5 @@
+import random
+import ./growth
 import ./sketches
 
 fn arranged(steps: [Str]) -> List<Text> { sketches.of_steps(steps, arrange) }
@@ -42,4 +44,27 @@ test "a later leak leaves a list in order" {
   list = "head>a a.next>b b.next>c c.next>d d.next>"
   expect arranged([list, "{list} a.next>d d.next>e e.next>f f.next>g g.next>"])
     == ["a b c d", "e f g"]
+}
+
+test "a list or a tree is in order in every step, however it grows and leaks" (
+  kind: growth.Kind,
+  seed: u32,
+) {
+  var rng = random.new(seed)
+  plants = growth.grown(kind, edit rng)
+  growth.expect_in_order(plants, growth.written(plants.map(plant => plant.words(edit rng))))
+}
+
+test "a tree stays one if what's left of it grows into a path, unless it was rotated" {
+  tree = "root>b b.left>a b.right>c a.left> c.left>"
+  expect arranged([tree, "{tree} b.left> c.right>d d.right>e e.left>"])
+    == [" b", "a c", "   d", "    e"]
+  expect arranged([tree, "{tree} root>c c.left>b b.right> a.left>z z.left>"]) == ["c b a z"]
+}
+
+test "a ring is in order if it leaks and grows, wherever its variable moves" {
+  ring = "a.n>b b.n>c c.n>d d.n>a"
+  start = each("a", "d", "e")
+  grown = "p>{start} {ring} d.n>e e.n>f f.n>g g.n>a"
+  expect arranged(["p>a {ring}", "{grown} a.n>d {each("", "c.n> q>b")}"]) == arranged([grown])
 }

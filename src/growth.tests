@@ -1,0 +1,116 @@
+// Stories in which a list or a tree changes, but no two steps disagree about where its nodes go.
+import random { Rng }
+import ./snapshots { Story }
+import ./stages { Rect }
+import ./stories
+import ./storyboards { Detail, Storyboard }
+
+pub type Kind = list | tree
+
+// Each node has a child for each of its kind's fields, which is empty for null.
+pub data Plant { kind: Kind, root: Text = "", nodes: Map<Text, List<Text>> = Map() }
+
+fn Kind.fields(self) -> List<Text> { if self == :list { ["next"] } else { ["left", "right"] } }
+
+// The plant as `stories.written` reads it, with its nodes in any order.
+pub fn Plant.words(self, edit rng: Rng) -> Text {
+  var nodes = @nodes.map((id, children) => {
+    List.filled_by(children.size, at => "{id}.{@kind.fields()[at]}>{children[at]}").join(" ")
+      + " {id}:{@kind}"
+  })
+
+  rng.shuffle(edit nodes)
+  "{@kind}>{@root} {nodes.join(" ")}"
+}
+
+// The node and all below it, in the order that they should be read.
+pub fn Plant.in_order(self, id: Str) -> List<Text> {
+  children = @nodes.get(id) else return []
+  own: List<Text> = [id]
+  if @kind == :list {
+    own + @in_order(children[0])
+  } else {
+    @in_order(children[0]) + own + @in_order(children[1])
+  }
+}
+
+// Returns the id of a new node, which has that child.
+fn Plant.add(edit self, child: Str, edit rng: Rng) -> Text {
+  id = "{@kind}{@nodes.size}"
+  var children: List<Text> = @kind.fields().map(_ => "")
+  side = rng.below(children.size)
+  children[side] = child
+  @nodes[id] = children
+  id
+}
+
+// Adds a node anywhere, or leaks one, or leaks all that a pointer leads to.
+pub fn Plant.change(edit self, edit rng: Rng) {
+  if @root == "" or rng.chance(0.1) {
+    @root = @add(@root, edit rng)
+    return
+  }
+
+  reached = @in_order(@root)
+  id = reached[rng.below(reached.size)]
+  side = rng.below(@kind.fields().size)
+  child = @nodes[id][side]
+  replacement: Text = match rng.below(8) {
+    0 => ""
+    1 if child != "" => @nodes[child][rng.below(@kind.fields().size)]
+    else => @add(child, edit rng)
+  }
+
+  @nodes[id][side] = replacement
+}
+
+// The plant in each of a few steps.
+pub fn grown(kind: Kind, edit rng: Rng) -> List<Plant> {
+  var plant = Plant { kind }, plants = List<Plant>()
+  for _ in 0..rng.between(2, 5) {
+    for _ in 0..rng.between(1, 6) { plant.change(edit rng) }
+
+    plants.push(plant)
+  }
+
+  plants
+}
+
+pub fn written(steps: [Text]) -> Story { stories.written(steps.map(step => step[..])) }
+
+fn middle(rect: Rect) -> Int { rect.x + rect.width / 2 }
+
+// The plants are in the story's first steps. A list reads like text, and a tree's nodes are in order
+// and below their parents. That goes for what has leaked too, and for the folded story.
+pub fn expect_in_order(plants: [Plant], story: Story) {
+  for detail in [Detail.whole, :folded([])] {
+    board = Storyboard(story, detail)
+    for step, plant in plants { expect_step_in_order(plant, board, step) }
+  }
+}
+
+fn expect_step_in_order(plant: Plant, board: Storyboard, step: Int) {
+  folds = board.folding.folds
+  rects = Map.of(plant.nodes.keys(), id => {
+    (id, board.stage.rect(:object(folds.box_of(id)), board.shown[step]))
+  })
+
+  // A node that was skipped still points to its child, which may then be shared.
+  reached = plant.in_order(plant.root)
+  shared = board.structures[step].filter(structure => structure.shape == :graph)
+  for id, children in plant.nodes {
+    own = rects[id]
+    for side, child in children {
+      if not reached.has(id) and (reached.has(child) or shared.any(graph => graph.links.has(id))) { continue }
+
+      for rect in plant.in_order(child).map(below => rects[below]).filter(rect => rect != own) {
+        if plant.kind == :list {
+          expect (own.y, own.x) < (rect.y, rect.x)
+        } else {
+          expect own.y < rect.y
+          expect folds.fold_of.has(id) or (middle(rect) - middle(own)).sign() == [-1, 1][side]
+        }
+      }
+    }
+  }
+}
