@@ -5,24 +5,63 @@ import ./frames { Frame }
 import ./layers
 import ./orders
 import ./rows { Cells, Lives }
-import ./shapes { Sighting }
+import ./shapes { Link, Shape, Sighting, Structure }
 
 // The sightings are in order of their steps, and there's at least one. They're of the whole heap,
 // and `lives` has the boxes to arrange, which leaves out a fold that stands in another structure.
 pub fn arrange(sightings: [Sighting], story: [Frame], lives: Lives, folded: Folds) -> Cells {
   model = choose_model(sightings) else return layers.layered(sightings, lives, folded)
 
-  // The model settles disagreements, and then the steps that are most like it.
-  ranked = [model] + sightings.sorted_by(sighting => {
-    (sighting.structure.form == :graph, (sighting.step - model.step).abs())
+  // The model settles disagreements, and then the steps that are most like it. What has leaked
+  // comes after the steps that show where it belongs.
+  ranked = sightings.sorted_by(sighting => {
+    first = sighting.structure.first()
+    is_model = sighting.step == model.step and first == model.structure.first()
+    is_lost = not story[sighting.step].cards[first].is_reachable
+    (not is_model, sighting.structure.form == :graph, is_lost, (sighting.step - model.step).abs())
   })
 
-  match model.structure.form {
-    :chain => rows.chain(merged_order(ranked, lives, folded), lives)
-    :ring => rows.ring(merged_order(ranked, lives, folded), lives)
-    :tree => branches.tree(ranked, story, lives, folded)
+  is_branch = sightings.any(sighting => is_branch_of(model.structure, sighting.structure))
+  form: Shape = if is_branch { :tree } else { model.structure.form }
+  tiers = in_tiers(ranked, form)
+  match form {
+    :chain => rows.chain(merged_order(tiers, form, lives, folded), lives)
+    :ring => rows.ring(merged_order(tiers, form, lives, folded), lives)
+    :tree => branches.tree(tiers, story, lives, folded)
     :graph => panic("a graph isn't chosen as a model")
   }
+}
+
+// The sound steps are arranged first, and the others are then fitted in without upsetting those.
+fn in_tiers(take ranked: List<Sighting>, form: Shape) -> List<List<Sighting>> {
+  var sound = List<Sighting>(), broken = List<Sighting>()
+  for sighting in take ranked {
+    if is_sound(sighting.structure, form) { sound.push(sighting) } else { broken.push(sighting) }
+  }
+
+  [sound, broken]
+}
+
+// Whether nothing is wrong with one step of a structure that has this form.
+fn is_sound(structure: Structure, form: Shape) -> Bool {
+  if structure.shape != :chain { return structure.shape == form }
+
+  // In a tree, a link that comes back is a cycle.
+  form != :tree or structure.links.map((_, links) => links.size).sum() < structure.size()
+}
+
+// Whether a list could be what a tree has become just by growing and leaking. The tree's links
+// between its members have to run along it, by the field that it uses.
+fn is_branch_of(list: Structure, tree: Structure) -> Bool {
+  list.form != :tree and tree.shape == :tree and tree.links.all((id, links) => {
+    at = list.links.position(id) else return true
+    next = list.links.key_at((at + 1) % list.size())
+    links.all(link => {
+      end = list.links.position(link.target) else return true
+      (at < end or list.form == :ring)
+        and list.links[id].has(Link { field: link.field, target: next })
+    })
+  })
 }
 
 // The sighting that the arrangement should suit best, which is the largest with a known form. It
@@ -50,7 +89,18 @@ fn merit(sighting: Sighting) -> (Int, Int, Int) {
 }
 
 // A fold goes where the first of its objects would.
-fn merged_order(sightings: [Sighting], lives: Lives, folded: Folds) -> List<Text> {
-  ids = orders.merge(sightings.map(sighting => sighting.structure.links.keys()))
+fn merged_order(tiers: [List<Sighting>], form: Shape, lives: Lives, folded: Folds) -> List<Text> {
+  var ids = List<Text>(), lists = List<List<Text>>()
+  for tier in tiers {
+    if tier.is_empty() { continue }
+
+    listed = tier.map(sighting => sighting.structure.links.keys())
+    for at, order in listed {
+      if tier[at].structure.form != :graph { lists.push(order) }
+    }
+
+    ids = orders.reconcile(orders.merge([ids] + listed), lists, is_loop: form == :ring)
+  }
+
   if folded.is_empty() { ids } else { folded.boxes_of(ids).filter(box => lives.has(box)) }
 }

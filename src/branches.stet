@@ -4,6 +4,7 @@ import ./folds { Folds }
 import ./frames { Card, Frame }
 import ./lives { Skyline }
 import ./orders
+import ./ranks
 import ./rows { Cell, Cells, Lives }
 import ./shapes { Sighting, Structure }
 
@@ -13,16 +14,30 @@ data Visit { parent: Text?, depth: Int, children: List<Text> = [], is_over_child
 // One sighting, read as a tree. `visits` has parents before their children.
 data Walk { visits: Map<Text, Visit>, in_order: List<Text> }
 
-// Where sightings disagree, the earlier in the list wins.
-pub fn tree(sightings: [Sighting], story: [Frame], lives: Lives, folded: Folds) -> Cells {
-  child_fields = find_child_fields(sightings, story)
-  walks = sightings.map(sighting => {
-    whole = walk(sighting.structure, story[sighting.step], child_fields)
-    if folded.is_empty() { whole } else { over_boxes(whole, lives, folded) }
-  })
+// Where sightings disagree, the earlier wins. A later tier keeps all that the earlier ones settled.
+pub fn tree(tiers: [List<Sighting>], story: [Frame], lives: Lives, folded: Folds) -> Cells {
+  child_fields = find_child_fields(tiers.flat_map(tier => tier), story)
+  var walks = List<Walk>(), order = List<Text>(), rows = Map<Text, Int>()
+  for tier in tiers {
+    if tier.is_empty() { continue }
 
-  order = orders.merge(walks.map(walk => walk.in_order))
-  var cells = spread(order, assign_rows(walks), lives)
+    added = tier.map(sighting => {
+      whole = walk(sighting.structure, story[sighting.step], child_fields)
+      if folded.is_empty() { whole } else { over_boxes(whole, lives, folded) }
+    })
+
+    order = orders.merge([order] + added.map(walk => walk.in_order))
+    add_rows(edit rows, added)
+    walks.append(added)
+
+    order = orders.reconcile(order, walks.map(walk => walk.in_order))
+    ranks.raise(
+      edit rows,
+      walks.map(walk => walk.visits.filter_map((id, visit) => (try visit.parent, id))),
+    )
+  }
+
+  var cells = spread(order, rows, lives)
   center_parents(edit cells, walks, lives)
   cells
 }
@@ -138,8 +153,7 @@ fn over_boxes(whole: Walk, lives: Lives, folded: Folds) -> Walk {
 
 // A node goes below the first parent that it's seen with. A new root goes above a node that has a
 // row.
-fn assign_rows(walks: [Walk]) -> Map<Text, Int> {
-  var rows = Map<Text, Int>()
+fn add_rows(edit rows: Map<Text, Int>, walks: [Walk]) {
   for walk in walks {
     root_rows = walk.visits.filter_map((id, visit) => (try rows.get(id)) - visit.depth)
     for id, visit in walk.visits {
@@ -151,13 +165,11 @@ fn assign_rows(walks: [Walk]) -> Map<Text, Int> {
       }
     }
   }
-
-  top = rows.values().min() else panic("a tree has nodes")
-  Map.of_pairs(rows.map((id, row) => (id, row - top)))
 }
 
 // Each node is half a box to the right of the one before it, or a whole box if they're in one row.
 fn spread(order: [Text], rows: Map<Text, Int>, lives: Lives) -> Cells {
+  top = rows.values().min() else panic("a tree has nodes")
   var cells = Map<Text, Cell>(), overall = Skyline(), by_row = Map<Int, Skyline>()
   for id in order {
     life = lives[id]
@@ -165,7 +177,7 @@ fn spread(order: [Text], rows: Map<Text, Int>, lives: Lives) -> Cells {
     column = max(overall.end(life), row.end(life))
     overall.fill(life, column + 1)
     row.fill(life, column + 2)
-    cells[id] = Cell { row: rows[id], column }
+    cells[id] = Cell { row: rows[id] - top, column }
   }
 
   cells

@@ -1,6 +1,11 @@
 import ./sketches
 
-fn arranged(steps: [Str]) -> List<Text> { sketches.of_steps(steps, tree) }
+fn arranged(steps: [Str]) -> List<Text> {
+  sketches.of_steps(
+    steps,
+    (sightings, story, lives, folded) => tree([sightings], story, lives, folded),
+  )
+}
 
 test "a parent is between its children, and an only child keeps its side" {
   expect arranged(["d.l>b d.r>f b.l>a b.r>c f.l>e f.r>g a.l> c.l> e.l> g.l>"])

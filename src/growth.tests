@@ -1,4 +1,5 @@
 // Stories in which a list or a tree changes, but no two steps disagree about where its nodes go.
+import graph
 import random { Rng }
 import ./snapshots { Story }
 import ./stages { Rect }
@@ -10,7 +11,9 @@ pub type Kind = list | tree
 // Each node has a child for each of its kind's fields, which is empty for null.
 pub data Plant { kind: Kind, root: Text = "", nodes: Map<Text, List<Text>> = Map() }
 
-fn Kind.fields(self) -> List<Text> { if self == :list { ["next"] } else { ["left", "right"] } }
+fn Kind.fields(self) -> List<Text> {
+  if self == :list { ["next"] } else { ["left", "right"] }
+}
 
 // The plant as `stories.written` reads it, with its nodes in any order.
 pub fn Plant.words(self, edit rng: Rng) -> Text {
@@ -80,8 +83,8 @@ pub fn written(steps: [Text]) -> Story { stories.written(steps.map(step => step[
 
 fn middle(rect: Rect) -> Int { rect.x + rect.width / 2 }
 
-// The plants are in the story's first steps. A list reads like text, and a tree's nodes are in order
-// and below their parents. That goes for what has leaked too, and for the folded story.
+// The plants are in the story's first steps. A list reads like text, and a tree's nodes are in
+// order and below their parents. That goes for what has leaked too, and for the folded story.
 pub fn expect_in_order(plants: [Plant], story: Story) {
   for detail in [Detail.whole, :folded([])] {
     board = Storyboard(story, detail)
@@ -89,22 +92,34 @@ pub fn expect_in_order(plants: [Plant], story: Story) {
   }
 }
 
+// The nodes that links in any steps join to a tree. The rest never branch or turn, so they're
+// chains.
+fn ever_in_trees(board: Storyboard) -> Set<Text> {
+  structures = board.structures.flat_map(found => found)
+  starts = structures.filter(found => found.shape == :tree).map(tree => copy tree.first())
+  graph.reachable(starts, id => {
+    structures.flat_map(found => if found.links.has(id) { found.links.keys() } else { [] })
+  })
+}
+
 fn expect_step_in_order(plant: Plant, board: Storyboard, step: Int) {
+  in_trees = ever_in_trees(board)
   folds = board.folding.folds
   rects = Map.of(plant.nodes.keys(), id => {
     (id, board.stage.rect(:object(folds.box_of(id)), board.shown[step]))
   })
 
-  // A node that was skipped still points to its child, which may then be shared.
+  // A node that was skipped still points into the structure, and shares its child once that leaks.
   reached = plant.in_order(plant.root)
   shared = board.structures[step].filter(structure => structure.shape == :graph)
   for id, children in plant.nodes {
+    if not reached.has(id) and shared.any(found => found.links.has(id)) { continue }
+
     own = rects[id]
     for side, child in children {
-      if not reached.has(id) and (reached.has(child) or shared.any(graph => graph.links.has(id))) { continue }
-
-      for rect in plant.in_order(child).map(below => rects[below]).filter(rect => rect != own) {
-        if plant.kind == :list {
+      below = plant.in_order(child).filter(other => reached.has(other) == reached.has(id))
+      for rect in below.map(other => rects[other]).filter(rect => rect != own) {
+        if not in_trees.has(id) {
           expect (own.y, own.x) < (rect.y, rect.x)
         } else {
           expect own.y < rect.y

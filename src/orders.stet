@@ -1,4 +1,5 @@
 // Merges the orders that a structure's members have in different steps.
+import ./ranks
 
 // A doubly linked ring of ids, which starts and ends at `origin`.
 type Merged { next: Map<Text, Text>, previous: Map<Text, Text> }
@@ -26,6 +27,26 @@ pub fn merge(orders: [List<Text>]) -> List<Text> {
   }
 
   ids
+}
+
+// Moves ids in a merged order, so that it keeps each of the orders that no other contradicts.
+pub fn reconcile(merged: [Text], orders: [List<Text>], is_loop: Bool = false) -> List<Text> {
+  if orders.size <= 1 { return merged }
+
+  // The ranks are far apart, so that ids which move together stay together.
+  var rank_of = Map<Text, Int>()
+  for at, id in merged { rank_of[id] = at * merged.size }
+
+  steps = orders.filter(order => order.size > 1).map(order => {
+    lowest = order.find_min_by(id => rank_of[id]) else panic("it isn't empty")
+    read_from = if is_loop { lowest } else { 0 }
+    List.filled_by(order.size - 1, at => {
+      (order[(read_from + at) % order.size], order[(read_from + at + 1) % order.size])
+    })
+  })
+
+  ranks.raise(edit rank_of, steps)
+  merged.sorted_by(id => rank_of[id])
 }
 
 fn Merged.insert_after(edit self, known: Str, id: Str) {
