@@ -68,3 +68,9 @@ test "a ring is in order if it leaks and grows, wherever its variable moves" {
   grown = "p>{start} {ring} d.n>e e.n>f f.n>g g.n>a"
   expect arranged(["p>a {ring}", "{grown} a.n>d {each("", "c.n> q>b")}"]) == arranged([grown])
 }
+
+test "a tree keeps its sides if it later grows and gains a cycle" {
+  tree = "root>c c.left>b c.right>d b.left> d.left>"
+  broken = "{tree} b.left>a a.left> d.right>e e.left>c"
+  expect arranged(["root>c c.left> c.right>d d.left>", tree, broken]) == ["  c", " b d", "a   e"]
+}
