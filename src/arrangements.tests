@@ -74,3 +74,34 @@ test "a tree keeps its sides if it later grows and gains a cycle" {
   broken = "{tree} b.left>a a.left> d.right>e e.left>c"
   expect arranged(["root>c c.left> c.right>d d.left>", tree, broken]) == ["  c", " b d", "a   e"]
 }
+
+test "the sound steps are in order, however much a structure grows when it gains a cycle" (
+  kind: growth.Kind,
+  omits_nulls: Bool,
+  seed: u32,
+) {
+  var rng = random.new(seed)
+  plants = growth.grown(kind, edit rng)
+  fields = kind.fields() + ["other"]
+  field = fields[rng.below(fields.size)]
+  var steps = plants.map(plant => plant.words(edit rng))
+  steps.push(plants[plants.size - 1].with_cycle(field, edit rng))
+  if omits_nulls {
+    steps = steps.map(step => step.words().filter(word => not word.ends_with(">")).join(" "))
+  }
+
+  growth.expect_in_order(plants, growth.written(steps))
+}
+
+test "a list stays in a row if it leaks, grows and then loops into its middle" {
+  list = "head>a a.n>b b.n>c c.n>"
+  expect arranged([list, "f.n>d e.n>f {list} a.n>c c.n>d d.n>e"]) == ["a b c d e f"]
+}
+
+test "a doubly linked list stays in order if it grows and a link goes wrong" {
+  list = "head>a a.next>b a.prev> b.next>c b.prev>a c.next> c.prev>b"
+  grown = "{list} c.next>d d.next> d.prev>c"
+  expect arranged([list, "{grown} {each("d.next>b", "b.prev>d")}"]) == ["a b c d"]
+  expect arranged([list, "{grown} a.prev>d"]) == ["a b", "d c"]
+  expect arranged([grown, "{grown} a.prev>d"]) == ["a b c d"]
+}

@@ -11,7 +11,7 @@ pub type Kind = list | tree
 // Each node has a child for each of its kind's fields, which is empty for null.
 pub data Plant { kind: Kind, root: Text = "", nodes: Map<Text, List<Text>> = Map() }
 
-fn Kind.fields(self) -> List<Text> {
+pub fn Kind.fields(self) -> List<Text> {
   if self == :list { ["next"] } else { ["left", "right"] }
 }
 
@@ -77,6 +77,19 @@ pub fn grown(kind: Kind, edit rng: Rng) -> List<Plant> {
   }
 
   plants
+}
+
+// A later step, in which the plant has grown and a node points back up by that field. It doesn't
+// point to a list's head, since that would make a ring.
+pub fn Plant.with_cycle(self, field: Str, edit rng: Rng) -> Text {
+  var plant = copy self
+  for _ in 0..rng.below(40) { plant.change(edit rng) }
+
+  reached = plant.in_order(plant.root)
+  target = rng.choice(if @kind == :list { reached[1..] } else { reached[..] }) else return plant.words(edit rng)
+  side = @kind.fields().find(field)
+  below = plant.in_order(target).filter(id => side is none or (side is some(at) and plant.nodes[id][at] == ""))
+  "{plant.words(edit rng)} {below[rng.below(below.size)]}.{field}>{target}"
 }
 
 pub fn written(steps: [Text]) -> Story { stories.written(steps.map(step => step[..])) }
