@@ -25,8 +25,8 @@ None.
 13. A type whose links keep to itself is never counted in another type's structure. They keep to itself
     in a step if it points to itself, and no field with the name of one of those links joins it to
     another type there, in either direction. An array's indexes aren't part of a name.
-14. Growing or leaking later never puts a sound tree's child beside its parent or on the wrong side, or
-    a sound list out of order.
+14. Growing, leaking or gaining a cycle later never puts a sound tree's child beside its parent or on
+    the wrong side, or a sound list out of order.
 
 ## Other rules that a user would notice
 - Nothing is highlighted as changed or new in the first step.
@@ -65,6 +65,8 @@ None.
 - A structure that's a tree in some steps has one arrangement, and is called a tree only in those.
 - An arrangement suits all of a structure's sound steps. Where they really disagree, as after a rotation
   or a reversal, the largest recognizable step decides, even if that lays a tree out as a path.
+- A list that grows by more than a third into a graph is put in layers, if it reads in order there. One
+  that just loops into its middle keeps its rows, and one that closes into a ring runs round its loop.
 - Parent pointers, a shared nil node or a shared payload make a graph of a tree. So does a cycle in a
   payload.
 - A path that always follows the same field is a chain, even if its nodes are a tree's. An object

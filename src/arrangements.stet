@@ -11,6 +11,14 @@ import ./shapes { Link, Shape, Sighting, Structure }
 // and `lives` has the boxes to arrange, which leaves out a fold that stands in another structure.
 pub fn arrange(sightings: [Sighting], story: [Frame], lives: Lives, folded: Folds) -> Cells {
   model = choose_model(sightings) else return layers.layered(sightings, lives, folded)
+  is_branch = sightings.any(sighting => is_branch_of(model.structure, sighting.structure))
+  form: Shape = if is_branch { :tree } else { model.structure.form }
+
+  // Any graph may start out as a short list, so it gets its layers if the list can be read in them.
+  if form != :tree and sightings.any(other => outgrows(other.structure, model.structure)) {
+    cells = layers.layered(sightings, lives, folded)
+    if sightings.all(sighting => suits(cells, sighting.structure, folded)) { return cells }
+  }
 
   // The model settles disagreements, and then the steps that are most like it. What has leaked
   // comes after the steps that show where it belongs.
@@ -21,8 +29,6 @@ pub fn arrange(sightings: [Sighting], story: [Frame], lives: Lives, folded: Fold
     (not is_model, sighting.structure.form == :graph, is_lost, (sighting.step - model.step).abs())
   })
 
-  is_branch = sightings.any(sighting => is_branch_of(model.structure, sighting.structure))
-  form: Shape = if is_branch { :tree } else { model.structure.form }
   tiers = in_tiers(ranked, form)
   match form {
     :chain => rows.chain(merged_order(tiers, form, lives, folded), lives)
@@ -64,28 +70,37 @@ fn is_branch_of(list: Structure, tree: Structure) -> Bool {
   })
 }
 
-// The sighting that the arrangement should suit best, which is the largest with a known form. It
-// has to be most of the structure, since any graph may start out as a chain of two.
+// The sighting that the arrangement should suit best, which is the largest with a known form.
 fn choose_model(sightings: [Sighting]) -> Sighting? {
-  model = try sightings
+  sightings
     .filter(sighting => sighting.structure.form != :graph)
     .max_by(sighting => merit(sighting))
-  if sightings.all(other => model.structure.size() * 4 >= other.structure.size() * 3) {
-    model
-  } else {
-    none
+}
+
+// A sound step wins a tie, and then a tree or a ring, since those pass through being a chain. A
+// tree is best as it ends up, after its rotations, and a list as it starts, so that a reversal
+// turns its arrows around.
+fn merit(sighting: Sighting) -> (Int, Bool, Int, Int) {
+  size = sighting.structure.size()
+  is_whole = sighting.structure.shape != :graph
+  match sighting.structure.form {
+    :tree => (size, is_whole, 2, sighting.step)
+    :ring => (size, is_whole, 1, -sighting.step)
+    :chain | :graph => (size, is_whole, 0, -sighting.step)
   }
 }
 
-// A tree or a ring passes through being a chain, so those win a tie. A tree is best as it ends up,
-// after its rotations, and a list as it starts, so that a reversal turns its arrows around.
-fn merit(sighting: Sighting) -> (Int, Int, Int) {
-  size = sighting.structure.size()
-  match sighting.structure.form {
-    :tree => (size, 2, sighting.step)
-    :ring => (size, 1, -sighting.step)
-    :chain | :graph => (size, 0, -sighting.step)
-  }
+// Whether a step is much larger than the list, and no longer like it.
+fn outgrows(structure: Structure, list: Structure) -> Bool {
+  structure.size() * 3 > list.size() * 4 and (list.form != :chain or structure.as_path() is none)
+}
+
+// A chain has to read like text. Other shapes can go anywhere.
+fn suits(cells: Cells, structure: Structure, folded: Folds) -> Bool {
+  structure.shape != :chain
+    or folded.boxes_of(structure.links.keys())
+      .filter_map(box => cells.get(box).map(cell => (cell.row, cell.column)))
+      .is_sorted()
 }
 
 // A fold goes where the first of its objects would.
@@ -94,7 +109,8 @@ fn merged_order(tiers: [List<Sighting>], form: Shape, lives: Lives, folded: Fold
   for tier in tiers {
     if tier.is_empty() { continue }
 
-    listed = tier.map(sighting => sighting.structure.links.keys())
+    settled = Set.of(ids)
+    listed = tier.map(sighting => reading(sighting.structure, settled))
     for at, order in listed {
       if tier[at].structure.form != :graph { lists.push(order) }
     }
@@ -103,4 +119,16 @@ fn merged_order(tiers: [List<Sighting>], form: Shape, lives: Lives, folded: Fold
   }
 
   if folded.is_empty() { ids } else { folded.boxes_of(ids).filter(box => lives.has(box)) }
+}
+
+// A step's members in order. A broken list is read from the end that agrees with the settled order.
+fn reading(structure: Structure, settled: Set<Text>) -> List<Text> {
+  if structure.form == :graph { return structure.as_path() else structure.links.keys() }
+
+  ids = structure.links.keys()
+  var known = ids.filter_map(id => settled.position(id)), drift = 0
+  if structure.form == :ring and known.first() is some(start) { known.push(start) }
+  for at in 1..known.size { drift += (known[at] - known[at - 1]).sign() }
+
+  if structure.shape == :graph and drift < 0 { ids.reversed() } else { ids }
 }

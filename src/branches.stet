@@ -16,11 +16,11 @@ data Walk { visits: Map<Text, Visit>, in_order: List<Text> }
 
 // Where sightings disagree, the earlier wins. A later tier keeps all that the earlier ones settled.
 pub fn tree(tiers: [List<Sighting>], story: [Frame], lives: Lives, folded: Folds) -> Cells {
-  child_fields = find_child_fields(tiers.flat_map(tier => tier), story)
   var walks = List<Walk>(), order = List<Text>(), rows = Map<Text, Int>()
-  for tier in tiers {
+  for index, tier in tiers {
     if tier.is_empty() { continue }
 
+    child_fields = find_child_fields(tiers[..index + 1].flat_map(sightings => sightings), story)
     added = tier.map(sighting => {
       whole = walk(sighting.structure, story[sighting.step], child_fields)
       if folded.is_empty() { whole } else { over_boxes(whole, lives, folded) }

@@ -86,9 +86,11 @@ pub fn Plant.with_cycle(self, field: Str, edit rng: Rng) -> Text {
   for _ in 0..rng.below(40) { plant.change(edit rng) }
 
   reached = plant.in_order(plant.root)
-  target = rng.choice(if @kind == :list { reached[1..] } else { reached[..] }) else return plant.words(edit rng)
+  target = rng.choice(if @kind == :list { reached[1..] } else { reached[..] })
+    else return plant.words(edit rng)
   side = @kind.fields().find(field)
-  below = plant.in_order(target).filter(id => side is none or (side is some(at) and plant.nodes[id][at] == ""))
+  below = plant.in_order(target)
+    .filter(id => side is none or (side is some(at) and plant.nodes[id][at] == ""))
   "{plant.words(edit rng)} {below[rng.below(below.size)]}.{field}>{target}"
 }
 

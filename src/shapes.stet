@@ -1,6 +1,7 @@
 // Recognizes the chains, rings and trees in one frame.
 part proofs/shapes
 
+import graph
 import ./families { Families }
 import ./frames { Frame, Lines }
 import ./partition { Partition }
@@ -21,6 +22,14 @@ pub data Sighting { step: Size, structure: Structure }
 
 pub fn Structure.size(self) -> Int { @links.size }
 pub fn Structure.first(self) -> Str { @links.key_at(0) }
+
+// The members in order, if their links make one path, which may loop back into its middle.
+pub fn Structure.as_path(self) -> List<Text>? {
+  if @links.any((_, outgoing) => outgoing.size > 1) { return none }
+
+  met = graph.reachable([copy @first()], id => @links[id].map(link => link.target))
+  if met.size == @size() { met.keys() } else { none }
+}
 
 // An object that has no links is in no structure.
 pub fn recognize(frame: Frame, families: Families) -> List<Structure> {
