@@ -6,7 +6,7 @@ import ./lives { Skyline }
 import ./orders
 import ./ranks
 import ./rows { Cell, Cells, Lives }
-import ./shapes { Sighting, Structure }
+import ./shapes { Link, Sighting, Structure }
 
 // `is_over_child` says that the node has an odd number of child fields, and so a middle one.
 data Visit { parent: Text?, depth: Int, children: List<Text> = [], is_over_child: Bool = false }
@@ -82,11 +82,16 @@ fn leaning(field: Str) -> Int {
 
 type Task = enter(Text) | list(Text)
 
-// A pointer to a node that's already been met is left out, so a step with sharing can be walked
-// too.
+// A step with sharing or a cycle is walked without the links that make it so.
 fn walk(structure: Structure, frame: Frame, child_fields: ChildFields) -> Walk {
+  if structure.shape == :tree { return walk_down(structure.links, frame, child_fields) }
+
+  walk_down(spanning(structure), frame, child_fields)
+}
+
+fn walk_down(links: Map<Text, List<Link>>, frame: Frame, child_fields: ChildFields) -> Walk {
   var visits = Map<Text, Visit>(), in_order = List<Text>()
-  for root, _ in structure.links {
+  for root, _ in links {
     if visits.has(root) { continue }
 
     visits[root] = Visit { parent: none, depth: 0 }
@@ -96,7 +101,7 @@ fn walk(structure: Structure, frame: Frame, child_fields: ChildFields) -> Walk {
         :list(id) => in_order.push(id)
         :enter(id) => {
           fields = child_fields.of(frame.cards[id])
-          tasks.append(visit(edit visits, id, fields, structure).reversed())
+          tasks.append(visit(edit visits, id, fields, links[id]).reversed())
         }
       }
     }
@@ -105,19 +110,36 @@ fn walk(structure: Structure, frame: Frame, child_fields: ChildFields) -> Walk {
   Walk { visits, in_order }
 }
 
+// Keeps each node's link from the parent that's nearest to the root, so that a large graph isn't
+// drawn as one deep path. Parents are listed before their children.
+fn spanning(structure: Structure) -> Map<Text, List<Link>> {
+  var links = Map<Text, List<Link>>(), done = 0
+  for root, _ in structure.links {
+    _ = links.get_or_insert(root, [])
+    while done < links.size {
+      id: Text = links.key_at(done)
+      for link in structure.links[id] {
+        if links.has(link.target) { continue }
+
+        links[link.target] = []
+        links[id].push(link)
+      }
+
+      done += 1
+    }
+  }
+
+  links
+}
+
 // Adopts the node's children, and returns what's left to do, from left to right. Null fields count,
 // so that an only child is still on its own side.
-fn visit(
-  edit visits: Map<Text, Visit>,
-  id: Str,
-  fields: [Text],
-  structure: Structure,
-) -> List<Task> {
-  targets = Map.of(structure.links[id], link => (link.field, link.target))
+fn visit(edit visits: Map<Text, Visit>, id: Str, fields: [Text], links: [Link]) -> List<Task> {
+  targets = Map.of(links, link => (link.field, link.target))
   var tasks = List<Task>()
   for index, field in fields {
     if index == fields.size / 2 { tasks.push(:list(id)) }
-    if targets.get(field) is some(child) and not visits.has(child) {
+    if targets.get(field) is some(child) {
       visits[child] = Visit { parent: id, depth: visits[id].depth + 1 }
       visits[id].children.push(child)
       tasks.push(:enter(child))

@@ -35,3 +35,8 @@ test "children keep their sides if `right` is listed first, or null fields are l
 test "an array's only item is straight below its owner" {
   expect arranged(["b.kids[0]>a b.kids[1]>c c.kids[0]>d a:Node d:Node"]) == [" b", "a  c", "   d"]
 }
+
+test "a step that's full of wrong pointers adds as few rows as it can" {
+  dense = List.filled_by(200, n => "{n}.l>{n + 1} {n}.r>{(2 * n + 2) % 200}").join(" ")
+  expect arranged(["p>0 0.l>1 0.r>2 1.l> 2.l>", "p>0 {dense}"]).size <= 14
+}
