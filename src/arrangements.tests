@@ -105,3 +105,24 @@ test "a doubly linked list stays in order if it grows and a link goes wrong" {
   expect arranged([list, "{grown} a.prev>d"]) == ["a b", "d c"]
   expect arranged([grown, "{grown} a.prev>d"]) == ["a b c d"]
 }
+
+test "an array's children stay in order, however many leak or are added" (seed: u32) {
+  var rng = random.new(seed), words: List<Text> = ["root>R"], steps = List<Text>(), count = 0
+  for _ in 0..4 {
+    for _ in 0..rng.between(2, 6) {
+      id = Char(u8(97 + count))
+      words.push("R.kids[{count}]>{id} {id}:Node")
+      count += 1
+    }
+
+    steps.push(words.join(" "))
+    for _ in 0..rng.below(4) { words.push("R.kids[{rng.below(count)}]>") }
+  }
+
+  row = arranged(steps.map(step => step[..]))[1]
+  for snapshot in growth.written(steps).snapshots {
+    expect snapshot.objects["R"].fields
+      .filter_map((_, value) => if value is :pointer(id) { row.find(id[0]) } else { none })
+      .is_sorted()
+  }
+}

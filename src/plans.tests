@@ -91,3 +91,12 @@ test "a fold is on its own side in a tree, above the children that it has adopte
   spots = planned(steps.map(step => step[..]), is_folded: true)
   expect ["c", "m", "p", "s", "u"].map(name => center(spots[name])).is_sorted()
 }
+
+test "a tree's children keep their sides, whichever node's payload grows into a long list" {
+  tree = "P>m m.l>k m.r>o k.l>j k.r>l o.l>n o.r>p j.l> l.l> n.l> p.l>"
+  ids = "abcdef"[..each(2..=6)]
+  list = "{linked(ids, "more")} {ids.char_list().map(id => "{id}:Item").join(" ")}"
+  pointer = "{each("j", "k", "l", "m", "n", "o", "p")}.data>{each("a", ids.last_bytes(1))}"
+  spots = planned([tree, "{tree} {pointer} Q>a {list}"])
+  expect ["j", "k", "l", "m", "n", "o", "p"].map(name => center(spots[name])).is_sorted()
+}
