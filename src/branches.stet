@@ -17,12 +17,13 @@ data Walk { visits: Map<Text, Visit>, in_order: List<Text> }
 // Where sightings disagree, the earlier wins. A later tier keeps all that the earlier ones settled.
 pub fn tree(tiers: [List<Sighting>], story: [Frame], lives: Lives, folded: Folds) -> Cells {
   var walks = List<Walk>(), order = List<Text>(), rows = Map<Text, Int>()
+  var on_left: OnLeft = Map()
   for index, tier in tiers {
     if tier.is_empty() { continue }
 
     child_fields = find_child_fields(tiers[..index + 1].flat_map(sightings => sightings), story)
     added = tier.map(sighting => {
-      whole = walk(sighting.structure, story[sighting.step], child_fields)
+      whole = walk(sighting.structure, story[sighting.step], child_fields, edit on_left)
       if folded.is_empty() { whole } else { over_boxes(whole, lives, folded) }
     })
 
@@ -80,16 +81,31 @@ fn leaning(field: Str) -> Int {
   if name.contains("left") { -1 } else if name.contains("right") { 1 } else { 0 }
 }
 
+// For a parent and its child, whether the first walk to have them both put the child on the left.
+type OnLeft = Map<(Text, Text), Bool>
+
 type Task = enter(Text) | list(Text)
 
 // A step with sharing or a cycle is walked without the links that make it so.
-fn walk(structure: Structure, frame: Frame, child_fields: ChildFields) -> Walk {
-  if structure.shape == :tree { return walk_down(structure.links, frame, child_fields) }
+fn walk(
+  structure: Structure,
+  frame: Frame,
+  child_fields: ChildFields,
+  edit on_left: OnLeft,
+) -> Walk {
+  if structure.shape == :tree {
+    return walk_down(structure.links, frame, child_fields, edit on_left)
+  }
 
-  walk_down(spanning(structure), frame, child_fields)
+  walk_down(spanning(structure), frame, child_fields, edit on_left)
 }
 
-fn walk_down(links: Map<Text, List<Link>>, frame: Frame, child_fields: ChildFields) -> Walk {
+fn walk_down(
+  links: Map<Text, List<Link>>,
+  frame: Frame,
+  child_fields: ChildFields,
+  edit on_left: OnLeft,
+) -> Walk {
   var visits = Map<Text, Visit>(), in_order = List<Text>()
   for root, _ in links {
     if visits.has(root) { continue }
@@ -100,8 +116,16 @@ fn walk_down(links: Map<Text, List<Link>>, frame: Frame, child_fields: ChildFiel
       match task {
         :list(id) => in_order.push(id)
         :enter(id) => {
-          fields = child_fields.of(frame.cards[id])
-          tasks.append(visit(edit visits, id, fields, links[id]).reversed())
+          targets = Map.of(links[id], link => (link.field, link.target))
+          children: List<Text?> =
+            child_fields.of(frame.cards[id]).map(field => copy try targets.get(field))
+          middle = if child_fields is :sides(_) {
+            1
+          } else {
+            find_middle(id, children, edit on_left)
+          }
+
+          tasks.append(visit(edit visits, id, children, middle).reversed())
         }
       }
     }
@@ -132,22 +156,40 @@ fn spanning(structure: Structure) -> Map<Text, List<Link>> {
   links
 }
 
+// How many of a node's child fields go on its left. That's half, unless it would move a child to
+// the other side, as it might if their array has grown.
+fn find_middle(id: Str, children: [Text?], edit on_left: OnLeft) -> Int {
+  var middle = children.size / 2
+  for index, field in children {
+    child = field else continue
+    was_left = on_left.get((id, child)) else continue
+    middle = if was_left { max(middle, index + 1) } else { min(middle, index) }
+  }
+
+  for index, field in children {
+    if field is some(child) { _ = on_left.get_or_insert((id, child), index < middle) }
+  }
+
+  middle
+}
+
 // Adopts the node's children, and returns what's left to do, from left to right. Null fields count,
 // so that an only child is still on its own side.
-fn visit(edit visits: Map<Text, Visit>, id: Str, fields: [Text], links: [Link]) -> List<Task> {
-  targets = Map.of(links, link => (link.field, link.target))
+fn visit(edit visits: Map<Text, Visit>, id: Str, children: [Text?], middle: Int) -> List<Task> {
   var tasks = List<Task>()
-  for index, field in fields {
-    if index == fields.size / 2 { tasks.push(:list(id)) }
-    if targets.get(field) is some(child) {
+  for index, field in children {
+    if index == middle { tasks.push(:list(id)) }
+    if field is some(child) {
       visits[child] = Visit { parent: id, depth: visits[id].depth + 1 }
       visits[id].children.push(child)
       tasks.push(:enter(child))
     }
   }
 
-  visits[id].is_over_child = fields.size % 2 == 1
-  if fields.is_empty() { [:list(id)] } else { tasks }
+  if middle == children.size { tasks.push(:list(id)) }
+
+  visits[id].is_over_child = children.size % 2 == 1
+  tasks
 }
 
 // A fold takes the place of the first of its nodes to be met, and adopts the children of the rest.

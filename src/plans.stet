@@ -134,7 +134,14 @@ fn lay_out_groups(
       bundles[group.members[0]]
     } else {
       lives = Map.of(group.members, id => (id, bundles[id].block.life))
-      on_grid(bundles, arrangements.arrange(group.sightings, story, lives, folded))
+      cells = arrangements.arrange(group.sightings, story, lives, folded)
+      grid = on_grid(bundles, cells)
+      has_sides = group.sightings.any(sighting => sighting.structure.shape == :tree)
+      if has_sides and not grid.groups.is_empty() and not keeps_columns(grid, cells, sizes) {
+        on_grid(Map.of(group.members, id => (id, centered(bundles[id], id, sizes))), cells)
+      } else {
+        grid
+      }
     }
 
     layouts[index] = add_variables(members, group.variables, sizes)
@@ -162,7 +169,26 @@ fn bundle(
 
 // The middle of the boxes that the holder points to.
 fn middle(holder: Holder, layout: Layout, sizes: Footprints) -> Int {
-  mean(holder.targets.map(id => layout.boxes[:object(id)].left + sizes[:object(id)].span() / 2))
+  mean(holder.targets.map(id => layout.middle_of(id, sizes)))
+}
+
+fn Layout.middle_of(self, id: Str, sizes: Footprints) -> Int {
+  @boxes[:object(id)].left + sizes[:object(id)].span() / 2
+}
+
+// A member that's at one end of a wide bundle may be past those in the next column.
+fn keeps_columns(grid: Layout, cells: Cells, sizes: Footprints) -> Bool {
+  from_left = cells.map((id, cell) => (grid.middle_of(id, sizes), -cell.column)).sorted()
+  from_left.map(((_, negated)) => -negated).is_sorted()
+}
+
+// Widens a bundle until its member is in the middle.
+fn centered(bundle: Layout, id: Str, sizes: Footprints) -> Layout {
+  at = bundle.middle_of(id, sizes)
+  half = max(at, bundle.block.width - at)
+  var widened = combine([(bundle, Offset { left: half - at })])
+  widened.block.width = 2 * half
+  widened
 }
 
 fn mean(numbers: [Int]) -> Int { numbers.sum() / numbers.size }
