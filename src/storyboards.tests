@@ -284,3 +284,15 @@ test "it keeps its order if a link points to a node that's not in it" {
   expect rows(["{owned_list(8)} {fault}y m>x x.next>y y.next>z y.prev>x z.prev>y"])
     == ["L", "012345", "67xyz"]
 }
+
+test "a list and a tree keep their arrangements if an address passes from one to the other" {
+  both = "q>b b.next>c c.next>d d.next>e e.next> root>y y.left>x y.right>z x:Tree y:Tree z:Tree"
+  (first, last) = ("a.next>b {both} q>a", "{both} z.right>a a:Tree")
+  expect rows([first, both, last]) == ["abcde", "y", "xz"]
+  expect rows([first, last]) == ["abcde", "y", "xz"]
+  expect described([first, both, last]) == [
+    "chain of 5, tree of 3; 0 changes",
+    "chain of 4, tree of 3; 1 change, 1 freed",
+    "chain of 4, tree of 4; 1 change, 1 new",
+  ]
+}
