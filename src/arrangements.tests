@@ -126,3 +126,31 @@ test "an array's children stay in order, however many leak or are added" (seed: 
       .is_sorted()
   }
 }
+
+test "only the object at a reused address is out of place" (
+  from: growth.Kind,
+  to: growth.Kind,
+  is_freed: Bool,
+  seed: u32,
+) {
+  var rng = random.new(seed)
+  first = growth.Kind.all.map(kind => growth.sprouted(kind, edit rng))
+  var cut = copy first
+  id = cut[Int(from)].free_leaf(edit rng)
+  var last = copy cut
+  last[Int(to)].insert(id, edit rng)
+  for at in 0..rng.below(8) { last[Int(to)].insert("new{at}", edit rng) }
+
+  // Without a step between, only another type shows that it's another object.
+  heaps: List<List<growth.Plant>> = if is_freed or from == to {
+    [first, cut, last]
+  } else {
+    [first, last]
+  }
+
+  story = growth.written(heaps.map(heap => heap.map(plant => plant.words(edit rng)).join(" ")))
+  for kind in growth.Kind.all {
+    growth.expect_in_order([first[Int(kind)]], story)
+    growth.expect_in_order(heaps.map(heap => heap[Int(kind)]), story, except: id)
+  }
+}

@@ -67,6 +67,36 @@ pub fn Plant.change(edit self, edit rng: Rng) {
   @nodes[id][side] = replacement
 }
 
+// Puts a node with that id between any node and its child.
+pub fn Plant.insert(edit self, id: Str, edit rng: Rng) {
+  parent: Text = @nodes.key_at(rng.below(@nodes.size))
+  side = rng.below(@kind.fields().size)
+  var children: List<Text> = @kind.fields().map(_ => "")
+  children[side] = replace(edit @nodes[parent][side], id)
+  @nodes[id] = children
+}
+
+// Returns the id of the leaf.
+pub fn Plant.free_leaf(edit self, edit rng: Rng) -> Text {
+  leaves = @nodes.filter((_, children) => children.all(child => child == "")).keys()
+  leaf = leaves[rng.below(leaves.size)]
+  @nodes.swap_remove(leaf)
+  for _, edit children in @nodes {
+    if children.find(leaf) is some(side) { children[side] = "" }
+  }
+
+  leaf
+}
+
+// A few nodes, of which none has leaked.
+pub fn sprouted(kind: Kind, edit rng: Rng) -> Plant {
+  var plant = Plant { kind }
+  plant.root = plant.add("", edit rng)
+  for at in 1..rng.between(3, 10) { plant.insert("{kind}{at}", edit rng) }
+
+  plant
+}
+
 // The plant in each of a few steps.
 pub fn grown(kind: Kind, edit rng: Rng) -> List<Plant> {
   var plant = Plant { kind }, plants = List<Plant>()
@@ -100,10 +130,10 @@ fn middle(rect: Rect) -> Int { rect.x + rect.width / 2 }
 
 // The plants are in the story's first steps. A list reads like text, and a tree's nodes are in
 // order and below their parents. That goes for what has leaked too, and for the folded story.
-pub fn expect_in_order(plants: [Plant], story: Story) {
+pub fn expect_in_order(plants: [Plant], story: Story, except: Str = "") {
   for detail in [Detail.whole, :folded([])] {
     board = Storyboard(story, detail)
-    for step, plant in plants { expect_step_in_order(plant, board, step) }
+    for step, plant in plants { expect_step_in_order(plant, board, step, except) }
   }
 }
 
@@ -117,7 +147,7 @@ fn ever_in_trees(board: Storyboard) -> Set<Text> {
   })
 }
 
-fn expect_step_in_order(plant: Plant, board: Storyboard, step: Int) {
+fn expect_step_in_order(plant: Plant, board: Storyboard, step: Int, except: Str) {
   in_trees = ever_in_trees(board)
   folds = board.folding.folds
   rects = Map.of(plant.nodes.keys(), id => {
@@ -128,13 +158,15 @@ fn expect_step_in_order(plant: Plant, board: Storyboard, step: Int) {
   reached = plant.in_order(plant.root)
   shared = board.structures[step].filter(structure => structure.shape == :graph)
   for id, children in plant.nodes {
+    if id == except { continue }
     if not reached.has(id) and shared.any(found => found.links.has(id)) { continue }
 
     own = rects[id]
     for side, child in children {
-      below = plant.in_order(child).filter(other => reached.has(other) == reached.has(id))
+      below = plant.in_order(child)
+        .filter(other => other != except and reached.has(other) == reached.has(id))
       for rect in below.map(other => rects[other]).filter(rect => rect != own) {
-        if not in_trees.has(id) {
+        if plant.kind == :list or not in_trees.has(id) {
           expect (own.y, own.x) < (rect.y, rect.x)
         } else {
           expect own.y < rect.y

@@ -296,3 +296,13 @@ test "a list and a tree keep their arrangements if an address passes from one to
     "chain of 4, tree of 4; 1 change, 1 new",
   ]
 }
+
+test "an id that comes back where it fits is in order with the nodes that are new" {
+  grown = "p>a a.n>b b.n>c c.n>d d.n>e e.n>"
+  expect rows(["p>b b.n>d d.n>e e.n>", each("p>d d.n>e e.n>", ""), grown]) == ["abcde"]
+}
+
+test "a tree doesn't hang in a list's row because its header has a payload's address" {
+  both = "head>a a.n>b b.n>c c.n> root>y y.left>x y.right>z x:Tree y:Tree z:Tree"
+  expect rows(["{both} b.data>p p:Item", "{both} set>p p:Set p.top>y"]) == ["abcy", "pxz"]
+}
