@@ -31,6 +31,9 @@ None.
 ## Other rules that a user would notice
 - Nothing is highlighted as changed or new in the first step.
 - An id that comes back gets its old place and is new. A new object's fields aren't changed.
+- A reused address, whether it was freed or retyped, has its box in the first structure that it's in.
+  Any later structure is arranged without it, and so is the same one if it's out of order there. A
+  structure that comes back after it has all gone, with a link that it had, counts as the same.
 - A field or a variable that disappears is shown once more, struck out and highlighted.
 - A freed object is shown once more, as a gray box marked `freed`, with the type, id, fields and values
   that it had in the step before. It has none of that step's marks, and no line for a removed field.

@@ -11,7 +11,7 @@ import ./shapes { Link, Shape, Sighting, Structure }
 // and `lives` has the boxes to arrange, which leaves out a fold that stands in another structure.
 pub fn arrange(sightings: [Sighting], story: [Frame], lives: Lives, folded: Folds) -> Cells {
   model = choose_model(sightings) else return layers.layered(sightings, lives, folded)
-  is_branch = sightings.any(sighting => is_branch_of(model.structure, sighting.structure))
+  is_branch = sightings.any(sighting => is_branch_of(model, sighting))
   form: Shape = if is_branch { :tree } else { model.structure.form }
 
   // Any graph may start out as a short list, so it gets its layers if the list can be read in them.
@@ -45,7 +45,16 @@ fn in_tiers(take ranked: List<Sighting>, form: Shape) -> List<List<Sighting>> {
     if is_sound(sighting.structure, form) { sound.push(sighting) } else { broken.push(sighting) }
   }
 
-  [sound, broken]
+  split_returned(sound) + split_returned(broken)
+}
+
+// An id that has returned may be another object, which mustn't drag its neighbors to its old place.
+// So they're arranged without it, and it's then put in order too if it can be.
+fn split_returned(take tier: List<Sighting>) -> List<List<Sighting>> {
+  again = tier.filter(sighting => not sighting.returned.is_empty())
+  for edit sighting in tier { sighting.absent.add_all(sighting.returned) }
+
+  [tier, again]
 }
 
 // Whether nothing is wrong with one step of a structure that has this form.
@@ -58,12 +67,17 @@ fn is_sound(structure: Structure, form: Shape) -> Bool {
 
 // Whether a list could be what a tree has become just by growing and leaking. The tree's links
 // between its members have to run along it, by the field that it uses.
-fn is_branch_of(list: Structure, tree: Structure) -> Bool {
-  list.form != :tree and tree.shape == :tree and tree.links.all((id, links) => {
+fn is_branch_of(path: Sighting, tree: Sighting) -> Bool {
+  list = path.structure
+  if list.form == :tree or tree.structure.shape != :tree { return false }
+
+  tree.structure.links.all((id, links) => {
     at = list.links.position(id) else return true
     next = list.links.key_at((at + 1) % list.size())
     links.all(link => {
       end = list.links.position(link.target) else return true
+      if [id, link.target].any(node => path.is_reused(node) or tree.is_reused(node)) { return true }
+
       (at < end or list.form == :ring)
         and list.links[id].has(Link { field: link.field, target: next })
     })
@@ -110,7 +124,9 @@ fn merged_order(tiers: [List<Sighting>], form: Shape, lives: Lives, folded: Fold
     if tier.is_empty() { continue }
 
     settled = Set.of(ids)
-    listed = tier.map(sighting => reading(sighting.structure, settled))
+    listed = tier.map(
+      sighting => reading(sighting.structure, settled).filter(id => not sighting.absent.has(id))
+    )
     for at, order in listed {
       if tier[at].structure.form != :graph { lists.push(order) }
     }

@@ -24,7 +24,11 @@ pub fn tree(tiers: [List<Sighting>], story: [Frame], lives: Lives, folded: Folds
     child_fields = find_child_fields(tiers[..index + 1].flat_map(sightings => sightings), story)
     added = tier.map(sighting => {
       whole = walk(sighting.structure, story[sighting.step], child_fields, edit on_left)
-      if folded.is_empty() { whole } else { over_boxes(whole, lives, folded) }
+      if folded.is_empty() and sighting.absent.is_empty() {
+        whole
+      } else {
+        over_boxes(whole, sighting.absent, lives, folded)
+      }
     })
 
     order = orders.merge([order] + added.map(walk => walk.in_order))
@@ -193,13 +197,15 @@ fn visit(edit visits: Map<Text, Visit>, id: Str, children: [Text?], middle: Int)
 }
 
 // A fold takes the place of the first of its nodes to be met, and adopts the children of the rest.
-fn over_boxes(whole: Walk, lives: Lives, folded: Folds) -> Walk {
+// An absent node's children go to its parent.
+fn over_boxes(whole: Walk, absent: Set<Text>, lives: Lives, folded: Folds) -> Walk {
   var visits = Map<Text, Visit>(), places = Set<Text>(), nearest_boxes = Map<Text, Text?>()
   for id, visit in whole.visits {
     parent: Text? = if visit.parent is some(node) { nearest_boxes[node] } else { none }
     box = folded.box_of(id)
-    nearest_boxes[id] = if lives.has(box) { box } else { parent }
-    if not lives.has(box) or visits.has(box) { continue }
+    is_here = lives.has(box) and not absent.has(id)
+    nearest_boxes[id] = if is_here { box } else { parent }
+    if not is_here or visits.has(box) { continue }
 
     depth = if parent is some(above) { visits[above].depth + 1 } else { 0 }
     visits[box] = Visit { parent, depth, is_over_child: visit.is_over_child }

@@ -2,8 +2,8 @@
 import ./families { Families }
 import ./folds { Folds }
 import ./frames { Frame }
-import ./partition { Partition }
 import ./shapes { Sighting, Structure }
+import ./tenancies { Tenancies }
 
 // An object that's never in a structure is a group by itself, with no sightings. The members are
 // boxes, so a fold stands for its objects, though the sightings still have those.
@@ -27,23 +27,20 @@ pub fn gather(
   shown: [Frame],
   folded: Folds,
 ) -> List<Group> {
-  var together = Partition<Text>()
-  for step, frame in story {
-    for id, _ in frame.cards { together.join(id, id) }
-    for structure in structures[step] {
-      for id, _ in structure.links { together.join(id, structure.first()) }
-    }
-  }
-
-  var groups = together.parts().map(members => Group { members })
+  tenants = Tenancies(story, structures)
+  ids = Set.of(story.flat_map(frame => frame.cards.keys())).keys()
+  by_home = ids.group_by(id => tenants.home(id))
+  var groups = by_home.map((_, members) => Group { members })
   var group_of = indexes_of(groups)
   for step, found in structures {
     for structure in found {
-      groups[group_of[structure.first()]].sightings.push(Sighting { step, structure })
+      // All of a structure's boxes may stand elsewhere.
+      index = by_home.position(tenants.group_at(structure.first(), step)) else continue
+      groups[index].sightings.push(tenants.sighting(structure, story, step))
     }
   }
 
-  var targets = object_targets(story, related, group_of)
+  var targets = object_targets(story, related, tenants, group_of)
   if not folded.is_empty() {
     add_variables(edit groups, group_of, story)
     groups = with_folds(hang(groups, group_of, targets), folded)
@@ -118,18 +115,22 @@ fn variable_targets(story: [Frame]) -> Map<Text, List<Text>> {
   targets
 }
 
-// A stray pointer is left out if it would take a payload from its owner, or pull a header down.
+// A stray pointer is left out if it would take a payload from its owner, or pull a header down. So
+// is one from or to an object whose box stands elsewhere.
 fn object_targets(
   story: [Frame],
   related: Families,
+  tenants: Tenancies,
   group_of: Map<Text, Int>,
 ) -> Map<Text, List<Text>> {
   var targets = Map<Text, List<Text>>(), stray_owners = Map<Text, Text>()
-  for frame in story {
+  for step, frame in story {
     for id, card in frame.cards {
       edit ids = targets.get_or_insert(id, [])
       for field, line in card.lines {
         target = frame.target(line) else continue
+        if tenants.is_away(id, step) or tenants.is_away(target, step) { continue }
+
         if related.is_stray(card, field, frame.cards[target]) {
           stray_owners[target] = id
         } else {

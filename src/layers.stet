@@ -11,7 +11,10 @@ pub fn layered(sightings: [Sighting], lives: Lives, folded: Folds) -> Cells {
   var links = Map<Text, Set<Text>>()
   for sighting in sightings {
     for id, outgoing in sighting.structure.links {
-      links.get_or_insert(id, Set()).extend(outgoing.map(link => link.target))
+      if sighting.absent.has(id) { continue }
+
+      targets = outgoing.map(link => link.target).filter(target => not sighting.absent.has(target))
+      links.get_or_insert(id, Set()).extend(targets)
     }
   }
 

@@ -23,3 +23,14 @@ pub fn Partition.parts<K: Key + Copy + Owned>(edit self) -> List<List<K>> {
 
   parts.values()
 }
+
+// Each key's `part_of`.
+pub fn Partition.numbered<K: Key + Copy + Owned>(edit self) -> Map<K, Int> {
+  var numbers = copy @numbers, at = 0
+  for _, edit number in numbers {
+    number = @sets.find(at)
+    at += 1
+  }
+
+  numbers
+}

@@ -304,5 +304,5 @@ test "an id that comes back where it fits is in order with the nodes that are ne
 
 test "a tree doesn't hang in a list's row because its header has a payload's address" {
   both = "head>a a.n>b b.n>c c.n> root>y y.left>x y.right>z x:Tree y:Tree z:Tree"
-  expect rows(["{both} b.data>p p:Item", "{both} set>p p:Set p.top>y"]) == ["abcy", "pxz"]
+  expect rows(["{both} b.data>p p:Item", "{both} set>p p:Set p.top>y"]) == ["abcy", "xz", "p"]
 }

@@ -1,0 +1,147 @@
+// Decides which objects are arranged together. An id that's freed or retyped may have several
+// objects in turn, its tenants, and each goes with the structures that it's in itself. The id's one
+// box stands with one of them, its resident.
+import ./frames { Frame }
+import ./lives { Life }
+import ./partition { Partition }
+import ./shapes { Sighting, Structure }
+
+// `turn` counts the id's earlier tenants.
+data Tenant { id: Text, turn: Int }
+
+// Tenants that are ever in a structure together are in one group, and the groups are numbered.
+pub type Tenancies {
+  reuses: Map<Text, List<Int>>,       // The steps in which an id gets another tenant.
+  residents: Map<Text, Int> = Map(),  // The resident's turn, for those ids.
+  groups: Map<Tenant, Int> = Map(),
+}
+
+// `structures` has each step's.
+pub fn Tenancies.new(story: [Frame], structures: [List<Structure>]) -> Tenancies {
+  var found = Tenancies { reuses: find_reuses(story) }, together = Partition<Tenant>()
+  for step, frame in story {
+    for id, _ in frame.cards { _ = together.part_of(found.tenant(id, step)) }
+    for structure in structures[step] {
+      first = found.tenant(structure.first(), step)
+      for id, _ in structure.links { together.join(found.tenant(id, step), first) }
+    }
+  }
+
+  found.groups = together.numbered()
+  if found.reuses.is_empty() { return found }
+
+  for (earlier, later) in found.comebacks(story, structures) { together.join(earlier, later) }
+
+  found.groups = together.numbered()
+  found.residents = found.choose_residents(story, structures)
+  found
+}
+
+// The group of the object that has the id in that step.
+pub fn Tenancies.group_at(self, id: Str, step: Int) -> Int { @groups[@tenant(id, step)] }
+
+// The group that the id's box stands in.
+pub fn Tenancies.home(self, id: Str) -> Int {
+  @groups[Tenant { id, turn: @residents.get(id) else 0 }]
+}
+
+pub fn Tenancies.is_away(self, id: Str, step: Int) -> Bool {
+  @reuses.has(id) and @group_at(id, step) != @home(id)
+}
+
+pub fn Tenancies.sighting(self, structure: Structure, story: [Frame], step: Size) -> Sighting {
+  reused = structure.links.filter_map((id, _) => if @reuses.has(id) { copy id } else { none })
+  returned = reused.filter(id => {
+    turn = @tenant(id, step).turn
+    not @is_away(id, step)
+      and turn > @residents[id]
+      and story[@reuses[id][turn - 1]].cards[id].is_new
+  })
+
+  absent = reused.filter(id => @is_away(id, step))
+  Sighting { step, structure, absent: Set.of(absent), returned: Set.of(returned) }
+}
+
+// The steps in which each group has a live object.
+pub fn Tenancies.lives(self, story: [Frame]) -> Map<Int, Life> {
+  var spans = Map<Int, Life>()
+  for step, frame in story {
+    for id, _ in frame.cards {
+      edit span = spans.get_or_insert(@group_at(id, step), Life.at(step))
+      span = span.union(Life.at(step))
+    }
+  }
+
+  spans
+}
+
+fn Tenancies.tenant(self, id: Str, step: Int) -> Tenant {
+  Tenant { id, turn: @reuses.get(id)?.partition_point(since => since <= step) else 0 }
+}
+
+fn find_reuses(story: [Frame]) -> Map<Text, List<Int>> {
+  var reuses = Map<Text, List<Int>>(), freed = Set<Text>()
+  for step, frame in story {
+    for id, _ in frame.freed { freed.add(id) }
+    for id, card in frame.cards {
+      if card.former_type is not none or (card.is_new and freed.has(id)) {
+        reuses.get_or_insert(id, []).push(step)
+      }
+    }
+  }
+
+  reuses
+}
+
+// A structure that's gone has come back if a later one has one of its very links. Returns a tenant
+// from each of the two.
+fn Tenancies.comebacks(
+  self,
+  story: [Frame],
+  structures: [List<Structure>],
+) -> List<(Tenant, Tenant)> {
+  spans = @lives(story)
+  var firsts = Map<(Text, Text, Text), Tenant>(), pairs = List<(Tenant, Tenant)>()
+  for step, found in structures {
+    for structure in found {
+      for id, links in structure.links {
+        if not @reuses.has(id) { continue }
+
+        later = @tenant(id, step)
+        for link in links {
+          earlier = firsts.get_or_insert((id, link.field, link.target), later)
+          if spans[@groups[earlier]].last < spans[@groups[later]].first {
+            pairs.push((earlier, later))
+          }
+        }
+      }
+    }
+  }
+
+  pairs
+}
+
+// An id's resident is its first tenant that's in a structure, or else the first that a pointer
+// joins to any object. If there's none, it's just the first.
+fn Tenancies.choose_residents(
+  self,
+  story: [Frame],
+  structures: [List<Structure>],
+) -> Map<Text, Int> {
+  var linked = List<Tenant>(), joined = List<Tenant>()
+  for step, frame in story {
+    members = structures[step].flat_map(structure => structure.links.keys())
+    linked += members.filter(id => @reuses.has(id)).map(id => @tenant(id, step))
+    for id, card in frame.cards {
+      for _, line in card.lines {
+        target = frame.target(line) else continue
+        joined += [id[..], target].filter(end => @reuses.has(end)).map(end => @tenant(end, step))
+      }
+    }
+  }
+
+  var turns = Map<Text, Int>()
+  for tenant in linked + joined { _ = turns.get_or_insert(tenant.id, tenant.turn) }
+
+  turns
+}
