@@ -306,3 +306,28 @@ test "a tree doesn't hang in a list's row because its header has a payload's add
   both = "head>a a.n>b b.n>c c.n> root>y y.left>x y.right>z x:Tree y:Tree z:Tree"
   expect rows(["{both} b.data>p p:Item", "{both} set>p p:Set p.top>y"]) == ["abcy", "xz", "p"]
 }
+
+const tree_of_3 = "root>b b.left>a b.right>c a.left> a.right> c.left> c.right>"
+
+// Each `#` becomes a number that's new in every step.
+fn replacing(step: Str, count: Int) -> Story {
+  steps = List.filled_by(count, at => step.replace("#", "{100 + at}"))
+  stories.written(steps.map(words => words[..]))
+}
+
+// The corners of the boxes whose ids start with the prefix.
+fn corners(board: Storyboard, prefix: Str) -> Set<(Int, Int)> {
+  Set.of(board.shown.flat_map(frame => {
+    frame.cards.keys().filter(id => id.starts_with(prefix)).map(id => {
+      rect = board.stage.rect(:object(id), frame)
+      (rect.x, rect.y)
+    })
+  }))
+}
+
+test "a leaf that's replaced in each of 40 steps takes turns in two places" {
+  board = Storyboard(replacing("{tree_of_3} c.right>x# x#.left> x#.right>", 40))
+  expect corners(board, "x").size == 2 and board.stage.width < 800
+  expect summary.describe(board.frames[39], board.structures[39])
+    == "tree of 4; 1 change, 1 new, 1 freed"
+}
