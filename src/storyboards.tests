@@ -331,3 +331,52 @@ test "a leaf that's replaced in each of 40 steps takes turns in two places" {
   expect summary.describe(board.frames[39], board.structures[39])
     == "tree of 4; 1 change, 1 new, 1 freed"
 }
+
+// Each step replaces x, and y if there is one.
+const replacements: List<Text> = [
+  "x#.value=1",
+  "p>x# x#.value=1 q>y# y#:Item",
+  "p>x# x#.data>y# y#:Item",
+  "head>x# x#.next>a a.next>b b.next>c c.next>",
+  "head>x# x#.next>y# y#.next>a a.next>",
+  "head>x# x#.next>y# y#.next>",
+  "head>a a.next>x# x#.next>y# y#.next>b b.next>",
+  "head>a tail>x# a.next>b b.next>x# x#.next>",
+  "head>a a.next>x# x#.next>b x#.data>y# y#:Item b.next>a",
+  "head>a a.next>x# x#.prev>a x#.next>b b.prev>x#",
+  "head>a a.next>b b.next>c c.next> b.data>x# x#:Item",
+  "it>x# x#:Iter x#.cur>b head>a a.next>b b.next>",
+  "{tree_of_3} root>x# x#.left>b x#.right>y# y#.left>",
+  "{tree_of_3} b.left>x# x#.left> x#.right>a",
+  "{tree_of_3} c.left>x# c.right>y# x#.left> y#.left>",
+  "{tree_of_3} a.right>x# c.left>x# x#.left>",
+  "root>b b.kids[0]>a b.kids[1]>x# b.kids[2]>c a:Node c:Node x#:Node",
+]
+
+test "whatever is replaced in every step takes two places, however wide each one is" {
+  template = each(replacements)
+  detail = each(Detail.whole, :folded([]))
+  sizes = [6, 30].map(count => {
+    var story = replacing(template, count)
+    for at, edit snapshot in story.snapshots {
+      snapshot.objects["x{100 + at}"].fields["text"] = :literal("w".repeat(at % 3 * 15))
+    }
+
+    board = Storyboard(story, detail)
+    expect corners(board, "x").size == 2
+    expect corners(board, "y").size == if template.contains("y#") { 2 } else { 0 }
+    (board.stage.width, board.stage.height)
+  })
+
+  expect sizes[0] == sizes[1]
+}
+
+test "an object doesn't take the place of one that was freed somewhere else" {
+  leaves = ["a.left", "a.right", "c.left", "c.right"]
+  steps = List.filled_by(4, at => "{tree_of_3} newest>{at} {leaves[at]}>{at} {at}.left>")
+  board = Storyboard(stories.written(steps.map(step => step[..])))
+  for at, frame in board.frames {
+    order = frame.cards.keys().sorted_by(id => board.stage.rect(:object(id), frame).x)
+    expect order.find("{at}") == at
+  }
+}
