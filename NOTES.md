@@ -27,6 +27,7 @@ None.
     another type there, in either direction. An array's indexes aren't part of a name.
 14. Growing, leaking or gaining a cycle later never puts a sound tree's child beside its parent or on
     the wrong side, or a sound list out of order.
+15. An object that's replaced in every step takes two places, however many steps there are.
 
 ## Other rules that a user would notice
 - Nothing is highlighted as changed or new in the first step.
@@ -88,6 +89,10 @@ None.
   keeps to one of the two fields and no object has both.
 - All the pictures have the same size. Objects that are never shown together may share a place, so a
   new object doesn't take the place of one that's freed in the same step.
+- A new object replaces one that's freed in the same step if it stands just where that one did: in the
+  same link, at the head of the same structure, as the same payload, or by itself. It gets the place of
+  the one before, and all the boxes in that place are as wide as the widest. An id that's reused has a
+  place to itself.
 - Text of more than 40 columns in a box, or 100 in the heading, loses its middle. A tooltip has it all.
 - A character that can't be printed, such as a line break in an id, is shown as U+FFFD.
 - Pictures of the same name are replaced. Others from an earlier run are kept, with a warning.

@@ -1,23 +1,23 @@
 // Chooses one arrangement for a structure, from all the steps that it's in.
 import ./branches
-import ./folds { Folds }
 import ./frames { Frame }
 import ./layers
 import ./orders
 import ./rows { Cells, Lives }
+import ./seats { Seats }
 import ./shapes { Link, Shape, Sighting, Structure }
 
 // The sightings are in order of their steps, and there's at least one. They're of the whole heap,
 // and `lives` has the boxes to arrange, which leaves out a fold that stands in another structure.
-pub fn arrange(sightings: [Sighting], story: [Frame], lives: Lives, folded: Folds) -> Cells {
-  model = choose_model(sightings) else return layers.layered(sightings, lives, folded)
+pub fn arrange(sightings: [Sighting], story: [Frame], lives: Lives, seats: Seats) -> Cells {
+  model = choose_model(sightings) else return layers.layered(sightings, lives, seats)
   is_branch = sightings.any(sighting => is_branch_of(model, sighting))
   form: Shape = if is_branch { :tree } else { model.structure.form }
 
   // Any graph may start out as a short list, so it gets its layers if the list can be read in them.
   if form != :tree and sightings.any(other => outgrows(other.structure, model.structure)) {
-    cells = layers.layered(sightings, lives, folded)
-    if sightings.all(sighting => suits(cells, sighting.structure, folded)) { return cells }
+    cells = layers.layered(sightings, lives, seats)
+    if sightings.all(sighting => suits(cells, sighting.structure, seats)) { return cells }
   }
 
   // The model settles disagreements, and then the steps that are most like it. What has leaked
@@ -31,9 +31,9 @@ pub fn arrange(sightings: [Sighting], story: [Frame], lives: Lives, folded: Fold
 
   tiers = in_tiers(ranked, form)
   match form {
-    :chain => rows.chain(merged_order(tiers, form, lives, folded), lives)
-    :ring => rows.ring(merged_order(tiers, form, lives, folded), lives)
-    :tree => branches.tree(tiers, story, lives, folded)
+    :chain => rows.chain(merged_order(tiers, form, lives, seats), lives)
+    :ring => rows.ring(merged_order(tiers, form, lives, seats), lives)
+    :tree => branches.tree(tiers, story, lives, seats)
     :graph => panic("a graph isn't chosen as a model")
   }
 }
@@ -110,23 +110,21 @@ fn outgrows(structure: Structure, list: Structure) -> Bool {
 }
 
 // A chain has to read like text. Other shapes can go anywhere.
-fn suits(cells: Cells, structure: Structure, folded: Folds) -> Bool {
+fn suits(cells: Cells, structure: Structure, seats: Seats) -> Bool {
   structure.shape != :chain
-    or folded.boxes_of(structure.links.keys())
+    or seats.of_all(structure.links.keys())
       .filter_map(box => cells.get(box).map(cell => (cell.row, cell.column)))
       .is_sorted()
 }
 
 // A fold goes where the first of its objects would.
-fn merged_order(tiers: [List<Sighting>], form: Shape, lives: Lives, folded: Folds) -> List<Text> {
+fn merged_order(tiers: [List<Sighting>], form: Shape, lives: Lives, seats: Seats) -> List<Text> {
   var ids = List<Text>(), lists = List<List<Text>>()
   for tier in tiers {
     if tier.is_empty() { continue }
 
     settled = Set.of(ids)
-    listed = tier.map(
-      sighting => reading(sighting.structure, settled).filter(id => not sighting.absent.has(id))
-    )
+    listed = tier.map(sighting => reading(sighting, settled, seats))
     for at, order in listed {
       if tier[at].structure.form != :graph { lists.push(order) }
     }
@@ -134,17 +132,24 @@ fn merged_order(tiers: [List<Sighting>], form: Shape, lives: Lives, folded: Fold
     ids = orders.reconcile(orders.merge([ids] + listed), lists, is_loop: form == :ring)
   }
 
-  if folded.is_empty() { ids } else { folded.boxes_of(ids).filter(box => lives.has(box)) }
+  if seats.are_unshared() { ids } else { seats.of_all(ids).filter(box => lives.has(box)) }
 }
 
 // A step's members in order. A broken list is read from the end that agrees with the settled order.
-fn reading(structure: Structure, settled: Set<Text>) -> List<Text> {
-  if structure.form == :graph { return structure.as_path() else structure.links.keys() }
+fn reading(sighting: Sighting, settled: Set<Text>, seats: Seats) -> List<Text> {
+  structure = sighting.structure
+  path = if structure.form == :graph { structure.as_path() } else { none }
+  ids = (path else structure.links.keys()).filter_map(id => if sighting.absent.has(id) {
+    none
+  } else {
+    seats.first_in_turn(id)
+  })
 
-  ids = structure.links.keys()
+  if structure.shape == structure.form { return ids }
+
   var known = ids.filter_map(id => settled.position(id)), drift = 0
   if structure.form == :ring and known.first() is some(start) { known.push(start) }
   for at in 1..known.size { drift += (known[at] - known[at - 1]).sign() }
 
-  if structure.shape == :graph and drift < 0 { ids.reversed() } else { ids }
+  if drift < 0 { ids.reversed() } else { ids }
 }

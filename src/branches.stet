@@ -1,11 +1,11 @@
 // Arranges a tree from the top down. Nodes go from left to right in the order of an in-order walk,
 // which insertions, deletions and rotations in a search tree all keep.
-import ./folds { Folds }
 import ./frames { Card, Frame }
 import ./lives { Skyline }
 import ./orders
 import ./ranks
 import ./rows { Cell, Cells, Lives }
+import ./seats { Seats }
 import ./shapes { Link, Sighting, Structure }
 
 // `is_over_child` says that the node has an odd number of child fields, and so a middle one.
@@ -15,7 +15,7 @@ data Visit { parent: Text?, depth: Int, children: List<Text> = [], is_over_child
 data Walk { visits: Map<Text, Visit>, in_order: List<Text> }
 
 // Where sightings disagree, the earlier wins. A later tier keeps all that the earlier ones settled.
-pub fn tree(tiers: [List<Sighting>], story: [Frame], lives: Lives, folded: Folds) -> Cells {
+pub fn tree(tiers: [List<Sighting>], story: [Frame], lives: Lives, seats: Seats) -> Cells {
   var walks = List<Walk>(), order = List<Text>(), rows = Map<Text, Int>()
   var on_left: OnLeft = Map()
   for index, tier in tiers {
@@ -24,10 +24,10 @@ pub fn tree(tiers: [List<Sighting>], story: [Frame], lives: Lives, folded: Folds
     child_fields = find_child_fields(tiers[..index + 1].flat_map(sightings => sightings), story)
     added = tier.map(sighting => {
       whole = walk(sighting.structure, story[sighting.step], child_fields, edit on_left)
-      if folded.is_empty() and sighting.absent.is_empty() {
+      if seats.are_unshared() and sighting.absent.is_empty() {
         whole
       } else {
-        over_boxes(whole, sighting.absent, lives, folded)
+        over_boxes(whole, sighting.absent, lives, seats)
       }
     })
 
@@ -198,11 +198,11 @@ fn visit(edit visits: Map<Text, Visit>, id: Str, children: [Text?], middle: Int)
 
 // A fold takes the place of the first of its nodes to be met, and adopts the children of the rest.
 // An absent node's children go to its parent.
-fn over_boxes(whole: Walk, absent: Set<Text>, lives: Lives, folded: Folds) -> Walk {
+fn over_boxes(whole: Walk, absent: Set<Text>, lives: Lives, seats: Seats) -> Walk {
   var visits = Map<Text, Visit>(), places = Set<Text>(), nearest_boxes = Map<Text, Text?>()
   for id, visit in whole.visits {
     parent: Text? = if visit.parent is some(node) { nearest_boxes[node] } else { none }
-    box = folded.box_of(id)
+    box = seats.of(id)
     is_here = lives.has(box) and not absent.has(id)
     nearest_boxes[id] = if is_here { box } else { parent }
     if not is_here or visits.has(box) { continue }
@@ -212,7 +212,7 @@ fn over_boxes(whole: Walk, absent: Set<Text>, lives: Lives, folded: Folds) -> Wa
     places.add(id)
   }
 
-  in_order = folded.boxes_of(whole.in_order.filter(id => places.has(id)))
+  in_order = seats.of_all(whole.in_order.filter(id => places.has(id)))
   for box in in_order {
     parent = visits[box].parent else continue
     visits[parent].children.push(box)

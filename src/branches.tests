@@ -3,7 +3,7 @@ import ./sketches
 fn arranged(steps: [Str]) -> List<Text> {
   sketches.of_steps(
     steps,
-    (sightings, story, lives, folded) => tree([sightings], story, lives, folded),
+    (sightings, story, lives, seats) => tree([sightings], story, lives, seats),
   )
 }
 

@@ -63,6 +63,32 @@ pub fn measure(story: [Frame]) -> Footprints {
   footprints
 }
 
+// Makes the objects that take turns in a seat all as wide as the widest. Returns the footprints to
+// plan with, in which a seat lasts for all of their lives.
+pub fn share(edit footprints: Footprints, inherited: Map<Text, Text>) -> Footprints {
+  claim every item: Item {
+    every step: Int {
+      if covers(old footprints, item, step) { covers(footprints, item, step) }
+    }
+  }
+
+  var of_seats = copy footprints
+  for id, seat in inherited {
+    include(edit of_seats, :object(seat), footprints[:object(id)])
+  }
+
+  for id, seat in inherited {
+    for item in [Item.object(id), :object(seat)] {
+      include(edit footprints, item, Footprint {
+        ..of_seats[:object(seat)],
+        life: footprints[item].life,
+      })
+    }
+  }
+
+  of_seats
+}
+
 // In each of the first `count` steps, everything that's shown is within its life.
 pub spec fn covers_steps(footprints: Footprints, story: [Frame], count: Int) -> Bool {
   every step, frame in story {

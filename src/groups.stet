@@ -1,12 +1,13 @@
 // Gathers the objects that are ever in a structure together, and finds what each group hangs from.
 import ./families { Families }
-import ./folds { Folds }
 import ./frames { Frame }
+import ./partition { Partition }
+import ./seats { Seats }
 import ./shapes { Sighting, Structure }
 import ./tenancies { Tenancies }
 
 // An object that's never in a structure is a group by itself, with no sightings. The members are
-// boxes, so a fold stands for its objects, though the sightings still have those.
+// seats, so a fold stands for its objects, though the sightings still have those.
 pub data Group {
   members: List<Text>,
   sightings: List<Sighting> = [],
@@ -25,38 +26,43 @@ pub fn gather(
   structures: [List<Structure>],
   related: Families,
   shown: [Frame],
-  folded: Folds,
+  tenants: Tenancies,
+  seats: Seats,
 ) -> List<Group> {
-  tenants = Tenancies(story, structures)
+  // A group that replaces another may share its seats.
+  var sharing = Partition<Int>()
+  for id, seat in seats.inherited { sharing.join(tenants.home(id), tenants.home(seat)) }
+
   ids = Set.of(story.flat_map(frame => frame.cards.keys())).keys()
-  by_home = ids.group_by(id => tenants.home(id))
+  by_home = ids.group_by(id => sharing.part_of(tenants.home(id)))
   var groups = by_home.map((_, members) => Group { members })
   var group_of = indexes_of(groups)
   for step, found in structures {
     for structure in found {
       // All of a structure's boxes may stand elsewhere.
-      index = by_home.position(tenants.group_at(structure.first(), step)) else continue
+      index =
+        by_home.position(sharing.part_of(tenants.group_at(structure.first(), step))) else continue
       groups[index].sightings.push(tenants.sighting(structure, story, step))
     }
   }
 
   var targets = object_targets(story, related, tenants, group_of)
-  if not folded.is_empty() {
-    add_variables(edit groups, group_of, story)
-    groups = with_folds(hang(groups, group_of, targets), folded)
+  if not seats.are_unshared() {
+    add_variables(edit groups, group_of, story, Seats {})
+    groups = with_seats(hang(groups, group_of, targets), seats)
     group_of = indexes_of(groups)
-    targets = between_boxes(targets, folded)
+    targets = between_boxes(targets, seats)
   }
 
-  add_variables(edit groups, group_of, shown)
+  add_variables(edit groups, group_of, shown, seats)
   hang(groups, group_of, targets)
 }
 
 // A fold may have objects from several groups, of which the outermost come first. It stands in the
 // first where it has a neighbor, so it's in a list's row even if it has the header and payloads
 // too.
-fn with_folds(whole: [Group], folded: Folds) -> List<Group> {
-  boxes = whole.map(group => folded.boxes_of(group.members))
+fn with_seats(whole: [Group], seats: Seats) -> List<Group> {
+  boxes = whole.map(group => seats.of_all(group.members))
   var homes = Map<Text, Int>()
   for index in List
       .filled_by(whole.size, index => index)
@@ -74,10 +80,10 @@ fn with_folds(whole: [Group], folded: Folds) -> List<Group> {
   groups
 }
 
-fn between_boxes(targets: Map<Text, List<Text>>, folded: Folds) -> Map<Text, List<Text>> {
+fn between_boxes(targets: Map<Text, List<Text>>, seats: Seats) -> Map<Text, List<Text>> {
   var found = Map<Text, List<Text>>()
   for id, ids in targets {
-    found.get_or_insert(folded.box_of(id), []).append(ids.map(target => folded.box_of(target)))
+    found.get_or_insert(seats.of(id), []).append(ids.map(target => seats.of(target)))
   }
 
   found
@@ -94,8 +100,9 @@ fn indexes_of(groups: [Group]) -> Map<Text, Int> {
 }
 
 // A variable is drawn above the first group that it points to.
-fn add_variables(edit groups: List<Group>, group_of: Map<Text, Int>, story: [Frame]) {
-  for name, targets in variable_targets(story) {
+fn add_variables(edit groups: List<Group>, group_of: Map<Text, Int>, story: [Frame], seats: Seats) {
+  for name, ids in variable_targets(story) {
+    targets = ids.map(id => seats.of(id))
     home = group_of[targets[0]]
     groups[home].variables.push(Holder {
       name,

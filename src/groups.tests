@@ -4,11 +4,11 @@ import ./stories
 fn gathered(steps: [Str]) -> List<Text> {
   story = frames.of_story(stories.written(steps))
   related = families.of_frames(story)
-  gather(story, story.map(frame => shapes.recognize(frame, related)), related, story, Folds.empty())
-    .map(group => {
-      holders = group.variables.map(variable => variable.name) + [group.holder?.name else "-"]
-      "{group.members.join("")} under {holders.join(" ")}"
-    })
+  structures = story.map(frame => shapes.recognize(frame, related))
+  gather(story, structures, related, story, Tenancies(story, structures), Seats {}).map(group => {
+    holders = group.variables.map(variable => variable.name) + [group.holder?.name else "-"]
+    "{group.members.join("")} under {holders.join(" ")}"
+  })
 }
 
 test "lists that trade a node are one group" {

@@ -1,13 +1,13 @@
 // Arranges a structure of any shape in layers, so that most of its pointers lead downward.
 import graph
-import ./folds { Folds }
 import ./rows { Cell, Cells, Lives }
+import ./seats { Seats }
 import ./shapes { Sighting }
 
 // Each member's targets, in any step.
 type Links = Map<Text, Set<Text>>
 
-pub fn layered(sightings: [Sighting], lives: Lives, folded: Folds) -> Cells {
+pub fn layered(sightings: [Sighting], lives: Lives, seats: Seats) -> Cells {
   var links = Map<Text, Set<Text>>()
   for sighting in sightings {
     for id, outgoing in sighting.structure.links {
@@ -18,7 +18,7 @@ pub fn layered(sightings: [Sighting], lives: Lives, folded: Folds) -> Cells {
     }
   }
 
-  if not folded.is_empty() { links = between_boxes(links, lives, folded) }
+  if not seats.are_unshared() { links = between_boxes(links, lives, seats) }
 
   var depths = distances(links)
   deepen(edit depths, links)
@@ -33,14 +33,14 @@ pub fn layered(sightings: [Sighting], lives: Lives, folded: Folds) -> Cells {
 }
 
 // Leaves out the links within a fold, and those of a fold that stands in another structure.
-fn between_boxes(links: Links, lives: Lives, folded: Folds) -> Links {
+fn between_boxes(links: Links, lives: Lives, seats: Seats) -> Links {
   var found = Map<Text, Set<Text>>()
   for id, targets in links {
-    box = folded.box_of(id)
+    box = seats.of(id)
     if not lives.has(box) { continue }
 
-    ends = folded.boxes_of(targets.keys())
-      .filter(end => lives.has(end) and (end != box or not folded.members.has(box)))
+    ends = seats.of_all(targets.keys())
+      .filter(end => lives.has(end) and (end != box or not seats.folded.members.has(box)))
     found.get_or_insert(box, Set()).extend(ends)
   }
 

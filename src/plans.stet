@@ -9,8 +9,10 @@ import ./footprints { Footprints }
 import ./frames { Frame }
 import ./groups { Group, Holder }
 import ./rows { Cells }
+import ./seats { Seats }
 import ./shapes { Structure }
 import ./shelves { Block, Offset, running_totals }
+import ./tenancies { Tenancies }
 
 // The width is in lanes. Every row has a box in some step.
 pub data Plan { floor: Floor, footprints: Footprints, width: Int, rows: Int }
@@ -81,9 +83,26 @@ pub fn plan(
 ) -> Plan {
   claim result.has_room_for(shown)
 
-  sizes = footprints.measure(shown)
-  gathered = groups.gather(story, structures, related, shown, folded)
-  layouts = lay_out_groups(gathered, story, sizes, folded)
+  tenants = Tenancies(story, structures)
+  seats = Seats(story, structures, tenants, folded)
+  gathered = groups.gather(story, structures, related, shown, tenants, seats)
+
+  var sizes = footprints.measure(shown)
+  of_seats = footprints.share(edit sizes, seats.inherited)
+  var boxes = lay_out_page(gathered, story, of_seats, seats)
+  for id, seat in seats.inherited { boxes[:object(id)] = boxes[:object(seat)] }
+
+  settle(boxes, sizes)
+}
+
+// Where each seat and each variable should go.
+fn lay_out_page(
+  gathered: [Group],
+  story: [Frame],
+  sizes: Footprints,
+  seats: Seats,
+) -> Map<Item, Offset> {
+  layouts = lay_out_groups(gathered, story, sizes, seats)
 
   // Variables that never point to an object go at the top.
   attached = Set.of(gathered.flat_map(group => group.variables.map(variable => variable.name)))
@@ -101,12 +120,12 @@ pub fn plan(
     top += section.block.rows
   }
 
-  if sections.is_empty() { return settle(Map(), sizes) }
+  if sections.is_empty() { return Map() }
 
   var page = combine(sections)
   for index in 0..gathered.size { page.include(layouts[index], page.groups[index]) }
 
-  settle(page.boxes, sizes)
+  page.boxes
 }
 
 // A group comes after its holder's, so going backward lays out the innermost first.
@@ -114,7 +133,7 @@ fn lay_out_groups(
   gathered: [Group],
   story: [Frame],
   sizes: Footprints,
-  folded: Folds,
+  seats: Seats,
 ) -> Map<Int, Layout> {
   var layouts = Map<Int, Layout>(), hanging = Map<Text, List<(Int, Holder)>>()
   for index, group in gathered {
@@ -134,7 +153,7 @@ fn lay_out_groups(
       bundles[group.members[0]]
     } else {
       lives = Map.of(group.members, id => (id, bundles[id].block.life))
-      cells = arrangements.arrange(group.sightings, story, lives, folded)
+      cells = arrangements.arrange(group.sightings, story, lives, seats)
       grid = on_grid(bundles, cells)
       has_sides = group.sightings.any(sighting => sighting.structure.shape == :tree)
       if has_sides and not grid.groups.is_empty() and not keeps_columns(grid, cells, sizes) {

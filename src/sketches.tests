@@ -1,16 +1,16 @@
 // Shows an arrangement as text.
 import ./families
-import ./folds { Folds }
 import ./frames { Frame }
 import ./lives { Life }
 import ./rows { Cells, Lives }
+import ./seats { Seats }
 import ./shapes { Sighting }
 import ./stories
 
 // Arranges all that's linked in the steps as one structure.
 pub fn of_steps(
   steps: [Str],
-  arrange: fn([Sighting], [Frame], Lives, Folds) -> Cells,
+  arrange: fn([Sighting], [Frame], Lives, Seats) -> Cells,
 ) -> List<Text> {
   story = frames.of_story(stories.written(steps))
   var sightings = List<Sighting>(), spans = Map<Text, Life>()
@@ -24,7 +24,7 @@ pub fn of_steps(
     }
   }
 
-  sketch(arrange(sightings, story, spans, Folds.empty()))
+  sketch(arrange(sightings, story, spans, Seats {}))
 }
 
 // A line for each row, and a character for each column. `*` is a cell that several objects share.

@@ -45,6 +45,8 @@ pub fn Tenancies.home(self, id: Str) -> Int {
   @groups[Tenant { id, turn: @residents.get(id) else 0 }]
 }
 
+pub fn Tenancies.is_reused(self, id: Str) -> Bool { @reuses.has(id) }
+
 pub fn Tenancies.is_away(self, id: Str, step: Int) -> Bool {
   @reuses.has(id) and @group_at(id, step) != @home(id)
 }

@@ -1,0 +1,176 @@
+// Finds the new objects that stand in for those that the same step frees.
+import ./frames { Frame, Lines }
+import ./lives { Life }
+import ./shapes { Structure }
+import ./tenancies { Tenancies }
+
+// The pointer that went from the freed object to the new one is `field`. It's a variable if there's
+// no owner, and has no name either if nothing points to them.
+pub data Replacement { freed: Text, heir: Text, owner: Owner? = none, field: Text = "" }
+
+// An object's id before the step and after it, which differ if it was replaced too.
+pub data Owner { before: Text, after: Text }
+
+// Returns each step's replacements. `structures` has each step's too.
+pub fn find(
+  story: [Frame],
+  structures: [List<Structure>],
+  tenants: Tenancies,
+) -> List<List<Replacement>> {
+  spans = tenants.lives(story)
+  owned = owned_groups(story, tenants, spans)
+  var linked = Set<Int>()
+  for step, found in structures {
+    linked.extend(found.map(structure => tenants.group_at(structure.first(), step)))
+  }
+
+  List.filled_by(story.size, step => {
+    if story[step].freed.is_empty() { return [] }
+
+    before = Scene.of(step - 1, story, structures)
+    after = Scene.of(step, story, structures)
+    Change { before, after, tenants, spans, owned, linked }.replacements()
+  })
+}
+
+// The groups that an object points to, other than one that comes and goes with them.
+fn owned_groups(story: [Frame], tenants: Tenancies, spans: Map<Int, Life>) -> Set<Int> {
+  var owned = Set<Int>()
+  for step, frame in story {
+    for id, card in frame.cards {
+      for _, line in card.lines {
+        target = frame.target(line) else continue
+        group = tenants.group_at(target, step)
+        if spans[group] != spans[tenants.group_at(id, step)] { owned.add(group) }
+      }
+    }
+  }
+
+  owned
+}
+
+// One step. `heads` has the index of each structure, by its first member.
+type Scene { step: Int, frame: read Frame, structures: [Structure], heads: Map<Text, Int> }
+
+fn Scene.of(step: Int, story: [Frame], structures: [List<Structure>]) -> Scene {
+  var heads = Map<Text, Int>()
+  for index, structure in structures[step] { heads[structure.first()] = index }
+
+  Scene { step, frame: story[step], structures: structures[step], heads }
+}
+
+// `spans` has each group's life, and `linked` the groups that are ever a structure.
+type Change {
+  before: Scene,
+  after: Scene,
+  tenants: read Tenancies,
+  spans: read Map<Int, Life>,
+  owned: read Set<Int>,
+  linked: read Set<Int>,
+}
+
+// The replacements so far, by the freed objects' ids.
+type Pairing { by_freed: Map<Text, Replacement> = Map(), heirs: Set<Text> = Set() }
+
+// Fields are the best evidence, and then variables. What's left is paired off by type.
+fn Change.replacements(self) -> List<Replacement> {
+  var pairing = Pairing {}
+  for id, card in @after.frame.cards {
+    if card.is_new or card.former_type is not none { continue }
+    @pair(edit pairing, @in_fields(Owner { before: id, after: id }))
+  }
+
+  @pair(edit pairing, @in_lines(@before.frame.variables, @after.frame.variables, none))
+
+  freed = @after.frame.freed.keys().filter(id => not pairing.by_freed.has(id))
+  added = @after.frame.cards.filter_map((id, card) => if card.is_new and not pairing.heirs.has(id) {
+    copy id
+  } else {
+    none
+  })
+
+  heirs = @outermost(added, @after)
+  for index, id in @outermost(freed, @before) {
+    if heirs.get(index) is some(heir) { @pair(edit pairing, [Replacement { freed: id, heir }]) }
+  }
+
+  pairing.by_freed.values()
+}
+
+// Those of the objects that head a structure or stand by themselves, in order of their types.
+fn Change.outermost(self, ids: [Text], scene: Scene) -> List<Text> {
+  ids
+    .filter(id => {
+      group = @group(id, scene)
+      scene.heads.has(id) or not (@linked.has(group) or @owned.has(group))
+    })
+    .sorted_by(id => scene.frame.cards[id].type_name[..])
+}
+
+// Accepts the candidates that fit, and goes on to what was replaced along with those.
+fn Change.pair(self, edit pairing: Pairing, take candidates: List<Replacement>) {
+  while candidates.pop() is some(found) {
+    if pairing.by_freed.has(found.freed) or pairing.heirs.has(found.heir) or not @fits(found) {
+      continue
+    }
+
+    candidates.append(@in_fields(Owner { before: found.freed, after: found.heir }))
+    pairing.heirs.add(found.heir)
+    pairing.by_freed[found.freed] = found
+  }
+}
+
+fn Change.in_fields(self, owner: Owner) -> List<Replacement> {
+  @in_lines(@before.frame.cards[owner.before].lines, @after.frame.cards[owner.after].lines, owner)
+}
+
+// The pointers that went from a freed object to a new one.
+fn Change.in_lines(self, earlier: Lines, later: Lines, owner: Owner?) -> List<Replacement> {
+  later.filter_map((field, line) => {
+    freed = try earlier.get(field)?.pointee()
+    heir = try @after.frame.target(line)
+    if not @after.frame.freed.has(freed) or not @after.frame.cards[heir].is_new { return none }
+
+    Replacement { freed, heir, owner, field }
+  })
+}
+
+fn Change.group(self, id: Str, scene: Scene) -> Int { @tenants.group_at(id, scene.step) }
+
+// Whether the heir belongs just where the freed object did. A pointer from outside a structure only
+// shows that for its head, since it may be a cursor.
+fn Change.fits(self, found: Replacement) -> Bool {
+  if @tenants.is_reused(found.freed) or @tenants.is_reused(found.heir) { return false }
+
+  (from, to) = (@group(found.freed, @before), @group(found.heir, @after))
+  is_link = found.owner is some(owner)
+    and @group(owner.before, @before) == from
+    and @group(owner.after, @after) == to
+  if is_link { return not @moves_child(found) }
+
+  // One whole group may give way to another.
+  takes_over = @spans[from].last < @spans[to].first
+    and (found.owner is not none or not (@owned.has(from) or @owned.has(to)))
+  match (@before.heads.get(found.freed), @after.heads.get(found.heir)) {
+    (some(old_index), some(new_index)) => {
+      earlier = @before.structures[old_index]
+      later = @after.structures[new_index]
+      if takes_over { return earlier.form == later.form }
+
+      from == to and earlier.links.any((id, _) => later.links.has(id)) and not @moves_child(found)
+    }
+    else => takes_over and not @linked.has(from) and not @linked.has(to)
+  }
+}
+
+// Whether a child that survives is in another field of the heir, and so may be on its other side.
+fn Change.moves_child(self, found: Replacement) -> Bool {
+  lines = @after.frame.cards[found.heir].lines
+  children = Set.of(lines.filter_map((_, line) => copy try @after.frame.target(line)))
+  @before.frame.cards[found.freed].lines.any((field, line) => {
+    child = line.pointee() else return false
+    children.has(child)
+      and lines.get(field)?.pointee() != child
+      and @group(child, @after) == @group(found.heir, @after)
+  })
+}
