@@ -154,3 +154,9 @@ test "only the object at a reused address is out of place" (
     growth.expect_in_order(heaps.map(heap => heap[Int(kind)]), story, except: id)
   }
 }
+
+test "a tree isn't taken for a broken list because its cycle puts every node on one path" {
+  tree = "root>b b.left>a b.right>c a.left> a.right> c.left> c.right>"
+  expect arranged([tree, "{tree} c.right>d d.left> a.right>b"]) == [" b", "a c", "   d"]
+  expect arranged([tree, "{tree} a.left>0 0.left> c.left>b"]) == ["  b", " a c", "0"]
+}
