@@ -11,7 +11,8 @@ import ./shapes { Link, Shape, Sighting, Structure }
 // and `lives` has the boxes to arrange, which leaves out a fold that stands in another structure.
 pub fn arrange(sightings: [Sighting], story: [Frame], lives: Lives, seats: Seats) -> Cells {
   model = choose_model(sightings) else return layers.layered(sightings, lives, seats)
-  is_branch = sightings.any(sighting => is_branch_of(model, sighting))
+  is_branch = not model.structure.has_many_links()
+    and sightings.any(sighting => is_branch_of(model, sighting))
   form: Shape = if is_branch { :tree } else { model.structure.form }
 
   // Any graph may start out as a short list, so it gets its layers if the list can be read in them.
@@ -62,7 +63,7 @@ fn is_sound(structure: Structure, form: Shape) -> Bool {
   if structure.shape != :chain { return structure.shape == form }
 
   // In a tree, a link that comes back is a cycle.
-  form != :tree or structure.links.map((_, links) => links.size).sum() < structure.size()
+  form != :tree or structure.link_count() < structure.size()
 }
 
 // Whether a list could be what a tree has become just by growing and leaking. The tree's links
@@ -84,11 +85,16 @@ fn is_branch_of(path: Sighting, tree: Sighting) -> Bool {
   })
 }
 
-// The sighting that the arrangement should suit best, which is the largest with a known form.
+// The sighting that the arrangement should suit best, which is the largest with a known form. A
+// tree with a cycle may have all its nodes on one path, which doesn't make it a broken list.
 fn choose_model(sightings: [Sighting]) -> Sighting? {
-  sightings
-    .filter(sighting => sighting.structure.form != :graph)
-    .max_by(sighting => merit(sighting))
+  has_tree = sightings.any(sighting => sighting.structure.shape == :tree)
+  known = sightings.filter(sighting => {
+    found = sighting.structure
+    found.shape != :graph or (found.form != :graph and (not has_tree or found.has_many_links()))
+  })
+
+  known.max_by(sighting => merit(sighting))
 }
 
 // A sound step wins a tie, and then a tree or a ring, since those pass through being a chain. A

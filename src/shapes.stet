@@ -32,6 +32,11 @@ pub fn Sighting.is_reused(self, id: Str) -> Bool { @absent.has(id) or @returned.
 pub fn Structure.size(self) -> Int { @links.size }
 pub fn Structure.first(self) -> Str { @links.key_at(0) }
 
+pub fn Structure.link_count(self) -> Int { @links.map((_, outgoing) => outgoing.size).sum() }
+
+// A doubly linked list has, and a singly linked one or a tree with a few wrong pointers hasn't.
+pub fn Structure.has_many_links(self) -> Bool { @link_count() * 4 > @size() * 5 }
+
 // The members in order, if their links make one path, which may loop back into its middle.
 pub fn Structure.as_path(self) -> List<Text>? {
   if @links.any((_, outgoing) => outgoing.size > 1) { return none }

@@ -380,3 +380,8 @@ test "an object doesn't take the place of one that was freed somewhere else" {
     expect order.find("{at}") == at
   }
 }
+
+test "a doubly linked list keeps its rows, though a half-linked step passes for a tree" {
+  half_linked = "new>x x.prev>0 x.next>y 0.next> y.prev>"
+  expect rows([half_linked, "{owned_list(4)} {each("", "1.prev>3")}"]).size == 2
+}
