@@ -1,6 +1,7 @@
 import random
 import ./growth
 import ./sketches
+import ./storyboards
 
 fn arranged(steps: [Str]) -> List<Text> { sketches.of_steps(steps, arrange) }
 
@@ -159,4 +160,33 @@ test "a tree isn't taken for a broken list because its cycle puts every node on 
   tree = "root>b b.left>a b.right>c a.left> a.right> c.left> c.right>"
   expect arranged([tree, "{tree} c.right>d d.left> a.right>b"]) == [" b", "a c", "   d"]
   expect arranged([tree, "{tree} a.left>0 0.left> c.left>b"]) == ["  b", " a c", "0"]
+}
+
+test "a structure stays in order if its nodes are replaced while it grows" (
+  kind: growth.Kind,
+  seed: u32,
+) {
+  var rng = random.new(seed)
+  var plant = growth.sprouted(kind, edit rng), plants = List<growth.Plant>()
+  var replaced: Text = plant.nodes.key_at(rng.below(3))
+  for step in 0..6 {
+    plants.push(plant)
+    plant.rename(replaced, "heir{step}")
+    replaced = "heir{step}"
+    for at in 0..rng.below(3) { plant.insert("new{step}_{at}", edit rng) }
+  }
+
+  growth.expect_in_order(plants, growth.written(plants.map(step => step.words(edit rng))))
+}
+
+test "a node that's inserted above a replaced one doesn't take its turn" {
+  steps = ["r.left>a a.left>s", "r.left>b b.left>s", "r.left>n n.left> n.right>c c.left>s"]
+  story = growth.written(steps.map(step => "root>r r.right>z z.left> s.left> {step}"))
+  board = storyboards.Storyboard(story)
+  expect ["n", "s", "c", "r", "z"]
+    .map(id => board.stage.rect(:object(id), board.frames[2]).x)
+    .is_sorted()
+  expect ["s", "a", "r", "z"]
+    .map(id => board.stage.rect(:object(id), board.frames[0]).x)
+    .is_sorted()
 }

@@ -76,6 +76,15 @@ pub fn Plant.insert(edit self, id: Str, edit rng: Rng) {
   @nodes[id] = children
 }
 
+// Frees the node, and puts a new one just where it was.
+pub fn Plant.rename(edit self, id: Str, heir: Str) {
+  @nodes[heir] = @nodes.swap_remove(id) else panic("it's a node")
+  if @root == id { @root = heir }
+  for _, edit children in @nodes {
+    if children.find(id) is some(side) { children[side] = heir }
+  }
+}
+
 // Returns the id of the leaf.
 pub fn Plant.free_leaf(edit self, edit rng: Rng) -> Text {
   leaves = @nodes.filter((_, children) => children.all(child => child == "")).keys()

@@ -29,7 +29,15 @@ pub fn find(
 
     before = Scene.of(step - 1, story, structures)
     after = Scene.of(step, story, structures)
-    Change { before, after, tenants, spans, owned, linked }.replacements()
+    Change {
+      before,
+      after,
+      below: survivors_below(before, after),
+      tenants,
+      spans,
+      owned,
+      linked,
+    }.replacements()
   })
 }
 
@@ -63,6 +71,7 @@ fn Scene.of(step: Int, story: [Frame], structures: [List<Structure>]) -> Scene {
 type Change {
   before: Scene,
   after: Scene,
+  below: Map<Text, Map<Text, Text>>,
   tenants: read Tenancies,
   spans: read Map<Int, Life>,
   owned: read Set<Int>,
@@ -163,14 +172,47 @@ fn Change.fits(self, found: Replacement) -> Bool {
   }
 }
 
-// Whether a child that survives is in another field of the heir, and so may be on its other side.
+// Whether a node that survives is below both objects, but by different fields. It would be on the
+// wrong side of one of them, as when a node is inserted just above the real heir.
 fn Change.moves_child(self, found: Replacement) -> Bool {
-  lines = @after.frame.cards[found.heir].lines
-  children = Set.of(lines.filter_map((_, line) => copy try @after.frame.target(line)))
-  @before.frame.cards[found.freed].lines.any((field, line) => {
-    child = line.pointee() else return false
-    children.has(child)
-      and lines.get(field)?.pointee() != child
-      and @group(child, @after) == @group(found.heir, @after)
-  })
+  earlier = @below.get(found.freed) else return false
+  later = @below.get(found.heir) else return false
+  earlier.any((survivor, field) => (later.get(survivor) else field) != field)
+}
+
+// For each freed or new node, a surviving node below each of its fields, with that field. The same
+// survivors are tried in both steps, so an heir has those of the node that it replaces.
+fn survivors_below(before: Scene, after: Scene) -> Map<Text, Map<Text, Text>> {
+  sides = [before.parents_not_in(after), after.parents_not_in(before)]
+  var below = Map<Text, Map<Text, Text>>()
+  for survivor in sides[0].keys().filter(id => sides[1].has(id)) {
+    for parents in sides {
+      var at: Text = survivor
+      while parents.get(at) is some((parent, field)) {
+        edit known = below.get_or_insert(parent, Map())
+        known[survivor] = field
+        if known.size > 1 { break }  // An earlier survivor stands for this one further up.
+
+        at = parent
+      }
+    }
+  }
+
+  below
+}
+
+// Each node's parent and its field, where the other step doesn't have that parent. Only trees and
+// singly linked chains have parents.
+fn Scene.parents_not_in(self, other: Scene) -> Map<Text, (Text, Text)> {
+  var parents = Map<Text, (Text, Text)>()
+  for structure in @structures {
+    if structure.shape == :graph or structure.link_count() >= structure.size() { continue }
+
+    for id, links in structure.links {
+      if other.frame.cards.has(id) { continue }
+      for link in links { parents[link.target] = (id, link.field) }
+    }
+  }
+
+  parents
 }
