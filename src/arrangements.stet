@@ -21,16 +21,7 @@ pub fn arrange(sightings: [Sighting], story: [Frame], lives: Lives, seats: Seats
     if sightings.all(sighting => suits(cells, sighting.structure, seats)) { return cells }
   }
 
-  // The model settles disagreements, and then the steps that are most like it. What has leaked
-  // comes after the steps that show where it belongs.
-  ranked = sightings.sorted_by(sighting => {
-    first = sighting.structure.first()
-    is_model = sighting.step == model.step and first == model.structure.first()
-    is_lost = not story[sighting.step].cards[first].is_reachable
-    (not is_model, sighting.structure.form == :graph, is_lost, (sighting.step - model.step).abs())
-  })
-
-  tiers = in_tiers(ranked, form)
+  tiers = in_tiers(sightings, model, form, story)
   match form {
     :chain => rows.chain(merged_order(tiers, form, lives, seats), lives)
     :ring => rows.ring(merged_order(tiers, form, lives, seats), lives)
@@ -39,14 +30,41 @@ pub fn arrange(sightings: [Sighting], story: [Frame], lives: Lives, seats: Seats
   }
 }
 
-// The sound steps are arranged first, and the others are then fitted in without upsetting those.
-fn in_tiers(take ranked: List<Sighting>, form: Shape) -> List<List<Sighting>> {
-  var sound = List<Sighting>(), broken = List<Sighting>()
+// Each tier is fitted in without upsetting those before it.
+type Tier = sound | leaked | broken
+
+// Within a tier, the model settles disagreements, and then the steps that are most like it.
+fn in_tiers(
+  sightings: [Sighting],
+  model: Sighting,
+  form: Shape,
+  story: [Frame],
+) -> List<List<Sighting>> {
+  var tiers = Tier.all.map(_ => List<Sighting>())
+  ranked = sightings.sorted_by(sighting => {
+    (sighting.structure.form == :graph, (sighting.step - model.step).abs())
+  })
+
   for sighting in take ranked {
-    if is_sound(sighting.structure, form) { sound.push(sighting) } else { broken.push(sighting) }
+    first = sighting.structure.first()
+    is_model = sighting.step == model.step and first == model.structure.first()
+    is_lost = not is_model and not story[sighting.step].cards[first].is_reachable
+    tier: Tier = if not is_sound(sighting.structure, form) {
+      :broken
+    } else if is_lost {
+      :leaked
+    } else {
+      :sound
+    }
+
+    edit peers = tiers[Int(tier)]
+    peers.insert(if is_model { 0 } else { peers.size }, sighting)
   }
 
-  split_returned(sound) + split_returned(broken)
+  var split = List<List<Sighting>>()
+  for tier in take tiers { split += split_returned(tier) }
+
+  split
 }
 
 // An id that has returned may be another object, which mustn't drag its neighbors to its old place.

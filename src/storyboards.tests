@@ -385,3 +385,12 @@ test "a doubly linked list keeps its rows, though a half-linked step passes for 
   half_linked = "new>x x.prev>0 x.next>y 0.next> y.prev>"
   expect rows([half_linked, "{owned_list(4)} {each("", "1.prev>3")}"]).size == 2
 }
+
+test "leaked nodes that only have their `prev` links don't turn a list around" {
+  list = "head>a a.next>b b.next>c b.prev>a c.next> c.prev>b"
+  leaked = "{list} a.next>d b.next> d.prev>a d.next>"
+  grown = "head>d d.next>e e.prev>d e.next>f f.prev>e f.next>g g.prev>f b.next> c.prev>b"
+  order = rows([list, leaked, grown]).join("").char_list()
+  expect order.filter(id => id <= 'c') == ['a', 'b', 'c']
+  expect order.filter(id => id is not 'b' | 'c').is_sorted()
+}
