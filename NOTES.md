@@ -27,7 +27,8 @@ None.
     another type there, in either direction. An array's indexes aren't part of a name.
 14. Growing, leaking or gaining a cycle later never puts a sound tree's child beside its parent or on
     the wrong side, or a sound list out of order.
-15. An object that's replaced in every step takes two places, however many steps there are.
+15. An object that's replaced in every step takes two places, however many steps there are. That
+    goes for fresh ids, since one that comes back gets its old place.
 
 ## Other rules that a user would notice
 - Nothing is highlighted as changed or new in the first step.
@@ -53,13 +54,14 @@ None.
 - An object may be listed twice in a snapshot, but listings that disagree are refused. So are
   unknown members, an empty id, an empty list of snapshots and JSON that nests more than 100 levels
   deep. Nothing is saved then.
-- A type is a node's if it has a field, such as `next`, by which some type points to itself. Its fields
-  that never lead to a node hold payloads, even if a header or a payload has a field of the same name.
+- Where rule 13 doesn't decide, a type is a node's if it has a field, such as `next`, by which some
+  type points to itself. Its fields that never lead to a node hold payloads, even if a header or a
+  payload has a field of the same name.
 - Pointers from variables, from unreachable objects and from a header don't count as sharing. A header
   is any object that points to a structure and isn't taken for one of its nodes.
-- Connected objects are named by their own step alone if one of them points to its own type, or if a
-  link such as `next` has strayed to a header or a payload. If not, all the steps tell their nodes
-  from their header and payloads.
+- Connected objects are named by their own step alone if one of them points to its own type or is
+  of a type that keeps to itself, or if a link such as `next` has strayed to a header or a payload. If
+  not, all the steps tell their nodes from their header and payloads.
 - What one step shows as a header or a payload is arranged as one, even if a stray pointer makes
   another step count it as a node. That doesn't go for a structure that ends in leaves of other
   types, as an expression does, since a later step may add one more kind of leaf.

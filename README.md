@@ -84,6 +84,11 @@ Shapes, colors and the heading's counts still come from the whole heap. NOTES.md
 | tree | one root, no sharing and no cycle | from the top down, with children on their own sides |
 | graph | anything else | in layers, though a doubly linked list keeps its rows or loop while the links one way are whole |
 
+A structure has one arrangement for the whole story, which suits its sound steps even if it later grows,
+leaks or gains a cycle. Where steps really disagree, as after a rotation or a reversal, the largest
+recognizable step decides. An object that's replaced in every step takes turns in two places, since its
+gray box is still in one of them.
+
 Give objects their types, so that a list's header and payloads can be told from its nodes. The
 header is then drawn above the list, and each payload below its node. A step that links two objects
 of one type names their structure as it would alone, so a stray pointer only renames its own step.
@@ -95,6 +100,8 @@ another type there, its structures hold that type alone. So a tree and a queue m
 
 - If a link's name does join two types, the nodes are guessed from the fields' names. A list of four is
   a "graph of 5" while an iterator's `next` points to its third node. With `cur`, it's a "chain of 4".
+- A reused address keeps its old place, so that one box may be far from its new structure. A node that's
+  replaced from a pool of four addresses takes four places.
 - A pointer from outside a tree isn't sharing.
 - Ids are compared as they're written. `16`, `"0x10"` and `"0x0010"` are different ids, and `"0x0"`
   isn't null.
@@ -109,12 +116,12 @@ writes the SVG. For every input:
 
 | Proved | Only tested |
 |-|-|
-| **Changes.** Before any folding, each step has every object once, with its fields' values. A field or a variable is marked exactly if it was added, removed or given another value since the step before. An array or an inline record is marked part by part. An object is new exactly if the step before didn't have it, and none of its fields is marked then. Nothing is new or changed in the first step. | The words and highlights that show this, the type on a live object's box, and the counts in the heading. |
+| **Changes.** Before any folding, each step has every object once, with its fields' values and its type, or `object` if that's missing or empty. A field or a variable is marked exactly if it was added, removed or given another value since the step before. An array or an inline record is marked part by part. An object is new exactly if the step before didn't have it, and none of its fields is marked then. Nothing is new or changed in the first step. | The words and highlights that show this, and the counts in the heading. |
 | **Retyped objects.** An object is marked with its former type exactly if this step and the one before both give it a type that isn't empty, and the two differ. | The highlight, the words and the count that show this, and reading a missing type from the JSON. |
 | **Unreachable objects.** An object is marked exactly when no trail of pointers leads to it from a variable. | That the mark is drawn. |
 | **Freed objects.** A step has a gray box for exactly the objects that the step before had and it doesn't. The box has the type, fields and values of the step before, apart from those in a run with `--fold`. None of its lines is marked as changed or dangling, and no arrow is planned from it. | That it's drawn gray, says `freed` and is in no structure, the order of its fields, its runs, and that no arrow ends at it. The count in the heading, and the key. |
 | **Places.** The rectangle for a box has the same corner and width in every step, even when it's gray. In each step, no two of them cover or touch each other, and all are inside the area that's set aside for boxes. | That each box is drawn once, in that rectangle, with its words inside it, and that the area is at the same place in every picture. |
-| **Trees.** If a step calls something a tree, no two of its nodes' fields point to the same object, and no path of pointers leads from a node back to itself. An object outside the tree may still point to one of its nodes. | Which objects count as its nodes, which is guessed from their types and field names. That every chain, ring and tree is found, and is named and colored as one. |
+| **Trees.** If a step calls something a tree, no two of its nodes' fields point to the same object, and no path of pointers leads from a node back to itself. An object outside the tree may still point to one of its nodes. | Which objects count as its nodes, which is guessed from their types and field names, and that a type whose links keep to itself stands alone. That every chain, ring and tree is found, and is named and colored as one. |
 | **Doubly linked lists.** If a step calls something a chain or a ring, and its nodes of one type link by more than one field, every link has a partner that comes back by another field. | Which pointers count as links. That a sound list is called a chain or a ring, and a broken one keeps its row or loop. That a list of mixed types needs partners too, if its links use two fields and some node has both. |
 | **Arrows.** Each pointer that's shown has an arrow planned to its object, or to that object's fold, unless it dangles or is in a gray box. Any other arrow starts at a fold or a run. | That a fold or a run has arrows to the right boxes. That just one arrow is drawn, and that it runs from its field to its target, crosses no box, and only runs on top of arrows to the same box, or from the same fold or run. |
 | **Folding.** Every changed field or variable and every dangling pointer is kept, with its value and its mark. A new or retyped object keeps its own box and its mark, though runs may hide its arrays' values. Nothing else gains a mark. Each object has either its own box or one fold, the same in every step. A fold is marked unreachable exactly when each of its objects is. Folding spares the objects that it's told to keep, and without `--fold` nothing is folded. | That anything is folded at all, and which objects and items are. That unchanged fields and variables outside a run are still shown, and that the ids from `--keep` are passed on. A fold's counts, color and place, a run's name and count, and the ending of the printed line. |
@@ -132,6 +139,10 @@ src/contents.tests). They look at every box, value, mark, tooltip and arrow, on:
 
 Folded pictures of such sessions, with long and nested arrays added, are compared with the whole ones
 and with a slow model of the rules (src/comparisons.tests and src/models.tests).
+
+Generated stories check that lists and trees stay in order, folded or not, while they grow, leak, gain
+a cycle, reuse an address or have a node replaced (src/growth.tests). Others check that a doubly linked
+list keeps its places wherever the links one way point, and that a replaced object takes two.
 
 Other tests check that each step is named as it is alone, that a link which strays to a header or a
 payload leaves the boxes in their rows and order, that search trees and doubly linked lists are in

@@ -62,6 +62,7 @@ pipes, input that's cut short, 10,000 steps, 100,000 objects and an array of a m
 pictures were looked at in a browser. Pointers are written as above, and those left out are null.
 
 ### Bugs, worst first
+All three have since been fixed.
 
 1. **A later leak scrambles the picture of a sound tree or list.** All the objects are `Node`s. Step 1
    is `root>50 50.left>30 50.right>70 30.left>20`. In step 2, `50.left` is null, so 30 and 20 are
@@ -94,6 +95,7 @@ pictures were looked at in a browser. Pointers are written as above, and those l
      `--fold` it's quick.
 
 ### For the owner to decide
+The owner has since accepted these as they are.
 
 - **An iterator with a field named `next` makes a graph of its list.** Four `Node`s are a "graph of 5"
   while an `Iter`'s `next` points to the third, as in Java's lists. If the field is called `cur`, they're
@@ -124,6 +126,7 @@ its objects, the printed lines didn't depend on the objects' order, and an objec
 own type had the shape that it has in its step alone. Pointers are written as above.
 
 ### Bugs, worst first
+All four have since been fixed.
 
 1. **A later wrong pointer mirrors a sound tree.** All the objects are `Tree`s. Step 1 is
    `root>50 50.right>70`. Step 2 adds `50.left>30`. Step 3 adds `30.left>20 70.right>80`, and the fault
@@ -162,6 +165,8 @@ own type had the shape that it has in its step alone. Pointers are written as ab
      Without the `prev` fields, it's a "tree of 5".
 
 ### For the owner to decide
+The child beside its parent and the object that creeps have since been fixed, and the owner has
+accepted the rest.
 
 - **A sound Linux list is a graph if its head has another name.** A `Bus` with an inline `devices` of
   `next` and `prev`, in a circle with three `Dev`s that have them in `node`, is a "graph of 4". If both
