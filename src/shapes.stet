@@ -268,7 +268,8 @@ fn as_double_list(
   if whole(next, members, pointers) is some(ahead) { return ahead }
   if whole(previous, members, pointers) is some(back) {
     // A singly linked list with a few pointers in another field has no way back.
-    return if next.size * 2 > previous.size { back.turned() } else { back }
+    is_double = next.size * 2 > previous.size or partners * 2 >= previous.size
+    return if is_double { back.turned() } else { back }
   }
 
   // A wrong link may lead out of the list. Only the partners tell that from a tree.

@@ -278,7 +278,11 @@ test "a list keeps its places while the links one way are whole, wherever the ot
   expect rows([broken]) == rows([if is_cut { mirrored } else { sound }])
 }
 
-test "it keeps its order if a link points to a node that's not in it" {
+test "a list of three reads from its head, though only one `next` is still a link" {
+  expect rows(["{owned_list(3)} 1.next>{each("", "L")}"]) == ["L", "012"]
+}
+
+test "a list keeps its order if a link points to a node that's not in it" {
   fault = "3.{each("prev", "next")}>"
   expect rows(["{owned_list(8)} {fault}x x.next> x.prev>"]) == ["L", "01234", "567x"]
   expect rows(["{owned_list(8)} {fault}y m>x x.next>y y.next>z y.prev>x z.prev>y"])
