@@ -190,3 +190,19 @@ test "a node that's inserted above a replaced one doesn't take its turn" {
     .map(id => board.stage.rect(:object(id), board.frames[0]).x)
     .is_sorted()
 }
+
+test "an inserted node doesn't take the turn of one with two children either" {
+  steps = [
+    "r.left>a a.left>s a.right>t",
+    "r.left>b b.left>s b.right>t",
+    "r.left>n n.left>c c.left>s c.right>t",
+  ]
+  story = growth.written(steps.map(step => "root>r s.left> t.left> {step}"))
+  board = storyboards.Storyboard(story)
+  expect ["s", "c", "t", "n", "r"]
+    .map(id => board.stage.rect(:object(id), board.frames[2]).x)
+    .is_sorted()
+  expect ["s", "a", "t", "r"]
+    .map(id => board.stage.rect(:object(id), board.frames[0]).x)
+    .is_sorted()
+}

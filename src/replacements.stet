@@ -172,12 +172,10 @@ fn Change.fits(self, found: Replacement) -> Bool {
   }
 }
 
-// Whether a node that survives is below both objects, but by different fields. It would be on the
-// wrong side of one of them, as when a node is inserted just above the real heir.
+// Whether the nodes that survive below the two objects are in different fields. One would then be
+// on the wrong side of their seat, as when a node is inserted just above the real heir.
 fn Change.moves_child(self, found: Replacement) -> Bool {
-  earlier = @below.get(found.freed) else return false
-  later = @below.get(found.heir) else return false
-  earlier.any((survivor, field) => (later.get(survivor) else field) != field)
+  @below.get(found.freed) != @below.get(found.heir)
 }
 
 // For each freed or new node, a surviving node below each of its fields, with that field. The same
