@@ -86,7 +86,7 @@ None.
 - Such a list keeps its rows or loop if the links one way are whole, wherever the others point. Nodes
   that only a wrong link joins to it come after its own, unless they're the longer list. A ring that
   only lacks some forward links runs the other way round, and so does a list whose first `prev` is its
-  last node, since the two look the same.
+  last node, since the two look the same. Otherwise, if both ways are whole, the forward links decide.
 - A header's `head` and its nodes' `next` are singly linked, and need no partners, as long as each type
   keeps to one of the two fields and no object has both.
 - All the pictures have the same size. Objects that are never shown together may share a place, so a

@@ -252,6 +252,37 @@ test "a list with one wrong `prev` is a graph, and keeps its rows" {
   expect rows([broken]) == ["L", "012345", "67891011"]
 }
 
+// If the `next` links, with these faults, still run through all the nodes, returns the links of the
+// sound list that has that order.
+fn relinked(size: Int, is_ring: Bool, faults: Map<Int, Text>) -> Text? {
+  next: List<Int?> = List.filled_by(size, at => {
+    if faults.get(at) is some(target) { return target.to_int() }
+    if is_ring or at + 1 < size { (at + 1) % size } else { none }
+  })
+
+  targets = next.filter_map(to => to)
+  var at: Int? = List.filled_by(size, id => id).first_where(id => not targets.has(id)) else 0
+  var met = Set<Int>()
+  while at is some(id) and not met.has(id) {
+    met.add(id)
+    at = next[id]
+  }
+
+  if met.size < size or Set.of(targets).size < targets.size { return none }
+
+  List
+    .filled_by(size, id => {
+      ends = [next[id], next.find_where(to => to == id)].map(end => if end is some(to) {
+        "{to}"
+      } else {
+        ""
+      })
+
+      "{id}.next>{ends[0]} {id}.prev>{ends[1]}"
+    })
+    .join(" ")
+}
+
 test "a list keeps its places while the links one way are whole, wherever the others point" (
   size: sessions.NodeCount,
   is_ring: Bool,
@@ -273,7 +304,15 @@ test "a list keeps its places while the links one way are whole, wherever the ot
   broken = "{sound} {faults.map((at, target) => "{at}.{field}>{target}").join(" ")}"
 
   // A ring that only lacks some `next` links has its loop the other way round.
-  is_cut = is_ring and breaks_next and faults.all((_, target) => target.to_int() is none)
+  wrong = faults.filter((at, target) => target != "{at + 1}").values()
+  is_cut =
+    is_ring and breaks_next and wrong.size > 0 and wrong.all(target => target.to_int() is none)
+  if breaks_next and not is_cut and relinked(size, is_ring, faults) is some(links) {
+    // The `next` links are whole too, so it's the others that count as wrong.
+    expect rows([broken]) == rows(["{sound} {links}"])
+    return
+  }
+
   mirrored = sound.replace("next", "back").replace("prev", "onward")
   expect rows([broken]) == rows([if is_cut { mirrored } else { sound }])
 }
