@@ -302,3 +302,114 @@ test "--keep exits with 2 and saves nothing, without --fold or with an id that i
     expect folded([heap, list_of(5)], "--keep n5").size == 2
   })
 }
+
+// What the command prints for a story that it accepts.
+fn printed(input: Str) -> List<Text> {
+  result = run_command("--out out", input: input)
+  expect result.exit_code == 0
+  result.stdout.lines().map(line => copy line)
+}
+
+fn node(members: [(Text, Datum)], type_name: Str = "Node") -> Node {
+  Node { type_name, members: Map.of_pairs(members) }
+}
+
+test "a list is a graph once its iterator's field is called `next`" with scenarios {
+  session = ["cur", "next"].map(field => {
+    var heap = list_of(4)
+    heap.variables["it"] = :ref("i")
+    heap.nodes["i"] = node([(field, :ref("n3"))], "Iter")
+    heap
+  })
+
+  with_tool(() => {
+    expect printed(heaps.to_json("", session))
+      == ["step-001.svg: chain of 4; 0 changes", "step-002.svg: graph of 5; 2 changes"]
+  })
+}
+
+test "a tree is a graph once its parent pointers are set" with scenarios {
+  session = [Datum.null, :ref("50")].map(parent => {
+    var heap = Heap { variables: Map.of_pairs([("root", Datum.ref("50"))]) }
+    heap.nodes["50"] = node([("left", :ref("30")), ("right", :ref("70")), ("parent", :null)])
+    for id in ["30", "70"] {
+      heap.nodes[id] = node([("left", :null), ("right", :null), ("parent", parent)])
+    }
+
+    heap
+  })
+
+  with_tool(() => {
+    expect printed(heaps.to_json("", session))
+      == ["step-001.svg: tree of 3; 0 changes", "step-002.svg: graph of 3; 2 changes"]
+  })
+}
+
+const two_spellings = `
+  {"snapshots":[
+  {"variables":{"p":{"ref":16},"q":{"ref":"0x10"}},
+   "objects":[{"id":16,"type":"T","fields":{"a":5,"b":6,"n":1,"kids":[],"old":true}},
+              {"id":"16","type":"T","fields":{"a":5,"b":6,"n":1,"kids":[],"old":true}}]},
+  {"variables":{"p":{"ref":16},"q":{"ref":"0x10"}},
+   "objects":[{"id":16,"type":"T","fields":{"b":6,"a":5,"n":1.0,"kids":[7]}}]}]}
+  `
+
+test "ids and values are compared as they're written, and fields in any order" with scenarios {
+  with_tool(() => {
+    expect printed(two_spellings)
+      == ["step-001.svg: 0 changes, 1 dangling", "step-002.svg: 3 changes, 1 dangling"]
+  })
+}
+
+test "folding hides a fault that's there from the start, and a new object's items" with scenarios {
+  var before = list_of(8)
+  for at in 1..=8 {
+    before.nodes["n{at}"].members["prev"] = if at == 1 { :null } else { :ref("n{at - 1}") }
+  }
+
+  before.nodes["n6"].members["prev"] = :ref("n3")
+  var after = before
+  after.variables["buf"] = :ref("B")
+  after.nodes["B"] = node([("data", numbers([7, 8, 9]))], "Buffer")
+  with_tool(() => {
+    expect folded([before, after]) == [
+      "graph of 8; 0 changes; folded 7 objects into 1 box",
+      "graph of 8; 1 change, 1 new; folded 7 objects into 1 box, 3 items into 1 line",
+    ]
+  })
+}
+
+const ring_of_1 = `
+  {"snapshots":[{"variables":{"p":{"ref":"a"}},
+                 "objects":[{"id":"a","type":"Node","fields":{"next":{"ref":"a"}}}]}]}
+  `
+
+test "an older picture is named, and keeps its contents" with scenarios {
+  with_tool(() => {
+    scenarios.write_file("out/step-002.svg", "older\n")
+    result = run_command("--out out", input: ring_of_1)
+    expect result.exit_code == 0 and result.stdout == "step-001.svg: ring of 1; 0 changes\n"
+    expect result.stderr.contains("step-002.svg") and read_file("out/step-002.svg") == "older\n"
+  })
+}
+
+test "a file that's in the folder's way is left as it is" with scenarios {
+  with_tool(() => {
+    scenarios.write_file("out", "not a folder\n")
+    result = run_command("--out out", input: ring_of_1)
+    expect result.exit_code == 3 and result.stdout == "" and result.stderr.contains("storyboard")
+    expect read_file("out") == "not a folder\n"
+  })
+}
+
+test "`ref` among other members is refused, and so are two variables of one name" with scenarios {
+  (snapshot, complaint) = each(
+    (`{"objects":[{"id":"a","fields":{"head":{"ref":1,"size":8}}}]}`, "size"),
+    (`{"variables":{"i":1,"i":2}}`, "duplicate key"),
+  )
+  with_tool(() => {
+    result = run_command("--out out", input: `{"snapshots":[` + snapshot + "]}")
+    expect result.exit_code == 1 and result.stdout == "" and result.stderr.contains(complaint)
+    expect read_file("out/step-001.svg") is none
+  })
+}
