@@ -9,7 +9,7 @@ import ./shapes { Link, Shape, Sighting, Structure }
 
 // The sightings are in order of their steps, and there's at least one. They're of the whole heap,
 // and `lives` has the boxes to arrange, which leaves out a fold that stands in another structure.
-pub fn arrange(sightings: [Sighting], story: [Frame], lives: Lives, seats: Seats) -> Cells {
+pub fn arrange(sightings: [Sighting], steps: [Frame], lives: Lives, seats: Seats) -> Cells {
   model = choose_model(sightings) else return layers.layered(sightings, lives, seats)
   is_branch = not model.structure.has_many_links()
     and sightings.any(sighting => is_branch_of(model, sighting))
@@ -21,11 +21,11 @@ pub fn arrange(sightings: [Sighting], story: [Frame], lives: Lives, seats: Seats
     if sightings.all(sighting => suits(cells, sighting.structure, seats)) { return cells }
   }
 
-  tiers = in_tiers(sightings, model, form, story)
+  tiers = in_tiers(sightings, model, form, steps)
   match form {
     :chain => rows.chain(merged_order(tiers, form, lives, seats), lives)
     :ring => rows.ring(merged_order(tiers, form, lives, seats), lives)
-    :tree => branches.tree(tiers, story, lives, seats)
+    :tree => branches.tree(tiers, steps, lives, seats)
     :graph => panic("a graph isn't chosen as a model")
   }
 }
@@ -38,7 +38,7 @@ fn in_tiers(
   sightings: [Sighting],
   model: Sighting,
   form: Shape,
-  story: [Frame],
+  steps: [Frame],
 ) -> List<List<Sighting>> {
   var tiers = Tier.all.map(_ => List<Sighting>())
   ranked = sightings.sorted_by(sighting => {
@@ -48,7 +48,7 @@ fn in_tiers(
   for sighting in take ranked {
     first = sighting.structure.first()
     is_model = sighting.step == model.step and first == model.structure.first()
-    is_lost = not is_model and not story[sighting.step].cards[first].is_reachable
+    is_lost = not is_model and not steps[sighting.step].cards[first].is_reachable
     tier: Tier = if not is_sound(sighting.structure, form) {
       :broken
     } else if is_lost {

@@ -15,15 +15,15 @@ data Visit { parent: Text?, depth: Int, children: List<Text> = [], is_over_child
 data Walk { visits: Map<Text, Visit>, in_order: List<Text> }
 
 // Where sightings disagree, the earlier wins. A later tier keeps all that the earlier ones settled.
-pub fn tree(tiers: [List<Sighting>], story: [Frame], lives: Lives, seats: Seats) -> Cells {
+pub fn tree(tiers: [List<Sighting>], steps: [Frame], lives: Lives, seats: Seats) -> Cells {
   var walks = List<Walk>(), order = List<Text>(), rows = Map<Text, Int>()
   var on_left: OnLeft = Map()
   for index, tier in tiers {
     if tier.is_empty() { continue }
 
-    child_fields = find_child_fields(tiers[..index + 1].flat_map(sightings => sightings), story)
+    child_fields = find_child_fields(tiers[..index + 1].flat_map(sightings => sightings), steps)
     added = tier.map(sighting => {
-      whole = walk(sighting.structure, story[sighting.step], child_fields, edit on_left)
+      whole = walk(sighting.structure, steps[sighting.step], child_fields, edit on_left)
       if seats.are_unshared() and sighting.absent.is_empty() {
         whole
       } else {
@@ -51,7 +51,7 @@ pub fn tree(tiers: [List<Sighting>], story: [Frame], lives: Lives, seats: Seats)
 // other tree, a node has just the fields that it lists.
 type ChildFields = sides(List<Text>) | as_listed(Set<Text>)
 
-fn find_child_fields(sightings: [Sighting], story: [Frame]) -> ChildFields {
+fn find_child_fields(sightings: [Sighting], steps: [Frame]) -> ChildFields {
   var names = Set<Text>()
   for sighting in sightings {
     for _, links in sighting.structure.links { names.extend(links.map(link => link.field)) }
@@ -62,7 +62,7 @@ fn find_child_fields(sightings: [Sighting], story: [Frame]) -> ChildFields {
 
   for sighting in sightings {
     for id, _ in sighting.structure.links {
-      if story[sighting.step].cards[id].order_of(names) is some(order) { return :sides(order) }
+      if steps[sighting.step].cards[id].order_of(names) is some(order) { return :sides(order) }
     }
   }
 

@@ -3,7 +3,7 @@ import ./sketches
 fn arranged(steps: [Str]) -> List<Text> {
   sketches.of_steps(
     steps,
-    (sightings, story, lives, seats) => tree([sightings], story, lives, seats),
+    (sightings, story_frames, lives, seats) => tree([sightings], story_frames, lives, seats),
   )
 }
 

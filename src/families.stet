@@ -23,15 +23,15 @@ pub fn Families.is_stray(self, owner: Card, field: Str, target: Card) -> Bool {
 
 // The families that these steps show together. What one step shows to be a header or a payload
 // stays out of the nodes' family, even if a stray pointer in another would bring it in.
-pub fn of_frames(story: [Frame]) -> Families {
-  seen = story.map(frame => usages_in(frame))
-  steps = List.filled_by(story.size, step => with_faults(seen[step], story[step]))
+pub fn of_frames(steps: [Frame]) -> Families {
+  seen = steps.map(frame => usages_in(frame))
+  by_step = List.filled_by(steps.size, step => with_faults(seen[step], steps[step]))
   var all = Set<Usage>()
-  for usages in steps { all.add_all(usages) }
+  for usages in by_step { all.add_all(usages) }
 
   joined = by_type(all)
   var of_types = joined, highest = joined.values().max() else 0, links = Set<(Text, Text)>()
-  for usages in steps {
+  for usages in by_step {
     alone = by_type(usages)
     plain = plain_families(usages, alone)
     for usage in usages {
@@ -56,14 +56,14 @@ pub fn of_frames(story: [Frame]) -> Families {
     }
   }
 
-  Families { of_types, of_ids: join_unlinked(of_types, always_closed(seen), story), strays }
+  Families { of_types, of_ids: join_unlinked(of_types, always_closed(seen), steps), strays }
 }
 
 // The families that a step is named by, or none if the story's give it the same links. Connected
 // objects have those of the step alone if one of them points to its own type, is of a closed type,
 // or has a stray to show. If not, the step has too little to go on, so they have the story's.
-pub fn of_step(story: [Frame], step: Int, overall: Families) -> Families? {
-  usages = usages_in(story[step])
+pub fn of_step(steps: [Frame], step: Int, overall: Families) -> Families? {
+  usages = usages_in(steps[step])
   of_types = by_type(usages)
   is_same = usages.all(usage => {
     target = usage.target else return true
@@ -74,16 +74,16 @@ pub fn of_step(story: [Frame], step: Int, overall: Families) -> Families? {
 
   closed = closed_types(usages)
   is_mixed =
-    story[step].cards.any((id, card) => overall.of_ids.has(id) and closed.has(card.type_name))
+    steps[step].cards.any((id, card) => overall.of_ids.has(id) and closed.has(card.type_name))
   if is_same and not is_mixed { return none }
 
-  alone = story[step..step + 1]
+  alone = steps[step..step + 1]
   unclear = parts_without(alone, closed, (owner, field, target) => {
     owner.type_name == target.type_name or overall.is_stray(owner, field, target)
   })
 
   var of_ids = join_unlinked(of_types, closed, alone)
-  for id, _ in unclear { of_ids[id] = overall.number(id, story[step].cards[id]) }
+  for id, _ in unclear { of_ids[id] = overall.number(id, steps[step].cards[id]) }
 
   Families { of_types, of_ids }
 }
@@ -197,9 +197,9 @@ fn closed_types(usages: Set<Usage>) -> Set<Text> {
 }
 
 // The types that are closed in every step where a pointer leads to or from them.
-fn always_closed(steps: [Set<Usage>]) -> Set<Text> {
+fn always_closed(by_step: [Set<Usage>]) -> Set<Text> {
   var closed = Set<Text>(), open = Set<Text>()
-  for usages in steps {
+  for usages in by_step {
     now = closed_types(usages)
     closed.add_all(now)
     for usage in usages {
@@ -254,9 +254,9 @@ fn plain_families(usages: Set<Usage>, of_types: Map<Text, Int>) -> Set<Int> {
 
 // Where connected objects have no pointer within a family, their types tell us nothing, so they
 // become one family.
-fn join_unlinked(of_types: Map<Text, Int>, closed: Set<Text>, story: [Frame]) -> Map<Text, Int> {
+fn join_unlinked(of_types: Map<Text, Int>, closed: Set<Text>, steps: [Frame]) -> Map<Text, Int> {
   parts_without(
-    story,
+    steps,
     closed,
     (owner, _, target) => of_types[owner.type_name] == of_types[target.type_name],
   )
@@ -265,12 +265,12 @@ fn join_unlinked(of_types: Map<Text, Int>, closed: Set<Text>, story: [Frame]) ->
 // Numbers the sets of connected objects in which no pointer counts and no type is closed, and
 // returns each id's number. They're negative, since the types have the others.
 fn parts_without(
-  story: [Frame],
+  steps: [Frame],
   closed: Set<Text>,
   counts: fn(Card, Str, Card) -> Bool,
 ) -> Map<Text, Int> {
   var connected = Partition<Text>(), counted = Set<Text>()
-  for frame in story {
+  for frame in steps {
     for id, card in frame.cards {
       for field, line in card.lines {
         target = frame.target(line) else continue

@@ -18,11 +18,11 @@ const stack_width = 1  // A fold is drawn as a stack of boxes.
 
 pub fn Footprint.span(self) -> Int { @width + 2 * @margin }
 
-pub fn measure(story: [Frame]) -> Footprints {
-  claim covers_steps(result, story, story.size)
+pub fn measure(steps: [Frame]) -> Footprints {
+  claim covers_steps(result, steps, steps.size)
 
   var footprints = Map<Item, Footprint>()
-  for step, frame in story {
+  for step, frame in steps {
     life = Life.at(step)
     for name, line in frame.variables {
       invariant every other, _ in frame.variables {
@@ -39,7 +39,7 @@ pub fn measure(story: [Frame]) -> Footprints {
     }
 
     for id, card in frame.cards {
-      invariant covers_steps(footprints, story, step)
+      invariant covers_steps(footprints, steps, step)
       invariant every other, _ in frame.cards {
         _rest.has(other) or covers(footprints, :object(other), step)
       }
@@ -49,7 +49,7 @@ pub fn measure(story: [Frame]) -> Footprints {
     }
 
     for id, remains in frame.freed {
-      invariant covers_steps(footprints, story, step)
+      invariant covers_steps(footprints, steps, step)
       invariant every name, _ in frame.variables { covers(footprints, :variable(name), step) }
       invariant every other, _ in frame.cards { covers(footprints, :object(other), step) }
       invariant every other, _ in frame.freed {
@@ -90,8 +90,8 @@ pub fn share(edit footprints: Footprints, inherited: Map<Text, Text>) -> Footpri
 }
 
 // In each of the first `count` steps, everything that's shown is within its life.
-pub spec fn covers_steps(footprints: Footprints, story: [Frame], count: Int) -> Bool {
-  every step, frame in story {
+pub spec fn covers_steps(footprints: Footprints, steps: [Frame], count: Int) -> Bool {
+  every step, frame in steps {
     every item: Item {
       if step < count and frame.shows(item) { covers(footprints, item, step) }
     }

@@ -22,18 +22,18 @@ pub data Holder { name: Text, targets: List<Text> }
 // `structures` has each step's, and `shown` has the frames that are drawn. A group comes after its
 // holder's.
 pub fn gather(
-  story: [Frame],
+  steps: [Frame],
   structures: [List<Structure>],
   related: Families,
   shown: [Frame],
   tenants: Tenancies,
   seats: Seats,
 ) -> List<Group> {
-  // A group that replaces another may share its seats.
+  // A cluster that replaces another may share its seats, and the two are then one group.
   var sharing = Partition<Int>()
   for id, seat in seats.inherited { sharing.join(tenants.home(id), tenants.home(seat)) }
 
-  ids = Set.of(story.flat_map(frame => frame.cards.keys())).keys()
+  ids = Set.of(steps.flat_map(frame => frame.cards.keys())).keys()
   by_home = ids.group_by(id => sharing.part_of(tenants.home(id)))
   var groups = by_home.map((_, members) => Group { members })
   var group_of = indexes_of(groups)
@@ -41,14 +41,14 @@ pub fn gather(
     for structure in found {
       // All of a structure's boxes may stand elsewhere.
       index =
-        by_home.position(sharing.part_of(tenants.group_at(structure.first(), step))) else continue
-      groups[index].sightings.push(tenants.sighting(structure, story, step))
+        by_home.position(sharing.part_of(tenants.cluster_at(structure.first(), step))) else continue
+      groups[index].sightings.push(tenants.sighting(structure, steps, step))
     }
   }
 
-  var targets = object_targets(story, related, tenants, group_of)
+  var targets = object_targets(steps, related, tenants, group_of)
   if not seats.are_unshared() {
-    add_variables(edit groups, group_of, story, Seats {})
+    add_variables(edit groups, group_of, steps, Seats {})
     groups = with_seats(hang(groups, group_of, targets), seats)
     group_of = indexes_of(groups)
     targets = between_boxes(targets, seats)
@@ -100,8 +100,8 @@ fn indexes_of(groups: [Group]) -> Map<Text, Int> {
 }
 
 // A variable is drawn above the first group that it points to.
-fn add_variables(edit groups: List<Group>, group_of: Map<Text, Int>, story: [Frame], seats: Seats) {
-  for name, ids in variable_targets(story) {
+fn add_variables(edit groups: List<Group>, group_of: Map<Text, Int>, steps: [Frame], seats: Seats) {
+  for name, ids in variable_targets(steps) {
     targets = ids.map(id => seats.of(id))
     home = group_of[targets[0]]
     groups[home].variables.push(Holder {
@@ -111,9 +111,9 @@ fn add_variables(edit groups: List<Group>, group_of: Map<Text, Int>, story: [Fra
   }
 }
 
-fn variable_targets(story: [Frame]) -> Map<Text, List<Text>> {
+fn variable_targets(steps: [Frame]) -> Map<Text, List<Text>> {
   var targets = Map<Text, List<Text>>()
-  for frame in story {
+  for frame in steps {
     for name, line in frame.variables {
       for id in frame.arrow_ends(line) { targets.get_or_insert(name, []).push(id) }
     }
@@ -125,13 +125,13 @@ fn variable_targets(story: [Frame]) -> Map<Text, List<Text>> {
 // A stray pointer is left out if it would take a payload from its owner, or pull a header down. So
 // is one from or to an object whose box stands elsewhere.
 fn object_targets(
-  story: [Frame],
+  steps: [Frame],
   related: Families,
   tenants: Tenancies,
   group_of: Map<Text, Int>,
 ) -> Map<Text, List<Text>> {
   var targets = Map<Text, List<Text>>(), stray_owners = Map<Text, Text>()
-  for step, frame in story {
+  for step, frame in steps {
     for id, card in frame.cards {
       edit ids = targets.get_or_insert(id, [])
       for field, line in card.lines {

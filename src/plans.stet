@@ -19,8 +19,8 @@ pub data Plan { floor: Floor, footprints: Footprints, width: Int, rows: Int }
 
 // Every box has a spot on the page that's as wide as its footprint, and is its own in each step
 // that shows it.
-pub spec fn Plan.has_room_for(self, story: [Frame]) -> Bool {
-  footprints.covers_steps(@footprints, story, story.size) and @fits_footprints()
+pub spec fn Plan.has_room_for(self, steps: [Frame]) -> Bool {
+  footprints.covers_steps(@footprints, steps, steps.size) and @fits_footprints()
 }
 
 spec fn Plan.fits_footprints(self) -> Bool {
@@ -75,7 +75,7 @@ fn placeholder(index: Int, layouts: Map<Int, Layout>) -> Layout {
 // `structures` has each step's. An object has one place, so they go by the whole story's families.
 // `shown` has the frames that are drawn, which are the story's own unless it's folded.
 pub fn plan(
-  story: [Frame],
+  steps: [Frame],
   structures: [List<Structure>],
   related: Families,
   shown: [Frame],
@@ -83,13 +83,13 @@ pub fn plan(
 ) -> Plan {
   claim result.has_room_for(shown)
 
-  tenants = Tenancies(story, structures)
-  seats = Seats(story, structures, tenants, folded)
-  gathered = groups.gather(story, structures, related, shown, tenants, seats)
+  tenants = Tenancies(steps, structures)
+  seats = Seats(steps, structures, tenants, folded)
+  gathered = groups.gather(steps, structures, related, shown, tenants, seats)
 
   var sizes = footprints.measure(shown)
   of_seats = footprints.share(edit sizes, seats.inherited)
-  var boxes = lay_out_page(gathered, story, of_seats, seats)
+  var boxes = lay_out_page(gathered, steps, of_seats, seats)
   for id, seat in seats.inherited { boxes[:object(id)] = boxes[:object(seat)] }
 
   settle(boxes, sizes)
@@ -98,11 +98,11 @@ pub fn plan(
 // Where each seat and each variable should go.
 fn lay_out_page(
   gathered: [Group],
-  story: [Frame],
+  steps: [Frame],
   sizes: Footprints,
   seats: Seats,
 ) -> Map<Item, Offset> {
-  layouts = lay_out_groups(gathered, story, sizes, seats)
+  layouts = lay_out_groups(gathered, steps, sizes, seats)
 
   // Variables that never point to an object go at the top.
   attached = Set.of(gathered.flat_map(group => group.variables.map(variable => variable.name)))
@@ -131,7 +131,7 @@ fn lay_out_page(
 // A group comes after its holder's, so going backward lays out the innermost first.
 fn lay_out_groups(
   gathered: [Group],
-  story: [Frame],
+  steps: [Frame],
   sizes: Footprints,
   seats: Seats,
 ) -> Map<Int, Layout> {
@@ -153,7 +153,7 @@ fn lay_out_groups(
       bundles[group.members[0]]
     } else {
       lives = Map.of(group.members, id => (id, bundles[id].block.life))
-      cells = arrangements.arrange(group.sightings, story, lives, seats)
+      cells = arrangements.arrange(group.sightings, steps, lives, seats)
       grid = on_grid(bundles, cells)
       has_sides = group.sightings.any(sighting => sighting.structure.shape == :tree)
       if has_sides and not grid.groups.is_empty() and not keeps_columns(grid, cells, sizes) {

@@ -3,13 +3,13 @@ import ./foldings { Folding }
 import ./stories
 
 fn planned(steps: [Str], is_folded: Bool = false) -> Map<Text, Spot> {
-  written = stories.written(steps)
-  story = frames.of_story(written)
-  folding = if is_folded { Folding(written, story, []) } else { Folding.empty() }
-  related = families.of_frames(story)
-  structures = story.map(frame => shapes.recognize(frame, related))
-  shown = story.map(frame => folding.apply(frame))
-  spots = plan(story, structures, related, shown, folding.folds).floor.spots
+  story = stories.written(steps)
+  all_frames = frames.of_story(story)
+  folding = if is_folded { Folding(story, all_frames, []) } else { Folding.empty() }
+  related = families.of_frames(all_frames)
+  structures = all_frames.map(frame => shapes.recognize(frame, related))
+  shown = all_frames.map(frame => folding.apply(frame))
+  spots = plan(all_frames, structures, related, shown, folding.folds).floor.spots
   Map.of_pairs(spots.map((item, spot) => match item {
     :object(name) | :variable(name) => (name, spot)
   }))

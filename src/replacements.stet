@@ -13,22 +13,22 @@ pub data Owner { before: Text, after: Text }
 
 // Returns each step's replacements. `structures` has each step's too.
 pub fn find(
-  story: [Frame],
+  steps: [Frame],
   structures: [List<Structure>],
   tenants: Tenancies,
 ) -> List<List<Replacement>> {
-  spans = tenants.lives(story)
-  owned = owned_groups(story, tenants, spans)
+  spans = tenants.lives(steps)
+  owned = owned_clusters(steps, tenants, spans)
   var linked = Set<Int>()
   for step, found in structures {
-    linked.extend(found.map(structure => tenants.group_at(structure.first(), step)))
+    linked.extend(found.map(structure => tenants.cluster_at(structure.first(), step)))
   }
 
-  List.filled_by(story.size, step => {
-    if story[step].freed.is_empty() { return [] }
+  List.filled_by(steps.size, step => {
+    if steps[step].freed.is_empty() { return [] }
 
-    before = Scene.of(step - 1, story, structures)
-    after = Scene.of(step, story, structures)
+    before = Scene.of(step - 1, steps, structures)
+    after = Scene.of(step, steps, structures)
     Change {
       before,
       after,
@@ -41,15 +41,15 @@ pub fn find(
   })
 }
 
-// The groups that an object points to, other than one that comes and goes with them.
-fn owned_groups(story: [Frame], tenants: Tenancies, spans: Map<Int, Life>) -> Set<Int> {
+// The clusters that an object points to, other than one that comes and goes with them.
+fn owned_clusters(steps: [Frame], tenants: Tenancies, spans: Map<Int, Life>) -> Set<Int> {
   var owned = Set<Int>()
-  for step, frame in story {
+  for step, frame in steps {
     for id, card in frame.cards {
       for _, line in card.lines {
         target = frame.target(line) else continue
-        group = tenants.group_at(target, step)
-        if spans[group] != spans[tenants.group_at(id, step)] { owned.add(group) }
+        cluster = tenants.cluster_at(target, step)
+        if spans[cluster] != spans[tenants.cluster_at(id, step)] { owned.add(cluster) }
       }
     }
   }
@@ -60,14 +60,14 @@ fn owned_groups(story: [Frame], tenants: Tenancies, spans: Map<Int, Life>) -> Se
 // One step. `heads` has the index of each structure, by its first member.
 type Scene { step: Int, frame: read Frame, structures: [Structure], heads: Map<Text, Int> }
 
-fn Scene.of(step: Int, story: [Frame], structures: [List<Structure>]) -> Scene {
+fn Scene.of(step: Int, steps: [Frame], structures: [List<Structure>]) -> Scene {
   var heads = Map<Text, Int>()
   for index, structure in structures[step] { heads[structure.first()] = index }
 
-  Scene { step, frame: story[step], structures: structures[step], heads }
+  Scene { step, frame: steps[step], structures: structures[step], heads }
 }
 
-// `spans` has each group's life, and `linked` the groups that are ever a structure.
+// `spans` has each cluster's life, and `linked` the clusters that are ever a structure.
 type Change {
   before: Scene,
   after: Scene,
@@ -110,8 +110,8 @@ fn Change.replacements(self) -> List<Replacement> {
 fn Change.outermost(self, ids: [Text], scene: Scene) -> List<Text> {
   ids
     .filter(id => {
-      group = @group(id, scene)
-      scene.heads.has(id) or not (@linked.has(group) or @owned.has(group))
+      cluster = @cluster(id, scene)
+      scene.heads.has(id) or not (@linked.has(cluster) or @owned.has(cluster))
     })
     .sorted_by(id => scene.frame.cards[id].type_name[..])
 }
@@ -144,20 +144,20 @@ fn Change.in_lines(self, earlier: Lines, later: Lines, owner: Owner?) -> List<Re
   })
 }
 
-fn Change.group(self, id: Str, scene: Scene) -> Int { @tenants.group_at(id, scene.step) }
+fn Change.cluster(self, id: Str, scene: Scene) -> Int { @tenants.cluster_at(id, scene.step) }
 
 // Whether the heir belongs just where the freed object did. A pointer from outside a structure only
 // shows that for its head, since it may be a cursor.
 fn Change.fits(self, found: Replacement) -> Bool {
   if @tenants.is_reused(found.freed) or @tenants.is_reused(found.heir) { return false }
 
-  (from, to) = (@group(found.freed, @before), @group(found.heir, @after))
+  (from, to) = (@cluster(found.freed, @before), @cluster(found.heir, @after))
   is_link = found.owner is some(owner)
-    and @group(owner.before, @before) == from
-    and @group(owner.after, @after) == to
+    and @cluster(owner.before, @before) == from
+    and @cluster(owner.after, @after) == to
   if is_link { return not @moves_child(found) }
 
-  // One whole group may give way to another.
+  // One whole cluster may give way to another.
   takes_over = @spans[from].last < @spans[to].first
     and (found.owner is not none or not (@owned.has(from) or @owned.has(to)))
   match (@before.heads.get(found.freed), @after.heads.get(found.heir)) {

@@ -5,10 +5,10 @@ import ./stories
 
 // The way that each field's arrow leaves, and the channels that it runs in.
 fn courses(step: Str) -> Map<Text, (Side, List<Int>)> {
-  story = frames.of_story(stories.written([step]))
-  related = families.of_frames(story)
-  plan = plans.plan(story, [shapes.recognize(story[0], related)], related, story, Folds.empty())
-  Map.of(find(story[0], plan), route => {
+  steps = frames.of_story(stories.written([step]))
+  related = families.of_frames(steps)
+  plan = plans.plan(steps, [shapes.recognize(steps[0], related)], related, steps, Folds.empty())
+  Map.of(find(steps[0], plan), route => {
     (
       "{route.pointer.field}>{route.pointer.target}",
       (route.exit, route.hops.map(hop => hop.channel)),

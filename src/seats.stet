@@ -11,21 +11,21 @@ pub data Seats { folded: Folds = Folds.empty(), inherited: Map<Text, Text> = Map
 
 // The freed object's gray box is still in its seat, so its heir gets that of the one before.
 pub fn Seats.new(
-  story: [Frame],
+  steps: [Frame],
   structures: [List<Structure>],
   tenants: Tenancies,
   folded: Folds,
 ) -> Seats {
   var seats = Seats { folded }, arrivals = Map<Text, Replacement>()
-  if story.count(frame => not frame.freed.is_empty()) < 2 { return seats }
+  if steps.count(frame => not frame.freed.is_empty()) < 2 { return seats }
 
-  for step, found in replacements.find(story, structures, tenants) {
+  for step, found in replacements.find(steps, structures, tenants) {
     for later in found {
       arrivals[later.heir] = later
       earlier = arrivals.swap_remove(later.freed) else continue
 
       // An object that lived for several steps may have moved since it came.
-      is_in_place = story[step - 1].cards[later.freed].is_new
+      is_in_place = steps[step - 1].cards[later.freed].is_new
         or (later.owner == earlier.owner and later.field == earlier.field)
       if is_in_place {
         seats.inherited[later.heir] = seats.first_in_turn(earlier.freed)

@@ -232,7 +232,7 @@ fn entry(members: [Text], linked_to: Set<Text>, pointers: Pointers) -> Text {
 data Strand { order: List<Text>, is_ring: Bool }
 
 // The same list, read from its other end. A ring keeps its start.
-fn Strand.turned(self) -> Strand {
+fn Strand.reversed(self) -> Strand {
   kept = if @is_ring { 1 } else { 0 }
   Strand { order: @order[..kept] + @order[kept..].reversed(), is_ring: @is_ring }
 }
@@ -269,7 +269,7 @@ fn as_double_list(
   if whole(previous, members, pointers) is some(back) {
     // A singly linked list with a few pointers in another field has no way back.
     is_double = next.size * 2 > previous.size or partners * 2 >= previous.size
-    return if is_double { back.turned() } else { back }
+    return if is_double { back.reversed() } else { back }
   }
 
   // A wrong link may lead out of the list. Only the partners tell that from a tree.
@@ -277,7 +277,7 @@ fn as_double_list(
 
   ways = [
     strands(next, members, pointers),
-    strands(previous, members, pointers).map(strand => strand.turned()),
+    strands(previous, members, pointers).map(strand => strand.reversed()),
   ]
   pieces = try ways.filter(way => way.size > 0).max_by(way => way[0].order.size)
   Strand { order: pieces.flat_map(piece => piece.order), is_ring: pieces[0].is_ring }

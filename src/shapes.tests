@@ -4,8 +4,8 @@ import ./snapshots { Object, Story, Value }
 import ./stories
 
 fn found(step: Str) -> Text {
-  story = frames.of_story(stories.written([step]))
-  recognize(story[0], families.of_frames(story))
+  steps = frames.of_story(stories.written([step]))
+  recognize(steps[0], families.of_frames(steps))
     .map(structure => "{structure.shape} {structure.links.keys().join("")}")
     .join(", ")
 }
@@ -48,9 +48,9 @@ test "headers, payloads and dropped nodes aren't members" {
 }
 
 test "whatever is called a tree has no sharing and no cycle" (changes: List<stories.Change>) {
-  story = frames.of_story(stories.generated(changes))
-  for frame in story {
-    for structure in recognize(frame, families.of_frames(story)) {
+  steps = frames.of_story(stories.generated(changes))
+  for frame in steps {
+    for structure in recognize(frame, families.of_frames(steps)) {
       if structure.shape != :tree { continue }
 
       // Following every pointer from the root meets each member, and nothing twice.
@@ -101,8 +101,8 @@ test "a structure has just its nodes, whatever the fields around it are called" 
 
   heap.objects["header"] = holder("Header", in_header, heap.variables["root"])
   heap.variables["root"] = :pointer("header")
-  story = frames.of_story(Story { title: "", snapshots: [heap] })
-  expect recognize(story[0], families.of_frames(story))
+  steps = frames.of_story(Story { title: "", snapshots: [heap] })
+  expect recognize(steps[0], families.of_frames(steps))
       .map(structure => (copy structure.shape.name, structure.links.keys().sorted()))
     == [(kind.shape, nodes.sorted())]
 }

@@ -12,10 +12,10 @@ pub fn of_steps(
   steps: [Str],
   arrange: fn([Sighting], [Frame], Lives, Seats) -> Cells,
 ) -> List<Text> {
-  story = frames.of_story(stories.written(steps))
+  all_frames = frames.of_story(stories.written(steps))
   var sightings = List<Sighting>(), spans = Map<Text, Life>()
-  for step, frame in story {
-    for structure in shapes.recognize(frame, families.of_frames(story)) {
+  for step, frame in all_frames {
+    for structure in shapes.recognize(frame, families.of_frames(all_frames)) {
       sightings.push(Sighting { step, structure })
     }
 
@@ -24,7 +24,7 @@ pub fn of_steps(
     }
   }
 
-  sketch(arrange(sightings, story, spans, Seats {}))
+  sketch(arrange(sightings, all_frames, spans, Seats {}))
 }
 
 // A line for each row, and a character for each column. `*` is a cell that several objects share.

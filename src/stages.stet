@@ -32,11 +32,11 @@ pub type Stage {
 }
 
 // Each row and channel is as tall as it has to be in any step. `found` has each step's routes.
-pub fn Stage.new(take plan: Plan, story: [Frame], found: [List<Route>]) -> Stage {
-  proved require plan.has_room_for(story)
-  claim every frame in story { result.keeps_apart(frame) }
+pub fn Stage.new(take plan: Plan, steps: [Frame], found: [List<Route>]) -> Stage {
+  proved require plan.has_room_for(steps)
+  claim every frame in steps { result.keeps_apart(frame) }
 
-  heights = row_heights(plan, story)
+  heights = row_heights(plan, steps)
   var channel_tops = List<Int>(), row_tops = List<Int>(), y = 0
   for channel, track_count in tracks.count(found, plan.rows + 1) {
     // This is why boxes in different rows never meet.
@@ -57,19 +57,19 @@ pub fn Stage.new(take plan: Plan, story: [Frame], found: [List<Route>]) -> Stage
   }
 
   stage = Stage { channel_tops, row_tops, width, height: y, plan }
-  prove every step in 0..story.size { stage.keeps_apart(story[step]) } by {
-    boxes_stay_in_spots_and_rows(stage, heights, story, step)
+  prove every step in 0..steps.size { stage.keeps_apart(steps[step]) } by {
+    boxes_stay_in_spots_and_rows(stage, heights, steps, step)
   }
 
   stage
 }
 
-fn row_heights(plan: Plan, story: [Frame]) -> List<Int> {
+fn row_heights(plan: Plan, steps: [Frame]) -> List<Int> {
   claim result.size == plan.rows + 1 and every height in result { height >= 0 }
-  claim every frame in story { fits_rows(frame, plan, result) }
+  claim every frame in steps { fits_rows(frame, plan, result) }
 
   var heights = List.filled(plan.rows + 1, 0)
-  for frame in story {
+  for frame in steps {
     items = frame.items()
     for at, item in items {
       invariant every done in items[..at] { fits_row(done, frame, plan, heights) }

@@ -1,25 +1,25 @@
-// Decides which objects are arranged together. An id that's freed or retyped may have several
-// objects in turn, its tenants, and each goes with the structures that it's in itself. The id's one
+// Decides which objects are arranged together. An id that's freed or retyped may have a series of
+// objects, its tenants, and each goes with the structures that it's in itself. The id's one
 // box stands with one of them, its resident.
 import ./frames { Frame }
 import ./lives { Life }
 import ./partition { Partition }
 import ./shapes { Sighting, Structure }
 
-// `turn` counts the id's earlier tenants.
-data Tenant { id: Text, turn: Int }
+// `generation` counts the id's earlier tenants.
+data Tenant { id: Text, generation: Int }
 
-// Tenants that are ever in a structure together are in one group, and the groups are numbered.
+// Tenants that are ever in a structure together are in one cluster, and the clusters are numbered.
 pub type Tenancies {
   reuses: Map<Text, List<Int>>,       // The steps in which an id gets another tenant.
-  residents: Map<Text, Int> = Map(),  // The resident's turn, for those ids.
-  groups: Map<Tenant, Int> = Map(),
+  residents: Map<Text, Int> = Map(),  // The resident's generation, for those ids.
+  clusters: Map<Tenant, Int> = Map(),
 }
 
 // `structures` has each step's.
-pub fn Tenancies.new(story: [Frame], structures: [List<Structure>]) -> Tenancies {
-  var found = Tenancies { reuses: find_reuses(story) }, together = Partition<Tenant>()
-  for step, frame in story {
+pub fn Tenancies.new(steps: [Frame], structures: [List<Structure>]) -> Tenancies {
+  var found = Tenancies { reuses: find_reuses(steps) }, together = Partition<Tenant>()
+  for step, frame in steps {
     for id, _ in frame.cards { _ = together.part_of(found.tenant(id, step)) }
     for structure in structures[step] {
       first = found.tenant(structure.first(), step)
@@ -27,49 +27,49 @@ pub fn Tenancies.new(story: [Frame], structures: [List<Structure>]) -> Tenancies
     }
   }
 
-  found.groups = together.numbered()
+  found.clusters = together.numbered()
   if found.reuses.is_empty() { return found }
 
-  for (earlier, later) in found.comebacks(story, structures) { together.join(earlier, later) }
+  for (earlier, later) in found.comebacks(steps, structures) { together.join(earlier, later) }
 
-  found.groups = together.numbered()
-  found.residents = found.choose_residents(story, structures)
+  found.clusters = together.numbered()
+  found.residents = found.choose_residents(steps, structures)
   found
 }
 
-// The group of the object that has the id in that step.
-pub fn Tenancies.group_at(self, id: Str, step: Int) -> Int { @groups[@tenant(id, step)] }
+// The cluster of the object that has the id in that step.
+pub fn Tenancies.cluster_at(self, id: Str, step: Int) -> Int { @clusters[@tenant(id, step)] }
 
-// The group that the id's box stands in.
+// The cluster that the id's box stands in.
 pub fn Tenancies.home(self, id: Str) -> Int {
-  @groups[Tenant { id, turn: @residents.get(id) else 0 }]
+  @clusters[Tenant { id, generation: @residents.get(id) else 0 }]
 }
 
 pub fn Tenancies.is_reused(self, id: Str) -> Bool { @reuses.has(id) }
 
 pub fn Tenancies.is_away(self, id: Str, step: Int) -> Bool {
-  @reuses.has(id) and @group_at(id, step) != @home(id)
+  @reuses.has(id) and @cluster_at(id, step) != @home(id)
 }
 
-pub fn Tenancies.sighting(self, structure: Structure, story: [Frame], step: Size) -> Sighting {
+pub fn Tenancies.sighting(self, structure: Structure, steps: [Frame], step: Size) -> Sighting {
   reused = structure.links.filter_map((id, _) => if @reuses.has(id) { copy id } else { none })
   returned = reused.filter(id => {
-    turn = @tenant(id, step).turn
+    generation = @tenant(id, step).generation
     not @is_away(id, step)
-      and turn > @residents[id]
-      and story[@reuses[id][turn - 1]].cards[id].is_new
+      and generation > @residents[id]
+      and steps[@reuses[id][generation - 1]].cards[id].is_new
   })
 
   absent = reused.filter(id => @is_away(id, step))
   Sighting { step, structure, absent: Set.of(absent), returned: Set.of(returned) }
 }
 
-// The steps in which each group has a live object.
-pub fn Tenancies.lives(self, story: [Frame]) -> Map<Int, Life> {
+// The steps in which each cluster has a live object.
+pub fn Tenancies.lives(self, steps: [Frame]) -> Map<Int, Life> {
   var spans = Map<Int, Life>()
-  for step, frame in story {
+  for step, frame in steps {
     for id, _ in frame.cards {
-      edit span = spans.get_or_insert(@group_at(id, step), Life.at(step))
+      edit span = spans.get_or_insert(@cluster_at(id, step), Life.at(step))
       span = span.union(Life.at(step))
     }
   }
@@ -78,12 +78,12 @@ pub fn Tenancies.lives(self, story: [Frame]) -> Map<Int, Life> {
 }
 
 fn Tenancies.tenant(self, id: Str, step: Int) -> Tenant {
-  Tenant { id, turn: @reuses.get(id)?.partition_point(since => since <= step) else 0 }
+  Tenant { id, generation: @reuses.get(id)?.partition_point(since => since <= step) else 0 }
 }
 
-fn find_reuses(story: [Frame]) -> Map<Text, List<Int>> {
+fn find_reuses(steps: [Frame]) -> Map<Text, List<Int>> {
   var reuses = Map<Text, List<Int>>(), freed = Set<Text>()
-  for step, frame in story {
+  for step, frame in steps {
     for id, _ in frame.freed { freed.add(id) }
     for id, card in frame.cards {
       if card.former_type is not none or (card.is_new and freed.has(id)) {
@@ -99,10 +99,10 @@ fn find_reuses(story: [Frame]) -> Map<Text, List<Int>> {
 // from each of the two.
 fn Tenancies.comebacks(
   self,
-  story: [Frame],
+  steps: [Frame],
   structures: [List<Structure>],
 ) -> List<(Tenant, Tenant)> {
-  spans = @lives(story)
+  spans = @lives(steps)
   var firsts = Map<(Text, Text, Text), Tenant>(), pairs = List<(Tenant, Tenant)>()
   for step, found in structures {
     for structure in found {
@@ -112,7 +112,7 @@ fn Tenancies.comebacks(
         later = @tenant(id, step)
         for link in links {
           earlier = firsts.get_or_insert((id, link.field, link.target), later)
-          if spans[@groups[earlier]].last < spans[@groups[later]].first {
+          if spans[@clusters[earlier]].last < spans[@clusters[later]].first {
             pairs.push((earlier, later))
           }
         }
@@ -127,11 +127,11 @@ fn Tenancies.comebacks(
 // joins to any object. If there's none, it's just the first.
 fn Tenancies.choose_residents(
   self,
-  story: [Frame],
+  steps: [Frame],
   structures: [List<Structure>],
 ) -> Map<Text, Int> {
   var linked = List<Tenant>(), joined = List<Tenant>()
-  for step, frame in story {
+  for step, frame in steps {
     members = structures[step].flat_map(structure => structure.links.keys())
     linked += members.filter(id => @reuses.has(id)).map(id => @tenant(id, step))
     for id, card in frame.cards {
@@ -142,8 +142,8 @@ fn Tenancies.choose_residents(
     }
   }
 
-  var turns = Map<Text, Int>()
-  for tenant in linked + joined { _ = turns.get_or_insert(tenant.id, tenant.turn) }
+  var generations = Map<Text, Int>()
+  for tenant in linked + joined { _ = generations.get_or_insert(tenant.id, tenant.generation) }
 
-  turns
+  generations
 }

@@ -22,10 +22,10 @@ spec fn are_stacked(tops: [Int], heights: [Int], end: Int) -> Bool {
   }
 }
 
-proof fn boxes_stay_in_spots_and_rows(stage: Stage, heights: [Int], story: [Frame], step: Int) {
-  require 0 <= step < story.size, stage.plan.has_room_for(story)
-  require fits_rows(story[step], stage.plan, heights)
+proof fn boxes_stay_in_spots_and_rows(stage: Stage, heights: [Int], steps: [Frame], step: Int) {
+  require 0 <= step < steps.size, stage.plan.has_room_for(steps)
+  require fits_rows(steps[step], stage.plan, heights)
   require are_stacked(stage.row_tops, heights, stage.height)
   require stage.plan.width * lane_width <= stage.width
-  claim stage.keeps_apart(story[step])
+  claim stage.keeps_apart(steps[step])
 }
