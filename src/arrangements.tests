@@ -1,9 +1,10 @@
 import random
 import ./growth
 import ./sketches
+import ./stories
 import ./storyboards
 
-fn arranged(steps: [Str]) -> List<Text> { sketches.of_steps(steps, arrange) }
+fn arranged(steps: [Text]) -> List<Text> { sketches.of_steps(steps, arrange) }
 
 test "a list keeps its first order while it's reversed" {
   expect arranged(["a.n>b b.n>c c.n>", "a.n> b.n>a c.n>", "a.n> b.n>a c.n>b"]) == ["a b c"]
@@ -53,7 +54,7 @@ test "a list or a tree is in order in every step, however it grows and leaks" (
 ) {
   var rng = random.new(seed)
   plants = growth.grown(kind, edit rng)
-  growth.expect_in_order(plants, growth.written(plants.map(plant => plant.words(edit rng))))
+  growth.expect_in_order(plants, stories.written(plants.map(plant => plant.words(edit rng))))
 }
 
 test "a tree stays one if what's left of it grows into a path, unless it was rotated" {
@@ -91,7 +92,7 @@ test "the sound steps are in order, however much a structure grows when it gains
     steps = steps.map(step => step.words().filter(word => not word.ends_with(">")).join(" "))
   }
 
-  growth.expect_in_order(plants, growth.written(steps))
+  growth.expect_in_order(plants, stories.written(steps))
 }
 
 test "a list stays in a row if it leaks, grows and then loops into its middle" {
@@ -120,8 +121,8 @@ test "an array's children stay in order, however many leak or are added" (seed: 
     for _ in 0..rng.below(4) { words.push("R.kids[{rng.below(count)}]>") }
   }
 
-  row = arranged(steps.map(step => step[..]))[1]
-  for snapshot in growth.written(steps).snapshots {
+  row = arranged(steps)[1]
+  for snapshot in stories.written(steps).snapshots {
     expect snapshot.objects["R"].fields
       .filter_map((_, value) => if value is :pointer(id) { row.find(id[0]) } else { none })
       .is_sorted()
@@ -149,7 +150,7 @@ test "only the object at a reused address is out of place" (
     [first, last]
   }
 
-  story = growth.written(heaps.map(heap => heap.map(plant => plant.words(edit rng)).join(" ")))
+  story = stories.written(heaps.map(heap => heap.map(plant => plant.words(edit rng)).join(" ")))
   for kind in growth.Kind.all {
     growth.expect_in_order([first[Int(kind)]], story)
     growth.expect_in_order(heaps.map(heap => heap[Int(kind)]), story, except: id)
@@ -176,12 +177,12 @@ test "a structure stays in order if its nodes are replaced while it grows" (
     for at in 0..rng.below(3) { plant.insert("new{step}_{at}", edit rng) }
   }
 
-  growth.expect_in_order(plants, growth.written(plants.map(step => step.words(edit rng))))
+  growth.expect_in_order(plants, stories.written(plants.map(step => step.words(edit rng))))
 }
 
 test "a node that's inserted above a replaced one doesn't take its turn" {
   steps = ["r.left>a a.left>s", "r.left>b b.left>s", "r.left>n n.left> n.right>c c.left>s"]
-  story = growth.written(steps.map(step => "root>r r.right>z z.left> s.left> {step}"))
+  story = stories.written(steps.map(step => "root>r r.right>z z.left> s.left> {step}"))
   board = storyboards.Storyboard(story)
   expect ["n", "s", "c", "r", "z"]
     .map(id => board.stage.rect(:object(id), board.frames[2]).x)
@@ -197,7 +198,7 @@ test "an inserted node doesn't take the turn of one with two children either" {
     "r.left>b b.left>s b.right>t",
     "r.left>n n.left>c c.left>s c.right>t",
   ]
-  story = growth.written(steps.map(step => "root>r s.left> t.left> {step}"))
+  story = stories.written(steps.map(step => "root>r s.left> t.left> {step}"))
   board = storyboards.Storyboard(story)
   expect ["s", "c", "t", "n", "r"]
     .map(id => board.stage.rect(:object(id), board.frames[2]).x)

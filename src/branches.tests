@@ -1,6 +1,6 @@
 import ./sketches
 
-fn arranged(steps: [Str]) -> List<Text> {
+fn arranged(steps: [Text]) -> List<Text> {
   sketches.of_steps(
     steps,
     (sightings, story_frames, lives, seats) => tree([sightings], story_frames, lives, seats),

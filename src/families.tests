@@ -45,8 +45,8 @@ test "a type whose links keep to itself is in no other type's structure" (seed: 
     steps.push(words.join(" "))
   }
 
-  expect_kept_apart(stories.written(steps.map(step => step[..])))
-  expect_kept_apart(stories.written(steps.map(step => step[..]).reversed()))
+  expect_kept_apart(stories.written(steps))
+  expect_kept_apart(stories.written(steps.reversed()))
 }
 
 test "nor is it while objects are freed and retyped" (changes: List<stories.Change>) {

@@ -12,7 +12,7 @@ fn members_in(story: Story, kept: [Text]) -> List<List<Text>> {
   find(steps, calm, owners.flat_map(owner => owner.by_first_part.values())).members.values()
 }
 
-fn folded(steps: [Str]) -> List<Text> {
+fn folded(steps: [Text]) -> List<Text> {
   members_in(stories.written(steps), []).map(ids => ids.join(""))
 }
 

@@ -1,6 +1,6 @@
 import ./stories
 
-fn last_frame(steps: [Str]) -> Frame { of_story(stories.written(steps))[steps.size - 1] }
+fn last_frame(steps: [Text]) -> Frame { of_story(stories.written(steps))[steps.size - 1] }
 
 fn changed(lines: Lines) -> List<Text> { lines.filter((_, line) => line.is_changed).keys() }
 
@@ -31,7 +31,7 @@ test "a pointer to a freed object dangles, but hasn't changed" {
 }
 
 test "a freed object keeps its last type and values for one step, but no mark or removed field" {
-  steps = ["a.n=1 a.old=1 a.to>x", "a:Buffer a.n=2 a.to>x", "", ""]
+  steps: List<Text> = ["a.n=1 a.old=1 a.to>x", "a:Buffer a.n=2 a.to>x", "", ""]
   frame = last_frame(steps[..3])
   remains = frame.freed["a"]
   expect remains.type_name == "Buffer" and remains.lines.keys() == ["n", "to"]

@@ -3,7 +3,8 @@ import ./families { Families }
 import ./frames { Frame }
 import ./partition { Partition }
 import ./seats { Seats }
-import ./shapes { Sighting, Structure }
+import ./shapes { Sighting }
+import ./surveys { Survey }
 import ./tenancies { Tenancies }
 
 // An object that's never in a structure is a group by itself, with no sightings. The members are
@@ -19,16 +20,10 @@ pub data Group {
 // for each step, so that the holder can go nearest to where it points the longest.
 pub data Holder { name: Text, targets: List<Text> }
 
-// `structures` has each step's, and `shown` has the frames that are drawn. A group comes after its
-// holder's.
-pub fn gather(
-  steps: [Frame],
-  structures: [List<Structure>],
-  related: Families,
-  shown: [Frame],
-  tenants: Tenancies,
-  seats: Seats,
-) -> List<Group> {
+// `shown` has the frames that are drawn. A group comes after its holder's.
+pub fn gather(survey: Survey, shown: [Frame], tenants: Tenancies, seats: Seats) -> List<Group> {
+  steps = survey.steps
+
   // A cluster that replaces another may share its seats, and the two are then one group.
   var sharing = Partition<Int>()
   for id, seat in seats.inherited { sharing.join(tenants.home(id), tenants.home(seat)) }
@@ -37,7 +32,7 @@ pub fn gather(
   by_home = ids.group_by(id => sharing.part_of(tenants.home(id)))
   var groups = by_home.map((_, members) => Group { members })
   var group_of = indexes_of(groups)
-  for step, found in structures {
+  for step, found in survey.structures {
     for structure in found {
       // All of a structure's boxes may stand elsewhere.
       index =
@@ -46,7 +41,7 @@ pub fn gather(
     }
   }
 
-  var targets = object_targets(steps, related, tenants, group_of)
+  var targets = object_targets(steps, survey.families, tenants, group_of)
   if not seats.are_unshared() {
     add_variables(edit groups, group_of, steps, Seats {})
     groups = with_seats(hang(groups, group_of, targets), seats)

@@ -1,15 +1,11 @@
-import ./families
 import ./stories
 
-fn gathered(steps: [Str]) -> List<Text> {
-  all_frames = frames.of_story(stories.written(steps))
-  related = families.of_frames(all_frames)
-  structures = all_frames.map(frame => shapes.recognize(frame, related))
-  gather(all_frames, structures, related, all_frames, Tenancies(all_frames, structures), Seats {})
-    .map(group => {
-      holders = group.variables.map(variable => variable.name) + [group.holder?.name else "-"]
-      "{group.members.join("")} under {holders.join(" ")}"
-    })
+fn gathered(steps: [Text]) -> List<Text> {
+  survey = stories.surveyed(stories.written(steps))
+  gather(survey, survey.steps, Tenancies(survey), Seats {}).map(group => {
+    holders = group.variables.map(variable => variable.name) + [group.holder?.name else "-"]
+    "{group.members.join("")} under {holders.join(" ")}"
+  })
 }
 
 test "lists that trade a node are one group" {

@@ -3,7 +3,6 @@ import graph
 import random { Rng }
 import ./snapshots { Story }
 import ./stages { Rect }
-import ./stories
 import ./storyboards { Detail, Storyboard }
 
 pub type Kind = list | tree
@@ -132,8 +131,6 @@ pub fn Plant.with_cycle(self, field: Str, edit rng: Rng) -> Text {
     .filter(id => side is none or (side is some(at) and plant.nodes[id][at] == ""))
   "{plant.words(edit rng)} {below[rng.below(below.size)]}.{field}>{target}"
 }
-
-pub fn written(steps: [Text]) -> Story { stories.written(steps.map(step => step[..])) }
 
 fn middle(rect: Rect) -> Int { rect.x + rect.width / 2 }
 

@@ -73,7 +73,7 @@ test "a picture shows each value, and what's new, removed, dangling or freed" {
 }
 
 // The words in each step's gray boxes, in pictures that keep every rule.
-fn gray_words(steps: [Str]) -> List<Text> {
+fn gray_words(steps: [Text]) -> List<Text> {
   story = stories.written(steps)
   expect_rules(story)
   drawings.of_story(story).map(drawing => {
@@ -225,7 +225,7 @@ test "boxes that reuse a place never meet, as a queue creeps along" (steps: Step
     snapshots.push("head>n{first % ids} {nodes.join(" ")} n{last % ids}.next>")
   }
 
-  expect_rules(stories.written(snapshots.map(words => words[..])))
+  expect_rules(stories.written(snapshots))
 }
 
 test "text that can't be printed is replaced, and the picture is still XML" {

@@ -2,7 +2,6 @@
 // in a row above it. A cell of that grid holds a bundle: a member, above the groups that hang from
 // it.
 import ./arrangements
-import ./families { Families }
 import ./floor { Floor, Item, Spot }
 import ./folds { Folds }
 import ./footprints { Footprints }
@@ -10,8 +9,8 @@ import ./frames { Frame }
 import ./groups { Group, Holder }
 import ./rows { Cells }
 import ./seats { Seats }
-import ./shapes { Structure }
 import ./shelves { Block, Offset, running_totals }
+import ./surveys { Survey }
 import ./tenancies { Tenancies }
 
 // The width is in lanes. Every row has a box in some step.
@@ -72,24 +71,17 @@ fn placeholder(index: Int, layouts: Map<Int, Layout>) -> Layout {
   Layout { block: layouts[index].block, groups: Map.of_pairs([(index, Offset {})]) }
 }
 
-// `structures` has each step's. An object has one place, so they go by the whole story's families.
-// `shown` has the frames that are drawn, which are the story's own unless it's folded.
-pub fn plan(
-  steps: [Frame],
-  structures: [List<Structure>],
-  related: Families,
-  shown: [Frame],
-  folded: Folds,
-) -> Plan {
+// `shown` has the frames that are drawn, which are the survey's own unless the story is folded.
+pub fn plan(survey: Survey, shown: [Frame], folded: Folds) -> Plan {
   claim result.has_room_for(shown)
 
-  tenants = Tenancies(steps, structures)
-  seats = Seats(steps, structures, tenants, folded)
-  gathered = groups.gather(steps, structures, related, shown, tenants, seats)
+  tenants = Tenancies(survey)
+  seats = Seats(survey, tenants, folded)
+  gathered = groups.gather(survey, shown, tenants, seats)
 
   var sizes = footprints.measure(shown)
   of_seats = footprints.share(edit sizes, seats.inherited)
-  var boxes = lay_out_page(gathered, steps, of_seats, seats)
+  var boxes = lay_out_page(gathered, survey.steps, of_seats, seats)
   for id, seat in seats.inherited { boxes[:object(id)] = boxes[:object(seat)] }
 
   settle(boxes, sizes)

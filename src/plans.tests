@@ -1,15 +1,8 @@
-import ./families
-import ./foldings { Folding }
 import ./stories
+import ./storyboards { Detail, Storyboard }
 
-fn planned(steps: [Str], is_folded: Bool = false) -> Map<Text, Spot> {
-  story = stories.written(steps)
-  all_frames = frames.of_story(story)
-  folding = if is_folded { Folding(story, all_frames, []) } else { Folding.empty() }
-  related = families.of_frames(all_frames)
-  structures = all_frames.map(frame => shapes.recognize(frame, related))
-  shown = all_frames.map(frame => folding.apply(frame))
-  spots = plan(all_frames, structures, related, shown, folding.folds).floor.spots
+fn planned(steps: [Text], detail: Detail = :whole) -> Map<Text, Spot> {
+  spots = Storyboard(stories.written(steps), detail).stage.plan.floor.spots
   Map.of_pairs(spots.map((item, spot) => match item {
     :object(name) | :variable(name) => (name, spot)
   }))
@@ -49,8 +42,8 @@ test "a new object doesn't take the place of one that's freed in the same step" 
 test "an empty heap has an empty plan" { expect planned([""]).is_empty() }
 
 // The boxes in each row of a folded plan, from the top down. A fold goes by its first object.
-fn folded_rows(steps: [Str]) -> List<Text> {
-  spots = planned(steps, is_folded: true)
+fn folded_rows(steps: [Text]) -> List<Text> {
+  spots = planned(steps, :folded([]))
   spots.keys()
     .sorted_by(name => (spots[name].row, spots[name].left))
     .group_by(name => spots[name].row)
@@ -86,9 +79,9 @@ test "lists that share a fold keep rows of their own" {
 test "a fold is on its own side in a tree, above the children that it has adopted" {
   tree = "P>m m.l>c m.r>s c.l>b c.r>d s.l>o s.r>u o.l>n o.r>p b.l> d.l> n.l> p.l> u.l>"
   steps: List<Text> = [tree, "{tree} p.x=1 u.x=1"]
-  expect folded_rows(steps.map(step => step[..])) == ["P", "m", "cs", "pu"]
+  expect folded_rows(steps) == ["P", "m", "cs", "pu"]
 
-  spots = planned(steps.map(step => step[..]), is_folded: true)
+  spots = planned(steps, :folded([]))
   expect ["c", "m", "p", "s", "u"].map(name => center(spots[name])).is_sorted()
 }
 

@@ -7,7 +7,7 @@ fn of_story(story: Story, kept: [Text]) -> Set<Text> {
   objects(story, frames.of_story(story), kept)
 }
 
-fn quiet_in(steps: [Str]) -> Text { of_story(stories.written(steps), []).keys().join("") }
+fn quiet_in(steps: [Text]) -> Text { of_story(stories.written(steps), []).keys().join("") }
 
 test "an object isn't quiet if it's new, freed or retyped, or a field changes or dangles" {
   same = "q.n=1 d.to>gone"

@@ -2,6 +2,7 @@
 import ./frames { Frame, Lines }
 import ./lives { Life }
 import ./shapes { Structure }
+import ./surveys { Survey }
 import ./tenancies { Tenancies }
 
 // The pointer that went from the freed object to the new one is `field`. It's a variable if there's
@@ -11,24 +12,21 @@ pub data Replacement { freed: Text, heir: Text, owner: Owner? = none, field: Tex
 // An object's id before the step and after it, which differ if it was replaced too.
 pub data Owner { before: Text, after: Text }
 
-// Returns each step's replacements. `structures` has each step's too.
-pub fn find(
-  steps: [Frame],
-  structures: [List<Structure>],
-  tenants: Tenancies,
-) -> List<List<Replacement>> {
+// Returns each step's replacements.
+pub fn find(survey: Survey, tenants: Tenancies) -> List<List<Replacement>> {
+  steps = survey.steps
   spans = tenants.lives(steps)
   owned = owned_clusters(steps, tenants, spans)
   var linked = Set<Int>()
-  for step, found in structures {
+  for step, found in survey.structures {
     linked.extend(found.map(structure => tenants.cluster_at(structure.first(), step)))
   }
 
   List.filled_by(steps.size, step => {
     if steps[step].freed.is_empty() { return [] }
 
-    before = Scene.of(step - 1, steps, structures)
-    after = Scene.of(step, steps, structures)
+    before = Scene.of(step - 1, survey)
+    after = Scene.of(step, survey)
     Change {
       before,
       after,
@@ -60,11 +58,11 @@ fn owned_clusters(steps: [Frame], tenants: Tenancies, spans: Map<Int, Life>) -> 
 // One step. `heads` has the index of each structure, by its first member.
 type Scene { step: Int, frame: read Frame, structures: [Structure], heads: Map<Text, Int> }
 
-fn Scene.of(step: Int, steps: [Frame], structures: [List<Structure>]) -> Scene {
+fn Scene.of(step: Int, survey: Survey) -> Scene {
   var heads = Map<Text, Int>()
-  for index, structure in structures[step] { heads[structure.first()] = index }
+  for index, structure in survey.structures[step] { heads[structure.first()] = index }
 
-  Scene { step, frame: steps[step], structures: structures[step], heads }
+  Scene { step, frame: survey.steps[step], structures: survey.structures[step], heads }
 }
 
 // `spans` has each cluster's life, and `linked` the clusters that are ever a structure.

@@ -1,14 +1,9 @@
-import ./families
-import ./folds { Folds }
-import ./shapes
 import ./stories
+import ./storyboards { Storyboard }
 
 // The way that each field's arrow leaves, and the channels that it runs in.
 fn courses(step: Str) -> Map<Text, (Side, List<Int>)> {
-  steps = frames.of_story(stories.written([step]))
-  related = families.of_frames(steps)
-  plan = plans.plan(steps, [shapes.recognize(steps[0], related)], related, steps, Folds.empty())
-  Map.of(find(steps[0], plan), route => {
+  Map.of(Storyboard(stories.written([step])).routes[0], route => {
     (
       "{route.pointer.field}>{route.pointer.target}",
       (route.exit, route.hops.map(hop => hop.channel)),

@@ -18,7 +18,7 @@ fn listed(story: Story, kept: [Text]) -> (List<Text>, List<Text>) {
 }
 
 // The names of the runs, given the fields of one object in each step, or "" where it's gone.
-fn names(steps: [Str]) -> List<Text> {
+fn names(steps: [Text]) -> List<Text> {
   written = steps.map(fields => {
     if fields == "" { "\{}" } else { `{"objects":[{"id":1,"fields":` + fields + "}]}" }
   })

@@ -4,8 +4,7 @@ import ./snapshots { Object, Story, Value }
 import ./stories
 
 fn found(step: Str) -> Text {
-  steps = frames.of_story(stories.written([step]))
-  recognize(steps[0], families.of_frames(steps))
+  stories.surveyed(stories.written([step])).structures[0]
     .map(structure => "{structure.shape} {structure.links.keys().join("")}")
     .join(", ")
 }
@@ -48,9 +47,9 @@ test "headers, payloads and dropped nodes aren't members" {
 }
 
 test "whatever is called a tree has no sharing and no cycle" (changes: List<stories.Change>) {
-  steps = frames.of_story(stories.generated(changes))
-  for frame in steps {
-    for structure in recognize(frame, families.of_frames(steps)) {
+  survey = stories.surveyed(stories.generated(changes))
+  for step, frame in survey.steps {
+    for structure in survey.structures[step] {
       if structure.shape != :tree { continue }
 
       // Following every pointer from the root meets each member, and nothing twice.
@@ -101,8 +100,7 @@ test "a structure has just its nodes, whatever the fields around it are called" 
 
   heap.objects["header"] = holder("Header", in_header, heap.variables["root"])
   heap.variables["root"] = :pointer("header")
-  steps = frames.of_story(Story { title: "", snapshots: [heap] })
-  expect recognize(steps[0], families.of_frames(steps))
+  expect stories.surveyed(Story { title: "", snapshots: [heap] }).structures[0]
       .map(structure => (copy structure.shape.name, structure.links.keys().sorted()))
     == [(kind.shape, nodes.sorted())]
 }

@@ -1,5 +1,4 @@
 // Shows an arrangement as text.
-import ./families
 import ./frames { Frame }
 import ./lives { Life }
 import ./rows { Cells, Lives }
@@ -9,22 +8,19 @@ import ./stories
 
 // Arranges all that's linked in the steps as one structure.
 pub fn of_steps(
-  steps: [Str],
+  steps: [Text],
   arrange: fn([Sighting], [Frame], Lives, Seats) -> Cells,
 ) -> List<Text> {
-  all_frames = frames.of_story(stories.written(steps))
+  survey = stories.surveyed(stories.written(steps))
   var sightings = List<Sighting>(), spans = Map<Text, Life>()
-  for step, frame in all_frames {
-    for structure in shapes.recognize(frame, families.of_frames(all_frames)) {
-      sightings.push(Sighting { step, structure })
-    }
-
+  for step, frame in survey.steps {
+    for structure in survey.structures[step] { sightings.push(Sighting { step, structure }) }
     for id, _ in frame.cards {
       spans[id] = (spans.get(id) else Life.at(step)).union(Life.at(step))
     }
   }
 
-  sketch(arrange(sightings, all_frames, spans, Seats {}))
+  sketch(arrange(sightings, survey.steps, spans, Seats {}))
 }
 
 // A line for each row, and a character for each column. `*` is a cell that several objects share.

@@ -24,7 +24,7 @@ pub fn Rect.bottom(self) -> Int { @y + @height }
 
 // Channel n is the space above row n, and there's one more below the last row.
 pub type Stage {
-  plan: Plan,
+  pub readonly plan: Plan,
   channel_tops: List<Int>,
   row_tops: List<Int>,
   pub readonly width: Int,

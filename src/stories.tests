@@ -1,11 +1,15 @@
 // Builds stories for the tests, from a short notation or from generated changes.
+import ./frames
 import ./snapshots { Object, Snapshot, Story, Value }
+import ./surveys { Survey }
 
 // Each word of a step is a variable, as in `head>a`, a field, as in `a.next>b` or `a.key=5`, or an
 // object's type, as in `a:Leaf`. `a.next>` is null. An object exists if it's on the left of a word.
-pub fn written(steps: [Str]) -> Story {
+pub fn written(steps: [Text]) -> Story {
   Story { title: "", snapshots: steps.map(step => written_snapshot(step)) }
 }
+
+pub fn surveyed(story: Story) -> Survey { Survey(Frozen.of(frames.of_story(story))) }
 
 fn written_snapshot(words: Str) -> Snapshot {
   var snapshot = Snapshot { variables: Map(), objects: Map() }

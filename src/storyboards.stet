@@ -8,6 +8,7 @@ import ./tracks
 import ./shapes { Structure }
 import ./snapshots { Story }
 import ./stages { Stage }
+import ./surveys { Survey }
 
 // A folded storyboard keeps the objects with these ids out of its folds.
 pub type Detail = whole | folded(kept: List<Text>)
@@ -54,13 +55,13 @@ pub fn Storyboard.new(story: Story, detail: Detail = :whole) -> Storyboard {
   }
 
   shown = folding.show(steps)
-  overall = families.of_frames(steps)
-  var structures = steps.map(frame => shapes.recognize(frame, overall))
-  plan = plans.plan(steps, structures, overall, shown, folding.folds)
+  survey = Survey(steps)
+  plan = plans.plan(survey, shown, folding.folds)
 
   // The space is planned from all the steps, but each is named by what it shows.
+  var structures = take survey.structures
   for step, frame in steps {
-    own = families.of_step(steps, step, overall) else continue
+    own = families.of_step(steps, step, survey.families) else continue
     structures[step] = shapes.recognize(frame, own)
   }
 

@@ -4,7 +4,7 @@ import ./stories
 import ./summary
 
 // What the command prints about each step.
-fn described(steps: [Str]) -> List<Text> {
+fn described(steps: [Text]) -> List<Text> {
   board = Storyboard(stories.written(steps))
   List.filled_by(steps.size, step => summary.describe(board.frames[step], board.structures[step]))
 }
@@ -83,7 +83,7 @@ fn places(story: Story) -> Map<Text, (Int, Int)> {
 }
 
 // The objects in each row, from the top down.
-fn rows(steps: [Str]) -> List<Text> {
+fn rows(steps: [Text]) -> List<Text> {
   found = places(stories.written(steps))
   found.keys().sorted_by(id => found[id]).group_by(id => found[id].0).map((_, ids) => ids.join(""))
 }
@@ -165,8 +165,7 @@ test "a doubly linked list is a graph while a link has no partner, and keeps its
   cut = ["a.prev>d d.next>a", "a.prev>d d.next>", "a.prev> d.next>"].map(
     ends => "{doubly_linked} {ends}"
   )
-  expect described(cut.map(step => step[..]))
-    == ["ring of 4; 0 changes", "graph of 4; 1 change", "chain of 4; 1 change"]
+  expect described(cut) == ["ring of 4; 0 changes", "graph of 4; 1 change", "chain of 4; 1 change"]
   expect rows([cut[1]]) == ["ad", "bc"]
 
   inserted = "head>a a.next>x a.prev> x.next>b b.next> b.prev>x"
@@ -355,7 +354,7 @@ const tree_of_3 = "root>b b.left>a b.right>c a.left> a.right> c.left> c.right>"
 // Each `#` becomes a number that's new in every step.
 fn replacing(step: Str, count: Int) -> Story {
   steps = List.filled_by(count, at => step.replace("#", "{100 + at}"))
-  stories.written(steps.map(words => words[..]))
+  stories.written(steps)
 }
 
 // The corners of the boxes whose ids start with the prefix.
@@ -417,7 +416,7 @@ test "whatever is replaced in every step takes two places, however wide each one
 test "an object doesn't take the place of one that was freed somewhere else" {
   leaves = ["a.left", "a.right", "c.left", "c.right"]
   steps = List.filled_by(4, at => "{tree_of_3} newest>{at} {leaves[at]}>{at} {at}.left>")
-  board = Storyboard(stories.written(steps.map(step => step[..])))
+  board = Storyboard(stories.written(steps))
   for at, frame in board.frames {
     order = frame.cards.keys().sorted_by(id => board.stage.rect(:object(id), frame).x)
     expect order.find("{at}") == at

@@ -5,6 +5,7 @@ import ./frames { Frame }
 import ./lives { Life }
 import ./partition { Partition }
 import ./shapes { Sighting, Structure }
+import ./surveys { Survey }
 
 // `generation` counts the id's earlier tenants.
 data Tenant { id: Text, generation: Int }
@@ -16,12 +17,11 @@ pub type Tenancies {
   clusters: Map<Tenant, Int> = Map(),
 }
 
-// `structures` has each step's.
-pub fn Tenancies.new(steps: [Frame], structures: [List<Structure>]) -> Tenancies {
-  var found = Tenancies { reuses: find_reuses(steps) }, together = Partition<Tenant>()
-  for step, frame in steps {
+pub fn Tenancies.new(survey: Survey) -> Tenancies {
+  var found = Tenancies { reuses: find_reuses(survey.steps) }, together = Partition<Tenant>()
+  for step, frame in survey.steps {
     for id, _ in frame.cards { _ = together.part_of(found.tenant(id, step)) }
-    for structure in structures[step] {
+    for structure in survey.structures[step] {
       first = found.tenant(structure.first(), step)
       for id, _ in structure.links { together.join(found.tenant(id, step), first) }
     }
@@ -30,10 +30,10 @@ pub fn Tenancies.new(steps: [Frame], structures: [List<Structure>]) -> Tenancies
   found.clusters = together.numbered()
   if found.reuses.is_empty() { return found }
 
-  for (earlier, later) in found.comebacks(steps, structures) { together.join(earlier, later) }
+  for (earlier, later) in found.comebacks(survey) { together.join(earlier, later) }
 
   found.clusters = together.numbered()
-  found.residents = found.choose_residents(steps, structures)
+  found.residents = found.choose_residents(survey)
   found
 }
 
@@ -97,14 +97,10 @@ fn find_reuses(steps: [Frame]) -> Map<Text, List<Int>> {
 
 // A structure that's gone has come back if a later one has one of its very links. Returns a tenant
 // from each of the two.
-fn Tenancies.comebacks(
-  self,
-  steps: [Frame],
-  structures: [List<Structure>],
-) -> List<(Tenant, Tenant)> {
-  spans = @lives(steps)
+fn Tenancies.comebacks(self, survey: Survey) -> List<(Tenant, Tenant)> {
+  spans = @lives(survey.steps)
   var firsts = Map<(Text, Text, Text), Tenant>(), pairs = List<(Tenant, Tenant)>()
-  for step, found in structures {
+  for step, found in survey.structures {
     for structure in found {
       for id, links in structure.links {
         if not @reuses.has(id) { continue }
@@ -125,14 +121,10 @@ fn Tenancies.comebacks(
 
 // An id's resident is its first tenant that's in a structure, or else the first that a pointer
 // joins to any object. If there's none, it's just the first.
-fn Tenancies.choose_residents(
-  self,
-  steps: [Frame],
-  structures: [List<Structure>],
-) -> Map<Text, Int> {
+fn Tenancies.choose_residents(self, survey: Survey) -> Map<Text, Int> {
   var linked = List<Tenant>(), joined = List<Tenant>()
-  for step, frame in steps {
-    members = structures[step].flat_map(structure => structure.links.keys())
+  for step, frame in survey.steps {
+    members = survey.structures[step].flat_map(structure => structure.links.keys())
     linked += members.filter(id => @reuses.has(id)).map(id => @tenant(id, step))
     for id, card in frame.cards {
       for _, line in card.lines {
