@@ -1,31 +1,30 @@
 // Chooses one arrangement for a structure, from all the steps that it's in.
 import ./branches
-import ./frames { Frame }
 import ./layers
 import ./orders
-import ./rows { Cells, Lives }
-import ./seats { Seats }
-import ./shapes { Link, Shape, Sighting, Structure }
+import ./rows { Cells }
+import ./seats { Seating, Seats }
+import ./shapes { Link, Shape, Structure }
+import ./sightings { Sighting }
 
-// The sightings are in order of their steps, and there's at least one. They're of the whole heap,
-// and `lives` has the boxes to arrange, which leaves out a fold that stands in another structure.
-pub fn arrange(sightings: [Sighting], steps: [Frame], lives: Lives, seats: Seats) -> Cells {
-  model = choose_model(sightings) else return layers.layered(sightings, lives, seats)
+// The sightings are in order of their steps, and there's at least one.
+pub fn arrange(sightings: [Sighting], seating: Seating) -> Cells {
+  model = choose_model(sightings) else return layers.layered(sightings, seating)
   is_branch = not model.structure.has_many_links()
-    and sightings.any(sighting => is_branch_of(model, sighting))
+    and sightings.any(sighting => is_branch_of(model, sighting, seating.seats))
   form: Shape = if is_branch { :tree } else { model.structure.form }
 
   // Any graph may start out as a short list, so it gets its layers if the list can be read in them.
   if form != :tree and sightings.any(other => outgrows(other.structure, model.structure)) {
-    cells = layers.layered(sightings, lives, seats)
-    if sightings.all(sighting => suits(cells, sighting.structure, seats)) { return cells }
+    cells = layers.layered(sightings, seating)
+    if sightings.all(sighting => suits(cells, sighting.structure, seating)) { return cells }
   }
 
-  tiers = in_tiers(sightings, model, form, steps)
+  tiers = in_tiers(sightings, model, form, seating.seats)
   match form {
-    :chain => rows.chain(merged_order(tiers, form, lives, seats), lives)
-    :ring => rows.ring(merged_order(tiers, form, lives, seats), lives)
-    :tree => branches.tree(tiers, steps, lives, seats)
+    :chain => rows.chain(merged_order(tiers, form, seating), seating.lives)
+    :ring => rows.ring(merged_order(tiers, form, seating), seating.lives)
+    :tree => branches.tree(tiers, seating)
     :graph => panic("a graph isn't chosen as a model")
   }
 }
@@ -38,7 +37,7 @@ fn in_tiers(
   sightings: [Sighting],
   model: Sighting,
   form: Shape,
-  steps: [Frame],
+  seats: Seats,
 ) -> List<List<Sighting>> {
   var tiers = Tier.all.map(_ => List<Sighting>())
   ranked = sightings.sorted_by(sighting => {
@@ -48,7 +47,7 @@ fn in_tiers(
   for sighting in take ranked {
     first = sighting.structure.first()
     is_model = sighting.step == model.step and first == model.structure.first()
-    is_lost = not is_model and not steps[sighting.step].cards[first].is_reachable
+    is_lost = not is_model and not sighting.frame.cards[first].is_reachable
     tier: Tier = if not is_sound(sighting.structure, form) {
       :broken
     } else if is_lost {
@@ -62,16 +61,19 @@ fn in_tiers(
   }
 
   var split = List<List<Sighting>>()
-  for tier in take tiers { split += split_returned(tier) }
+  for tier in take tiers { split += split_returned(tier, seats) }
 
   split
 }
 
 // An id that has returned may be another object, which mustn't drag its neighbors to its old place.
 // So they're arranged without it, and it's then put in order too if it can be.
-fn split_returned(take tier: List<Sighting>) -> List<List<Sighting>> {
-  again = tier.filter(sighting => not sighting.returned.is_empty())
-  for edit sighting in tier { sighting.absent.add_all(sighting.returned) }
+fn split_returned(take tier: List<Sighting>, seats: Seats) -> List<List<Sighting>> {
+  again = tier.filter(sighting => {
+    sighting.structure.links.any((id, _) => seats.standing(id, sighting.step) == :returned)
+  })
+
+  for edit sighting in tier { sighting.skips_returned = true }
 
   [tier, again]
 }
@@ -86,7 +88,7 @@ fn is_sound(structure: Structure, form: Shape) -> Bool {
 
 // Whether a list could be what a tree has become just by growing and leaking. The tree's links
 // between its members have to run along it, by the field that it uses.
-fn is_branch_of(path: Sighting, tree: Sighting) -> Bool {
+fn is_branch_of(path: Sighting, tree: Sighting, seats: Seats) -> Bool {
   list = path.structure
   if list.form == :tree or tree.structure.shape != :tree { return false }
 
@@ -95,7 +97,11 @@ fn is_branch_of(path: Sighting, tree: Sighting) -> Bool {
     next = list.links.key_at((at + 1) % list.size())
     links.all(link => {
       end = list.links.position(link.target) else return true
-      if [id, link.target].any(node => path.is_reused(node) or tree.is_reused(node)) { return true }
+      is_reused = [id, link.target].any(node => {
+        [path.step, tree.step].any(step => seats.standing(node, step) != :at_home)
+      })
+
+      if is_reused { return true }
 
       (at < end or list.form == :ring)
         and list.links[id].has(Link { field: link.field, target: next })
@@ -134,21 +140,22 @@ fn outgrows(structure: Structure, list: Structure) -> Bool {
 }
 
 // A chain has to read like text. Other shapes can go anywhere.
-fn suits(cells: Cells, structure: Structure, seats: Seats) -> Bool {
+fn suits(cells: Cells, structure: Structure, seating: Seating) -> Bool {
   structure.shape != :chain
-    or seats.of_all(structure.links.keys())
-      .filter_map(box => cells.get(box).map(cell => (cell.row, cell.column)))
+    or seating.seats_of(structure.links.keys())
+      .filter_map(seat => cells.get(seat).map(cell => (cell.row, cell.column)))
       .is_sorted()
 }
 
-// A fold goes where the first of its objects would.
-fn merged_order(tiers: [List<Sighting>], form: Shape, lives: Lives, seats: Seats) -> List<Text> {
+// The list's seats in order. A fold's objects are put in order one by one, and it then goes where
+// the first of them is.
+fn merged_order(tiers: [List<Sighting>], form: Shape, seating: Seating) -> List<Text> {
   var ids = List<Text>(), lists = List<List<Text>>()
   for tier in tiers {
     if tier.is_empty() { continue }
 
     settled = Set.of(ids)
-    listed = tier.map(sighting => reading(sighting, settled, seats))
+    listed = tier.map(sighting => reading(sighting, settled, seating))
     for at, order in listed {
       if tier[at].structure.form != :graph { lists.push(order) }
     }
@@ -156,17 +163,15 @@ fn merged_order(tiers: [List<Sighting>], form: Shape, lives: Lives, seats: Seats
     ids = orders.reconcile(orders.merge([ids] + listed), lists, is_loop: form == :ring)
   }
 
-  if seats.are_unshared() { ids } else { seats.of_all(ids).filter(box => lives.has(box)) }
+  seating.seats_of(ids)
 }
 
 // A step's members in order. A broken list is read from the end that agrees with the settled order.
-fn reading(sighting: Sighting, settled: Set<Text>, seats: Seats) -> List<Text> {
+fn reading(sighting: Sighting, settled: Set<Text>, seating: Seating) -> List<Text> {
   structure = sighting.structure
   path = if structure.form == :graph { structure.as_path() } else { none }
-  ids = (path else structure.links.keys()).filter_map(id => if sighting.absent.has(id) {
-    none
-  } else {
-    seats.first_in_turn(id)
+  ids = (path else structure.links.keys()).filter_map(id => {
+    if seating.seats.is_folded(id) { copy id } else { copy try seating.seat_of(id, sighting) }
   })
 
   if structure.shape == structure.form { return ids }

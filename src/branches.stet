@@ -5,30 +5,30 @@ import ./lives { Skyline }
 import ./orders
 import ./ranks
 import ./rows { Cell, Cells, Lives }
-import ./seats { Seats }
-import ./shapes { Link, Sighting, Structure }
+import ./seats { Seating }
+import ./shapes { Link, Structure }
+import ./sightings { Sighting }
 
 // `is_over_child` says that the node has an odd number of child fields, and so a middle one.
-data Visit { parent: Text?, depth: Int, children: List<Text> = [], is_over_child: Bool = false }
+data Node { parent: Text?, is_over_child: Bool = false }
 
-// One sighting, read as a tree. `visits` has parents before their children.
+// One sighting's members, read as a tree. `nodes` has parents before their children.
+data Outline { nodes: Map<Text, Node>, in_order: List<Text> }
+
+// The same tree, made of seats. `visits` has parents before their children too.
 data Walk { visits: Map<Text, Visit>, in_order: List<Text> }
+data Visit { parent: Text?, depth: Int, children: List<Text> = [], is_over_child: Bool }
 
 // Where sightings disagree, the earlier wins. A later tier keeps all that the earlier ones settled.
-pub fn tree(tiers: [List<Sighting>], steps: [Frame], lives: Lives, seats: Seats) -> Cells {
+pub fn tree(tiers: [List<Sighting>], seating: Seating) -> Cells {
   var walks = List<Walk>(), order = List<Text>(), rows = Map<Text, Int>()
   var on_left: OnLeft = Map()
   for index, tier in tiers {
     if tier.is_empty() { continue }
 
-    child_fields = find_child_fields(tiers[..index + 1].flat_map(sightings => sightings), steps)
+    child_fields = find_child_fields(tiers[..index + 1].flat_map(sightings => sightings))
     added = tier.map(sighting => {
-      whole = walk(sighting.structure, steps[sighting.step], child_fields, edit on_left)
-      if seats.are_unshared() and sighting.absent.is_empty() {
-        whole
-      } else {
-        over_boxes(whole, sighting.absent, lives, seats)
-      }
+      over_seats(outline(sighting, child_fields, edit on_left), sighting, seating)
     })
 
     order = orders.merge([order] + added.map(walk => walk.in_order))
@@ -42,8 +42,8 @@ pub fn tree(tiers: [List<Sighting>], steps: [Frame], lives: Lives, seats: Seats)
     )
   }
 
-  var cells = spread(order, rows, lives)
-  center_parents(edit cells, walks, lives)
+  var cells = spread(order, rows, seating.lives)
+  center_parents(edit cells, walks, seating.lives)
   cells
 }
 
@@ -51,7 +51,7 @@ pub fn tree(tiers: [List<Sighting>], steps: [Frame], lives: Lives, seats: Seats)
 // other tree, a node has just the fields that it lists.
 type ChildFields = sides(List<Text>) | as_listed(Set<Text>)
 
-fn find_child_fields(sightings: [Sighting], steps: [Frame]) -> ChildFields {
+fn find_child_fields(sightings: [Sighting]) -> ChildFields {
   var names = Set<Text>()
   for sighting in sightings {
     for _, links in sighting.structure.links { names.extend(links.map(link => link.field)) }
@@ -62,7 +62,7 @@ fn find_child_fields(sightings: [Sighting], steps: [Frame]) -> ChildFields {
 
   for sighting in sightings {
     for id, _ in sighting.structure.links {
-      if steps[sighting.step].cards[id].order_of(names) is some(order) { return :sides(order) }
+      if sighting.frame.cards[id].order_of(names) is some(order) { return :sides(order) }
     }
   }
 
@@ -90,31 +90,26 @@ type OnLeft = Map<(Text, Text), Bool>
 
 type Task = enter(Text) | list(Text)
 
-// A step with sharing or a cycle is walked without the links that make it so.
-fn walk(
-  structure: Structure,
-  frame: Frame,
-  child_fields: ChildFields,
-  edit on_left: OnLeft,
-) -> Walk {
-  if structure.shape == :tree {
-    return walk_down(structure.links, frame, child_fields, edit on_left)
+// A step with sharing or a cycle is read without the links that make it so.
+fn outline(sighting: Sighting, child_fields: ChildFields, edit on_left: OnLeft) -> Outline {
+  if sighting.structure.shape == :tree {
+    return outline_of(sighting.structure.links, sighting.frame, child_fields, edit on_left)
   }
 
-  walk_down(spanning(structure), frame, child_fields, edit on_left)
+  outline_of(spanning(sighting.structure), sighting.frame, child_fields, edit on_left)
 }
 
-fn walk_down(
+fn outline_of(
   links: Map<Text, List<Link>>,
   frame: Frame,
   child_fields: ChildFields,
   edit on_left: OnLeft,
-) -> Walk {
-  var visits = Map<Text, Visit>(), in_order = List<Text>()
+) -> Outline {
+  var nodes = Map<Text, Node>(), in_order = List<Text>()
   for root, _ in links {
-    if visits.has(root) { continue }
+    if nodes.has(root) { continue }
 
-    visits[root] = Visit { parent: none, depth: 0 }
+    nodes[root] = Node { parent: none }
     var tasks: List<Task> = [:enter(root)]
     while tasks.pop() is some(task) {
       match task {
@@ -129,13 +124,13 @@ fn walk_down(
             find_middle(id, children, edit on_left)
           }
 
-          tasks.append(visit(edit visits, id, children, middle).reversed())
+          tasks.append(adopt(edit nodes, id, children, middle).reversed())
         }
       }
     }
   }
 
-  Walk { visits, in_order }
+  Outline { nodes, in_order }
 }
 
 // Keeps each node's link from the parent that's nearest to the root, so that a large graph isn't
@@ -179,43 +174,42 @@ fn find_middle(id: Str, children: [Text?], edit on_left: OnLeft) -> Int {
 
 // Adopts the node's children, and returns what's left to do, from left to right. Null fields count,
 // so that an only child is still on its own side.
-fn visit(edit visits: Map<Text, Visit>, id: Str, children: [Text?], middle: Int) -> List<Task> {
+fn adopt(edit nodes: Map<Text, Node>, id: Str, children: [Text?], middle: Int) -> List<Task> {
   var tasks = List<Task>()
   for index, field in children {
     if index == middle { tasks.push(:list(id)) }
     if field is some(child) {
-      visits[child] = Visit { parent: id, depth: visits[id].depth + 1 }
-      visits[id].children.push(child)
+      nodes[child] = Node { parent: id }
       tasks.push(:enter(child))
     }
   }
 
   if middle == children.size { tasks.push(:list(id)) }
 
-  visits[id].is_over_child = children.size % 2 == 1
+  nodes[id].is_over_child = children.size % 2 == 1
   tasks
 }
 
-// A fold takes the place of the first of its nodes to be met, and adopts the children of the rest.
-// An absent node's children go to its parent.
-fn over_boxes(whole: Walk, absent: Set<Text>, lives: Lives, seats: Seats) -> Walk {
-  var visits = Map<Text, Visit>(), places = Set<Text>(), nearest_boxes = Map<Text, Text?>()
-  for id, visit in whole.visits {
-    parent: Text? = if visit.parent is some(node) { nearest_boxes[node] } else { none }
-    box = seats.of(id)
-    is_here = lives.has(box) and not absent.has(id)
-    nearest_boxes[id] = if is_here { box } else { parent }
-    if not is_here or visits.has(box) { continue }
+// A seat takes the place of the first of its nodes to be met. The children of any others, and those
+// of a node that's left out, go to the nearest seat above them.
+fn over_seats(members: Outline, sighting: Sighting, seating: Seating) -> Walk {
+  var visits = Map<Text, Visit>(), places = Set<Text>(), nearest_seats = Map<Text, Str?>()
+  for id, node in members.nodes {
+    parent: Str? = if node.parent is some(above) { nearest_seats[above] } else { none }
+    own = seating.seat_of(id, sighting)
+    nearest_seats[id] = own else parent
+    seat = own else continue
+    if visits.has(seat) { continue }
 
     depth = if parent is some(above) { visits[above].depth + 1 } else { 0 }
-    visits[box] = Visit { parent, depth, is_over_child: visit.is_over_child }
+    visits[seat] = Visit { parent, depth, is_over_child: node.is_over_child }
     places.add(id)
   }
 
-  in_order = seats.of_all(whole.in_order.filter(id => places.has(id)))
-  for box in in_order {
-    parent = visits[box].parent else continue
-    visits[parent].children.push(box)
+  in_order = members.in_order.filter(id => places.has(id)).map(id => copy seating.seats.of(id))
+  for seat in in_order {
+    parent = visits[seat].parent else continue
+    visits[parent].children.push(seat)
   }
 
   Walk { visits, in_order }

@@ -1,10 +1,7 @@
 import ./sketches
 
 fn arranged(steps: [Text]) -> List<Text> {
-  sketches.of_steps(
-    steps,
-    (sightings, story_frames, lives, seats) => tree([sightings], story_frames, lives, seats),
-  )
+  sketches.of_steps(steps, (sightings, seating) => tree([sightings], seating))
 }
 
 test "a parent is between its children, and an only child keeps its side" {

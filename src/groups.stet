@@ -1,14 +1,12 @@
 // Gathers the objects that are ever in a structure together, and finds what each group hangs from.
-import ./families { Families }
 import ./frames { Frame }
 import ./partition { Partition }
 import ./seats { Seats }
-import ./shapes { Sighting }
+import ./sightings { Sighting }
 import ./surveys { Survey }
-import ./tenancies { Tenancies }
 
 // An object that's never in a structure is a group by itself, with no sightings. The members are
-// seats, so a fold stands for its objects, though the sightings still have those.
+// seats, though the sightings still have all the objects that share those.
 pub data Group {
   members: List<Text>,
   sightings: List<Sighting> = [],
@@ -20,54 +18,72 @@ pub data Group {
 // for each step, so that the holder can go nearest to where it points the longest.
 pub data Holder { name: Text, targets: List<Text> }
 
-// `shown` has the frames that are drawn. A group comes after its holder's.
-pub fn gather(survey: Survey, shown: [Frame], tenants: Tenancies, seats: Seats) -> List<Group> {
-  steps = survey.steps
+// What each variable or member points to, with a target listed again for each step.
+type Targets = Map<Text, List<Text>>
 
+// Groups that haven't been hung yet. `group_of` has the index of each member's.
+data Gathering { groups: List<Group>, group_of: Map<Text, Int>, targets: Targets }
+
+// `shown` has the frames that are drawn. A group comes after its holder's.
+pub fn gather(survey: Survey, shown: [Frame], seats: Seats) -> List<Group> {
+  var gathering = of_objects(survey, seats)
+  if seats.are_shared() { gathering = by_seats(gathering, survey.steps, seats) }
+
+  var variables = variable_targets(shown)
+  for _, edit ids in variables { ids = seats_of(ids, seats) }
+
+  hang(gathering, variables)
+}
+
+// Every id is a member, as if each had a seat to itself.
+fn of_objects(survey: Survey, seats: Seats) -> Gathering {
   // A cluster that replaces another may share its seats, and the two are then one group.
+  tenants = seats.tenants
   var sharing = Partition<Int>()
   for id, seat in seats.inherited { sharing.join(tenants.home(id), tenants.home(seat)) }
 
-  ids = Set.of(steps.flat_map(frame => frame.cards.keys())).keys()
+  ids = Set.of(survey.steps.flat_map(frame => frame.cards.keys())).keys()
   by_home = ids.group_by(id => sharing.part_of(tenants.home(id)))
   var groups = by_home.map((_, members) => Group { members })
-  var group_of = indexes_of(groups)
-  for step, found in survey.structures {
-    for structure in found {
+  for step, frame in survey.steps {
+    for structure in survey.structures[step] {
       // All of a structure's boxes may stand elsewhere.
-      index =
-        by_home.position(sharing.part_of(tenants.cluster_at(structure.first(), step))) else continue
-      groups[index].sightings.push(tenants.sighting(structure, steps, step))
+      cluster = tenants.cluster_at(structure.first(), step)
+      index = by_home.position(sharing.part_of(cluster)) else continue
+      groups[index].sightings.push(Sighting { step, frame, structure })
     }
   }
 
-  var targets = object_targets(steps, survey.families, tenants, group_of)
-  if not seats.are_unshared() {
-    add_variables(edit groups, group_of, steps, Seats {})
-    groups = with_seats(hang(groups, group_of, targets), seats)
-    group_of = indexes_of(groups)
-    targets = between_boxes(targets, seats)
-  }
-
-  add_variables(edit groups, group_of, shown, seats)
-  hang(groups, group_of, targets)
+  group_of = indexes_of(groups)
+  Gathering { targets: object_targets(survey, seats, group_of), groups, group_of }
 }
 
-// A fold may have objects from several groups, of which the outermost come first. It stands in the
-// first where it has a neighbor, so it's in a list's row even if it has the header and payloads
-// too.
-fn with_seats(whole: [Group], seats: Seats) -> List<Group> {
-  boxes = whole.map(group => seats.of_all(group.members))
+// Makes one member of the objects that share a seat, which has all their pointers. They may be in
+// several groups, and the seat should go to the outermost. Only hanging the groups shows which that
+// is, so they're hung once here, for their order alone, and again when they have their seats.
+fn by_seats(take objects: Gathering, steps: [Frame], seats: Seats) -> Gathering {
+  var targets: Targets = Map()
+  for id, ids in objects.targets {
+    targets.get_or_insert(seats.of(id), []).append(seats_of(ids, seats))
+  }
+
+  groups = share_out(hang(objects, variable_targets(steps)), seats)
+  Gathering { group_of: indexes_of(groups), groups, targets }
+}
+
+// Gives each seat to the first group in which it has a neighbor, or else just to the first. So a
+// fold is in a list's row even if it has the header and payloads too.
+fn share_out(take outermost_first: List<Group>, seats: Seats) -> List<Group> {
+  wanted = outermost_first.map(group => Set.of(seats_of(group.members, seats)).keys())
+  indexes = List.filled_by(wanted.size, index => index)
   var homes = Map<Text, Int>()
-  for index in List
-      .filled_by(whole.size, index => index)
-      .sorted_by(index => boxes[index].size == 1) {
-    for box in boxes[index] { _ = homes.get_or_insert(box, index) }
+  for index in indexes.sorted_by(index => wanted[index].size == 1) {
+    for seat in wanted[index] { _ = homes.get_or_insert(seat, index) }
   }
 
   var groups = List<Group>()
-  for index, group in whole {
-    members = boxes[index].filter(box => homes[box] == index)
+  for index, group in outermost_first {
+    members = wanted[index].filter(seat => homes[seat] == index)
     if members.size == 1 { groups.push(Group { members }) }
     if members.size > 1 { groups.push(Group { sightings: group.sightings, members }) }
   }
@@ -75,14 +91,7 @@ fn with_seats(whole: [Group], seats: Seats) -> List<Group> {
   groups
 }
 
-fn between_boxes(targets: Map<Text, List<Text>>, seats: Seats) -> Map<Text, List<Text>> {
-  var found = Map<Text, List<Text>>()
-  for id, ids in targets {
-    found.get_or_insert(seats.of(id), []).append(ids.map(target => seats.of(target)))
-  }
-
-  found
-}
+fn seats_of(ids: [Text], seats: Seats) -> List<Text> { ids.map(id => copy seats.of(id)) }
 
 // The group that each member is in.
 fn indexes_of(groups: [Group]) -> Map<Text, Int> {
@@ -94,19 +103,7 @@ fn indexes_of(groups: [Group]) -> Map<Text, Int> {
   group_of
 }
 
-// A variable is drawn above the first group that it points to.
-fn add_variables(edit groups: List<Group>, group_of: Map<Text, Int>, steps: [Frame], seats: Seats) {
-  for name, ids in variable_targets(steps) {
-    targets = ids.map(id => seats.of(id))
-    home = group_of[targets[0]]
-    groups[home].variables.push(Holder {
-      name,
-      targets: targets.filter(id => group_of[id] == home),
-    })
-  }
-}
-
-fn variable_targets(steps: [Frame]) -> Map<Text, List<Text>> {
+fn variable_targets(steps: [Frame]) -> Targets {
   var targets = Map<Text, List<Text>>()
   for frame in steps {
     for name, line in frame.variables {
@@ -119,21 +116,16 @@ fn variable_targets(steps: [Frame]) -> Map<Text, List<Text>> {
 
 // A stray pointer is left out if it would take a payload from its owner, or pull a header down. So
 // is one from or to an object whose box stands elsewhere.
-fn object_targets(
-  steps: [Frame],
-  related: Families,
-  tenants: Tenancies,
-  group_of: Map<Text, Int>,
-) -> Map<Text, List<Text>> {
+fn object_targets(survey: Survey, seats: Seats, group_of: Map<Text, Int>) -> Targets {
   var targets = Map<Text, List<Text>>(), stray_owners = Map<Text, Text>()
-  for step, frame in steps {
+  for step, frame in survey.steps {
     for id, card in frame.cards {
       edit ids = targets.get_or_insert(id, [])
       for field, line in card.lines {
         target = frame.target(line) else continue
-        if tenants.is_away(id, step) or tenants.is_away(target, step) { continue }
+        if seats.standing(id, step) == :away or seats.standing(target, step) == :away { continue }
 
-        if related.is_stray(card, field, frame.cards[target]) {
+        if survey.families.is_stray(card, field, frame.cards[target]) {
           stray_owners[target] = id
         } else {
           ids.push(target)
@@ -154,9 +146,21 @@ fn object_targets(
   targets
 }
 
-// Searches breadth first, from the groups that no other points to, and then from those with
-// variables.
-fn hang(groups: [Group], group_of: Map<Text, Int>, targets: Map<Text, List<Text>>) -> List<Group> {
+// Finds each group's variables and holder. It searches breadth first, from the groups that no other
+// points to, and then from those with variables.
+fn hang(take gathering: Gathering, variables: Targets) -> List<Group> {
+  from gathering
+
+  var groups = take gathering.groups
+  group_of = gathering.group_of
+  targets = gathering.targets
+
+  // A variable is drawn above the first group that it points to.
+  for name, ids in variables {
+    home = group_of[ids[0]]
+    groups[home].variables.push(Holder { name, targets: ids.filter(id => group_of[id] == home) })
+  }
+
   var pointed_to = Set<Int>()
   for id, ids in targets {
     pointed_to.extend(ids.map(target => group_of[target]).filter(index => index != group_of[id]))

@@ -2,7 +2,7 @@ import ./stories
 
 fn gathered(steps: [Text]) -> List<Text> {
   survey = stories.surveyed(stories.written(steps))
-  gather(survey, survey.steps, Tenancies(survey), Seats {}).map(group => {
+  gather(survey, survey.steps, Seats(survey)).map(group => {
     holders = group.variables.map(variable => variable.name) + [group.holder?.name else "-"]
     "{group.members.join("")} under {holders.join(" ")}"
   })

@@ -1,50 +1,48 @@
 // Arranges a structure of any shape in layers, so that most of its pointers lead downward.
 import graph
 import ./rows { Cell, Cells, Lives }
-import ./seats { Seats }
-import ./shapes { Sighting }
+import ./seats { Seating }
+import ./sightings { Sighting }
 
-// Each member's targets, in any step.
+// The seats that each seat links to, in any step.
 type Links = Map<Text, Set<Text>>
 
-pub fn layered(sightings: [Sighting], lives: Lives, seats: Seats) -> Cells {
-  var links = Map<Text, Set<Text>>()
-  for sighting in sightings {
-    for id, outgoing in sighting.structure.links {
-      if sighting.absent.has(id) { continue }
-
-      targets = outgoing.map(link => link.target).filter(target => not sighting.absent.has(target))
-      links.get_or_insert(id, Set()).extend(targets)
-    }
-  }
-
-  if not seats.are_unshared() { links = between_boxes(links, lives, seats) }
-
+pub fn layered(sightings: [Sighting], seating: Seating) -> Cells {
+  links = between_seats(sightings, seating)
   var depths = distances(links)
   deepen(edit depths, links)
   layers = depths.keys().sorted_by(id => depths[id]).group_by(id => depths[id]).values()
 
   // A list that loops back into its middle, or skips ahead, still reads best as a list.
   if layers.all(layer => layer.size == 1) {
-    return rows.chain(layers.map(layer => layer[0]), lives)
+    return rows.chain(layers.map(layer => layer[0]), seating.lives)
   }
 
-  stack(layers, rows.max_row_size(links.size) + 2, lives)
+  stack(layers, rows.max_row_size(links.size) + 2, seating.lives)
 }
 
-// Leaves out the links within a fold, and those of a fold that stands in another structure.
-fn between_boxes(links: Links, lives: Lives, seats: Seats) -> Links {
-  var found = Map<Text, Set<Text>>()
-  for id, targets in links {
-    box = seats.of(id)
-    if not lives.has(box) { continue }
-
-    ends = seats.of_all(targets.keys())
-      .filter(end => lives.has(end) and (end != box or not seats.folded.members.has(box)))
-    found.get_or_insert(box, Set()).extend(ends)
+// A seat has the links of all the members that share it, one member's after another's. A member may
+// link to itself, but the links within a fold aren't shown.
+fn between_seats(sightings: [Sighting], seating: Seating) -> Links {
+  var by_member = Map<Text, List<Str>>()
+  for sighting in sightings {
+    for id, outgoing in sighting.structure.links {
+      seat = seating.seat_of(id, sighting) else continue
+      edit ends = by_member.get_or_insert(id, [])
+      for link in outgoing {
+        end = seating.seat_of(link.target, sighting) else continue
+        if end != seat or not seating.seats.is_folded(id) { ends.push(end) }
+      }
+    }
   }
 
-  found
+  var links: Links = Map()
+  for id, ends in by_member {
+    edit known = links.get_or_insert(seating.seats.of(id), Set())
+    for end in ends { known.add(end) }
+  }
+
+  links
 }
 
 // How many links each member is from an entry. They're listed breadth first, which keeps siblings

@@ -8,10 +8,9 @@ import ./footprints { Footprints }
 import ./frames { Frame }
 import ./groups { Group, Holder }
 import ./rows { Cells }
-import ./seats { Seats }
+import ./seats { Seating, Seats }
 import ./shelves { Block, Offset, running_totals }
 import ./surveys { Survey }
-import ./tenancies { Tenancies }
 
 // The width is in lanes. Every row has a box in some step.
 pub data Plan { floor: Floor, footprints: Footprints, width: Int, rows: Int }
@@ -75,26 +74,20 @@ fn placeholder(index: Int, layouts: Map<Int, Layout>) -> Layout {
 pub fn plan(survey: Survey, shown: [Frame], folded: Folds) -> Plan {
   claim result.has_room_for(shown)
 
-  tenants = Tenancies(survey)
-  seats = Seats(survey, tenants, folded)
-  gathered = groups.gather(survey, shown, tenants, seats)
+  seats = Seats(survey, folded)
+  gathered = groups.gather(survey, shown, seats)
 
   var sizes = footprints.measure(shown)
   of_seats = footprints.share(edit sizes, seats.inherited)
-  var boxes = lay_out_page(gathered, survey.steps, of_seats, seats)
+  var boxes = lay_out_page(gathered, of_seats, seats)
   for id, seat in seats.inherited { boxes[:object(id)] = boxes[:object(seat)] }
 
   settle(boxes, sizes)
 }
 
 // Where each seat and each variable should go.
-fn lay_out_page(
-  gathered: [Group],
-  steps: [Frame],
-  sizes: Footprints,
-  seats: Seats,
-) -> Map<Item, Offset> {
-  layouts = lay_out_groups(gathered, steps, sizes, seats)
+fn lay_out_page(gathered: [Group], sizes: Footprints, seats: Seats) -> Map<Item, Offset> {
+  layouts = lay_out_groups(gathered, sizes, seats)
 
   // Variables that never point to an object go at the top.
   attached = Set.of(gathered.flat_map(group => group.variables.map(variable => variable.name)))
@@ -121,12 +114,7 @@ fn lay_out_page(
 }
 
 // A group comes after its holder's, so going backward lays out the innermost first.
-fn lay_out_groups(
-  gathered: [Group],
-  steps: [Frame],
-  sizes: Footprints,
-  seats: Seats,
-) -> Map<Int, Layout> {
+fn lay_out_groups(gathered: [Group], sizes: Footprints, seats: Seats) -> Map<Int, Layout> {
   var layouts = Map<Int, Layout>(), hanging = Map<Text, List<(Int, Holder)>>()
   for index, group in gathered {
     if group.holder is some(holder) { hanging.get_or_insert(holder.name, []).push((index, holder)) }
@@ -145,7 +133,7 @@ fn lay_out_groups(
       bundles[group.members[0]]
     } else {
       lives = Map.of(group.members, id => (id, bundles[id].block.life))
-      cells = arrangements.arrange(group.sightings, steps, lives, seats)
+      cells = arrangements.arrange(group.sightings, Seating { seats, lives })
       grid = on_grid(bundles, cells)
       has_sides = group.sightings.any(sighting => sighting.structure.shape == :tree)
       if has_sides and not grid.groups.is_empty() and not keeps_columns(grid, cells, sizes) {

@@ -17,18 +17,6 @@ pub data Link { field: Text, target: Text }
 // the form of a chain or a ring they're in order, and a tree's root or a graph's entry comes first.
 pub data Structure { shape: Shape, form: Shape, links: Map<Text, List<Link>> }
 
-// A structure as it is in one step. The arrangement leaves out the members that are `absent`, whose
-// boxes stand elsewhere. Those that have `returned` have the ids of earlier members, and so their
-// places.
-pub data Sighting {
-  step: Size,
-  structure: Structure,
-  absent: Set<Text> = Set(),
-  returned: Set<Text> = Set(),
-}
-
-pub fn Sighting.is_reused(self, id: Str) -> Bool { @absent.has(id) or @returned.has(id) }
-
 pub fn Structure.size(self) -> Int { @links.size }
 pub fn Structure.first(self) -> Str { @links.key_at(0) }
 

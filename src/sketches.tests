@@ -1,26 +1,23 @@
 // Shows an arrangement as text.
-import ./frames { Frame }
 import ./lives { Life }
-import ./rows { Cells, Lives }
-import ./seats { Seats }
-import ./shapes { Sighting }
+import ./rows { Cells }
+import ./seats { Seating, Seats }
+import ./sightings { Sighting }
 import ./stories
 
 // Arranges all that's linked in the steps as one structure.
-pub fn of_steps(
-  steps: [Text],
-  arrange: fn([Sighting], [Frame], Lives, Seats) -> Cells,
-) -> List<Text> {
+pub fn of_steps(steps: [Text], arrange: fn([Sighting], Seating) -> Cells) -> List<Text> {
   survey = stories.surveyed(stories.written(steps))
   var sightings = List<Sighting>(), spans = Map<Text, Life>()
   for step, frame in survey.steps {
-    for structure in survey.structures[step] { sightings.push(Sighting { step, structure }) }
+    for structure in survey.structures[step] { sightings.push(Sighting { step, frame, structure }) }
     for id, _ in frame.cards {
       spans[id] = (spans.get(id) else Life.at(step)).union(Life.at(step))
     }
   }
 
-  sketch(arrange(sightings, survey.steps, spans, Seats {}))
+  seats = Seats(survey)
+  sketch(arrange(sightings, Seating { seats, lives: spans }))
 }
 
 // A line for each row, and a character for each column. `*` is a cell that several objects share.

@@ -4,11 +4,16 @@
 import ./frames { Frame }
 import ./lives { Life }
 import ./partition { Partition }
-import ./shapes { Sighting, Structure }
 import ./surveys { Survey }
 
 // `generation` counts the id's earlier tenants.
 data Tenant { id: Text, generation: Int }
+
+// How a tenant is related to the place where its id's box stands.
+pub type Standing =
+  | at_home   // The box stands in the tenant's cluster.
+  | returned  // So it does, but it was placed for an earlier tenant, and the id was freed since.
+  | away      // The box stands in another cluster.
 
 // Tenants that are ever in a structure together are in one cluster, and the clusters are numbered.
 pub type Tenancies {
@@ -47,21 +52,23 @@ pub fn Tenancies.home(self, id: Str) -> Int {
 
 pub fn Tenancies.is_reused(self, id: Str) -> Bool { @reuses.has(id) }
 
-pub fn Tenancies.is_away(self, id: Str, step: Int) -> Bool {
-  @reuses.has(id) and @cluster_at(id, step) != @home(id)
+// For each step, the standing of each tenant whose id is reused. All other objects are at home.
+pub fn Tenancies.standings(self, steps: [Frame]) -> List<Map<Text, Standing>> {
+  List.filled_by(steps.size, step => {
+    Map.of_pairs(steps[step].cards.filter_map((id, _) => {
+      if @reuses.has(id) { (id, @standing(@tenant(id, step), steps)) } else { none }
+    }))
+  })
 }
 
-pub fn Tenancies.sighting(self, structure: Structure, steps: [Frame], step: Size) -> Sighting {
-  reused = structure.links.filter_map((id, _) => if @reuses.has(id) { copy id } else { none })
-  returned = reused.filter(id => {
-    generation = @tenant(id, step).generation
-    not @is_away(id, step)
-      and generation > @residents[id]
-      and steps[@reuses[id][generation - 1]].cards[id].is_new
-  })
+fn Tenancies.standing(self, tenant: Tenant, steps: [Frame]) -> Standing {
+  Tenant { id, generation } = tenant
+  resident = @residents.get(id) else 0
+  if generation == resident { return :at_home }
+  if @clusters[tenant] != @home(id) { return :away }
 
-  absent = reused.filter(id => @is_away(id, step))
-  Sighting { step, structure, absent: Set.of(absent), returned: Set.of(returned) }
+  has_returned = generation > resident and steps[@reuses[id][generation - 1]].cards[id].is_new
+  if has_returned { :returned } else { :at_home }
 }
 
 // The steps in which each cluster has a live object.
