@@ -1,10 +1,11 @@
 // Chooses one arrangement for a structure, from all the steps that it's in.
 import ./branches
 import ./layers
+import ./links { Link }
 import ./orders
 import ./rows { Cells }
 import ./seats { Seating, Seats }
-import ./shapes { Link, Shape, Structure }
+import ./shapes { Shape, Structure }
 import ./sightings { Sighting }
 
 // The sightings are in order of their steps, and there's at least one.

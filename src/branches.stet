@@ -1,12 +1,13 @@
 // Arranges a tree from the top down. Nodes go from left to right in the order of an in-order walk,
 // which insertions, deletions and rotations in a search tree all keep.
 import ./frames { Card, Frame }
+import ./links { Links }
 import ./lives { Skyline }
 import ./orders
 import ./ranks
 import ./rows { Cell, Cells, Lives }
 import ./seats { Seating }
-import ./shapes { Link, Structure }
+import ./shapes { Structure }
 import ./sightings { Sighting }
 
 // `is_over_child` says that the node has an odd number of child fields, and so a middle one.
@@ -100,7 +101,7 @@ fn outline(sighting: Sighting, child_fields: ChildFields, edit on_left: OnLeft) 
 }
 
 fn outline_of(
-  links: Map<Text, List<Link>>,
+  links: Links,
   frame: Frame,
   child_fields: ChildFields,
   edit on_left: OnLeft,
@@ -135,8 +136,8 @@ fn outline_of(
 
 // Keeps each node's link from the parent that's nearest to the root, so that a large graph isn't
 // drawn as one deep path. Parents are listed before their children.
-fn spanning(structure: Structure) -> Map<Text, List<Link>> {
-  var links = Map<Text, List<Link>>(), done = 0
+fn spanning(structure: Structure) -> Links {
+  var links: Links = Map(), done = 0
   for root, _ in structure.links {
     _ = links.get_or_insert(root, [])
     while done < links.size {

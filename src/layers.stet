@@ -5,7 +5,7 @@ import ./seats { Seating }
 import ./sightings { Sighting }
 
 // The seats that each seat links to, in any step.
-type Links = Map<Text, Set<Text>>
+type Edges = Map<Text, Set<Text>>
 
 pub fn layered(sightings: [Sighting], seating: Seating) -> Cells {
   links = between_seats(sightings, seating)
@@ -23,7 +23,7 @@ pub fn layered(sightings: [Sighting], seating: Seating) -> Cells {
 
 // A seat has the links of all the members that share it, one member's after another's. A member may
 // link to itself, but the links within a fold aren't shown.
-fn between_seats(sightings: [Sighting], seating: Seating) -> Links {
+fn between_seats(sightings: [Sighting], seating: Seating) -> Edges {
   var by_member = Map<Text, List<Str>>()
   for sighting in sightings {
     for id, outgoing in sighting.structure.links {
@@ -36,7 +36,7 @@ fn between_seats(sightings: [Sighting], seating: Seating) -> Links {
     }
   }
 
-  var links: Links = Map()
+  var links: Edges = Map()
   for id, ends in by_member {
     edit known = links.get_or_insert(seating.seats.of(id), Set())
     for end in ends { known.add(end) }
@@ -47,7 +47,7 @@ fn between_seats(sightings: [Sighting], seating: Seating) -> Links {
 
 // How many links each member is from an entry. They're listed breadth first, which keeps siblings
 // together.
-fn distances(links: Links) -> Map<Text, Int> {
+fn distances(links: Edges) -> Map<Text, Int> {
   linked_to = Set.of(links.values().flat_map(targets => targets.keys()))
   var depths = Map<Text, Int>(), done = 0
   for entry in links.keys().sorted_by(id => linked_to.has(id)) {
@@ -64,7 +64,7 @@ fn distances(links: Links) -> Map<Text, Int> {
 }
 
 // If there's no cycle, every member can go below all that point to it.
-fn deepen(edit depths: Map<Text, Int>, links: Links) {
+fn deepen(edit depths: Map<Text, Int>, links: Edges) {
   edges = links.map((id, targets) => targets.map(target => (target, id))).flat_map(pairs => pairs)
   :sorted(order) = graph.dependency_order(links.keys(), edges) else return
   for id in order {

@@ -4,18 +4,17 @@ part proofs/shapes
 import graph
 import ./families { Families }
 import ./frames { Frame, Lines }
+import ./links { Link, Links, entry, has_one_field_per_type, is_singly_linked, link_fields }
 import ./partition { Partition }
+import ./strands
 import ./trees
 
 pub type Shape = chain | ring | tree | graph
 
-// A pointer from one member of a structure to another, or to itself.
-pub data Link { field: Text, target: Text }
-
 // Objects that are connected by links. `shape` is what they're called, and `form` is how they're
 // best arranged, which only differs for a broken doubly linked list. `links` has each member's. In
 // the form of a chain or a ring they're in order, and a tree's root or a graph's entry comes first.
-pub data Structure { shape: Shape, form: Shape, links: Map<Text, List<Link>> }
+pub data Structure { shape: Shape, form: Shape, links: Links }
 
 pub fn Structure.size(self) -> Int { @links.size }
 pub fn Structure.first(self) -> Str { @links.key_at(0) }
@@ -104,23 +103,11 @@ pub spec fn are_lists_sound(structures: [Structure], frame: Frame) -> Bool {
   }
 }
 
-spec fn is_sound_list(links: Map<Text, List<Link>>, frame: Frame) -> Bool {
+spec fn is_sound_list(links: Links, frame: Frame) -> Bool {
   has_one_field_per_type(links, frame) or every id, outgoing in links {
     every link in outgoing {
       links.get(link.target) is some(returning)
         and any partner in returning { partner.target == id and partner.field != link.field }
-    }
-  }
-}
-
-spec fn has_one_field_per_type(links: Map<Text, List<Link>>, frame: Frame) -> Bool {
-  every a, a_links in links {
-    every b, b_links in links {
-      if frame.cards.get(a)?.type_name == frame.cards.get(b)?.type_name {
-        every a_link in a_links {
-          every b_link in b_links { a_link.field == b_link.field }
-        }
-      }
     }
   }
 }
@@ -160,11 +147,11 @@ fn Pointers.number(self, id: Str) -> Int {
   @frame.cards.position(id) else panic("members have cards")
 }
 
-fn classify(links: Map<Text, List<Link>>, pointers: Pointers) -> Structure {
+fn classify(links: Links, pointers: Pointers) -> Structure {
   claim if result.shape == :tree { is_tree_in(result.links.keys(), pointers.frame) }
   claim if result.shape is :chain | :ring { is_sound_list(result.links, pointers.frame) }
 
-  if as_list(links, pointers) is some(list) {
+  if strands.find(links, pointers.frame, pointers.held) is some(list) {
     form: Shape = if list.is_ring { :ring } else { :chain }
     in_order = Map.of(list.order, id => (id, links[id]))
     shape = if is_whole(in_order, pointers.frame) { form } else { :graph }
@@ -172,7 +159,7 @@ fn classify(links: Map<Text, List<Link>>, pointers: Pointers) -> Structure {
   }
 
   linked_to = Set.of(links.values().flat_map(outgoing => outgoing.map(link => link.target)))
-  root = entry(links.keys(), linked_to, pointers)
+  root = entry(links.keys(), linked_to, pointers.held)
   numbers = links.map((id, _) => pointers.number(id))
   is_tree = trees.is_tree(pointers.targets, numbers, pointers.number(root))
   prove if is_tree { is_tree_in(links.keys(), pointers.frame) } by {
@@ -192,7 +179,7 @@ fn classify(links: Map<Text, List<Link>>, pointers: Pointers) -> Structure {
 // Whether a list is singly linked, or else has a partner coming back for each link. Types that each
 // keep to a field of their own are singly linked, unless there are two fields and a member has
 // both.
-fn is_whole(links: Map<Text, List<Link>>, frame: Frame) -> Bool {
+fn is_whole(links: Links, frame: Frame) -> Bool {
   claim if result { is_sound_list(links, frame) }
 
   fields = link_fields(links)
@@ -204,138 +191,4 @@ fn is_whole(links: Map<Text, List<Link>>, frame: Frame) -> Bool {
       link => links[link.target].any(back => back.target == id and back.field != link.field)
     )
   })
-}
-
-fn link_fields(links: Map<Text, List<Link>>) -> Set<Text> {
-  Set.of(links.values().flat_map(outgoing => outgoing.map(link => link.field)))
-}
-
-// The member to start reading from: one that no other links to, or else one that a variable holds.
-fn entry(members: [Text], linked_to: Set<Text>, pointers: Pointers) -> Text {
-  members.min_by(id => (linked_to.has(id), not pointers.held.has(id)))
-    else panic("there are members")
-}
-
-// Members in the order that a list has them.
-data Strand { order: List<Text>, is_ring: Bool }
-
-// The same list, read from its other end. A ring keeps its start.
-fn Strand.reversed(self) -> Strand {
-  kept = if @is_ring { 1 } else { 0 }
-  Strand { order: @order[..kept] + @order[kept..].reversed(), is_ring: @is_ring }
-}
-
-// All the members as a singly or a doubly linked list, even if the links one way are wrong.
-fn as_list(links: Map<Text, List<Link>>, pointers: Pointers) -> Strand? {
-  if is_singly_linked(links, pointers.frame) {
-    next = Map.of_pairs(links.filter_map((id, outgoing) => (id, (try outgoing.first()).target)))
-    return whole(next, links.keys(), pointers)
-  }
-
-  fields = link_fields(links)
-  if fields.size != 2 { return none }
-
-  listed = links.filter_map((id, _) => pointers.frame.cards[id].order_of(fields)).first()
-    else fields.keys()
-  [first, second] = listed.sorted_by(field => sounds_backward(field)) else panic("there are two")
-  as_double_list(along(links, first), along(links, second), links.keys(), pointers)
-}
-
-fn as_double_list(
-  next: Map<Text, Text>,
-  previous: Map<Text, Text>,
-  members: [Text],
-  pointers: Pointers,
-) -> Strand? {
-  partners = next.count((id, target) => previous.get(target) == id)
-
-  // A ring whose `next` was cut is still a ring the other way round.
-  is_cut = partners == next.size and next.size < members.size
-  if is_cut and whole(previous, members, pointers) is some(back) and back.is_ring { return back }
-
-  if whole(next, members, pointers) is some(ahead) { return ahead }
-  if whole(previous, members, pointers) is some(back) {
-    // A singly linked list with a few pointers in another field has no way back.
-    is_double = next.size * 2 > previous.size or partners * 2 >= previous.size
-    return if is_double { back.reversed() } else { back }
-  }
-
-  // A wrong link may lead out of the list. Only the partners tell that from a tree.
-  if partners * 2 < members.size { return none }
-
-  ways = [
-    strands(next, members, pointers),
-    strands(previous, members, pointers).map(strand => strand.reversed()),
-  ]
-  pieces = try ways.filter(way => way.size > 0).max_by(way => way[0].order.size)
-  Strand { order: pieces.flat_map(piece => piece.order), is_ring: pieces[0].is_ring }
-}
-
-// A path that turns left and then right is a tree's, so each type has to keep to one field.
-fn is_singly_linked(links: Map<Text, List<Link>>, frame: Frame) -> Bool {
-  claim if result { has_one_field_per_type(links, frame) }
-
-  var field_by_type = Map<Text, Text>()
-  for id, outgoing in links {
-    invariant every done, its_links in links {
-      _rest.has(done) or every link in its_links {
-        frame.cards.get(done) is some(card) and field_by_type.get(card.type_name) == link.field
-      }
-    }
-
-    link = outgoing.first() else continue
-    usual_field = field_by_type.get_or_insert(frame.cards[id].type_name, link.field)
-    if outgoing.size > 1 or link.field != usual_field { return false }
-  }
-
-  true
-}
-
-// The pointers of a doubly linked list look the same from both ends, so only a name can tell.
-fn sounds_backward(field: Str) -> Bool {
-  ["prev", "pred", "back", "before", "parent"].any(word => field.lower_ascii().contains(word))
-}
-
-fn along(links: Map<Text, List<Link>>, field: Str) -> Map<Text, Text> {
-  Map.of_pairs(links.filter_map((id, outgoing) => {
-    (id, (try outgoing.first_where(link => link.field == field)).target)
-  }))
-}
-
-// Returns none unless the walk meets every member, and then ends or comes back to its start.
-fn whole(next: Map<Text, Text>, members: [Text], pointers: Pointers) -> Strand? {
-  strand = try follow(next, entry(members, Set.of(next.values()), pointers))
-  if strand.order.size == members.size { strand } else { none }
-}
-
-// The separate lists that the members are in, longest first. There are none if two of them merge.
-fn strands(next: Map<Text, Text>, members: [Text], pointers: Pointers) -> List<Strand> {
-  linked_to = Set.of(next.values())
-  if linked_to.size < next.size { return [] }
-
-  var found = List<Strand>(), met = Set<Text>()
-  for start in members.sorted_by(id => (linked_to.has(id), not pointers.held.has(id))) {
-    if met.has(start) { continue }
-
-    strand = follow(next, start) else panic("no two links lead to one member")
-    met.extend(strand.order)
-    found.push(strand)
-  }
-
-  found.sorted_by(strand => -strand.order.size)
-}
-
-// Returns none if the walk loops into its middle.
-fn follow(next: Map<Text, Text>, start: Str) -> Strand? {
-  var order = Set<Text>(), at: Text? = start
-  while at is some(id) and not order.has(id) {
-    order.add(id)
-    at = next.get(id)
-  }
-
-  if at is none or at == start {
-    Strand { order: order.keys(), is_ring: at == start }
-  } else {
-    none
-  }
 }
