@@ -202,7 +202,7 @@ fn survivors_below(before: Scene, after: Scene) -> Map<Text, Map<Text, Text>> {
 fn Scene.parents_not_in(self, other: Scene) -> Map<Text, (Text, Text)> {
   var parents = Map<Text, (Text, Text)>()
   for structure in @structures {
-    if structure.shape == :graph or structure.link_count() >= structure.size() { continue }
+    if not structure.is_one_way() { continue }
 
     for id, links in structure.links {
       if other.frame.cards.has(id) { continue }

@@ -21,8 +21,9 @@ pub fn Structure.first(self) -> Str { @links.key_at(0) }
 
 pub fn Structure.link_count(self) -> Int { @links.map((_, outgoing) => outgoing.size).sum() }
 
-// A doubly linked list has, and a singly linked one or a tree with a few wrong pointers hasn't.
-pub fn Structure.has_many_links(self) -> Bool { @link_count() * 4 > @size() * 5 }
+// Whether it's a tree or a singly linked chain, so that no link comes back. Those have a link to
+// each member but the first, and any more would close a loop.
+pub fn Structure.is_one_way(self) -> Bool { @shape != :graph and @link_count() < @size() }
 
 // The members in order, if their links make one path, which may loop back into its middle.
 pub fn Structure.as_path(self) -> List<Text>? {
