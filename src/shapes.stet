@@ -120,7 +120,7 @@ fn links_from(id: Str, frame: Frame, families: Families) -> List<Link> {
   card.lines.filter_map((field, line) => {
     target = try frame.target(line)
     other = frame.cards[target]
-    is_link = families.number(target, other) == families.number(id, card)
+    is_link = families.of(target, other) == families.of(id, card)
       and other.is_reachable == card.is_reachable
     if is_link { Link { field, target } } else { none }
   })
