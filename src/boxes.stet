@@ -22,21 +22,20 @@ pub fn draw(
 
   roles = roles_in(structures)
   variables = frame.variables.map((name, line) => {
-    variable(name, line, frame, stage.rect(:variable(name), frame))
+    variable(name, line, stage.rect(:variable(name), frame))
   })
 
   cards = frame.cards.map((id, card) => {
     box = stage.rect(:object(id), frame)
     if card.is_fold {
-      fold(card, common_shape(folded.members[id], roles), frame, box)
+      fold(card, common_shape(folded.members[id], roles), box)
     } else {
-      object(id, card, roles.get(id), frame, whole, box)
+      object(id, card, roles.get(id), whole, box)
     }
   })
 
-  freed = frame.freed.map((id, remains) => {
-    gray_box(id, remains, frame, stage.rect(:object(id), frame))
-  })
+  freed =
+    frame.freed.map((id, remains) => { gray_box(id, remains, stage.rect(:object(id), frame)) })
 
   variables + cards + freed
 }
@@ -65,18 +64,18 @@ fn common_shape(ids: [Text], roles: Map<Text, Role>) -> Shape? {
   shape
 }
 
-fn variable(name: Str, line: Line, frame: Frame, box: Rect) -> Html {
+fn variable(name: Str, line: Line, box: Rect) -> Html {
   """
     <g class="variable"><title>{wording.name(name, line)}</title>
     {rect("body", box, box.height / 2)}
-    {field(name, line, frame, box, box.height / 2)}
+    {field(name, line, box, box.height / 2)}
     {rect("outline", box, box.height / 2)}
     </g>
 
     """
 }
 
-fn object(id: Str, card: Card, role: Role?, frame: Frame, whole: Frame, box: Rect) -> Html {
+fn object(id: Str, card: Card, role: Role?, whole: Frame, box: Rect) -> Html {
   // A box is only colored or tagged as a tree's if it's in one, in this very frame.
   proved require if role?.shape == :tree {
     any structure: Structure {
@@ -97,13 +96,13 @@ fn object(id: Str, card: Card, role: Role?, frame: Frame, whole: Frame, box: Rec
     {rect("header", Rect { ..box, height: header_height }, 3)}
     {highlight}{text("type", left, box.y + 17, card.type_name)}{text("tag", right, box.y + 17, tag)}
     {text("id", left, box.y + 31, id)}{text("status", right, box.y + 31, wording.status(card))}
-    {fields(card.lines, frame, box)}{rect("outline", box, 3)}
+    {fields(card.lines, box)}{rect("outline", box, 3)}
     </g>
 
     """
 }
 
-fn gray_box(id: Str, remains: Remains, frame: Frame, box: Rect) -> Html {
+fn gray_box(id: Str, remains: Remains, box: Rect) -> Html {
   left = box.x + inset
   right = box.right() - inset
   """
@@ -112,14 +111,14 @@ fn gray_box(id: Str, remains: Remains, frame: Frame, box: Rect) -> Html {
     {rect("header", Rect { ..box, height: header_height }, 3)}
     {text("type", left, box.y + 17, remains.type_name)}
     {text("id", left, box.y + 31, id)}{text("status", right, box.y + 31, wording.freed_status)}
-    {fields(remains.lines, frame, box)}{rect("outline", box, 3)}
+    {fields(remains.lines, box)}{rect("outline", box, 3)}
     </g>
 
     """
 }
 
 // A stack of three sheets, which are tinted all over, and have no id.
-fn fold(card: Card, shape: Shape?, frame: Frame, box: Rect) -> Html {
+fn fold(card: Card, shape: Shape?, box: Rect) -> Html {
   depth = 2 * sheet_offset
   front = Rect { x: box.x, y: box.y + depth, width: box.width - depth, height: box.height - depth }
   sheets = [depth, sheet_offset, 0].map(back => {
@@ -134,7 +133,7 @@ fn fold(card: Card, shape: Shape?, frame: Frame, box: Rect) -> Html {
     <g class="fold {shape?.name else "lone"} {reach(card)}"><title>{card.type_name}</title>
     {rect("body", box, sheet_radius)}
     {sheets}{text("type", left, box.y + 23, card.type_name)}{text("status", right, box.y + 36, wording.status(card))}
-    {fields(card.lines, frame, Rect { ..box, width: front.width })}</g>
+    {fields(card.lines, Rect { ..box, width: front.width })}</g>
 
     """
 }
@@ -143,11 +142,11 @@ fn reach(card: Card) -> Str {
   if card.is_reachable { "reachable" } else { "unreachable" }
 }
 
-fn fields(lines: Lines, frame: Frame, box: Rect) -> List<Html> {
+fn fields(lines: Lines, box: Rect) -> List<Html> {
   var drawn = List<Html>()
   for name, line in lines {
     y = box.y + header_height + drawn.size * line_height
-    drawn.push(field(name, line, frame, Rect { ..box, y, height: line_height }, 0))
+    drawn.push(field(name, line, Rect { ..box, y, height: line_height }, 0))
   }
 
   drawn
@@ -158,16 +157,16 @@ fn behind_type(card: Card, box: Rect) -> Rect {
   Rect { x: box.x + inset - 3, y: box.y + 4, width: width + 6, height: 17 }
 }
 
-fn field(name: Str, line: Line, frame: Frame, box: Rect, radius: Int) -> Html {
+fn field(name: Str, line: Line, box: Rect, radius: Int) -> Html {
   var classes = "field"
   if line.is_changed { classes += " changed" }
   if line.value is none { classes += " removed" }
-  if frame.dangles(line) { classes += " dangling" }
+  if line.is_dangling { classes += " dangling" }
 
   highlight: Html = if line.is_changed { rect("highlight", box, radius) } else { "" }
   baseline = box.y + box.height / 2 + 4
   label = text("name", box.x + inset, baseline, wording.name(name, line))
-  value = text("value", box.right() - inset, baseline, wording.value(line, frame))
+  value = text("value", box.right() - inset, baseline, wording.value(line))
   "<g class=\"{classes}\">{highlight}{label}{value}</g>\n"
 }
 

@@ -66,7 +66,7 @@ spec fn is_fold_card(box: Card, card: Card) -> Bool {
     and box.is_reachable == card.is_reachable
     and not box.is_new
     and box.former_type is none
-    and every _, line in box.lines { not line.is_changed }
+    and every _, line in box.lines { not line.is_marked() }
 }
 
 spec fn is_own_card(box: Card, card: Card, whole: Frame, folded: Folds) -> Bool {
@@ -78,7 +78,7 @@ spec fn is_own_card(box: Card, card: Card, whole: Frame, folded: Folds) -> Bool 
     and are_lines_true(box.lines, card.lines, whole, folded)
 }
 
-// A line is shown as it was, unless it has nothing to report. No tally is highlighted.
+// A line is shown as it was, unless it has nothing to report. No tally has a mark.
 spec fn are_lines_true(shown: Lines, lines: Lines, whole: Frame, folded: Folds) -> Bool {
   (every name, line in lines {
     if quiet.is_event(line, whole) { shown.has(name) }
@@ -86,18 +86,18 @@ spec fn are_lines_true(shown: Lines, lines: Lines, whole: Frame, folded: Folds) 
     and every name, seen in shown {
       lines.get(name) is some(line)
         and if seen.folded is some(:tally(_)) {
-          not seen.is_changed and not quiet.is_event(line, whole)
+          not seen.is_marked() and not quiet.is_event(line, whole)
         } else {
           is_redirected(seen, line, folded)
         }
     }
 }
 
-// A pointer leads into a fold exactly if its object is in that one, so one that dangles still does.
+// A pointer leads into a fold exactly if its object is in that one, and it keeps its marks.
 spec fn is_redirected(seen: Line, line: Line, folded: Folds) -> Bool {
   seen.value == line.value
     and seen.is_changed == line.is_changed
-    and seen.is_freed == line.is_freed
+    and seen.is_dangling == line.is_dangling
     and match seen.folded {
       none => not (line.value is some(:pointer(id)) and folded.fold_of.has(id))
       some(:into_fold(fold)) => line.value is some(:pointer(id)) and folded.fold_of.get(id) == fold
@@ -123,7 +123,7 @@ spec fn Folding.is_gray_box(self, box: Remains, id: Text, remains: Remains) -> B
     and every name, seen in box.lines {
       remains.lines.get(name) is some(line)
         and if in_runs.parts.has(name) {
-          seen.folded is some(:tally(_)) and not seen.is_changed
+          seen.folded is some(:tally(_)) and not seen.is_marked()
         } else {
           is_redirected(seen, line, @folds)
         }
@@ -215,7 +215,7 @@ fn fold_lines(lines: Lines, in_runs: Runs, folded: Folds) -> Lines {
   claim every name, seen in result {
     lines.get(name) is some(line)
       and if in_runs.parts.has(name) {
-        seen.folded is some(:tally(_)) and not seen.is_changed
+        seen.folded is some(:tally(_)) and not seen.is_marked()
       } else {
         line.folded is not none or is_redirected(seen, line, folded)
       }

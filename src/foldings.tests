@@ -15,7 +15,7 @@ fn boxes(story: Story, step: Int) -> List<Text> {
 
 fn words(name: Str, line: Line, frame: Frame) -> Text {
   ends = frame.arrow_ends(line).map(id => " >{id}").join("")
-  "{wording.name(name, line)} {wording.value(line, frame)}{ends}"
+  "{wording.name(name, line)} {wording.value(line)}{ends}"
 }
 
 test "a pointer into a fold keeps its id, and a fold has one arrow to each other box" {
@@ -57,7 +57,7 @@ test "a freed object keeps its runs, and the last value of an item that's in non
   steps = frames.of_story(story)
   frame = Folding(story, steps, []).apply(steps[2])
   expect frame.freed["1"].lines.map((name, line) => {
-    "{wording.name(name, line)} {wording.value(line, frame)}"
+    "{wording.name(name, line)} {wording.value(line)}"
   }) == ["a[0..2] 3 items", "a[3] 5"]
 }
 

@@ -29,11 +29,7 @@ pub fn measure(steps: [Frame]) -> Footprints {
         _rest.has(other) or covers(footprints, :variable(other), step)
       }
 
-      needed = Footprint {
-        width: padded(line_width(name, line, frame)),
-        margin: variable_margin,
-        life,
-      }
+      needed = Footprint { width: padded(line_width(name, line)), margin: variable_margin, life }
 
       include(edit footprints, :variable(name), needed)
     }
@@ -56,7 +52,7 @@ pub fn measure(steps: [Frame]) -> Footprints {
         _rest.has(other) or covers(footprints, :object(other), step)
       }
 
-      include(edit footprints, :object(id), of_remains(id, remains, frame, life))
+      include(edit footprints, :object(id), of_remains(id, remains, life))
     }
   }
 
@@ -123,7 +119,7 @@ fn of_card(id: Str, card: Card, frame: Frame, life: Life) -> Footprint {
   claim result.life == life and result.width > 0 and result.margin > 0
 
   var widest = header_width(card.type_name, id, wording.status(card))
-  for name, line in card.lines { widest = max(widest, line_width(name, line, frame)) }
+  for name, line in card.lines { widest = max(widest, line_width(name, line)) }
 
   if card.is_fold { widest += stack_width }
 
@@ -137,11 +133,11 @@ fn of_card(id: Str, card: Card, frame: Frame, life: Life) -> Footprint {
   }
 }
 
-fn of_remains(id: Str, remains: Remains, frame: Frame, life: Life) -> Footprint {
+fn of_remains(id: Str, remains: Remains, life: Life) -> Footprint {
   claim result.life == life and result.width > 0 and result.margin > 0
 
   var widest = header_width(remains.type_name, id, wording.freed_status)
-  for name, line in remains.lines { widest = max(widest, line_width(name, line, frame)) }
+  for name, line in remains.lines { widest = max(widest, line_width(name, line)) }
 
   Footprint { width: max(padded(widest), min_object_width), margin: min_margin, life }
 }
@@ -154,10 +150,10 @@ fn header_width(type_name: Str, id: Str, status: Str) -> Int {
   )
 }
 
-fn line_width(name: Str, line: Line, frame: Frame) -> Int {
+fn line_width(name: Str, line: Line) -> Int {
   claim result > 0
 
-  width(brief(wording.name(name, line))) + 1 + width(brief(wording.value(line, frame)))
+  width(brief(wording.name(name, line))) + 1 + width(brief(wording.value(line)))
 }
 
 // It's even, so that a box's middle is on a lane.

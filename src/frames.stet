@@ -6,13 +6,15 @@ import ./floor { Item }
 import ./snapshots { Fields, Object, Snapshot, Story, Value }
 
 // A field or a variable. One that has just been removed has no value, and is shown a last time. Few
-// lines are folded, so that part is boxed. `is_freed` says that the line's own object is gone.
+// lines are folded, so that part is boxed.
 pub data Line {
   value: Value?,
   is_changed: Bool,
-  is_freed: Bool = false,
+  is_dangling: Bool = false,
   folded: Box<Folded>? = none,
 }
+
+pub spec fn Line.is_marked(self) -> Bool { @is_changed or @is_dangling }
 
 pub type Lines = Map<Text, Line>
 
@@ -83,10 +85,6 @@ pub fn Frame.arrow_ends(self, line: Line) -> List<Text> {
   }
 }
 
-pub fn Frame.dangles(self, line: Line) -> Bool {
-  not line.is_freed and line.folded is none and line.pointee() is some(id) and not @cards.has(id)
-}
-
 pub fn of_story(story: Story) -> List<Frame> {
   claim are_frames_of(result, story)
 
@@ -105,7 +103,7 @@ pub spec fn are_frames_of(frames: [Frame], story: Story) -> Bool {
 
 spec fn is_frame_of(frame: Frame, before: Snapshot, after: Snapshot) -> Bool {
   (every id: Text { frame.cards.has(id) == after.objects.has(id) })
-    and shows_changes(frame.variables, before.variables, after.variables)
+    and shows_changes(frame.variables, before.variables, after.variables, after)
     and are_freed(frame.freed, before, after)
     and (every id, card in frame.cards { is_card_of(card, id, before, after) })
     and every id, card in frame.cards { card.is_reachable == is_led_to(id, after) }
@@ -149,7 +147,7 @@ fn compare(before: Snapshot, after: Snapshot) -> Frame {
     cards[id] = Card {
       type_name: object.shown_type(),
       former_type: former_type(earlier else object, object),
-      lines: compare_fields((earlier else object).fields, object.fields),
+      lines: compare_fields((earlier else object).fields, object.fields, after),
       is_new: earlier is none,
       is_reachable: reachable.has(id),
     }
@@ -157,7 +155,7 @@ fn compare(before: Snapshot, after: Snapshot) -> Frame {
 
   Frame {
     label: after.label,
-    variables: compare_fields(before.variables, after.variables),
+    variables: compare_fields(before.variables, after.variables, after),
     cards,
     freed: freed_between(before, after),
   }
@@ -177,8 +175,7 @@ spec fn are_remains_of(remains: Remains, object: Object) -> Bool {
   is_type_of(remains.type_name, object)
     and (every name, value in object.fields { remains.lines.has(name) == (value is not :parts) })
     and every name, line in remains.lines {
-      object.fields.get(name) is some(value)
-        and line == Line { value, is_changed: false, is_freed: true }
+      object.fields.get(name) is some(value) and line == Line { value, is_changed: false }
     }
 }
 
@@ -199,13 +196,10 @@ fn remains_of(object: Object) -> Remains {
   var lines = Map<Text, Line>()
   for name, value in object.fields {
     invariant every done, line in lines {
-      object.fields.get(done) is some(held)
-        and line == Line { value: held, is_changed: false, is_freed: true }
+      object.fields.get(done) is some(held) and line == Line { value: held, is_changed: false }
     }
 
-    if value is not :parts {
-      lines[name] = Line { value, is_changed: false, is_freed: true }
-    }
+    if value is not :parts { lines[name] = Line { value, is_changed: false } }
   }
 
   Remains { type_name: object.shown_type(), lines }
@@ -230,7 +224,7 @@ spec fn is_card_of(card: Card, id: Text, before: Snapshot, after: Snapshot) -> B
   card.is_new == (not before.objects.has(id))
     and not card.is_fold
     and is_type_of(card.type_name, object)
-    and shows_changes(card.lines, earlier.fields, object.fields)
+    and shows_changes(card.lines, earlier.fields, object.fields, after)
     and if has_type(earlier) and has_type(object) and earlier.type_name != object.type_name {
       card.former_type == earlier.type_name
     } else {
@@ -246,33 +240,39 @@ spec fn is_type_of(shown: Text, object: Object) -> Bool {
 }
 
 // Every field has a line with its value, which is marked exactly if it was added, removed or
-// altered. An array or a record that has parts is shown by their lines alone.
-spec fn shows_changes(lines: Lines, before: Fields, after: Fields) -> Bool {
-  every name: Text { lines.get(name) == line_for(name, before, after) }
+// altered, or if it points to an id that the later snapshot lacks. An array or a record that has
+// parts is shown by their lines alone.
+spec fn shows_changes(lines: Lines, before: Fields, after: Fields, later: Snapshot) -> Bool {
+  every name: Text { lines.get(name) == line_for(name, before, after, later) }
 }
 
-spec fn line_for(name: Text, before: Fields, after: Fields) -> Line? {
+spec fn line_for(name: Text, before: Fields, after: Fields, later: Snapshot) -> Line? {
   latest = if after.has(name) { after.get(name) } else { before.get(name) }
   if latest is none | some(:parts) { return none }
-  Line { value: after.get(name), is_changed: before.get(name) != after.get(name) }
+  Line {
+    value: after.get(name),
+    is_changed: before.get(name) != after.get(name),
+    is_dangling: after.get(name) is some(:pointer(id)) and not later.objects.has(id),
+  }
 }
 
-fn compare_fields(before: Fields, after: Fields) -> Lines {
-  claim shows_changes(result, before, after)
+fn compare_fields(before: Fields, after: Fields, later: Snapshot) -> Lines {
+  claim shows_changes(result, before, after, later)
 
   var lines = Map<Text, Line>()
   for name, value in after {
     invariant every other: Text {
       lines.get(other)
         == if after.has(other) and not _rest.has(other) {
-          line_for(other, before, after)
+          line_for(other, before, after, later)
         } else {
           none
         }
     }
 
     if value is not :parts {
-      lines[name] = Line { value, is_changed: before.get(name) != value }
+      is_dangling = value is :pointer(id) and not later.objects.has(id)
+      lines[name] = Line { value, is_changed: before.get(name) != value, is_dangling }
     }
   }
 
@@ -280,7 +280,7 @@ fn compare_fields(before: Fields, after: Fields) -> Lines {
     invariant every other: Text {
       lines.get(other)
         == if after.has(other) or not _rest.has(other) {
-          line_for(other, before, after)
+          line_for(other, before, after, later)
         } else {
           none
         }

@@ -27,7 +27,7 @@ test "nothing has changed in the first step, or in a new object" {
 test "a pointer to a freed object dangles, but hasn't changed" {
   frame = last_frame(["p>a a.n=1", "p>a"])
   expect frame.freed.keys() == ["a"] and changed(frame.variables) == []
-  expect frame.target(frame.variables["p"]) is none
+  expect frame.target(frame.variables["p"]) is none and frame.variables["p"].is_dangling
 }
 
 test "a freed object keeps its last type and values for one step, but no mark or removed field" {
@@ -36,7 +36,7 @@ test "a freed object keeps its last type and values for one step, but no mark or
   remains = frame.freed["a"]
   expect remains.type_name == "Buffer" and remains.lines.keys() == ["n", "to"]
   expect remains.lines["n"].value == :literal("2") and changed(remains.lines) == []
-  expect remains.lines["to"].pointee() == "x" and not frame.dangles(remains.lines["to"])
+  expect remains.lines["to"].pointee() == "x" and not remains.lines["to"].is_dangling
   expect last_frame(steps).freed.is_empty()
 }
 

@@ -44,7 +44,7 @@ pub fn Storyboard.new(story: Story, detail: Detail = :whole) -> Storyboard {
     every id, remains in frame.freed {
       not story.snapshots[step].objects.has(id)
         and not frame.cards.has(id)
-        and every _, line in remains.lines { not line.is_changed and not frame.dangles(line) }
+        and every _, line in remains.lines { not line.is_marked() }
     }
   }
 

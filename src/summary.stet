@@ -52,8 +52,8 @@ pub fn events(frame: Frame) -> Text {
 fn count_changes(lines: Lines) -> Int { lines.count((_, line) => line.is_changed) }
 
 fn count_dangling(frame: Frame) -> Int {
-  var count = frame.variables.count((_, line) => frame.dangles(line))
-  for _, card in frame.cards { count += card.lines.count((_, line) => frame.dangles(line)) }
+  var count = frame.variables.count((_, line) => line.is_dangling)
+  for _, card in frame.cards { count += card.lines.count((_, line) => line.is_dangling) }
 
   count
 }

@@ -1,6 +1,6 @@
 // The words on a box. The font is monospaced, so they're measured in columns.
 import unicode
-import ./frames { Card, Frame, Line }
+import ./frames { Card, Line }
 
 pub const max_columns = 40
 pub const freed_status = "freed"
@@ -45,12 +45,12 @@ pub fn name(key: Str, line: Line) -> Text {
   if line.folded is some(:tally(tally)) { tally.name } else { key }
 }
 
-pub fn value(line: Line, frame: Frame) -> Text {
+pub fn value(line: Line) -> Text {
   match line.value {
     none => "removed"
     some(:null) => "null"
     some(:literal(text)) => text
-    some(:pointer(id)) => if frame.dangles(line) { "dangling → {id}" } else { "→ {id}" }
+    some(:pointer(id)) => if line.is_dangling { "dangling → {id}" } else { "→ {id}" }
     some(:parts) => panic("only the parts of an array or a record have lines")
   }
 }
