@@ -1,10 +1,10 @@
 // Draws objects, freed objects, folds and variables.
 import markup
 import ./folds { Folds }
-import ./frames { Card, Frame, Line, Lines, Remains }
+import ./frames { Card, Frame, Line, Lines }
 import ./shapes { Shape, Structure }
 import ./stages { Rect, Stage, header_height, lane_width, line_height }
-import ./wording { brief }
+import ./wording { Face, brief }
 
 const inset = 10
 const sheet_offset = 3
@@ -30,12 +30,13 @@ pub fn draw(
     if card.is_fold {
       fold(card, common_shape(folded.members[id], roles), box)
     } else {
-      object(id, card, roles.get(id), whole, box)
+      live_object(id, card, roles.get(id), whole, box)
     }
   })
 
-  freed =
-    frame.freed.map((id, remains) => { gray_box(id, remains, stage.rect(:object(id), frame)) })
+  freed = frame.freed.map((id, remains) => {
+    object_box(Face.of_remains(id, remains), "freed", stage.rect(:object(id), frame))
+  })
 
   variables + cards + freed
 }
@@ -75,7 +76,7 @@ fn variable(name: Str, line: Line, box: Rect) -> Html {
     """
 }
 
-fn object(id: Str, card: Card, role: Role?, whole: Frame, box: Rect) -> Html {
+fn live_object(id: Str, card: Card, role: Role?, whole: Frame, box: Rect) -> Html {
   // A box is only colored or tagged as a tree's if it's in one, in this very frame.
   proved require if role?.shape == :tree {
     any structure: Structure {
@@ -87,31 +88,26 @@ fn object(id: Str, card: Card, role: Role?, whole: Frame, box: Rect) -> Html {
   tag = if role?.is_first == true { shape } else { "" }
   is_retyped = card.former_type is not none
   mark = if is_retyped { " retyped" } else { "" }
-  highlight: Html = if is_retyped { rect("highlight", behind_type(card, box), 3) } else { "" }
-  left = box.x + inset
-  right = box.right() - inset
-  """
-    <g class="object {shape} {reach(card)}{mark}"><title>{id}</title>
-    {rect("body", box, 3)}
-    {rect("header", Rect { ..box, height: header_height }, 3)}
-    {highlight}{text("type", left, box.y + 17, card.type_name)}{text("tag", right, box.y + 17, tag)}
-    {text("id", left, box.y + 31, id)}{text("status", right, box.y + 31, wording.status(card))}
-    {fields(card.lines, box)}{rect("outline", box, 3)}
-    </g>
-
-    """
+  object_box(Face.of_card(id, card), "{shape} {reach(card)}{mark}", box, tag, is_retyped)
 }
 
-fn gray_box(id: Str, remains: Remains, box: Rect) -> Html {
+fn object_box(
+  face: Face,
+  classes: Str,
+  box: Rect,
+  tag: Str = "",
+  is_retyped: Bool = false,
+) -> Html {
+  highlight: Html = if is_retyped { rect("highlight", behind_type(face, box), 3) } else { "" }
   left = box.x + inset
   right = box.right() - inset
   """
-    <g class="object freed"><title>{id}</title>
+    <g class="object {classes}"><title>{face.id}</title>
     {rect("body", box, 3)}
     {rect("header", Rect { ..box, height: header_height }, 3)}
-    {text("type", left, box.y + 17, remains.type_name)}
-    {text("id", left, box.y + 31, id)}{text("status", right, box.y + 31, wording.freed_status)}
-    {fields(remains.lines, box)}{rect("outline", box, 3)}
+    {highlight}{text("type", left, box.y + 17, face.type_name)}{text("tag", right, box.y + 17, tag)}
+    {text("id", left, box.y + 31, face.id)}{text("status", right, box.y + 31, face.status)}
+    {fields(face.lines, box)}{rect("outline", box, 3)}
     </g>
 
     """
@@ -152,8 +148,8 @@ fn fields(lines: Lines, box: Rect) -> List<Html> {
   drawn
 }
 
-fn behind_type(card: Card, box: Rect) -> Rect {
-  width = wording.width(brief(card.type_name)) * lane_width
+fn behind_type(face: Face, box: Rect) -> Rect {
+  width = wording.width(brief(face.type_name)) * lane_width
   Rect { x: box.x + inset - 3, y: box.y + 4, width: width + 6, height: 17 }
 }
 

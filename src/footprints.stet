@@ -1,9 +1,9 @@
 // The room that each box needs at its largest. Widths are in lanes, and a lane is as wide as a
 // character, or as the room that an arrow needs beside another.
 import ./floor { Item }
-import ./frames { Card, Frame, Line, Remains }
+import ./frames { Card, Frame, Line }
 import ./lives { Life }
-import ./wording { brief, width }
+import ./wording { Face, brief, width }
 
 // The margin on each side is where the box's arrows turn up or down.
 pub data Footprint { width: Int, margin: Int, life: Life }
@@ -52,7 +52,7 @@ pub fn measure(steps: [Frame]) -> Footprints {
         _rest.has(other) or covers(footprints, :object(other), step)
       }
 
-      include(edit footprints, :object(id), of_remains(id, remains, life))
+      include(edit footprints, :object(id), of_face(Face.of_remains(id, remains), life))
     }
   }
 
@@ -118,35 +118,30 @@ fn include(edit footprints: Footprints, item: Item, needed: Footprint) {
 fn of_card(id: Str, card: Card, frame: Frame, life: Life) -> Footprint {
   claim result.life == life and result.width > 0 and result.margin > 0
 
-  var widest = header_width(card.type_name, id, wording.status(card))
-  for name, line in card.lines { widest = max(widest, line_width(name, line)) }
-
-  if card.is_fold { widest += stack_width }
-
   var arrows = 0
   for _, line in card.lines { arrows += frame.arrow_ends(line).size }
 
+  of_face(Face.of_card(id, card), life, arrows, if card.is_fold { stack_width } else { 0 })
+}
+
+fn of_face(face: Face, life: Life, arrows: Int = 0, extra_width: Int = 0) -> Footprint {
+  claim result.life == life and result.width > 0 and result.margin > 0
+
+  var widest = header_width(face)
+  for name, line in face.lines { widest = max(widest, line_width(name, line)) }
+
   Footprint {
-    width: max(padded(widest), min_object_width),
+    width: max(padded(widest + extra_width), min_object_width),
     margin: max(arrows + 2, min_margin),
     life,
   }
 }
 
-fn of_remains(id: Str, remains: Remains, life: Life) -> Footprint {
-  claim result.life == life and result.width > 0 and result.margin > 0
-
-  var widest = header_width(remains.type_name, id, wording.freed_status)
-  for name, line in remains.lines { widest = max(widest, line_width(name, line)) }
-
-  Footprint { width: max(padded(widest), min_object_width), margin: min_margin, life }
-}
-
 // The header's second line is in smaller letters.
-fn header_width(type_name: Str, id: Str, status: Str) -> Int {
+fn header_width(face: Face) -> Int {
   max(
-    width(brief(type_name)) + shape_tag_width,
-    ((width(brief(id)) + 1 + width(brief(status))) * 5).ceil_div(6),
+    width(brief(face.type_name)) + shape_tag_width,
+    ((width(brief(face.id)) + 1 + width(brief(face.status))) * 5).ceil_div(6),
   )
 }
 

@@ -1,10 +1,20 @@
 // The words on a box. The font is monospaced, so they're measured in columns.
 import unicode
-import ./frames { Card, Line }
+import ./frames { Card, Line, Lines, Remains }
 
 pub const max_columns = 40
-pub const freed_status = "freed"
 const end_bytes = 1000
+
+// All the words on an object's box, whether it's live or gray.
+pub data Face { id: Str, type_name: Str, status: Text, lines: read Lines }
+
+pub fn Face.of_card(id: Str, card: Card) -> Face {
+  Face { id, type_name: card.type_name, status: status(card), lines: card.lines }
+}
+
+pub fn Face.of_remains(id: Str, remains: Remains) -> Face {
+  Face { id, type_name: remains.type_name, status: "freed", lines: remains.lines }
+}
 
 // Text that fits on one line of a box. A long one loses its middle, since ids differ at their ends.
 pub fn brief(text: Str, columns: Int = max_columns) -> Text {
