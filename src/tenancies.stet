@@ -1,6 +1,6 @@
 // Decides which objects are arranged together. An id that's freed or retyped may have a series of
-// objects, its tenants, and each goes with the structures that it's in itself. The id's one
-// box stands with one of them, its resident.
+// objects, its tenants, and each goes with the structures that it's in itself. The id's one box
+// stands with one of them, its resident.
 import ./frames { Frame }
 import ./lives { Life }
 import ./partition { Partition }
@@ -18,7 +18,7 @@ pub type Standing =
 // Tenants that are ever in a structure together are in one cluster, and the clusters are numbered.
 pub type Tenancies {
   reuses: Map<Text, List<Int>>,       // The steps in which an id gets another tenant.
-  residents: Map<Text, Int> = Map(),  // The resident's generation, for those ids.
+  residents: Map<Text, Int> = Map(),  // The resident's generation, unless none has a pointer.
   clusters: Map<Tenant, Int> = Map(),
 }
 
@@ -52,18 +52,20 @@ pub fn Tenancies.home(self, id: Str) -> Int {
 
 pub fn Tenancies.is_reused(self, id: Str) -> Bool { @reuses.has(id) }
 
-// For each step, the standing of each tenant whose id is reused. All other objects are at home.
+// For each step, the standing of each tenant whose id is reused. Any other object counts as at
+// home, and so does one whose id no pointer ever joins to anything, since it can't upset an
+// arrangement.
 pub fn Tenancies.standings(self, steps: [Frame]) -> List<Map<Text, Standing>> {
   List.filled_by(steps.size, step => {
     Map.of_pairs(steps[step].cards.filter_map((id, _) => {
-      if @reuses.has(id) { (id, @standing(@tenant(id, step), steps)) } else { none }
+      if @residents.has(id) { (id, @standing(@tenant(id, step), steps)) } else { none }
     }))
   })
 }
 
 fn Tenancies.standing(self, tenant: Tenant, steps: [Frame]) -> Standing {
   Tenant { id, generation } = tenant
-  resident = @residents.get(id) else 0
+  resident = @residents[id]
   if generation == resident { return :at_home }
   if @clusters[tenant] != @home(id) { return :away }
 
