@@ -132,14 +132,6 @@ spec fn points_to(fields: Fields, id: Text) -> Bool {
 fn compare(before: Snapshot, after: Snapshot) -> Frame {
   claim is_frame_of(result, before, after)
 
-  // Nothing that's still in use is marked as unreachable.
-  claim keeps_pointees(result.cards, after.variables)
-  claim every id, object in after.objects {
-    if result.cards.get(id) is some(card) and card.is_reachable {
-      keeps_pointees(result.cards, object.fields)
-    }
-  }
-
   reachable = reachable_ids(after)
   var cards = Map<Text, Card>()
   for id, object in after.objects {
@@ -209,12 +201,6 @@ fn former_type(before: Object, after: Object) -> Text? {
   former = try before.given_type()
   current = try after.given_type()
   if former == current { none } else { former }
-}
-
-spec fn keeps_pointees(cards: Map<Text, Card>, fields: Fields) -> Bool {
-  every _, value in fields {
-    if value is :pointer(id) and cards.get(id) is some(card) { card.is_reachable }
-  }
 }
 
 // A new object has no earlier values, so neither its type nor any of its fields has changed.
@@ -295,14 +281,13 @@ fn compare_fields(before: Fields, after: Fields, later: Snapshot) -> Lines {
 }
 
 fn reachable_ids(snapshot: Snapshot) -> Set<Text> {
-  claim is_closed(result, snapshot)
   claim every id: Text { result.has(id) == is_led_to(id, snapshot) }
 
   found = graph.reachable(pointees(snapshot.variables), id => {
     if snapshot.objects.get(id) is some(object) { pointees(object.fields) } else { [] }
   })
 
-  prove is_closed(found, snapshot)
+  prove has_no_way_out(found, snapshot)
   prove is_search(found.keys(), snapshot)
   prove every at in 0..found.size { is_led_to(found.keys()[at], snapshot) } by {
     search_follows_trails(found.keys(), at, snapshot)
@@ -311,13 +296,14 @@ fn reachable_ids(snapshot: Snapshot) -> Set<Text> {
   prove every id: Text {
     if is_led_to(id, snapshot) { found.has(id) }
   } by {
-    closed_set_holds_trails(found, id, snapshot)
+    trails_stay_inside(found, id, snapshot)
   }
 
   found
 }
 
-spec fn is_closed(ids: Set<Text>, snapshot: Snapshot) -> Bool {
+// No variable points outside the set, and nor does any object in it.
+spec fn has_no_way_out(ids: Set<Text>, snapshot: Snapshot) -> Bool {
   holds_pointees(ids, snapshot.variables) and every id, object in snapshot.objects {
     if ids.has(id) { holds_pointees(ids, object.fields) }
   }

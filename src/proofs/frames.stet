@@ -47,8 +47,8 @@ proof fn trail_is_witness(trail: Trail, id: Text, snapshot: Snapshot) {
   claim is_led_to(id, snapshot)
 }
 
-proof fn closed_set_holds_trails(ids: Set<Text>, id: Text, snapshot: Snapshot) {
-  require is_closed(ids, snapshot), is_led_to(id, snapshot)
+proof fn trails_stay_inside(ids: Set<Text>, id: Text, snapshot: Snapshot) {
+  require has_no_way_out(ids, snapshot), is_led_to(id, snapshot)
   claim ids.has(id)
 
   prove every trail: Trail {
