@@ -1,3 +1,4 @@
+import ./boards
 import ./stories
 import ./storyboards { Detail, Storyboard }
 
@@ -41,13 +42,8 @@ test "a new object doesn't take the place of one that's freed in the same step" 
 
 test "an empty heap has an empty plan" { expect planned([""]).is_empty() }
 
-// The boxes in each row of a folded plan, from the top down. A fold goes by its first object.
 fn folded_rows(steps: [Text]) -> List<Text> {
-  spots = planned(steps, :folded([]))
-  spots.keys()
-    .sorted_by(name => (spots[name].row, spots[name].left))
-    .group_by(name => spots[name].row)
-    .map((_, names) => names.join(""))
+  boards.rows(steps, :folded([]), with_variables: true)
 }
 
 // Each object points to the next by that field.

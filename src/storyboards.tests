@@ -1,13 +1,8 @@
 import random
+import ./boards { described, places, rows }
 import ./sessions
 import ./stories
 import ./summary
-
-// What the command prints about each step.
-fn described(steps: [Text]) -> List<Text> {
-  board = Storyboard(stories.written(steps))
-  List.filled_by(steps.size, step => summary.describe(board.frames[step], board.structures[step]))
-}
 
 // Each of these lacks one field, which a step makes null or points astray.
 const with_payloads = "head>a a.data>p a.next>b b.data>q b.next>c c.data>r p:Item q:Item r:Item"
@@ -64,28 +59,6 @@ test "each step of a session is named as it is alone, in either order" (recipe: 
   snapshots = sessions.generated(recipe).map(heap => heap.snapshot())
   expect_named_as_alone(Story { title: "", snapshots })
   expect_named_as_alone(Story { title: "", snapshots: snapshots.reversed() })
-}
-
-// Each object's row, and its rank from the left in that row. A pointer's text can widen a box, so
-// the pixels themselves may differ.
-fn places(story: Story) -> Map<Text, (Int, Int)> {
-  board = Storyboard(story)
-  var rects = Map<Text, stages.Rect>()
-  for frame in board.frames {
-    for id, _ in frame.cards { rects[id] = board.stage.rect(:object(id), frame) }
-  }
-
-  tops = Set.of(rects.map((_, rect) => rect.y))
-  Map.of_pairs(rects.map((id, rect) => {
-    rank = rects.count((_, other) => other.y == rect.y and other.x < rect.x)
-    (id, (tops.count(top => top < rect.y), rank))
-  }))
-}
-
-// The objects in each row, from the top down.
-fn rows(steps: [Text]) -> List<Text> {
-  found = places(stories.written(steps))
-  found.keys().sorted_by(id => found[id]).group_by(id => found[id].0).map((_, ids) => ids.join(""))
 }
 
 test "a stray pointer leaves the header above the nodes, and the payloads below them" {
