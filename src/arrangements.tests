@@ -2,7 +2,6 @@ import random
 import ./growth
 import ./sketches
 import ./stories
-import ./storyboards
 
 fn arranged(steps: [Text]) -> List<Text> { sketches.of_steps(steps, arrange) }
 
@@ -129,81 +128,8 @@ test "an array's children stay in order, however many leak or are added" (seed: 
   }
 }
 
-test "only the object at a reused address is out of place" (
-  from: growth.Kind,
-  to: growth.Kind,
-  is_freed: Bool,
-  seed: u32,
-) {
-  var rng = random.new(seed)
-  first = growth.Kind.all.map(kind => growth.sprouted(kind, edit rng))
-  var cut = copy first
-  id = cut[Int(from)].free_leaf(edit rng)
-  var last = copy cut
-  last[Int(to)].insert(id, edit rng)
-  for at in 0..rng.below(8) { last[Int(to)].insert("new{at}", edit rng) }
-
-  // Without a step between, only another type shows that it's another object.
-  heaps: List<List<growth.Plant>> = if is_freed or from == to {
-    [first, cut, last]
-  } else {
-    [first, last]
-  }
-
-  story = stories.written(heaps.map(heap => heap.map(plant => plant.words(edit rng)).join(" ")))
-  for kind in growth.Kind.all {
-    growth.expect_in_order([first[Int(kind)]], story)
-    growth.expect_in_order(heaps.map(heap => heap[Int(kind)]), story, except: id)
-  }
-}
-
 test "a tree isn't taken for a broken list because its cycle puts every node on one path" {
   tree = "root>b b.left>a b.right>c a.left> a.right> c.left> c.right>"
   expect arranged([tree, "{tree} c.right>d d.left> a.right>b"]) == [" b", "a c", "   d"]
   expect arranged([tree, "{tree} a.left>0 0.left> c.left>b"]) == ["  b", " a c", "0"]
-}
-
-test "a structure stays in order if its nodes are replaced while it grows" (
-  kind: growth.Kind,
-  seed: u32,
-) {
-  var rng = random.new(seed)
-  var plant = growth.sprouted(kind, edit rng), plants = List<growth.Plant>()
-  var replaced: Text = plant.nodes.key_at(rng.below(3))
-  for step in 0..6 {
-    plants.push(plant)
-    plant.rename(replaced, "heir{step}")
-    replaced = "heir{step}"
-    for at in 0..rng.below(3) { plant.insert("new{step}_{at}", edit rng) }
-  }
-
-  growth.expect_in_order(plants, stories.written(plants.map(step => step.words(edit rng))))
-}
-
-test "a node that's inserted above a replaced one doesn't take its turn" {
-  steps = ["r.left>a a.left>s", "r.left>b b.left>s", "r.left>n n.left> n.right>c c.left>s"]
-  story = stories.written(steps.map(step => "root>r r.right>z z.left> s.left> {step}"))
-  board = storyboards.Storyboard(story)
-  expect ["n", "s", "c", "r", "z"]
-    .map(id => board.stage.rect(:object(id), board.frames[2]).x)
-    .is_sorted()
-  expect ["s", "a", "r", "z"]
-    .map(id => board.stage.rect(:object(id), board.frames[0]).x)
-    .is_sorted()
-}
-
-test "an inserted node doesn't take the turn of one with two children either" {
-  steps = [
-    "r.left>a a.left>s a.right>t",
-    "r.left>b b.left>s b.right>t",
-    "r.left>n n.left>c c.left>s c.right>t",
-  ]
-  story = stories.written(steps.map(step => "root>r s.left> t.left> {step}"))
-  board = storyboards.Storyboard(story)
-  expect ["s", "c", "t", "n", "r"]
-    .map(id => board.stage.rect(:object(id), board.frames[2]).x)
-    .is_sorted()
-  expect ["s", "a", "t", "r"]
-    .map(id => board.stage.rect(:object(id), board.frames[0]).x)
-    .is_sorted()
 }

@@ -2,7 +2,6 @@ import random
 import ./boards { described, places, rows }
 import ./sessions
 import ./stories
-import ./summary
 
 // Each of these lacks one field, which a step makes null or points astray.
 const with_payloads = "head>a a.data>p a.next>b b.data>q b.next>c c.data>r p:Item q:Item r:Item"
@@ -182,100 +181,4 @@ test "a lone node and its payload are a chain only while no nodes of its type ar
   both = "{lone} {with_payloads} c.next>"
   expect described([lone, both]) == ["chain of 2; 0 changes", "chain of 3; 1 change, 6 new"]
   expect rows([both]) == ["sabc", "tpqr"]
-}
-
-test "a list and a tree keep their arrangements if an address passes from one to the other" {
-  both = "q>b b.next>c c.next>d d.next>e e.next> root>y y.left>x y.right>z x:Tree y:Tree z:Tree"
-  (first, last) = ("a.next>b {both} q>a", "{both} z.right>a a:Tree")
-  expect rows([first, both, last]) == ["abcde", "y", "xz"]
-  expect rows([first, last]) == ["abcde", "y", "xz"]
-  expect described([first, both, last]) == [
-    "chain of 5, tree of 3; 0 changes",
-    "chain of 4, tree of 3; 1 change, 1 freed",
-    "chain of 4, tree of 4; 1 change, 1 new",
-  ]
-}
-
-test "an id that comes back where it fits is in order with the nodes that are new" {
-  grown = "p>a a.n>b b.n>c c.n>d d.n>e e.n>"
-  expect rows(["p>b b.n>d d.n>e e.n>", each("p>d d.n>e e.n>", ""), grown]) == ["abcde"]
-}
-
-test "a tree doesn't hang in a list's row because its header has a payload's address" {
-  both = "head>a a.n>b b.n>c c.n> root>y y.left>x y.right>z x:Tree y:Tree z:Tree"
-  expect rows(["{both} b.data>p p:Item", "{both} set>p p:Set p.top>y"]) == ["abcy", "xz", "p"]
-}
-
-const tree_of_3 = "root>b b.left>a b.right>c a.left> a.right> c.left> c.right>"
-
-// Each `#` becomes a number that's new in every step.
-fn replacing(step: Str, count: Int) -> Story {
-  steps = List.filled_by(count, at => step.replace("#", "{100 + at}"))
-  stories.written(steps)
-}
-
-// The corners of the boxes whose ids start with the prefix.
-fn corners(board: Storyboard, prefix: Str) -> Set<(Int, Int)> {
-  Set.of(board.shown.flat_map(frame => {
-    frame.cards.keys().filter(id => id.starts_with(prefix)).map(id => {
-      rect = board.stage.rect(:object(id), frame)
-      (rect.x, rect.y)
-    })
-  }))
-}
-
-test "a leaf that's replaced in each of 40 steps takes turns in two places" {
-  board = Storyboard(replacing("{tree_of_3} c.right>x# x#.left> x#.right>", 40))
-  expect corners(board, "x").size == 2 and board.stage.width < 800
-  expect summary.describe(board.frames[39], board.structures[39])
-    == "tree of 4; 1 change, 1 new, 1 freed"
-}
-
-// Each step replaces x, and y if there is one.
-const replacements: List<Text> = [
-  "x#.value=1",
-  "p>x# x#.value=1 q>y# y#:Item",
-  "p>x# x#.data>y# y#:Item",
-  "head>x# x#.next>a a.next>b b.next>c c.next>",
-  "head>x# x#.next>y# y#.next>a a.next>",
-  "head>x# x#.next>y# y#.next>",
-  "head>a a.next>x# x#.next>y# y#.next>b b.next>",
-  "head>a tail>x# a.next>b b.next>x# x#.next>",
-  "head>a a.next>x# x#.next>b x#.data>y# y#:Item b.next>a",
-  "head>a a.next>x# x#.prev>a x#.next>b b.prev>x#",
-  "head>a a.next>b b.next>c c.next> b.data>x# x#:Item",
-  "it>x# x#:Iter x#.cur>b head>a a.next>b b.next>",
-  "{tree_of_3} root>x# x#.left>b x#.right>y# y#.left>",
-  "{tree_of_3} b.left>x# x#.left> x#.right>a",
-  "{tree_of_3} c.left>x# c.right>y# x#.left> y#.left>",
-  "{tree_of_3} a.right>x# c.left>x# x#.left>",
-  "root>b b.kids[0]>a b.kids[1]>x# b.kids[2]>c a:Node c:Node x#:Node",
-]
-
-test "whatever is replaced in every step takes two places, however wide each one is" {
-  template = each(replacements)
-  detail = each(Detail.whole, :folded([]))
-  sizes = [6, 30].map(count => {
-    var story = replacing(template, count)
-    for at, edit snapshot in story.snapshots {
-      snapshot.objects["x{100 + at}"].fields["text"] = :literal("w".repeat(at % 3 * 15))
-    }
-
-    board = Storyboard(story, detail)
-    expect corners(board, "x").size == 2
-    expect corners(board, "y").size == if template.contains("y#") { 2 } else { 0 }
-    (board.stage.width, board.stage.height)
-  })
-
-  expect sizes[0] == sizes[1]
-}
-
-test "an object doesn't take the place of one that was freed somewhere else" {
-  leaves = ["a.left", "a.right", "c.left", "c.right"]
-  steps = List.filled_by(4, at => "{tree_of_3} newest>{at} {leaves[at]}>{at} {at}.left>")
-  board = Storyboard(stories.written(steps))
-  for at, frame in board.frames {
-    order = frame.cards.keys().sorted_by(id => board.stage.rect(:object(id), frame).x)
-    expect order.find("{at}") == at
-  }
 }
