@@ -85,3 +85,7 @@ pub fn generated(changes: [Change]) -> Story {
 fn object(edit heap: Snapshot, id: Id) -> edit Object {
   heap.objects.get_or_insert(id.name, empty_node())
 }
+
+// A list with payloads, and one with a header. Both lack `c.next`, which a step adds.
+pub const with_payloads = "head>a a.data>p a.next>b b.data>q b.next>c c.data>r p:Item q:Item r:Item"
+pub const with_header = "list>L L:List L.head>a L.tail>c a.next>b b.next>c"
