@@ -2,22 +2,12 @@
 # Runs the built program, $PROGRAM, on large structures whose arrows cross much of the picture. Each
 # takes a few seconds. The time limit is there to catch one that takes minutes.
 set -eu
+. "$(dirname "$0")/heap.sh"
 
 # Draws one snapshot of n nodes, whose pointers `a`, `b` and `c` are expressions of i and n. Object
 # 0 is their owner, and a pointer outside 0 to n is null.
 check() {
-  awk -v n="$1" "
-    function pointer(to) { return to >= 0 && to <= n ? \"{\\\"ref\\\":\" to \"}\" : \"null\" }
-    function targets() { a = $2; b = $3; c = $4 }"'
-    BEGIN {
-      printf "{\"snapshots\":[{\"variables\":{\"p\":{\"ref\":0}},\"objects\":["
-      printf "{\"id\":0,\"type\":\"Owner\",\"fields\":{\"first\":{\"ref\":1}}}"
-      for (i = 1; i <= n; i++) {
-        targets()
-        printf ",{\"id\":%d,\"fields\":{\"a\":%s,\"b\":%s,\"c\":%s}}\n", i, pointer(a), pointer(b), pointer(c)
-      }
-      print "]}]}"
-    }' > in.json
+  write_heap "$1" "link(\"a\", $2); link(\"b\", $3); link(\"c\", $4)" owner=1
   timeout 60 "$PROGRAM" in.json --out pictures > out || { echo "$*: exit code $?"; exit 1; }
   echo "step-001.svg: $5 of $1; 0 changes" | diff - out
   test "$(grep -c '^<g class="arrow' pictures/step-001.svg)" = "$(grep -o '"ref"' in.json | grep -c .)"

@@ -2,29 +2,13 @@
 # Runs the built program, $PROGRAM, with --fold on two snapshots of 100,000 objects. Each takes a few
 # seconds. The time limit is there to catch one that takes minutes.
 set -eu
+. "$(dirname "$0")/heap.sh"
 
 # Object i has the pointers `left` and `right`, which are the first two expressions of i and n. One
 # outside 1 to n is null. Its key changes if the third is true. The variable `all` is an array of
 # pointers to as many objects as the fourth says, and the last is how the printed line should end.
 check() {
-  awk -v count="$4" "
-    function pointer(to) { return to >= 1 && to <= n ? \"{\\\"ref\\\":\" to \"}\" : \"null\" }
-    function targets() { left = $1; right = $2; changes = $3 }"'
-    BEGIN {
-      n = 100000
-      printf "{\"snapshots\":["
-      for (step = 0; step < 2; step++) {
-        printf "%s{\"variables\":{\"p\":{\"ref\":1},\"all\":[", (step ? "," : "")
-        for (i = 1; i <= count; i++) printf "%s%s", (i > 1 ? "," : ""), pointer(i)
-        printf "]},\"objects\":["
-        for (i = 1; i <= n; i++) {
-          targets()
-          printf "%s{\"id\":%d,\"fields\":{\"key\":%d,\"left\":%s,\"right\":%s}}\n", (i > 1 ? "," : ""), i, step && changes, pointer(left), pointer(right)
-        }
-        printf "]}"
-      }
-      print "]}"
-    }' > in.json
+  write_heap 100000 "number(\"key\", step && $3); link(\"left\", $1); link(\"right\", $2)" steps=2 listed="$4"
   timeout 60 "$PROGRAM" in.json --fold --out pictures > out || { echo "$*: exit code $?"; exit 1; }
   test "$(tail -n 1 out)" = "step-002.svg: $5" || { echo "$*: got $(tail -n 1 out)"; exit 1; }
 }

@@ -1,22 +1,12 @@
 #!/bin/sh
 # Runs the built program, $PROGRAM, on structures that are far larger than a bug report's.
 set -eu
+. "$(dirname "$0")/heap.sh"
 
 # Draws one snapshot of 30,000 nodes, whose `left` and `right` are the two expressions of i and n.
 # A pointer outside 1 to n is null.
 check() {
-  awk "
-    function pointer(to) { return to >= 1 && to <= n ? \"{\\\"ref\\\":\" to \"}\" : \"null\" }
-    function targets() { left = $1; right = $2 }"'
-    BEGIN {
-      n = 30000
-      printf "{\"snapshots\":[{\"variables\":{\"p\":{\"ref\":1}},\"objects\":["
-      for (i = 1; i <= n; i++) {
-        targets()
-        printf "%s{\"id\":%d,\"fields\":{\"left\":%s,\"right\":%s}}\n", (i > 1 ? "," : ""), i, pointer(left), pointer(right)
-      }
-      print "]}]}"
-    }' > in.json
+  write_heap 30000 "link(\"left\", $1); link(\"right\", $2)"
   "$PROGRAM" in.json --out pictures > out
   echo "step-001.svg: $3 of 30000; 0 changes" | diff - out
   test "$(grep -c '^<g class="object' pictures/step-001.svg)" = 30000
