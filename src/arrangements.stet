@@ -27,11 +27,7 @@ pub fn arrange(sightings: [Sighting], seating: Seating) -> Cells {
   }
 
   form = model.structure.form
-  lists.list(
-    tiers.sort(sightings, model, form, seating.seats),
-    is_ring: form == :ring,
-    seating: seating,
-  )
+  lists.list(tiers.sort(sightings, model, form, seating.seats), form, seating)
 }
 
 fn choose_model(sightings: [Sighting]) -> Sighting? {

@@ -2,10 +2,12 @@
 import ./orders
 import ./rows { Cells }
 import ./seats { Seating }
+import ./shapes { Shape }
 import ./sightings { Sighting }
 
 // Where sightings disagree, the earlier wins. A later tier keeps all that the earlier ones settled.
-pub fn list(tiers: [List<Sighting>], is_ring: Bool, seating: Seating) -> Cells {
+pub fn list(tiers: [List<Sighting>], form: Shape, seating: Seating) -> Cells {
+  is_ring = form == :ring
   order = merged_order(tiers, is_ring, seating)
   if is_ring { rows.ring(order, seating.lives) } else { rows.chain(order, seating.lives) }
 }

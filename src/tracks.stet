@@ -12,8 +12,8 @@ pub fn assign(edit found: List<Route>) {
     }
   }
 
-  for _, turns in channels {
-    ranked = turns.sorted_by(((index, at)) => rank(found[index].hops[at], found[index].heading))
+  for _, positions in channels {
+    ranked = positions.sorted_by(((index, at)) => rank(found[index].hops[at], found[index].heading))
     for place, track in stack(ranked.map(((index, at)) => found[index].hops[at])) {
       (index, at) = ranked[place]
       found[index].hops[at].track = track
