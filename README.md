@@ -163,11 +163,12 @@ command line, the choice of each arrangement and the drawing itself are only tes
 that the program finishes without a panic. Lookups, indexes and sums are checked as it runs, and so is
 the rule that no box is given two spots.
 
-**Changes.** It's proved that, before any folding, each step has every object once, with its type and
-its fields' values. A field or a variable is marked exactly if it was added, removed or given another
-value since the step before, and an array or an inline record is marked part by part. An object is new
-exactly if the step before didn't have it, and none of its fields is marked as changed then. Nothing is
-new or changed in the first step. The words and highlights that show all this are only tested, and so
+**Changes.** It's proved that, before any folding, each step has every object once, with its fields'
+values and its type, or `object` if it has none. A field or a variable is marked as changed exactly if it
+was added, removed or given another value since the step before, and an array or an inline record is
+marked part by part. A pointer is marked as dangling exactly if the snapshot doesn't list its id. An
+object is new exactly if the step before didn't have it, and none of its fields is changed then. Nothing
+is new or changed in the first step. The words and highlights that show all this are only tested, and so
 are the counts in the heading.
 
 **Retyped objects.** It's proved that an object is marked with its former type exactly if this step and
