@@ -149,11 +149,11 @@ These are known, and have been accepted.
 - A folded tree still takes a row for each level that's shown. Inserting a leaf or changing a key
   usually fits in 1600 by 1000, but removing an inner node may take six or seven rows, and 1,200 pixels.
 
-**A large heap takes time and memory.** A snapshot of 100,000 objects takes about 3 seconds and 400 MB.
-Thousands of arrows across the whole picture take longer, so 20,000 nodes that all point to one owner
-take about 4 seconds. With `--fold`, 100,000 objects take about half as long if most of them fold. If
-few do, it takes about as long as drawing them, or up to a third longer if each has a short run of its
-own. Replacing 100,000 objects with as many new ones takes about 3 seconds and up to 900 MB.
+**A large heap takes time and memory.** A snapshot of 100,000 objects takes about 3 seconds and 300 to
+550 MB. Thousands of arrows across the whole picture take longer, so 20,000 nodes that all point to one
+owner take about 4 seconds. With `--fold`, 100,000 objects take about half as long if most of them fold.
+If few do, it takes about as long as drawing them, or up to a third longer if each has a short run of its
+own. Replacing 100,000 objects with as many new ones takes about 3 seconds and up to 1 GB.
 
 ## What's proved, and what's only tested
 
